@@ -1,0 +1,51 @@
+// DESK_KEY=… broker --desk HOST:PORT [--data DIR]
+//
+// A UDP broker that shows hotel guests only the devices that belong to their stay.
+import cli
+import keys
+import net
+import serving
+import system
+import tasks
+import server/config
+import server/saved_state
+import ./desk
+import ./hotel { database }
+
+data Options is cli.Cli {
+  desk: net.Address,  // where the front desk sends its commands
+  data: cli.File?,    // the folder that holds the desk's records (data by default)
+}
+
+// Nothing slows down guesses at the key, since a datagram's sender can be forged.
+fn read_desk_key() -> keys.Key {
+  key = config.key("DESK_KEY")
+  if not keys.has_min_size(key, 16) { fail config.invalid("DESK_KEY", "needs at least 16 bytes") }
+  key
+}
+
+fn serve(options: Options, desk_key: keys.Key) {
+  _serving = serving.begin()
+  desk_socket = net.listen_udp(options.desk.host, options.desk.port)
+  Console.line("ready")
+  was_told_to_stop = tasks.cancel_when(
+    () => {
+      desk.serve(desk_socket, desk_key)
+      tasks.is_canceled()
+    },
+    () => { _ = Signal.wait_for_term() },
+  )
+  if not was_told_to_stop { fail config.exit_error(1, "a socket failed") }
+}
+
+// The exit code is 2 for a bad setting, 3 if the data is in use, 4 if it's damaged, and 1 for any
+// other failure.
+fn main() {
+  system.private_file_modes()
+  options = cli.read<Options>("broker")
+  desk_key = read_desk_key()
+  data: Path = options.data?.path() else "data"
+  with saved_state.Store = database.open_in(data) {
+    database.upkeep().run(() => serve(options, desk_key))
+  }
+}

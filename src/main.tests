@@ -1,0 +1,91 @@
+// These tests run the real main on a simulated network, disk and clock.
+import json
+import server/scenarios {
+  checkpoint, power_loss, run_command, send_sigterm, start, udp_connect_to, write_bytes,
+}
+
+with scenarios
+
+const desk_key = "the-front-desk-key"
+const desk_port: net.Port = 8090
+
+fn with_broker(scenario: fn()) {
+  scenarios.run(main, settings: ["DESK_KEY={desk_key}", "--desk", "127.0.0.1:8090"], () => {
+    udp_connect_to("desk", desk_port)
+    scenario()
+  })
+}
+
+// Sends a datagram, unless it's empty, and returns the next one that arrives within the time limit.
+fn send(client: Str, datagram: Str, limit: Duration = 1s) -> Text {
+  write_bytes(client, datagram, limit).bytes().utf8_lossy()
+}
+
+// Returns a text field of a reply, or "" if there's no reply or no such field.
+fn field(reply: Str, name: Str) -> Text {
+  doc = json.parse(reply) catch _ { return "" }
+  doc.at(name).as_text() else ""
+}
+
+// Returns a refusal's reason, or any other reply's type.
+fn outcome(reply: Str) -> Text {
+  field(reply, if field(reply, "type") == "refused" { "reason" } else { "type" })
+}
+
+fn request(key: Str, number: Int, fields: Str) -> Text {
+  "\{\"key\":\"{key}\",\"number\":{number},{fields}}"
+}
+
+fn command(number: Int, fields: Str) -> Text { send("desk", request(desk_key, number, fields)) }
+
+const arrive_ann = `"type":"arrive","stay":"ann"`
+const check_out_ann = `"type":"checkout","stay":"ann"`
+
+// ## The front desk
+
+test "an arrival gets a key, and outlasts a power failure" {
+  with_broker(() => {
+    expect field(command(1, arrive_ann), "key").size == 32
+
+    power_loss()
+    start([])
+    expect command(2, arrive_ann) == `{"type":"refused","number":2,"reason":"exists"}`
+    expect command(3, check_out_ann) == `{"type":"ok","number":3}`
+    expect outcome(command(4, check_out_ann)) == "no_stay"
+  })
+}
+
+test "a command needs the desk's key" {
+  with_broker(() => {
+    for key in ["", "the-front-desk-kez"] {
+      expect outcome(send("desk", request(key, 1, arrive_ann))) == "bad_key"
+    }
+
+    expect outcome(command(1, check_out_ann)) == "no_stay"
+  })
+}
+
+test "a malformed command is told what's wrong, and other datagrams get no reply" {
+  with_broker(() => {
+    reply = command(1, `"type":"checkout","stay":"Ann"`)
+    expect outcome(reply) == "malformed" and field(reply, "detail").contains("stay")
+    expect send("desk", reply) == ""
+    expect send("desk", "hello") == ""
+  })
+}
+
+// ## Starting and stopping
+
+test "the broker won't start with a desk key that could be guessed" {
+  scenarios.run(main, autostart: false, settings: ["DESK_KEY=short"], () => {
+    expect run_command("--desk 127.0.0.1:8090").exit_code == 2
+  })
+}
+
+test "SIGTERM stops the broker at once" {
+  with_broker(() => {
+    since = checkpoint()
+    send_sigterm()
+    expect since.exit_codes() == [0] and checkpoint().at - since.at < 1000
+  })
+}

@@ -1,0 +1,46 @@
+// What every request and reply has in common. Each is one JSON object in one datagram.
+import json { Json }
+import net
+
+pub const max_request_size = 16 << 10
+
+// A sender numbers its requests, and the reply repeats the number. JavaScript can hold any of
+// these.
+pub type Number = Int where 1 <= it < 1 << 53
+
+pub type Refusal =
+  | malformed    // A field is missing or out of range.
+  | bad_key      // The key is wrong, or has ended.
+  | exists       // That id is in use.
+  | no_stay      // There's no such stay.
+  | unavailable  // The disk or the memory failed. The command may have been saved, so repeat it.
+
+pub data Accepted { number: Number, key: Text? = none }
+pub data Refused { number: Number, reason: Refusal, detail: Text? = none }
+pub type Reply = ok(Accepted) | refused(Refused)
+
+pub Reply is Json { tag = :member("type") }
+
+pub fn refuse(number: Number, reason: Refusal) -> Reply { :refused(Refused { number, reason }) }
+
+pub fn malformed(number: Number, problem: json.Error) -> Reply {
+  :refused(Refused { number, reason: :malformed, detail: "{problem}" })
+}
+
+pub data Datagram { sender: net.Peer, bytes: List<u8> }
+
+pub type Arrival = datagram(Datagram) | nothing | stopped
+
+pub fn receive(socket: net.Socket) -> Arrival {
+  var bytes = List<u8>()
+  match Udp.receive(socket, edit bytes, max_request_size) {
+    :ok(_, sender) => :datagram(Datagram { sender, bytes })
+    :refused | :timed_out => :nothing
+    :closed | :canceled | :malformed => :stopped
+  }
+}
+
+// A datagram that can't be sent is as good as lost, and every exchange here survives a loss.
+pub fn send(socket: net.Socket, to: net.Peer, reply: Reply) {
+  _ = Udp.reply(socket, to, json.encode(reply))
+}
