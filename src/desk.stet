@@ -4,14 +4,15 @@ import error
 import json { Json }
 import keys
 import net
+import sha256
 import server/rules
 import ./commands { Command }
-import ./hotel { database }
-import ./ids
+import ./hotel { database, Receipt }
+import ./ids { Id }
 import ./wire { Accepted, Number, Refusal, Reply }
 
-// The fields that every command has.
-data Envelope is Json { key: Text, number: Number }
+// The fields that every command has. Each terminal numbers its own commands.
+data Envelope is Json { key: Text, terminal: Id = "desk", number: Number }
 
 // Returns when it's canceled, or if the socket fails.
 pub fn serve(socket: net.Socket, desk_key: keys.Key) {
@@ -34,19 +35,53 @@ fn respond(request: [u8], desk_key: keys.Key) -> Reply? {
   if matched is none { return wire.refuse(number, :bad_key) }
 
   command = json.decode<Command>(request) catch e { return wire.malformed(number, e) }
-  run(envelope, command) catch e {
-    match e {
-      Refusal(reason) => wire.refuse(number, reason)
-      error.Error(failure) => {
-        Log.line("can't save a command: {failure}")
-        wire.refuse(number, :unavailable)
-      }
-    }
+  receipt = run_once(envelope, command) catch e {
+    Log.line("can't save a command: {e}")
+    return wire.refuse(number, :unavailable)
+  }
+
+  is_same_command = sha256.constant_time_eq(receipt.fingerprint, fingerprint(envelope, command))
+  if receipt.number != number or not is_same_command { return wire.stale(number, receipt.number) }
+
+  match receipt.outcome {
+    :done => :ok(Accepted { number })
+    :gave_key(salt) => :ok(Accepted { number, key: derive_key(envelope.key, salt) })
+    :refused(reason) => wire.refuse(number, reason)
   }
 }
 
-fn run(envelope: Envelope, command: Command) -> Reply {
-  key = codec.hex(Random.bytes(16))
-  database.change(rules.no_caller(), (hotel, _) => command.apply(edit hotel, ids.hash_key(key)))
-  :ok(Accepted { number: envelope.number, key: if command.gives_key() { key } else { none } })
+// Runs the command unless its number has been used, and returns the terminal's latest receipt.
+// Only the desk's task writes to the store, so nothing changes between this read and its writes.
+fn run_once(envelope: Envelope, command: Command) -> Receipt fails error.Error {
+  latest = database.state().receipts.get(envelope.terminal)
+  if latest is some(receipt) and receipt.number >= envelope.number { return receipt }
+
+  salt = Random.bytes(16)
+  new_key = ids.hash_key(derive_key(envelope.key, salt))
+  accepted = Receipt {
+    number: envelope.number,
+    fingerprint: fingerprint(envelope, command),
+    outcome: if command.gives_key() { :gave_key(salt) } else { :done },
+  }
+
+  database.change(rules.no_caller(), (hotel, _) => {
+    command.apply(edit hotel, new_key)
+    hotel.receipts.put(envelope.terminal, accepted)
+    accepted
+  }) catch Refusal(reason) {
+    // A refusal uses up its number too, or a late copy could succeed after the desk was told no.
+    refused = Receipt { ..accepted, outcome: :refused(reason) }
+    database.change(rules.no_caller(), (hotel, _) => hotel.receipts.put(envelope.terminal, refused))
+    refused
+  }
+}
+
+// This depends on the desk's key, so that a command isn't taken for a copy once that has changed.
+fn fingerprint(envelope: Envelope, command: Command) -> [u8; 32] {
+  sha256.hmac_bytes(envelope.key, json.encode(command))
+}
+
+// A copy of a command has to get the same key, and this does that without saving the key.
+fn derive_key(desk_key: Str, salt: [u8]) -> Text {
+  codec.hex(sha256.hmac_bytes(desk_key, salt)[..16])
 }

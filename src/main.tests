@@ -1,7 +1,8 @@
 // These tests run the real main on a simulated network, disk and clock.
 import json
 import server/scenarios {
-  checkpoint, power_loss, run_command, send_sigterm, start, udp_connect_to, write_bytes,
+  checkpoint, count_writes_containing, power_loss, run_command, send_sigterm, set_disk_fault, start,
+  udp_connect_to, write_bytes,
 }
 
 with scenarios
@@ -71,6 +72,58 @@ test "a malformed command is told what's wrong, and other datagrams get no reply
     expect outcome(reply) == "malformed" and field(reply, "detail").contains("stay")
     expect send("desk", reply) == ""
     expect send("desk", "hello") == ""
+  })
+}
+
+test "a copy of a command gets the same reply, even after a restart, and its key isn't on disk" {
+  with_broker(() => {
+    reply = command(1, arrive_ann)
+    expect command(1, arrive_ann) == reply
+
+    power_loss()
+    start([])
+    expect command(1, arrive_ann) == reply
+    expect count_writes_containing("ann") > 0
+    expect count_writes_containing(field(reply, "key")) == 0
+    expect count_writes_containing(desk_key) == 0
+  })
+}
+
+test "a late copy of an arrival doesn't undo the checkout" {
+  with_broker(() => {
+    expect outcome(command(1, arrive_ann)) == "ok"
+    expect outcome(command(5, check_out_ann)) == "ok"
+    expect command(1, arrive_ann) == `{"type":"refused","number":1,"reason":"stale","last":5}`
+    expect outcome(command(5, arrive_ann)) == "stale"
+    expect outcome(command(6, check_out_ann)) == "no_stay"
+  })
+}
+
+test "a late copy of a refused command is still refused" {
+  with_broker(() => {
+    expect outcome(command(1, check_out_ann)) == "no_stay"
+    expect outcome(command(1, `"terminal":"back",` + arrive_ann)) == "ok"
+    expect outcome(command(1, check_out_ann)) == "no_stay"
+    expect outcome(command(2, check_out_ann)) == "ok"
+  })
+}
+
+test "a command that can't be saved can be repeated" {
+  with_broker(() => {
+    set_disk_fault(:full)
+    expect outcome(command(1, arrive_ann)) == "unavailable"
+    set_disk_fault(:ok)
+    expect outcome(command(1, arrive_ann)) == "ok"
+  })
+}
+
+test "whatever fails, an arrival that's repeated happens once, with one key" {
+  with_broker(() => {
+    first = simulate(() => command(1, arrive_ann))
+    udp_connect_to("again", desk_port)
+    second = send("again", request(desk_key, 1, arrive_ann), 30s)
+    expect outcome(second) == "ok"
+    expect outcome(first) != "ok" or second == first
   })
 }
 

@@ -11,17 +11,23 @@ pub type Number = Int where 1 <= it < 1 << 53
 pub type Refusal =
   | malformed    // A field is missing or out of range.
   | bad_key      // The key is wrong, or has ended.
+  | stale        // A different request with this number, or a higher one, came first.
   | exists       // That id is in use.
   | no_stay      // There's no such stay.
   | unavailable  // The disk or the memory failed. The command may have been saved, so repeat it.
 
 pub data Accepted { number: Number, key: Text? = none }
-pub data Refused { number: Number, reason: Refusal, detail: Text? = none }
+pub data Refused { number: Number, reason: Refusal, last: Number? = none, detail: Text? = none }
 pub type Reply = ok(Accepted) | refused(Refused)
 
 pub Reply is Json { tag = :member("type") }
 
 pub fn refuse(number: Number, reason: Refusal) -> Reply { :refused(Refused { number, reason }) }
+
+// `last` tells a sender that has lost count where to go on from.
+pub fn stale(number: Number, last: Number) -> Reply {
+  :refused(Refused { number, reason: :stale, last })
+}
 
 pub fn malformed(number: Number, problem: json.Error) -> Reply {
   :refused(Refused { number, reason: :malformed, detail: "{problem}" })
