@@ -1,0 +1,70 @@
+// Who has one room, and when. Guest rooms and meeting rooms differ only in how they're held.
+import server/store
+import ./ids { StayId }
+
+// It includes its start and not its end, so one booking can begin as another ends.
+pub data Period { start: Moment, end: Moment } where start < end
+
+pub type Term = whole_stay | booking(Period)
+
+pub fn Term.covers(self, time: Moment) -> Bool {
+  match self {
+    :whole_stay => true
+    :booking(period) => period.start <= time < period.end
+  }
+}
+
+pub fn Term.has_ended(self, now: Moment) -> Bool { self is :booking(period) and period.end <= now }
+
+// Nobody knows when a stay will end, so it overlaps everything.
+fn Term.overlaps(self, other: Term) -> Bool {
+  match (self, other) {
+    (:booking(a), :booking(b)) => a.start < b.end and b.start < a.end
+    else => true
+  }
+}
+
+pub data Hold { stay: StayId, term: Term }
+
+pub type Calendar { pub readonly holds: List<Hold> = [] }
+  // allow(slow-guard): hotel.stet limits the number of holds on a room.
+  claim every a in @holds {
+    every b in @holds { a == b or not a.term.overlaps(b.term) }
+  }
+
+pub Calendar is store.Row
+
+pub fn Calendar.new() -> Calendar { Calendar {} }
+
+pub spec fn Calendar.is_held_by(self, stay: StayId, time: Moment) -> Bool {
+  any hold in @holds { hold.stay == stay and hold.term.covers(time) }
+}
+
+// Nobody else has my room while I do.
+pub proof fn room_is_never_shared(calendar: Calendar, me: StayId, other: StayId, time: Moment) {
+  require calendar.is_held_by(me, time), calendar.is_held_by(other, time)
+  claim me == other
+}
+
+pub fn Calendar.holder(self, time: Moment) -> StayId? {
+  claim every stay: StayId { (result == stay) == @is_held_by(stay, time) }
+
+  @holds.first_where(hold => hold.term.covers(time))?.stay
+}
+
+// Returns false if the room is taken for any of that time.
+pub fn Calendar.add(edit self, hold: Hold) -> Bool {
+  claim result == not (old @holds).any(other => other.term.overlaps(hold.term))
+  claim @holds == if result { old @holds + [hold] } else { old @holds }
+
+  if @holds.any(other => other.term.overlaps(hold.term)) { return false }
+  @holds.push(hold)
+  true
+}
+
+// Returns whether it removed any.
+pub fn Calendar.remove_where(edit self, matches: pure fn(Hold) -> Bool) -> Bool {
+  size_before = @holds.size
+  @holds.retain(hold => not matches(hold))
+  @holds.size < size_before
+}
