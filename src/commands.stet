@@ -1,20 +1,39 @@
 // The front desk's commands. README.md describes each.
 import json { Json }
+import ./calendar { Period }
 import ./hotel { Hotel }
-import ./ids { KeyHash, StayId }
+import ./ids { KeyHash, RoomId, StayId }
 
 pub data OfStay { stay: StayId }
+pub data OfRoom { stay: StayId, room: RoomId }
 
-pub type Command = arrive(OfStay) | checkout(OfStay)
+pub data Booking { stay: StayId, room: RoomId, start: Moment, end: Moment }
+  where start < end, "must start before it ends"
+
+pub data OfBooking { stay: StayId, room: RoomId, start: Moment }
+
+pub type Command =
+  | arrive(OfRoom)
+  | move(OfRoom)
+  | join(OfRoom)
+  | split(OfRoom)
+  | book(Booking)
+  | cancel(OfBooking)
+  | checkout(OfStay)
 
 pub Command is Json { tag = :member("type") }
 
 pub fn Command.gives_key(self) -> Bool { self is :arrive(_) }
 
 // `new_key` is for a command that gives one out.
-pub fn Command.apply(self, edit hotel: Hotel, new_key: KeyHash) {
+pub fn Command.apply(self, edit hotel: Hotel, new_key: KeyHash, now: Moment) {
   match self {
-    :arrive(it) => hotel.arrive(it.stay, new_key)
+    :arrive(it) => hotel.arrive(it.stay, new_key, it.room, now)
+    :move(it) => hotel.move(it.stay, it.room, now)
+    :join(it) => hotel.join(it.stay, it.room, now)
+    :split(it) => hotel.split(it.stay, it.room)
+    :book(it) => hotel.book(it.stay, it.room, Period { start: it.start, end: it.end }, now)
+    :cancel(it) => hotel.cancel(it.stay, it.room, it.start)
     :checkout(it) => hotel.check_out(it.stay)
   }
 }

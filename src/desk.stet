@@ -64,8 +64,8 @@ fn run_once(envelope: Envelope, command: Command) -> Receipt fails error.Error {
     outcome: if command.gives_key() { :gave_key(salt) } else { :done },
   }
 
-  database.change(rules.no_caller(), (hotel, _) => {
-    command.apply(edit hotel, new_key)
+  database.change(rules.no_caller(), (hotel, tx) => {
+    command.apply(edit hotel, new_key, tx.now)
     hotel.receipts.put(envelope.terminal, accepted)
     accepted
   }) catch Refusal(reason) {

@@ -1,10 +1,22 @@
 // What the front desk has published. This is all that the broker saves.
 import server/saved_state
 import server/store
-import ./ids { Id, KeyHash, StayId }
+import ./calendar { Calendar, Hold, Period }
+import ./ids { Id, KeyHash, RoomId, StayId }
 import ./wire { Number, Refusal }
 
+const max_rooms_per_stay = 32  // This counts the rooms that it has booked.
+const max_bookings_per_room = 256
+
 pub data Stay { key: KeyHash }
+
+pub data RoomIndexes { stay: store.Index<Text> }
+
+pub RoomIndexes is store.Indexes<RoomId, Calendar> {
+  fn add_keys(edit self, _room: RoomId, calendar: Calendar) {
+    for hold in calendar.holds { @stay.add(hold.stay) }
+  }
+}
 
 // How a terminal's latest command ended, so that a copy of it gets the same reply.
 pub data Receipt { number: Number, fingerprint: [u8; 32], outcome: Outcome }
@@ -12,6 +24,7 @@ pub type Outcome = done | gave_key(salt: List<u8>) | refused(Refusal)
 
 pub type Hotel {
   pub readonly stays: store.Table<StayId, Stay> = store.Table(),
+  pub readonly rooms: store.Table<RoomId, Calendar, store.InMemory, RoomIndexes> = store.Table(),
   pub receipts: store.Table<Id, Receipt> = store.Table(),
 }
 
@@ -24,6 +37,13 @@ pub Hotel is saved_state.Stored {
     })
 
     tx.guard_rule("a terminal's commands take effect once each, and in order", numbers_rise)
+
+    // Otherwise the next stay with that id would inherit the room.
+    rooms_are_freed = after.stays.all_changes(before.stays, (stay, _, _) => {
+      after.stays.has(stay) or after.rooms.count_by(it => it.stay, stay) == 0
+    })
+
+    tx.guard_rule("a checkout frees all of the stay's rooms", rooms_are_freed)
   }
 }
 
@@ -34,16 +54,86 @@ pub fn Hotel.new() -> Hotel { Hotel {} }
 // ## Stays
 // A change that fails is discarded whole, so these needn't undo their edits when they refuse.
 
-pub fn Hotel.arrive(edit self, stay: StayId, key: KeyHash) {
+pub fn Hotel.arrive(edit self, stay: StayId, key: KeyHash, room: RoomId, now: Moment) {
   if @stays.has(stay) { fail Refusal.exists }
   @stays.insert(stay, Stay { key })
+  @join(stay, room, now)
+}
+
+// The stay leaves its whole suite, and keeps its bookings.
+pub fn Hotel.move(edit self, stay: StayId, room: RoomId, now: Moment) {
+  @release_everywhere(stay, hold => hold.term is :whole_stay)
+  @join(stay, room, now)
+}
+
+pub fn Hotel.join(edit self, stay: StayId, room: RoomId, now: Moment) {
+  @add_hold(room, Hold { stay, term: :whole_stay }, now)
+}
+
+pub fn Hotel.split(edit self, stay: StayId, room: RoomId) {
+  @check_stay(stay)
+  if not @release(room, hold => hold == Hold { stay, term: :whole_stay }) { fail Refusal.not_held }
+}
+
+pub fn Hotel.book(edit self, stay: StayId, room: RoomId, period: Period, now: Moment) {
+  if period.end <= now { fail Refusal.past }
+  @add_hold(room, Hold { stay, term: :booking(period) }, now)
+}
+
+pub fn Hotel.cancel(edit self, stay: StayId, room: RoomId, start: Moment) {
+  @check_stay(stay)
+  was_booked = @release(room, hold => {
+    hold.stay == stay and hold.term is :booking(period) and period.start == start
+  })
+
+  if not was_booked { fail Refusal.not_held }
 }
 
 pub fn Hotel.check_out(edit self, stay: StayId) {
   @check_stay(stay)
+  @release_everywhere(stay, _ => true)
   @stays.remove(stay)
 }
 
 fn Hotel.check_stay(self, stay: StayId) {
   if not @stays.has(stay) { fail Refusal.no_stay }
+}
+
+// ## Rooms
+
+// This includes the rooms that the stay has booked for another time.
+pub fn Hotel.rooms_of(self, stay: StayId) -> List<RoomId> {
+  @rooms.all_with_key(it => it.stay, stay).keys()
+}
+
+pub fn Hotel.holder(self, room: RoomId, time: Moment) -> StayId? {
+  (try @rooms.get(room)).holder(time)
+}
+
+fn Hotel.add_hold(edit self, room: RoomId, hold: Hold, now: Moment) {
+  @check_stay(hold.stay)
+
+  // A booking that has ended doesn't keep anyone out, or count toward a quota.
+  @release_everywhere(hold.stay, other => other.term.has_ended(now))
+  _ = @release(room, other => other.term.has_ended(now))
+
+  var calendar = @rooms.get(room) else Calendar.new()
+  if not calendar.add(hold) { fail Refusal.room_taken }
+  if calendar.holds.size > max_bookings_per_room { fail Refusal.full }
+  @rooms.put(room, calendar)
+  if @rooms.count_by(it => it.stay, hold.stay) > max_rooms_per_stay { fail Refusal.full }
+}
+
+// Returns whether any of the room's holds matched.
+fn Hotel.release(edit self, room: RoomId, matches: pure fn(Hold) -> Bool) -> Bool {
+  var calendar = @rooms.get(room) else return false
+  if not calendar.remove_where(matches) { return false }
+  if calendar.holds.is_empty() { @rooms.remove(room) } else { @rooms.put(room, calendar) }
+  true
+}
+
+fn Hotel.release_everywhere(edit self, stay: StayId, matches: pure fn(Hold) -> Bool) {
+  for room in @rooms_of(stay) {
+    _ = @release(room, hold => hold.stay == stay and matches(hold))
+  }
 }

@@ -1,5 +1,6 @@
 // These tests run the real main on a simulated network, disk and clock.
 import json
+import tasks
 import server/scenarios {
   checkpoint, count_writes_containing, power_loss, run_command, send_sigterm, set_disk_fault, start,
   udp_connect_to, write_bytes,
@@ -39,7 +40,7 @@ fn request(key: Str, number: Int, fields: Str) -> Text {
 
 fn command(number: Int, fields: Str) -> Text { send("desk", request(desk_key, number, fields)) }
 
-const arrive_ann = `"type":"arrive","stay":"ann"`
+const arrive_ann = `"type":"arrive","stay":"ann","room":"101"`
 const check_out_ann = `"type":"checkout","stay":"ann"`
 
 // ## The front desk
@@ -124,6 +125,37 @@ test "whatever fails, an arrival that's repeated happens once, with one key" {
     second = send("again", request(desk_key, 1, arrive_ann), 30s)
     expect outcome(second) == "ok"
     expect outcome(first) != "ok" or second == first
+  })
+}
+
+test "a move that's refused leaves the guest in the old room" {
+  with_broker(() => {
+    expect outcome(command(1, arrive_ann)) == "ok"
+    expect outcome(command(2, `"type":"arrive","stay":"bo","room":"102"`)) == "ok"
+    expect outcome(command(3, `"type":"move","stay":"ann","room":"102"`)) == "room_taken"
+    expect outcome(command(4, `"type":"arrive","stay":"cy","room":"101"`)) == "room_taken"
+    expect outcome(command(5, `"type":"arrive","stay":"cy","room":"103"`)) == "ok"
+  })
+}
+
+test "when terminals give out the same room at once, only one succeeds" {
+  with_broker(() => {
+    outcomes = simulate(only: [], () => tasks.map(["ann", "bo", "cy"], name => {
+      udp_connect_to(name, desk_port)
+      fields = `"type":"arrive","room":"101",` + "\"terminal\":\"{name}\",\"stay\":\"{name}\""
+      outcome(send(name, request(desk_key, 1, fields)))
+    }))
+
+    expect outcomes.sorted() == ["ok", "room_taken", "room_taken"]
+  })
+}
+
+test "a booking has to start before it ends" {
+  with_broker(() => {
+    booking = `"type":"book","stay":"ann","room":"oak","start":"2027-03-01T10:00:00Z",`
+    expect outcome(command(1, arrive_ann)) == "ok"
+    expect outcome(command(2, booking + `"end":"2027-03-01T10:00:00Z"`)) == "malformed"
+    expect outcome(command(3, booking + `"end":"2027-03-01T12:00:00+01:00"`)) == "ok"
   })
 }
 

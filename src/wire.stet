@@ -14,6 +14,10 @@ pub type Refusal =
   | stale        // A different request with this number, or a higher one, came first.
   | exists       // That id is in use.
   | no_stay      // There's no such stay.
+  | room_taken   // Someone has the room for some of that time.
+  | not_held     // The stay doesn't have that room or booking.
+  | past         // The booking would be over already.
+  | full         // It would go over a quota.
   | unavailable  // The disk or the memory failed. The command may have been saved, so repeat it.
 
 pub data Accepted { number: Number, key: Text? = none }

@@ -30,8 +30,12 @@ fn main() {
   if Exec.stream(server, :output)?.next() is none { panic("the broker didn't start") }
 
   :ok(desk) = Udp.connect("127.0.0.1", port) else panic("no socket")
-  arrival =
-    json.object().put("type", "arrive").put("key", desk_key).put("number", 1).put("stay", "ann")
+  arrival = json.object()
+    .put("type", "arrive")
+    .put("key", desk_key)
+    .put("number", 1)
+    .put("stay", "ann")
+    .put("room", "101")
   if ask(desk, arrival.finish()).at("type").text() != "ok" { panic("the arrival was refused") }
 
   if exec.stop(server, :term, 10s) is not :exited(0) { panic("the broker didn't stop cleanly") }

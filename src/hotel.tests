@@ -1,0 +1,69 @@
+fn at(hour: Int) -> Moment { Moment.epoch() + 1h * hour }
+
+fn hours(start: Int, end: Int) -> Period { Period { start: at(start), end: at(end) } }
+
+// Ann is in room 101, and Bo is in 201.
+fn sample_hotel() -> Hotel {
+  var hotel = Hotel.new()
+  hotel.arrive("ann", ids.hash_key("ann"), "101", at(0))
+  hotel.arrive("bo", ids.hash_key("bo"), "201", at(0))
+  hotel
+}
+
+test "a suite can be joined and split, but only with a free room" {
+  var hotel = sample_hotel()
+  hotel.join("ann", "102", at(0))
+  expect hotel.rooms_of("ann") == ["101", "102"]
+  expect hotel.join("bo", "102", at(0)) fails :room_taken
+  expect hotel.split("bo", "102") fails :not_held
+  expect hotel.join("cy", "301", at(0)) fails :no_stay
+
+  hotel.split("ann", "101")
+  expect hotel.rooms_of("ann") == ["102"]
+}
+
+test "a move leaves the whole suite, and keeps bookings" {
+  var hotel = sample_hotel()
+  hotel.join("ann", "102", at(0))
+  hotel.book("ann", "oak", hours(9, 10), at(0))
+  hotel.move("ann", "301", at(0))
+  expect hotel.rooms_of("ann") == ["301", "oak"]
+}
+
+test "a checkout frees the stay's rooms and bookings, and nobody else's" {
+  var hotel = sample_hotel()
+  hotel.book("ann", "oak", hours(9, 10), at(0))
+  hotel.book("bo", "oak", hours(10, 11), at(0))
+  hotel.check_out("ann")
+  expect hotel.rooms_of("ann").is_empty() and hotel.rooms_of("bo") == ["201", "oak"]
+}
+
+test "a stay can cancel one of its own bookings" {
+  var hotel = sample_hotel()
+  for start in [9, 10] { hotel.book("ann", "oak", hours(start, start + 1), at(0)) }
+  expect hotel.rooms_of("ann") == ["101", "oak"]
+  expect hotel.cancel("bo", "oak", at(9)) fails :not_held
+
+  hotel.cancel("ann", "oak", at(9))
+  expect hotel.holder("oak", at(9)) is none and hotel.holder("oak", at(10)) == "ann"
+}
+
+test "a booking that has ended can't be made, and keeps nobody out" {
+  var hotel = sample_hotel()
+  expect hotel.book("ann", "oak", hours(9, 10), at(10)) fails :past
+  hotel.book("ann", "oak", hours(9, 10), at(9))
+  expect hotel.join("bo", "oak", at(9)) fails :room_taken
+  expect hotel.join("bo", "oak", at(10)) succeeds
+}
+
+test "a stay's rooms and a room's bookings have quotas, which ended bookings don't use" {
+  var hotel = sample_hotel()
+  for room in 1..max_rooms_per_stay { hotel.book("ann", "hall-{room}", hours(0, 1), at(0)) }
+  for hour in 0..max_bookings_per_room { hotel.book("bo", "oak", hours(hour, hour + 1), at(0)) }
+
+  var draft = copy hotel
+  expect draft.join("ann", "102", at(0)) fails :full
+  expect draft.book("bo", "oak", hours(900, 901), at(0)) fails :full
+  expect hotel.join("ann", "102", at(1)) succeeds
+  expect hotel.book("bo", "oak", hours(900, 901), at(1)) succeeds
+}
