@@ -1,8 +1,8 @@
 // The front desk's commands. README.md describes each.
 import json { Json }
 import ./calendar { Period }
-import ./hotel { Hotel }
-import ./ids { KeyHash, RoomId, StayId }
+import ./hotel { Device, Hotel }
+import ./ids { DeviceId, KeyHash, RoomId, StayId }
 
 pub data OfStay { stay: StayId }
 pub data OfRoom { stay: StayId, room: RoomId }
@@ -11,6 +11,8 @@ pub data Booking { stay: StayId, room: RoomId, start: Moment, end: Moment }
   where start < end, "must start before it ends"
 
 pub data OfBooking { stay: StayId, room: RoomId, start: Moment }
+pub data Installation { device: DeviceId, room: RoomId, public: Bool = false }
+pub data OfDevice { device: DeviceId }
 
 pub type Command =
   | arrive(OfRoom)
@@ -20,10 +22,12 @@ pub type Command =
   | book(Booking)
   | cancel(OfBooking)
   | checkout(OfStay)
+  | install(Installation)
+  | remove(OfDevice)
 
 pub Command is Json { tag = :member("type") }
 
-pub fn Command.gives_key(self) -> Bool { self is :arrive(_) }
+pub fn Command.gives_key(self) -> Bool { self is :arrive(_) | :install(_) }
 
 // `new_key` is for a command that gives one out.
 pub fn Command.apply(self, edit hotel: Hotel, new_key: KeyHash, now: Moment) {
@@ -35,5 +39,8 @@ pub fn Command.apply(self, edit hotel: Hotel, new_key: KeyHash, now: Moment) {
     :book(it) => hotel.book(it.stay, it.room, Period { start: it.start, end: it.end }, now)
     :cancel(it) => hotel.cancel(it.stay, it.room, it.start)
     :checkout(it) => hotel.check_out(it.stay)
+    :install(it) =>
+      hotel.install(it.device, Device { key: new_key, room: it.room, is_public: it.public })
+    :remove(it) => hotel.remove(it.device)
   }
 }

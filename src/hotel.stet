@@ -2,11 +2,13 @@
 import server/saved_state
 import server/store
 import ./calendar { Calendar, Hold, Period }
-import ./ids { Id, KeyHash, RoomId, StayId }
+import ./ids { DeviceId, Id, KeyHash, RoomId, StayId }
 import ./wire { Number, Refusal }
 
 const max_rooms_per_stay = 32  // This counts the rooms that it has booked.
 const max_bookings_per_room = 256
+const max_devices_per_room = 16
+const max_public_devices = 64
 
 pub data Stay { key: KeyHash }
 
@@ -18,6 +20,23 @@ pub RoomIndexes is store.Indexes<RoomId, Calendar> {
   }
 }
 
+// Only the desk says where a device is and who may see it. The device has no say in either.
+pub data Device { key: KeyHash, room: RoomId, is_public: Bool }
+
+pub data DeviceIndexes {
+  key: store.Index<KeyHash>,
+  room: store.Index<Text>,
+  is_public: store.Index<Bool>,
+}
+
+pub DeviceIndexes is store.Indexes<DeviceId, Device> {
+  fn add_keys(edit self, _id: DeviceId, device: Device) {
+    @key.add_unique(device.key)
+    @room.add(device.room)
+    @is_public.add(device.is_public)
+  }
+}
+
 // How a terminal's latest command ended, so that a copy of it gets the same reply.
 pub data Receipt { number: Number, fingerprint: [u8; 32], outcome: Outcome }
 pub type Outcome = done | gave_key(salt: List<u8>) | refused(Refusal)
@@ -25,6 +44,8 @@ pub type Outcome = done | gave_key(salt: List<u8>) | refused(Refusal)
 pub type Hotel {
   pub readonly stays: store.Table<StayId, Stay> = store.Table(),
   pub readonly rooms: store.Table<RoomId, Calendar, store.InMemory, RoomIndexes> = store.Table(),
+  pub readonly devices: store.Table<DeviceId, Device, store.InMemory, DeviceIndexes> =
+    store.Table(),
   pub receipts: store.Table<Id, Receipt> = store.Table(),
 }
 
@@ -136,4 +157,22 @@ fn Hotel.release_everywhere(edit self, stay: StayId, matches: pure fn(Hold) -> B
   for room in @rooms_of(stay) {
     _ = @release(room, hold => hold.stay == stay and matches(hold))
   }
+}
+
+// ## Devices
+
+pub fn Hotel.install(edit self, id: DeviceId, device: Device) {
+  if @devices.has(id) { fail Refusal.exists }
+  @devices.insert(id, device)
+  if @devices.count_by(it => it.room, device.room) > max_devices_per_room { fail Refusal.full }
+  if @devices.count_by(it => it.is_public, true) > max_public_devices { fail Refusal.full }
+}
+
+pub fn Hotel.remove(edit self, id: DeviceId) {
+  if not @devices.has(id) { fail Refusal.no_device }
+  @devices.remove(id)
+}
+
+pub fn Hotel.device_with_key(self, key: KeyHash) -> (DeviceId, Device)? {
+  @devices.find(it => it.key, key)
 }

@@ -67,3 +67,30 @@ test "a stay's rooms and a room's bookings have quotas, which ended bookings don
   expect hotel.join("ann", "102", at(1)) succeeds
   expect hotel.book("bo", "oak", hours(900, 901), at(1)) succeeds
 }
+
+fn device(key: Str, room: RoomId, is_public: Bool = false) -> Device {
+  Device { key: ids.hash_key(key), room, is_public }
+}
+
+test "a device is known by its key until it's removed" {
+  var hotel = Hotel.new()
+  hotel.install("tv", device("first", "101"))
+  expect hotel.install("tv", device("second", "102")) fails :exists
+  expect hotel.device_with_key(ids.hash_key("first")) is some(("tv", _))
+
+  hotel.remove("tv")
+  expect hotel.remove("tv") fails :no_device
+  hotel.install("tv", device("second", "102"))
+  expect hotel.device_with_key(ids.hash_key("first")) is none
+}
+
+test "a room's devices and the public ones have quotas" {
+  var hotel = Hotel.new()
+  for i in 0..max_devices_per_room { hotel.install("tv-{i}", device("tv-{i}", "101")) }
+  for i in 0..max_public_devices { hotel.install("bar-{i}", device("bar-{i}", "bar-{i}", true)) }
+  hotel.install("private", device("private", "102"))
+
+  var draft = copy hotel
+  expect draft.install("more", device("more", "101")) fails :full
+  expect hotel.install("more", device("more", "102", true)) fails :full
+}

@@ -5,6 +5,7 @@ import sha256
 pub type Id = Text where is_id(it), "must be 1 to 40 of a-z, 0-9, - and _"
 pub type StayId = Id
 pub type RoomId = Id
+pub type DeviceId = Id
 
 fn is_id(text: Str) -> Bool {
   1 <= text.size <= 40 and text.bytes.all(c => c is 'a'..='z' | '0'..='9' | '-' | '_')

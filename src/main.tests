@@ -159,6 +159,13 @@ test "a booking has to start before it ends" {
   })
 }
 
+test "an installed device gets a key" {
+  with_broker(() => {
+    expect field(command(1, `"type":"install","device":"tv","room":"101"`), "key").size == 32
+    expect command(2, `"type":"remove","device":"tv"`) == `{"type":"ok","number":2}`
+  })
+}
+
 // ## Starting and stopping
 
 test "the broker won't start with a desk key that could be guessed" {

@@ -14,6 +14,7 @@ pub type Refusal =
   | stale        // A different request with this number, or a higher one, came first.
   | exists       // That id is in use.
   | no_stay      // There's no such stay.
+  | no_device    // There's no such device.
   | room_taken   // Someone has the room for some of that time.
   | not_held     // The stay doesn't have that room or booking.
   | past         // The booking would be over already.
