@@ -1,0 +1,111 @@
+// What devices have announced. It isn't saved, since devices keep repeating it.
+import addr
+import json { Json }
+import rate_limit { Bucket, BucketLimit }
+import ./hotel { Device }
+import ./ids { DeviceId }
+import ./names { Name }
+import ./wire { Number }
+
+const max_services = 8
+
+// This leaves room in one datagram for the device's id and name (see feed.stet).
+pub const max_service_size = 900
+
+// One announcement can send a datagram to every phone, so each device has to keep to this pace.
+const pace: BucketLimit = BucketLimit { n: 2, per: 1s, burst: 20 }
+
+// DNS ignores case, so there are no capitals, and each type has one spelling.
+pub type ServiceType = Text where is_service_type(it), "must be 1 to 63 of a-z, 0-9, ., - and _"
+
+fn is_service_type(text: Str) -> Bool {
+  1 <= text.size <= 63 and text.bytes.all(c => c is 'a'..='z' | '0'..='9' | '.' | '-' | '_')
+}
+
+pub data Service is Json { service: ServiceType, address: addr.Endpoint, txt: List<Text> = [] }
+
+pub type Services = List<Service>
+  where are_services(it), "must be at most 8, of different types and at most 900 bytes each"
+
+fn are_services(services: [Service]) -> Bool {
+  services.size <= max_services
+    and Set.of(services.map(it => it.service)).size == services.size
+    and services.all(it => json.encode(it).size <= max_service_size)
+}
+
+// This replaces all that the device has said before. `lifetime` is in seconds, and 0 is a goodbye.
+pub data Announcement { key: Text, number: Number, name: Name, services: Services, lifetime: u32 }
+
+// What guests are told of a device.
+pub data Offer { name: Name, services: Services }
+
+// A listing outlasts its offer, so that a late announcement can still be told from a new one.
+pub type Listing {
+  pub readonly device: Device,
+  pub readonly offer: Offer? = none,
+  pub readonly expires: MonotonicTime,
+  last_number: Int = 0,
+  allowance: Bucket,
+}
+
+pub type Directory { pub readonly listings: Map<DeviceId, Listing> = Map() }
+
+pub fn Directory.new() -> Directory { Directory {} }
+
+pub type Outcome = changed | unchanged | stale(last: Int) | too_fast
+
+pub fn Directory.announce(
+  edit self,
+  id: DeviceId,
+  device: Device,
+  announcement: Announcement,
+  now: MonotonicTime,
+) -> Outcome {
+  if @listings.get(id)?.device != device {
+    @listings[id] = Listing { device, expires: now, allowance: Bucket.full(pace, now) }
+  }
+
+  edit listing = @listings.get(id) else panic("the listing was just added")
+  if announcement.number <= listing.last_number { return :stale(listing.last_number) }
+
+  // A goodbye is always welcome, and can't be repeated to any effect without a new offer.
+  is_goodbye = announcement.lifetime == 0 or announcement.services.is_empty()
+  if not is_goodbye and listing.allowance.try_take(pace, now) is :wait(_) { return :too_fast }
+
+  offer: Offer? = if is_goodbye {
+    none
+  } else {
+    Offer { name: announcement.name, services: announcement.services }
+  }
+
+  was_shown = listing.expires > now
+  is_same = offer == listing.offer and (was_shown or is_goodbye)
+  listing.offer = offer
+  listing.expires = now + Duration.from_seconds(announcement.lifetime)
+  listing.last_number = announcement.number
+  if is_same { :unchanged } else { :changed }
+}
+
+// Returns none unless this installation of the device has an offer whose lifetime hasn't ended.
+pub fn Directory.offer(self, id: DeviceId, device: Device, now: MonotonicTime) -> read Offer? {
+  listing = try @listings.get(id)
+  if listing.device != device or listing.expires <= now { return none }
+  try listing.offer
+}
+
+// Drops the offers whose lifetimes have ended, and returns their devices.
+pub fn Directory.expire(edit self, now: MonotonicTime) -> List<Device> {
+  var expired = List<Device>()
+  for _, edit listing in @listings {
+    if listing.expires <= now and listing.offer.take() is not none { expired.push(listing.device) }
+  }
+
+  expired
+}
+
+// Drops a listing unless it's for the device that's now installed under that id, and returns the
+// device that it was for.
+pub fn Directory.drop_unless(edit self, id: DeviceId, installed: Device?) -> Device? {
+  if @listings.get(id)?.device == installed { return none }
+  @listings.swap_remove(id)?.device
+}
