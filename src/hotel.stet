@@ -12,6 +12,15 @@ const max_public_devices = 64
 
 pub data Stay { key: KeyHash }
 
+pub data StayIndexes { key: store.Index<KeyHash> }
+
+pub StayIndexes is store.Indexes<StayId, Stay> {
+  fn add_keys(edit self, _id: StayId, stay: Stay) { @key.add_unique(stay.key) }
+}
+
+// What a phone signed in with. It has the key as well, since the desk may use a stay's id again.
+pub data Pass { stay: StayId, key: KeyHash }
+
 pub data RoomIndexes { stay: store.Index<Text> }
 
 pub RoomIndexes is store.Indexes<RoomId, Calendar> {
@@ -42,7 +51,7 @@ pub data Receipt { number: Number, fingerprint: [u8; 32], outcome: Outcome }
 pub type Outcome = done | gave_key(salt: List<u8>) | refused(Refusal)
 
 pub type Hotel {
-  pub readonly stays: store.Table<StayId, Stay> = store.Table(),
+  pub readonly stays: store.Table<StayId, Stay, store.InMemory, StayIndexes> = store.Table(),
   pub readonly rooms: store.Table<RoomId, Calendar, store.InMemory, RoomIndexes> = store.Table(),
   pub readonly devices: store.Table<DeviceId, Device, store.InMemory, DeviceIndexes> =
     store.Table(),
@@ -115,6 +124,13 @@ pub fn Hotel.check_out(edit self, stay: StayId) {
   @release_everywhere(stay, _ => true)
   @stays.remove(stay)
 }
+
+pub fn Hotel.pass_for(self, key: KeyHash) -> Pass? {
+  (stay, _) = try @stays.find(it => it.key, key)
+  Pass { stay, key }
+}
+
+pub fn Hotel.honors(self, pass: Pass) -> Bool { @stays.get(pass.stay)?.key == pass.key }
 
 fn Hotel.check_stay(self, stay: StayId) {
   if not @stays.has(stay) { fail Refusal.no_stay }

@@ -1,0 +1,83 @@
+import ./calendar { Period }
+import ./directory { Announcement }
+import ./ids { RoomId, StayId }
+import ./names { Name }
+
+type World { hotel: Hotel = Hotel.new(), directory: Directory = Directory.new(), start: Now }
+
+fn World.at(self, hour: Int) -> Now {
+  Now { date: @start.date + 1h * hour, steady: @start.steady + 1h * hour }
+}
+
+fn pass(stay: StayId) -> Pass { Pass { stay, key: ids.hash_key(stay) } }
+
+// The device offers one service for a day.
+fn World.add(edit self, id: DeviceId, room: RoomId, name: Name, kind: ServiceType = "cast") {
+  device = Device { key: ids.hash_key(id), room, is_public: room == "lobby" }
+  @hotel.install(id, device)
+  address = addr.Endpoint.read("10.0.0.5:8009") else panic("it's valid")
+  services: List<Service> = [Service { service: kind, address }]
+  announcement = Announcement { key: id, number: 1, name, services, lifetime: 86_400 }
+  expect @directory.announce(id, device, announcement, @start.steady) is :changed
+}
+
+fn World.names_seen(self, stay: StayId, hour: Int = 0) -> List<Text> {
+  list_for(@hotel, @directory, pass(stay), ["cast"], @at(hour)).map(entry => entry.name)
+}
+
+fn sample_world() -> World {
+  var world = World { start: Now.read() }
+  world.hotel.arrive("ann", pass("ann").key, "101", world.start.date)
+  world.hotel.arrive("bo", pass("bo").key, "201", world.start.date)
+  for room in ["101", "102", "201"] { world.add("tv-{room}", room, "TV") }
+  world.add("projector", "oak", "Projector")
+  world.add("jukebox", "lobby", "Jukebox")
+  world
+}
+
+test "a stay sees its own devices and the public ones, until their lifetimes end" {
+  world = sample_world()
+  entries = list_for(world.hotel, world.directory, pass("ann"), ["cast"], world.at(0))
+  expect entries.map(entry => entry.device) == ["tv-101", "jukebox"]
+  expect world.names_seen("ann", 23) == ["TV", "Jukebox"]
+  expect world.names_seen("ann", 24).is_empty()
+}
+
+test "a joined suite's televisions are told apart, and other stays aren't affected" {
+  var world = sample_world()
+  world.hotel.join("ann", "102", world.start.date)
+  expect world.names_seen("ann") == ["TV (101)", "TV (102)", "Jukebox"]
+  expect world.names_seen("bo") == ["TV", "Jukebox"]
+}
+
+test "a device of another type isn't listed, but its name still counts" {
+  var world = sample_world()
+  world.add("radio", "lobby", "TV", "audio")
+  expect world.names_seen("ann") == ["TV (101)", "Jukebox"]
+}
+
+test "a public device in the stay's own room is listed once" {
+  var world = sample_world()
+  world.hotel.join("ann", "lobby", world.start.date)
+  expect world.names_seen("ann") == ["TV", "Jukebox"]
+}
+
+test "a meeting room's devices are seen only during the booking" {
+  var world = sample_world()
+  period = Period { start: world.at(1).date, end: world.at(2).date }
+  world.hotel.book("ann", "oak", period, world.start.date)
+  expect [0, 1, 2].map(hour => world.names_seen("ann", hour).has("Projector"))
+    == [false, true, false]
+  expect not world.names_seen("bo", 1).has("Projector")
+
+  changes = [0, 1, 2].map(hour => next_change(world.hotel, pass("ann"), world.at(hour).date))
+  expect changes == [period.start, period.end, none]
+}
+
+test "after a checkout the key shows nothing, even if the stay's id is used again" {
+  var world = sample_world()
+  world.hotel.check_out("ann")
+  expect world.names_seen("ann").is_empty()
+  world.hotel.arrive("ann", ids.hash_key("another key"), "101", world.start.date)
+  expect world.names_seen("ann").is_empty()
+}
