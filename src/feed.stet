@@ -1,0 +1,72 @@
+// Brings one phone's list up to date, over a network that loses, repeats and reorders datagrams.
+//
+// There's no queue of messages, since a queued announcement could be sent after the guest had lost
+// the room. Each update is worked out afresh, from what the phone should have and what it may have.
+// It makes up for any earlier ones that were lost, so the phone applies it if its number is the
+// highest yet.
+import json
+import ./view { Entry, Tag }
+
+// With the fields around them, an update's two lists fit in a datagram of 1,400 bytes.
+const max_lists_size = 1250
+const goodbye_size = 19  // A tag, its quotes and a comma.
+const max_goodbyes = max_lists_size / goodbye_size
+
+// A phone applies the goodbyes, and then the announcements.
+pub data Update { number: Int, goodbyes: List<Tag>, announcements: List<Entry> }
+
+pub type Feed {
+  // The phone has all of `confirmed`, and nothing outside `possible`.
+  confirmed: Set<Tag>,
+  pub readonly possible: Set<Tag>,
+  pub readonly last_number: Int = 0,
+  pub readonly unacknowledged: Update? = none,
+}
+
+pub fn Feed.new(known: [Tag]) -> Feed { Feed { confirmed: Set.of(known), possible: Set.of(known) } }
+
+// Returns the update to send now, or none if the phone is known to have just the wanted entries.
+// An update keeps its number when it's repeated, so that a slow acknowledgment still counts.
+pub fn Feed.next(edit self, wanted: [Entry]) -> Update? {
+  var update = @plan(wanted)
+  if update.goodbyes.is_empty() and update.announcements.is_empty() { return none }
+  if update == @unacknowledged { return update }
+
+  @last_number += 1
+  update.number = @last_number
+  for tag in update.goodbyes { @confirmed.swap_remove(tag) }
+  for entry in update.announcements { @possible.add(entry.tag) }
+  @unacknowledged = update
+  update
+}
+
+// Goodbyes go first, and there are no announcements until the last of them fits.
+fn Feed.plan(self, wanted: [Entry]) -> Update {
+  wanted_tags = Set.of(wanted.map(entry => entry.tag))
+  var goodbyes = @possible.keys().filter(tag => not wanted_tags.has(tag))
+  var announcements = List<Entry>()
+  if goodbyes.size > max_goodbyes {
+    goodbyes.truncate(max_goodbyes)
+    return Update { number: @last_number, goodbyes, announcements }
+  }
+
+  var size = goodbyes.size * goodbye_size
+  for entry in wanted {
+    if @confirmed.has(entry.tag) { continue }
+    size += json.encode(entry).size + 1
+    if size > max_lists_size { break }
+    announcements.push(entry)
+  }
+
+  Update { number: @last_number, goodbyes, announcements }
+}
+
+// Returns false unless this is the first acknowledgment of the latest update. An earlier update's
+// says nothing about the phone's list, which a later one may have changed.
+pub fn Feed.acknowledge(edit self, number: Int) -> Bool {
+  if number != @last_number { return false }
+  update = @unacknowledged.take() else return false
+  for tag in update.goodbyes { @possible.swap_remove(tag) }
+  for entry in update.announcements { @confirmed.add(entry.tag) }
+  true
+}

@@ -1,0 +1,95 @@
+import addr
+import ./directory { Service }
+
+fn entry(device: Str, name: Str, padding: Size = 0) -> Entry {
+  address = addr.Endpoint.read("10.0.0.5:8009") else panic("it's valid")
+  Entry(device, name, Service { service: "cast", address, txt: ["x".repeat(padding)] })
+}
+
+test "what a phone knows isn't announced, and what it shouldn't know gets a goodbye" {
+  (kept, gone, added) = (entry("a", "A"), entry("b", "B"), entry("c", "C"))
+  var feed = Feed([kept.tag, gone.tag])
+  expect feed.next([kept, added])
+    == Update { number: 1, goodbyes: [gone.tag], announcements: [added] }
+  expect feed.acknowledge(1) and not feed.acknowledge(1)
+  expect feed.next([kept, added]) is none
+}
+
+test "an announcement is repeated only while it's wanted, and then gets a goodbye" {
+  (before, after) = (entry("a", "TV"), entry("b", "TV"))
+  var feed = Feed([])
+  first = feed.next([before])
+  expect feed.next([before]) == first
+  expect feed.next([after]) == Update { number: 2, goodbyes: [before.tag], announcements: [after] }
+  expect not feed.acknowledge(1)
+}
+
+test "announcements wait for goodbyes that take several datagrams" {
+  known = List.filled_by(2 * max_goodbyes + 1, i => entry("old-{i}", "TV").tag)
+  var feed = Feed(known), sizes = List<(Int, Int)>()
+  while feed.next([entry("new", "TV")]) is some(update) {
+    sizes.push((update.goodbyes.size, update.announcements.size))
+    expect feed.acknowledge(update.number)
+  }
+
+  expect sizes == [(max_goodbyes, 0), (max_goodbyes, 0), (1, 1)]
+}
+
+// The lists trade names between devices, and some of their entries need a datagram each.
+type Choice = empty | first | swapped | other | crowd
+
+fn Choice.entries(self) -> List<Entry> {
+  match self {
+    :empty => []
+    :first => [entry("a", "TV", 700), entry("b", "Radio", 700), entry("c", "Clock")]
+    :swapped => [entry("a", "Radio", 700), entry("b", "TV", 700), entry("c", "Clock")]
+    :other => [entry("d", "TV")]
+    :crowd => List.filled_by(12, i => entry("e{i}", "TV {i}")) + [entry("d", "TV")]
+  }
+}
+
+type Phone { list: List<Entry> = [], number: Int = 0 }
+
+fn Phone.apply(edit self, update: Update) {
+  if update.number <= @number { return }
+  @number = update.number
+  @list.retain(it => not update.goodbyes.has(it.tag))
+  for added in update.announcements {
+    @list.push_unique(added)
+    expect @list.count(it => it.name == added.name) == 1
+  }
+}
+
+// Any of the latest four datagrams each way can arrive, in any order and any number of times.
+type Step = want(Choice) | resend | deliver(age: u8) | deliver_ack(age: u8) | exchange
+
+test "on any network, names stay unique and the phone catches up" (steps: List<Step>) {
+  var feed = Feed([]), phone = Phone {}, wanted = List<Entry>()
+  var updates = List<Update>(), acks = List<Int>()
+  for step in steps + List.filled(5, Step.exchange) {
+    if step is :want(choice) { wanted = choice.entries() }
+    match step {
+      :want(_) | :resend | :exchange => if feed.next(wanted) is some(update) {
+        expect update.announcements.all(it => wanted.has(it))
+        updates.push(update)
+        if step is :exchange {
+          phone.apply(update)
+          expect feed.acknowledge(phone.number)
+        }
+      }
+      :deliver(age) => if updates.get(updates.size - 1 - age % 4) is some(update) {
+        phone.apply(update)
+        acks.push(phone.number)
+      }
+      :deliver_ack(age) => if acks.get(acks.size - 1 - age % 4) is some(number) {
+        _ = feed.acknowledge(number)
+      }
+    }
+
+    tags = Set.of(phone.list.map(it => it.tag))
+    expect tags.has_all(feed.confirmed) and feed.possible.has_all(tags)
+  }
+
+  expect feed.next(wanted) is none
+  expect phone.list.sorted_by(it => it.tag) == wanted.sorted_by(it => it.tag)
+}
