@@ -44,7 +44,7 @@ pub type Listing {
   pub readonly device: Device,
   pub readonly offer: Offer? = none,
   pub readonly expires: MonotonicTime,
-  last_number: Int = 0,
+  last_number: Number? = none,
   allowance: Bucket,
 }
 
@@ -52,7 +52,7 @@ pub type Directory { pub readonly listings: Map<DeviceId, Listing> = Map() }
 
 pub fn Directory.new() -> Directory { Directory {} }
 
-pub type Outcome = changed | unchanged | stale(last: Int) | too_fast
+pub type Outcome = changed | unchanged | stale(last: Number) | too_fast
 
 pub fn Directory.announce(
   edit self,
@@ -66,7 +66,7 @@ pub fn Directory.announce(
   }
 
   edit listing = @listings.get(id) else panic("the listing was just added")
-  if announcement.number <= listing.last_number { return :stale(listing.last_number) }
+  if listing.last_number is some(last) and announcement.number <= last { return :stale(last) }
 
   // A goodbye is always welcome, and can't be repeated to any effect without a new offer.
   is_goodbye = announcement.lifetime == 0 or announcement.services.is_empty()

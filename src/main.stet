@@ -1,4 +1,4 @@
-// DESK_KEY=… broker --desk HOST:PORT [--data DIR]
+// DESK_KEY=… broker --listen HOST:PORT --desk HOST:PORT [--data DIR]
 //
 // A UDP broker that shows hotel guests only the devices that belong to their stay.
 import cli
@@ -10,11 +10,13 @@ import tasks
 import server/config
 import server/saved_state
 import ./desk
+import ./guests
 import ./hotel { database }
 
 data Options is cli.Cli {
-  desk: net.Address,  // where the front desk sends its commands
-  data: cli.File?,    // the folder that holds the desk's records (data by default)
+  listen: net.Address,  // where phones and devices reach the broker
+  desk: net.Address,    // where the front desk sends its commands
+  data: cli.File?,      // the folder that holds the desk's records (data by default)
 }
 
 // Nothing slows down guesses at the key, since a datagram's sender can be forged.
@@ -26,11 +28,12 @@ fn read_desk_key() -> keys.Key {
 
 fn serve(options: Options, desk_key: keys.Key) {
   _serving = serving.begin()
+  guest_socket = net.listen_udp(options.listen.host, options.listen.port)
   desk_socket = net.listen_udp(options.desk.host, options.desk.port)
   Console.line("ready")
   was_told_to_stop = tasks.cancel_when(
     () => {
-      desk.serve(desk_socket, desk_key)
+      tasks.cancel_when(() => guests.serve(guest_socket), () => desk.serve(desk_socket, desk_key))
       tasks.is_canceled()
     },
     () => { _ = Signal.wait_for_term() },

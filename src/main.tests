@@ -9,10 +9,12 @@ import server/scenarios {
 with scenarios
 
 const desk_key = "the-front-desk-key"
-const desk_port: net.Port = 8090
+const guest_port: net.Port = 8090
+const desk_port: net.Port = 8091
 
 fn with_broker(scenario: fn()) {
-  scenarios.run(main, settings: ["DESK_KEY={desk_key}", "--desk", "127.0.0.1:8090"], () => {
+  addresses = ["--listen", "127.0.0.1:8090", "--desk", "127.0.0.1:8091"]
+  scenarios.run(main, settings: ["DESK_KEY={desk_key}"] + addresses, () => {
     udp_connect_to("desk", desk_port)
     scenario()
   })
@@ -166,11 +168,49 @@ test "an installed device gets a key" {
   })
 }
 
+// ## Devices
+
+const install_tv = `"type":"install","device":"tv","room":"101"`
+
+const announce_tv = `"type":"announce","name":"TV","lifetime":60,`
+  + `"services":[{"service":"cast","address":"10.0.0.5:8009"}]`
+
+test "only an installed device can announce, and only with a higher number" {
+  with_broker(() => {
+    stay_key = field(command(1, arrive_ann), "key")
+    key = field(command(2, install_tv), "key")
+    udp_connect_to("tv", guest_port)
+    for wrong in ["", stay_key, desk_key] {
+      expect outcome(send("tv", request(wrong, 1, announce_tv))) == "bad_key"
+    }
+
+    expect send("tv", request(key, 7, announce_tv)) == `{"type":"ok","number":7}`
+    expect send("tv", request(key, 1, announce_tv))
+      == `{"type":"refused","number":1,"reason":"stale","last":7}`
+
+    expect outcome(command(3, `"type":"remove","device":"tv"`)) == "ok"
+    expect outcome(send("tv", request(key, 8, announce_tv))) == "bad_key"
+  })
+}
+
+test "the guests' port takes no commands, and explains mistakes only to those with a key" {
+  with_broker(() => {
+    key = field(command(1, install_tv), "key")
+    udp_connect_to("tv", guest_port)
+    expect outcome(send("tv", request(desk_key, 2, arrive_ann))) == "bad_key"
+
+    reply = send("tv", request(key, 1, announce_tv.replace(":8009", "")))
+    expect outcome(reply) == "malformed" and field(reply, "detail").contains("address")
+    expect send("tv", reply) == ""
+    expect send("tv", "hello") == ""
+  })
+}
+
 // ## Starting and stopping
 
 test "the broker won't start with a desk key that could be guessed" {
   scenarios.run(main, autostart: false, settings: ["DESK_KEY=short"], () => {
-    expect run_command("--desk 127.0.0.1:8090").exit_code == 2
+    expect run_command("--listen 127.0.0.1:8090 --desk 127.0.0.1:8091").exit_code == 2
   })
 }
 

@@ -19,6 +19,7 @@ pub type Refusal =
   | not_held     // The stay doesn't have that room or booking.
   | past         // The booking would be over already.
   | full         // It would go over a quota.
+  | too_fast     // The sender has used up its allowance for now.
   | unavailable  // The disk or the memory failed. The command may have been saved, so repeat it.
 
 pub data Accepted { number: Number, key: Text? = none }

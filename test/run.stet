@@ -20,7 +20,8 @@ fn ask(socket: net.Socket, request: Str) -> json.Doc {
 fn main() {
   program = Env.get("PROGRAM") else panic("PROGRAM isn't set")
   port = settings.port("PORT") else panic("PORT isn't set")
-  command = exec.any_program(program, ["--desk", "127.0.0.1:{port}"])
+  command =
+    exec.any_program(program, ["--listen", "127.0.0.1:{port + 1}", "--desk", "127.0.0.1:{port}"])
   :started(server) = exec.start(command, exec.Start {
     output: :pipe,
     error: :inherit,
