@@ -3,7 +3,7 @@ import json
 import tasks
 import server/scenarios {
   checkpoint, count_writes_containing, power_loss, run_command, send_sigterm, set_disk_fault, start,
-  udp_connect_to, write_bytes,
+  udp_connect_to, wait, write_bytes,
 }
 
 with scenarios
@@ -203,6 +203,74 @@ test "the guests' port takes no commands, and explains mistakes only to those wi
     expect outcome(reply) == "malformed" and field(reply, "detail").contains("address")
     expect send("tv", reply) == ""
     expect send("tv", "hello") == ""
+  })
+}
+
+// ## Sessions
+
+const subscribe_cast = `"type":"subscribe","services":["cast"]`
+
+fn about_session(kind: Str, session: Str) -> Text {
+  json.object().put("type", kind).put("session", session).finish()
+}
+
+fn renew(phone: Str, session: Str) -> Text { outcome(send(phone, about_session("renew", session))) }
+
+// Returns a session that hasn't been confirmed.
+fn subscribe(phone: Str, key: Str) -> Text {
+  udp_connect_to(phone, guest_port)
+  reply = send(phone, request(key, 1, subscribe_cast))
+  expect outcome(reply) == "subscribed"
+  field(reply, "session")
+}
+
+test "only a current stay's key can subscribe" {
+  with_broker(() => {
+    key = field(command(1, arrive_ann), "key")
+    device_key = field(command(2, install_tv), "key")
+    _ = subscribe("phone", key)
+    expect outcome(command(3, check_out_ann)) == "ok"
+    for wrong in ["", key, device_key, desk_key] {
+      expect outcome(send("phone", request(wrong, 1, subscribe_cast))) == "bad_key"
+    }
+  })
+}
+
+test "a session has to be confirmed within 10 seconds, and then renewed within a minute" {
+  with_broker(() => {
+    key = field(command(1, arrive_ann), "key")
+    (slow, quick) = (subscribe("slow", key), subscribe("quick", key))
+    wait(9s)
+    expect renew("quick", quick) == "renewed"
+    wait(1s)
+    expect renew("slow", slow) == "ended"
+    wait(58s)
+    expect renew("quick", quick) == "renewed"
+    wait(60s)
+    expect renew("quick", quick) == "ended"
+  })
+}
+
+test "only its own phone can renew or end a session" {
+  with_broker(() => {
+    session = subscribe("phone", field(command(1, arrive_ann), "key"))
+    udp_connect_to("stranger", guest_port)
+    expect renew("stranger", session) == "ended"
+    _ = send("stranger", about_session("unsubscribe", session))
+    expect renew("phone", session) == "renewed"
+
+    expect send("phone", about_session("unsubscribe", session)) == about_session("ended", session)
+    expect renew("phone", session) == "ended"
+  })
+}
+
+test "a session replaces the older ones at its address, once it's confirmed" {
+  with_broker(() => {
+    key = field(command(1, arrive_ann), "key")
+    (first, second) = (subscribe("phone", key), subscribe("phone", key))
+    expect renew("phone", first) == "renewed"
+    expect renew("phone", second) == "renewed"
+    expect renew("phone", first) == "ended"
   })
 }
 

@@ -1,6 +1,7 @@
 // What every request and reply has in common. Each is one JSON object in one datagram.
 import json { Json }
 import net
+import ./sessions { SessionId }
 
 pub const max_request_size = 16 << 10
 
@@ -24,7 +25,15 @@ pub type Refusal =
 
 pub data Accepted { number: Number, key: Text? = none }
 pub data Refused { number: Number, reason: Refusal, last: Number? = none, detail: Text? = none }
-pub type Reply = ok(Accepted) | refused(Refused)
+pub data Subscribed { number: Number, session: SessionId }
+pub data OfSession { session: SessionId }
+
+pub type Reply =
+  | ok(Accepted)
+  | refused(Refused)
+  | subscribed(Subscribed)
+  | renewed(OfSession)
+  | ended(OfSession)
 
 pub Reply is Json { tag = :member("type") }
 

@@ -1,0 +1,104 @@
+// The phones that have subscribed, and which of them may have news.
+import net
+import rate_limit { Bucket, BucketLimit }
+import ./directory { ServiceType }
+import ./feed { Feed }
+import ./hotel { Pass }
+import ./ids { StayId }
+import ./wire { Refusal }
+
+// A whole meeting may share one key.
+pub const max_sessions_per_stay = 256
+const pace: BucketLimit = BucketLimit { n: 10, per: 1s, burst: max_sessions_per_stay }
+
+const time_to_confirm = 10s
+pub const lease = 60s
+
+// It's random, so a phone that repeats it has shown that it receives at its address.
+pub type SessionId = Text where it.size == 32, "must be the id of a session"
+
+pub type Session {
+  pub readonly phone: net.Peer,
+  pub readonly pass: Pass,
+  pub readonly types: List<ServiceType>,
+  pub readonly is_confirmed: Bool = false,
+  expires: MonotonicTime,
+  pub feed: Feed,
+}
+
+pub fn Session.new(
+  phone: net.Peer,
+  pass: Pass,
+  types: [ServiceType],
+  take feed: Feed,
+  now: MonotonicTime,
+) -> Session {
+  Session { phone, pass, types, feed, expires: now + time_to_confirm }
+}
+
+type Party { sessions: Set<SessionId> = Set(), allowance: Bucket }
+
+pub type Sessions {
+  by_id: Map<SessionId, Session> = Map(),
+  by_stay: Map<StayId, Party> = Map(),
+  by_phone: Map<net.Peer, List<SessionId>> = Map(),  // Each list has the oldest first.
+}
+
+pub fn Sessions.new() -> Sessions { Sessions {} }
+
+pub fn Sessions.add(edit self, id: SessionId, take session: Session, now: MonotonicTime) {
+  edit party =
+    @by_stay.get_or_insert(session.pass.stay, Party { allowance: Bucket.full(pace, now) })
+  if party.sessions.size >= max_sessions_per_stay { fail Refusal.full }
+  if party.allowance.try_take(pace, now) is :wait(_) { fail Refusal.too_fast }
+  party.sessions.add(id)
+  @by_phone.get_or_insert(session.phone, []).push(id)
+  @by_id[id] = session
+}
+
+// A session answers only to the address that it was given to.
+pub fn Sessions.is_open(self, id: SessionId, sender: net.Peer, now: MonotonicTime) -> Bool {
+  @by_id.get(id) is some(session) and session.phone == sender and now < session.expires
+}
+
+pub fn Sessions.at(self, id: SessionId) -> edit Session {
+  @by_id.get(id) else panic("the caller knows that the session is open")
+}
+
+// The first renewal confirms a session, which then replaces any older ones at its address. So an
+// address never gets the updates of two stays, and a forged request can't end anyone's session.
+pub fn Sessions.renew(edit self, id: SessionId, now: MonotonicTime) {
+  edit session = @at(id)
+  session.expires = now + lease
+  if session.is_confirmed { return }
+  session.is_confirmed = true
+
+  neighbors = copy @by_phone.get(session.phone) else panic("every session is listed by its phone")
+  for older in neighbors {
+    if older == id { break }
+    @remove(older)
+  }
+}
+
+pub fn Sessions.remove(edit self, id: SessionId) {
+  session = @by_id.swap_remove(id) else return
+  edit party = @by_stay.get(session.pass.stay) else panic("every session is listed by its stay")
+  party.sessions.swap_remove(id)
+
+  edit neighbors = @by_phone.get(session.phone) else panic("every session is listed by its phone")
+  neighbors.retain(other => other != id)
+  if neighbors.is_empty() { @by_phone.swap_remove(session.phone) }
+}
+
+// A session whose lease has run out ends in silence, since its address may be someone else's now.
+pub fn Sessions.expire(edit self, now: MonotonicTime) {
+  var expired = List<SessionId>()
+  for id, session in @by_id {
+    if session.expires <= now { expired.push(id) }
+  }
+
+  for id in expired { @remove(id) }
+  @by_stay.retain(
+    (_, party) => not party.sessions.is_empty() or not party.allowance.is_full(pace, now)
+  )
+}
