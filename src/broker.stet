@@ -4,20 +4,22 @@ import json { Json }
 import net
 import server/config
 import ./directory { Announcement, Directory, ServiceType }
-import ./feed { Feed }
-import ./hotel { Hotel }
+import ./feed { Feed, Update }
+import ./hotel { Device, Hotel }
 import ./ids
 import ./sessions { Session, SessionId, Sessions }
 import ./view { Now, Tag }
-import ./wire { Accepted, Number, OfSession, Reply, Subscribed }
+import ./wire { Accepted, Changes, Number, OfSession, Reply, Subscribed }
 
 type Types = List<ServiceType> where 1 <= it.size <= 32, "must have 1 to 32 types"
 type Known = List<Tag> where it.size <= 512, "must have at most 512 tags"
 data Subscription { key: Text, number: Number, services: Types, known: Known = [] }
+data Acknowledgment { session: SessionId, number: Number }
 
 type Request =
   | announce(Announcement)
   | subscribe(Subscription)
+  | ack(Acknowledgment)
   | renew(OfSession)
   | unsubscribe(OfSession)
 
@@ -38,8 +40,15 @@ pub fn Broker.respond(edit self, hotel: Hotel, datagram: wire.Datagram, now: Now
   match request {
     :announce(announcement) => @announce(hotel, announcement, now)
     :subscribe(subscription) => @subscribe(hotel, datagram.sender, subscription, now)
-    :renew(it) | :unsubscribe(it)
-      if not @sessions.is_open(it.session, datagram.sender, now.steady) => :ended(it)
+    :ack(Acknowledgment { session, .. })
+        | :renew(OfSession { session })
+        | :unsubscribe(OfSession { session })
+      if not @sessions.is_open(session, datagram.sender, now.steady) =>
+        :ended(OfSession { session })
+    :ack(it) => {
+      @sessions.acknowledge(it.session, it.number)
+      none
+    }
     :renew(it) => {
       @sessions.renew(it.session, now.steady)
       :renewed(it)
@@ -52,7 +61,10 @@ pub fn Broker.respond(edit self, hotel: Hotel, datagram: wire.Datagram, now: Now
 }
 
 // Acts on the time that has passed.
-pub fn Broker.sweep(edit self, now: Now) { @sessions.expire(now.steady) }
+pub fn Broker.sweep(edit self, hotel: Hotel, now: Now) {
+  for device in @directory.expire(now.steady) { @wake_watchers(hotel, device, now) }
+  @sessions.sweep(now)
+}
 
 // A sender's address can be forged, so a stranger gets a short reply or none.
 fn explain(hotel: Hotel, request: [u8], problem: json.Error) -> Reply? {
@@ -73,10 +85,19 @@ fn Broker.announce(edit self, hotel: Hotel, announcement: Announcement, now: Now
   }
 
   match @directory.announce(id, device, announcement, now.steady) {
-    :changed | :unchanged => :ok(Accepted { number })
+    :changed => {
+      @wake_watchers(hotel, device, now)
+      :ok(Accepted { number })
+    }
+    :unchanged => :ok(Accepted { number })
     :stale(last) => wire.stale(number, last)
     :too_fast => wire.refuse(number, :too_fast)
   }
+}
+
+fn Broker.wake_watchers(edit self, hotel: Hotel, device: Device, now: Now) {
+  if device.is_public { return @sessions.wake_all() }
+  if hotel.holder(device.room, now.date) is some(stay) { @sessions.wake_stay(stay) }
 }
 
 // ## Phones
@@ -97,4 +118,19 @@ fn Broker.subscribe(
   session = Session(phone, pass, request.services, Feed(request.known), now.steady)
   @sessions.add(id, session, now.steady) catch reason { return wire.refuse(number, reason) }
   :subscribed(Subscribed { number, session: id })
+}
+
+pub fn Broker.has_work(self) -> Bool { @sessions.has_due() }
+
+// Looks at one phone that may have news, and returns what to send it. Send that before the desk's
+// task next runs, since a command could take the room away.
+pub fn Broker.work(edit self, hotel: Hotel, now: Now) -> (net.Peer, Reply)? {
+  id = try @sessions.take_due(now.steady)
+  edit session = @sessions.at(id)
+  session.settled_from = now.date
+  session.settled_until = view.next_change(hotel, session.pass, now.date)
+
+  wanted = view.list_for(hotel, @directory, session.pass, session.types, now)
+  Update { number, goodbyes, announcements } = try session.next_update(wanted, now.steady)
+  (session.phone, :update(Changes { session: id, number, goodbyes, announcements }))
 }

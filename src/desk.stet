@@ -17,7 +17,7 @@ data Envelope is Json { key: Text, terminal: Id = "desk", number: Number }
 // Returns when it's canceled, or if the socket fails.
 pub fn serve(socket: net.Socket, desk_key: keys.Key) {
   loop {
-    match wire.receive(socket) {
+    match wire.receive(socket, forever) {
       :datagram(datagram) => if respond(datagram.bytes, desk_key) is some(reply) {
         wire.send(socket, datagram.sender, reply)
       }

@@ -10,23 +10,40 @@ import ./wire
 // This is how late a goodbye can be.
 const sweep_interval = 200ms
 
+// Each update brings an acknowledgment, so reading has to outpace sending or the socket overflows.
+const max_reads_per_update = 16
+
 // Returns when it's canceled, or if the socket fails.
 pub fn serve(socket: net.Socket) {
   var broker = Broker.new(), next_sweep = Clock.monotonic()
-  loop {
+  while tasks.yield_now() {
     now = Now.read()
     if now.steady >= next_sweep {
-      broker.sweep(now)
+      broker.sweep(database.state(), now)
       next_sweep = now.steady + sweep_interval
     }
 
-    match tasks.limit_waits(next_sweep - now.steady, () => wire.receive(socket)) {
-      :datagram(datagram) => if broker.respond(database.state(), datagram, Now.read())
-          is some(reply) {
+    if broker.work(database.state(), now) is some((phone, update)) {
+      wire.send(socket, phone, update)
+    }
+
+    limit = if broker.has_work() { 0s } else { next_sweep - Clock.monotonic() }
+    if not answer_requests(socket, edit broker, limit) { return }
+  }
+}
+
+// Waits up to `limit` for the first request. Returns false if it's time to stop.
+fn answer_requests(socket: net.Socket, edit broker: Broker, limit: Duration) -> Bool {
+  for count in 0..max_reads_per_update {
+    match wire.receive(socket, if count == 0 { limit } else { 0s }) {
+      :datagram(datagram) => {
+        reply = broker.respond(database.state(), datagram, Now.read()) else continue
         wire.send(socket, datagram.sender, reply)
       }
-      :nothing => {}
-      :stopped => return
+      :nothing => break
+      :stopped => return false
     }
   }
+
+  true
 }

@@ -5,6 +5,7 @@ import server/scenarios {
   checkpoint, count_writes_containing, power_loss, run_command, send_sigterm, set_disk_fault, start,
   udp_connect_to, wait, write_bytes,
 }
+import ./wire
 
 with scenarios
 
@@ -271,6 +272,97 @@ test "a session replaces the older ones at its address, once it's confirmed" {
     expect renew("phone", first) == "renewed"
     expect renew("phone", second) == "renewed"
     expect renew("phone", first) == "ended"
+  })
+}
+
+// ## Updates
+
+type Phone { name: Text, session: Text, devices: Map<Text, Text> = Map() }  // The keys are tags.
+
+fn Phone.new(name: Str, key: Str) -> Phone {
+  session = subscribe(name, key)
+  expect renew(name, session) == "renewed"
+  Phone { name, session }
+}
+
+// Applies an update, and describes it as in "-old-tv +new-tv".
+fn Phone.apply(edit self, update: wire.Changes) -> Text {
+  gone = update.goodbyes.map(tag => "-{@devices.get(tag) else tag}")
+  for entry in update.announcements { @devices[entry.tag] = entry.device }
+  (gone + update.announcements.map(entry => "+{entry.device}")).join(" ")
+}
+
+// Acknowledges and describes what arrives, until there's a second of silence.
+fn Phone.news(edit self, acknowledges: Bool = true) -> List<Text> {
+  var news = List<Text>(), ack = ""
+  loop {
+    datagram = send(@name, ack)
+    if datagram == "" { return news }
+    :update(update) = json.decode<wire.Reply>(datagram) else return news + [outcome(datagram)]
+    news.push(@apply(update))
+    if not acknowledges { return news }
+    ack = json.object()
+      .put("type", "ack")
+      .put("session", @session)
+      .put("number", update.number)
+      .finish()
+  }
+}
+
+// Installs a device called "TV", which announces itself for a minute. Returns its key.
+fn add_tv(number: Int, id: Str, room: Str, is_public: Bool = false) -> Text {
+  fields = `"type":"install",` + "\"device\":\"{id}\",\"room\":\"{room}\",\"public\":{is_public}"
+  key = field(command(number, fields), "key")
+  udp_connect_to(id, guest_port)
+  expect outcome(send(id, request(key, 1, announce_tv))) == "ok"
+  key
+}
+
+test "a phone hears of its own room's device, and nothing until it has confirmed" {
+  with_broker(() => {
+    key = field(command(1, arrive_ann), "key")
+    session = subscribe("phone", key)
+    _ = add_tv(2, "tv-101", "101")
+    _ = add_tv(3, "tv-102", "102")
+    expect send("phone", "") == ""
+
+    expect renew("phone", session) == "renewed"
+    expect send("phone", "")
+      == `{"type":"update","session":"`
+        + session
+        + `","number":1,"goodbyes":[],`
+        + `"announcements":[{"tag":"-UriMSj3-y94tlEn","device":"tv-101","name":"TV","service":"cast",`
+        + `"address":"10.0.0.5:8009","txt":[]}]}`
+  })
+}
+
+test "a phone gets a goodbye when a device leaves, and when its lifetime ends" {
+  with_broker(() => {
+    var phone = Phone("phone", field(command(1, arrive_ann), "key"))
+    key = add_tv(2, "tv", "101")
+    expect phone.news() == ["+tv"]
+    expect outcome(send("tv", request(key, 2, announce_tv.replace(":60", ":0")))) == "ok"
+    expect phone.news() == ["-tv"]
+
+    expect outcome(send("tv", request(key, 3, announce_tv.replace(":60", ":5")))) == "ok"
+    expect phone.news() == ["+tv"]
+    wait(2.5s)
+    expect phone.news().is_empty()
+    expect phone.news() == ["-tv"]
+  })
+}
+
+test "an update is repeated less and less often, until the session runs out" {
+  with_broker(() => {
+    _ = Phone("phone", field(command(1, arrive_ann), "key"))
+    key = add_tv(2, "tv", "101")
+    expect outcome(send("tv", request(key, 2, announce_tv.replace(":60", ":600")))) == "ok"
+    first = send("phone", "")
+    expect outcome(first) == "update"
+
+    // The delays are 0.5, 1, 2 and 4 seconds, and then 8.
+    for _ in 0..10 { expect send("phone", "", 9s) == first }
+    expect send("phone", "", 60s) == ""
   })
 }
 

@@ -2,9 +2,10 @@
 import net
 import rate_limit { Bucket, BucketLimit }
 import ./directory { ServiceType }
-import ./feed { Feed }
+import ./feed { Feed, Update }
 import ./hotel { Pass }
 import ./ids { StayId }
+import ./view { Entry, Now }
 import ./wire { Refusal }
 
 // A whole meeting may share one key.
@@ -13,6 +14,8 @@ const pace: BucketLimit = BucketLimit { n: 10, per: 1s, burst: max_sessions_per_
 
 const time_to_confirm = 10s
 pub const lease = 60s
+const first_resend_delay = 500ms
+const max_resend_delay = 8s
 
 // It's random, so a phone that repeats it has shown that it receives at its address.
 pub type SessionId = Text where it.size == 32, "must be the id of a session"
@@ -23,7 +26,13 @@ pub type Session {
   pub readonly types: List<ServiceType>,
   pub readonly is_confirmed: Bool = false,
   expires: MonotonicTime,
-  pub feed: Feed,
+  pub readonly feed: Feed,
+  is_due: Bool = false,
+  resend_at: MonotonicTime = MonotonicTime.distant_future(),
+  resend_delay: Duration = first_resend_delay,
+  // The dates between which no booking changes the phone's list.
+  pub settled_from: Moment? = none,
+  pub settled_until: Moment? = none,
 }
 
 pub fn Session.new(
@@ -36,12 +45,33 @@ pub fn Session.new(
   Session { phone, pass, types, feed, expires: now + time_to_confirm }
 }
 
+// Returns the update to send now, and sets the time to send another if this one isn't acknowledged.
+pub fn Session.next_update(edit self, wanted: [Entry], now: MonotonicTime) -> Update? {
+  previous = @feed.last_number
+  update = try @feed.next(wanted)
+  @resend_delay = if update.number == previous {
+    min(@resend_delay * 2, max_resend_delay)
+  } else {
+    first_resend_delay
+  }
+
+  @resend_at = now + @resend_delay
+  update
+}
+
+fn Session.has_timer_due(self, now: Now) -> Bool {
+  (@feed.unacknowledged is not none and now.steady >= @resend_at)
+    or (@settled_from is some(from) and now.date < from)
+    or (@settled_until is some(until) and now.date >= until)
+}
+
 type Party { sessions: Set<SessionId> = Set(), allowance: Bucket }
 
 pub type Sessions {
   by_id: Map<SessionId, Session> = Map(),
   by_stay: Map<StayId, Party> = Map(),
   by_phone: Map<net.Peer, List<SessionId>> = Map(),  // Each list has the oldest first.
+  due: Deque<SessionId> = Deque(),
 }
 
 pub fn Sessions.new() -> Sessions { Sessions {} }
@@ -78,6 +108,12 @@ pub fn Sessions.renew(edit self, id: SessionId, now: MonotonicTime) {
     if older == id { break }
     @remove(older)
   }
+
+  @wake(id)
+}
+
+pub fn Sessions.acknowledge(edit self, id: SessionId, number: Int) {
+  if @at(id).feed.acknowledge(number) { @wake(id) }
 }
 
 pub fn Sessions.remove(edit self, id: SessionId) {
@@ -91,14 +127,51 @@ pub fn Sessions.remove(edit self, id: SessionId) {
 }
 
 // A session whose lease has run out ends in silence, since its address may be someone else's now.
-pub fn Sessions.expire(edit self, now: MonotonicTime) {
-  var expired = List<SessionId>()
+pub fn Sessions.sweep(edit self, now: Now) {
+  var expired = List<SessionId>(), due = List<SessionId>()
   for id, session in @by_id {
-    if session.expires <= now { expired.push(id) }
+    if session.expires <= now.steady {
+      expired.push(id)
+    } else if session.has_timer_due(now) {
+      due.push(id)
+    }
   }
 
   for id in expired { @remove(id) }
+  for id in due { @wake(id) }
   @by_stay.retain(
-    (_, party) => not party.sessions.is_empty() or not party.allowance.is_full(pace, now)
+    (_, party) => not party.sessions.is_empty() or not party.allowance.is_full(pace, now.steady)
   )
+}
+
+// ## Who may have news
+// A session waits in line at most once, however many changes there are before its turn.
+
+fn Sessions.wake(edit self, id: SessionId) {
+  edit session = @at(id)
+  if session.is_due or not session.is_confirmed { return }
+  session.is_due = true
+  @due.push_back(id)
+}
+
+pub fn Sessions.wake_stay(edit self, stay: StayId) {
+  party = @by_stay.get(stay) else return
+  for id in party.sessions.keys() { @wake(id) }
+}
+
+pub fn Sessions.wake_all(edit self) {
+  for id in @by_id.keys() { @wake(id) }
+}
+
+pub fn Sessions.has_due(self) -> Bool { not @due.is_empty() }
+
+// Returns the open, confirmed session that has waited longest.
+pub fn Sessions.take_due(edit self, now: MonotonicTime) -> SessionId? {
+  while @due.pop_front() is some(id) {
+    edit session = @by_id.get(id) else continue  // It ended while it waited.
+    session.is_due = false
+    if now < session.expires { return id }
+  }
+
+  none
 }

@@ -1,7 +1,9 @@
 // What every request and reply has in common. Each is one JSON object in one datagram.
 import json { Json }
 import net
+import tasks
 import ./sessions { SessionId }
+import ./view { Entry, Tag }
 
 pub const max_request_size = 16 << 10
 
@@ -28,11 +30,19 @@ pub data Refused { number: Number, reason: Refusal, last: Number? = none, detail
 pub data Subscribed { number: Number, session: SessionId }
 pub data OfSession { session: SessionId }
 
+pub data Changes {
+  session: SessionId,
+  number: Int,
+  goodbyes: List<Tag>,
+  announcements: List<Entry>,
+}
+
 pub type Reply =
   | ok(Accepted)
   | refused(Refused)
   | subscribed(Subscribed)
   | renewed(OfSession)
+  | update(Changes)
   | ended(OfSession)
 
 pub Reply is Json { tag = :member("type") }
@@ -52,12 +62,21 @@ pub data Datagram { sender: net.Peer, bytes: List<u8> }
 
 pub type Arrival = datagram(Datagram) | nothing | stopped
 
-pub fn receive(socket: net.Socket) -> Arrival {
+// With a limit of 0s, this takes only a datagram that has already arrived.
+pub fn receive(socket: net.Socket, limit: Duration) -> Arrival {
   var bytes = List<u8>()
-  match Udp.receive(socket, edit bytes, max_request_size) {
+  if limit <= 0s {
+    return match Udp.receive_now(socket, edit bytes, max_request_size) {
+      :ok(_, sender) => :datagram(Datagram { sender, bytes })
+      :empty | :refused => :nothing
+      :closed => :stopped
+    }
+  }
+
+  match tasks.limit_waits(limit, () => Udp.receive(socket, edit bytes, max_request_size)) {
     :ok(_, sender) => :datagram(Datagram { sender, bytes })
-    :refused | :timed_out => :nothing
-    :closed | :canceled | :malformed => :stopped
+    :refused | :timed_out | :canceled => if tasks.is_canceled() { :stopped } else { :nothing }
+    :closed | :malformed => :stopped
   }
 }
 
