@@ -6,7 +6,8 @@ import server/config
 import ./directory { Announcement, Directory, ServiceType }
 import ./feed { Feed, Update }
 import ./hotel { Device, Hotel }
-import ./ids
+import ./ids { DeviceId }
+import ./notices { Subject }
 import ./sessions { Session, SessionId, Sessions }
 import ./view { Now, Tag }
 import ./wire { Accepted, Changes, Number, OfSession, Reply, Subscribed }
@@ -50,13 +51,26 @@ pub fn Broker.respond(edit self, hotel: Hotel, datagram: wire.Datagram, now: Now
       none
     }
     :renew(it) => {
-      @sessions.renew(it.session, now.steady)
+      // After a checkout, a session has only the rest of its lease for its goodbyes.
+      session = @sessions.at(it.session)
+      if hotel.honors(session.pass) or not session.is_confirmed {
+        @sessions.renew(it.session, now.steady)
+      }
+
       :renewed(it)
     }
     :unsubscribe(it) => {
       @sessions.remove(it.session)
       :ended(it)
     }
+  }
+}
+
+// Acts on what the desk may have changed.
+pub fn Broker.notice(edit self, hotel: Hotel, subject: Subject, now: Now) {
+  match subject {
+    :stay(stay) => @sessions.wake_stay(stay)
+    :device(id) => @drop_if_removed(hotel, id, now)
   }
 }
 
@@ -84,6 +98,7 @@ fn Broker.announce(edit self, hotel: Hotel, announcement: Announcement, now: Now
     return wire.refuse(number, :unavailable)
   }
 
+  @drop_if_removed(hotel, id, now)  // It may have been installed again since the last notice.
   match @directory.announce(id, device, announcement, now.steady) {
     :changed => {
       @wake_watchers(hotel, device, now)
@@ -93,6 +108,11 @@ fn Broker.announce(edit self, hotel: Hotel, announcement: Announcement, now: Now
     :stale(last) => wire.stale(number, last)
     :too_fast => wire.refuse(number, :too_fast)
   }
+}
+
+fn Broker.drop_if_removed(edit self, hotel: Hotel, id: DeviceId, now: Now) {
+  removed = @directory.drop_unless(id, hotel.devices.get(id)) else return
+  @wake_watchers(hotel, removed, now)
 }
 
 fn Broker.wake_watchers(edit self, hotel: Hotel, device: Device, now: Now) {
@@ -131,6 +151,14 @@ pub fn Broker.work(edit self, hotel: Hotel, now: Now) -> (net.Peer, Reply)? {
   session.settled_until = view.next_change(hotel, session.pass, now.date)
 
   wanted = view.list_for(hotel, @directory, session.pass, session.types, now)
-  Update { number, goodbyes, announcements } = try session.next_update(wanted, now.steady)
-  (session.phone, :update(Changes { session: id, number, goodbyes, announcements }))
+  phone = session.phone
+  if session.next_update(wanted, now.steady) is some(Update { number, goodbyes, announcements }) {
+    return (phone, :update(Changes { session: id, number, goodbyes, announcements }))
+  }
+
+  if hotel.honors(session.pass) { return none }
+
+  // The stay is over, and the phone has acknowledged all of its goodbyes.
+  @sessions.remove(id)
+  (phone, :ended(OfSession { session: id }))
 }

@@ -3,6 +3,7 @@ import json { Json }
 import ./calendar { Period }
 import ./hotel { Device, Hotel }
 import ./ids { DeviceId, KeyHash, RoomId, StayId }
+import ./notices { Subject }
 
 pub data OfStay { stay: StayId }
 pub data OfRoom { stay: StayId, room: RoomId }
@@ -28,6 +29,18 @@ pub type Command =
 pub Command is Json { tag = :member("type") }
 
 pub fn Command.gives_key(self) -> Bool { self is :arrive(_) | :install(_) }
+
+// No command changes what more than one stay has, or more than one device.
+pub fn Command.subject(self) -> Subject {
+  match self {
+    :arrive(it) | :move(it) | :join(it) | :split(it) => :stay(it.stay)
+    :book(it) => :stay(it.stay)
+    :cancel(it) => :stay(it.stay)
+    :checkout(it) => :stay(it.stay)
+    :install(it) => :device(it.device)
+    :remove(it) => :device(it.device)
+  }
+}
 
 // `new_key` is for a command that gives one out.
 pub fn Command.apply(self, edit hotel: Hotel, new_key: KeyHash, now: Moment) {

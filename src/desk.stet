@@ -9,6 +9,7 @@ import server/rules
 import ./commands { Command }
 import ./hotel { database, Receipt }
 import ./ids { Id }
+import ./notices { Notices }
 import ./wire { Accepted, Number, Refusal, Reply }
 
 // The fields that every command has. Each terminal numbers its own commands.
@@ -35,11 +36,18 @@ fn respond(request: [u8], desk_key: keys.Key) -> Reply? {
   if matched is none { return wire.refuse(number, :bad_key) }
 
   command = json.decode<Command>(request) catch e { return wire.malformed(number, e) }
-  receipt = run_once(envelope, command) catch e {
+  reply = run(envelope, command) catch e {
     Log.line("can't save a command: {e}")
-    return wire.refuse(number, :unavailable)
+    wire.refuse(number, :unavailable)
   }
 
+  Notices.post(command.subject())  // Even a command that failed may have been saved.
+  reply
+}
+
+fn run(envelope: Envelope, command: Command) -> Reply {
+  number = envelope.number
+  receipt = run_once(envelope, command)
   is_same_command = sha256.constant_time_eq(receipt.fingerprint, fingerprint(envelope, command))
   if receipt.number != number or not is_same_command { return wire.stale(number, receipt.number) }
 

@@ -4,6 +4,7 @@ import net
 import tasks
 import ./broker { Broker }
 import ./hotel { database }
+import ./notices { Notices }
 import ./view { Now }
 import ./wire
 
@@ -18,6 +19,7 @@ pub fn serve(socket: net.Socket) {
   var broker = Broker.new(), next_sweep = Clock.monotonic()
   while tasks.yield_now() {
     now = Now.read()
+    for subject in Notices.take_all() { broker.notice(database.state(), subject, now) }
     if now.steady >= next_sweep {
       broker.sweep(database.state(), now)
       next_sweep = now.steady + sweep_interval

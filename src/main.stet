@@ -12,6 +12,7 @@ import server/saved_state
 import ./desk
 import ./guests
 import ./hotel { database }
+import ./notices { Board, Notices }
 
 data Options is cli.Cli {
   listen: net.Address,  // where phones and devices reach the broker
@@ -48,7 +49,7 @@ fn main() {
   options = cli.read<Options>("broker")
   desk_key = read_desk_key()
   data: Path = options.data?.path() else "data"
-  with saved_state.Store = database.open_in(data) {
+  with saved_state.Store = database.open_in(data), Notices = Board.new() {
     database.upkeep().run(() => serve(options, desk_key))
   }
 }

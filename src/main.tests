@@ -2,8 +2,8 @@
 import json
 import tasks
 import server/scenarios {
-  checkpoint, count_writes_containing, power_loss, run_command, send_sigterm, set_disk_fault, start,
-  udp_connect_to, wait, write_bytes,
+  checkpoint, count_writes_containing, move_clock, power_loss, run_command, send_sigterm,
+  set_disk_fault, start, udp_connect_to, wait, write_bytes,
 }
 import ./wire
 
@@ -363,6 +363,110 @@ test "an update is repeated less and less often, until the session runs out" {
     // The delays are 0.5, 1, 2 and 4 seconds, and then 8.
     for _ in 0..10 { expect send("phone", "", 9s) == first }
     expect send("phone", "", 60s) == ""
+  })
+}
+
+// ## Following a stay
+
+// Ann is in 101, and Bo is in 201. Those rooms have televisions, and so do 102 and "oak". The
+// desk's next number is 7.
+fn with_guests(scenario: fn(edit Phone, edit Phone)) {
+  with_broker(() => {
+    for at, room in ["101", "102", "201", "oak"] { _ = add_tv(at + 1, "tv-{room}", room) }
+    var ann = Phone("ann", field(command(5, arrive_ann), "key"))
+    expect ann.news() == ["+tv-101"]
+    var bo = Phone("bo", field(command(6, `"type":"arrive","stay":"bo","room":"201"`), "key"))
+    expect bo.news() == ["+tv-201"]
+    scenario(edit ann, edit bo)
+  })
+}
+
+test "a move sends the old room's goodbyes before the new room's announcements" {
+  with_guests((ann, bo) => {
+    expect outcome(command(7, `"type":"move","stay":"ann","room":"102"`)) == "ok"
+    expect ann.news() == ["-tv-101 +tv-102"]
+    expect bo.news().is_empty()
+  })
+}
+
+test "an announcement that wasn't acknowledged isn't sent again once the room is gone" {
+  with_guests((ann, _) => {
+    expect outcome(command(7, `"type":"move","stay":"ann","room":"102"`)) == "ok"
+    expect ann.news(acknowledges: false) == ["-tv-101 +tv-102"]
+    expect outcome(command(8, `"type":"split","stay":"ann","room":"102"`)) == "ok"
+    expect ann.news() == ["-tv-101 -tv-102"]
+  })
+}
+
+test "joining a suite renames the television whose name now clashes" {
+  with_guests((ann, _) => {
+    expect outcome(command(7, `"type":"join","stay":"ann","room":"102"`)) == "ok"
+    expect ann.news() == ["-tv-101 +tv-101 +tv-102"]
+  })
+}
+
+test "a checkout sends goodbyes, and then ends the session" {
+  with_guests((ann, bo) => {
+    _ = add_tv(7, "bar", "lobby", is_public: true)
+    expect ann.news() == ["-tv-101 +tv-101 +bar"]
+    expect bo.news().has("-tv-201 +tv-201 +bar")
+    expect outcome(command(8, check_out_ann)) == "ok"
+    expect ann.news() == ["-bar -tv-101", "ended"]
+  })
+}
+
+test "a device that the desk removes gets a goodbye" {
+  with_guests((ann, _) => {
+    expect outcome(command(7, `"type":"remove","device":"tv-101"`)) == "ok"
+    expect ann.news() == ["-tv-101"]
+  })
+}
+
+test "a booking's devices come and go with the date, even if the clock is set" {
+  with_guests((ann, bo) => {
+    times = `"start":"2027-03-01T10:00:00Z","end":"2027-03-01T11:00:00Z"`
+    expect outcome(command(7, `"type":"book","stay":"ann","room":"oak",` + times)) == "ok"
+    expect ann.news().is_empty()
+    for (step, has_room) in [(1h, true), (-1h, false), (1h, true), (1h, false)] {
+      move_clock(step)
+      expect ann.news().map(it => it.contains("+tv-oak")) == [has_room]
+    }
+
+    expect bo.news().is_empty()
+  })
+}
+
+test "after a restart, a phone lists what it knows and hears only what has changed" {
+  with_broker(() => {
+    key = field(command(1, arrive_ann), "key")
+    var phone = Phone("phone", key)
+    device_key = add_tv(2, "tv", "101")
+    expect phone.news() == ["+tv"]
+
+    power_loss()
+    start([])
+    expect renew("phone", phone.session) == "ended"
+    expect outcome(send("tv", request(device_key, 2, announce_tv))) == "ok"
+    known = json.encode(phone.devices.keys() + ["some-other-tag-0"])
+    phone.session =
+      field(send("phone", request(key, 2, subscribe_cast + `,"known":` + known)), "session")
+    expect renew("phone", phone.session) == "renewed"
+    expect phone.news() == ["-some-other-tag-0"]
+  })
+}
+
+test "a command that's slow to save doesn't hold up a goodbye" {
+  with_broker(() => {
+    var phone = Phone("phone", field(command(1, arrive_ann), "key"))
+    key = add_tv(2, "tv", "101")
+    expect phone.news() == ["+tv"]
+
+    set_disk_fault(:slow(20s))
+    expect command(3, `"type":"arrive","stay":"bo","room":"201"`) == ""
+    expect outcome(send("tv", request(key, 2, announce_tv.replace(":60", ":0")))) == "ok"
+    expect phone.news() == ["-tv"]
+    set_disk_fault(:ok)
+    expect outcome(send("desk", "", 60s)) == "ok"
   })
 }
 
