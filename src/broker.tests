@@ -1,0 +1,351 @@
+// Runs the desk's commands and the Broker against a plain model of the hotel, with several phones
+// on a network that loses, repeats and reorders datagrams. The model calls none of the real code.
+import random
+import ./commands { Command }
+import ./view { Entry }
+
+const stays: List<Text> = ["ann", "bo", "cy"]
+const rooms: List<Text> = ["101", "102", "103", "oak"]
+const devices: List<Text> = ["a", "b", "c", "d", "e", "f"]
+const device_names: List<Text> = ["TV", "tv", "TV (101)", "Radio"]
+const service_sets: List<List<Text>> = [["cast"], ["audio"], ["cast", "audio"]]
+
+// ## The model
+// Its times are in seconds from the start of the test.
+
+data ModelHold { stay: Text, room: Text, start: Int = 0, end: Int = never_ends }
+
+data ModelDevice {
+  key: Text,
+  room: Text,
+  is_public: Bool,
+  types: List<Text> = [],
+  expires: Int = 0,
+}
+
+const never_ends = 1 << 40
+
+type Model {
+  time: Int = 0,
+  keys: Map<Text, Text> = Map(),  // by stay
+  holds: List<ModelHold> = [],
+  devices: Map<Text, ModelDevice> = Map(),
+}
+
+fn Model.take_room(edit self, hold: ModelHold) -> Bool {
+  is_taken = @holds.any(other => {
+    other.room == hold.room
+      and other.end > @time
+      and max(other.start, hold.start) < min(other.end, hold.end)
+  })
+
+  if is_taken or not @keys.has(hold.stay) { return false }
+  @holds.push(hold)
+  true
+}
+
+fn Model.drop_holds(edit self, matches: fn(ModelHold) -> Bool) -> Bool {
+  had_any = @holds.any(hold => matches(hold))
+  @holds.retain(hold => not matches(hold))
+  had_any
+}
+
+// Returns each device and type that a phone with this key should have.
+fn Model.list_for(self, key: Str, types: [Text]) -> Set<(Text, Text)> {
+  var list = Set<(Text, Text)>()
+  for stay, stay_key in @keys {
+    for id, device in @devices {
+      has_room =
+        @holds.any(it => it.stay == stay and it.room == device.room and it.start <= @time < it.end)
+      if stay_key == key and (has_room or device.is_public) and @time < device.expires {
+        for kind in device.types.filter(it => types.has(it)) { list.add((id, kind)) }
+      }
+    }
+  }
+
+  list
+}
+
+// ## A phone, as README.md describes it
+
+type Phone {
+  key: Text = "",
+  types: List<Text> = ["cast"],
+  request_number: Int = 0,
+  session: Text? = none,
+  update_number: Int = 0,
+  list: List<Entry> = [],
+}
+
+fn about(kind: Str, session: Str, number: Int = 1) -> Text {
+  json.object().put("type", kind).put("session", session).put("number", number).finish()
+}
+
+fn Phone.subscribe(edit self) -> Text {
+  @session = none
+  @request_number += 1
+  json.object()
+    .put("type", "subscribe")
+    .put("key", @key)
+    .put("number", @request_number)
+    .put("services", @types)
+    .put("known", @list.map(it => it.tag))
+    .finish()
+}
+
+fn Phone.keep_alive(edit self) -> Text {
+  if @session is some(session) { about("renew", session) } else { @subscribe() }
+}
+
+// Returns the phone's answer.
+fn Phone.receive(edit self, reply: Reply) -> Text? {
+  match reply {
+    :subscribed(it) if it.number == @request_number and @session is none => {
+      @session = it.session
+      @update_number = 0
+      about("renew", it.session)
+    }
+    :update(update) if update.session == @session and update.number >= @update_number => {
+      if update.number > @update_number { @apply(update) }
+      about("ack", update.session, update.number)
+    }
+    :ended(it) if it.session == @session => @subscribe()
+    :refused(it) if it.number == @request_number and it.reason is :bad_key and @session is none => {
+      @list.clear()
+      none
+    }
+    else => none
+  }
+}
+
+fn Phone.apply(edit self, update: Changes) {
+  @update_number = update.number
+  @list.retain(it => not update.goodbyes.has(it.tag))
+  for added in update.announcements {
+    @list.push_unique(added)
+    expect @list.all(
+      it => it.device == added.device or not it.name.equals_no_case_ascii(added.name)
+    )
+  }
+}
+
+fn pairs(entries: [Entry]) -> Set<(Text, Text)> {
+  Set.of(entries.map(it => (it.device, it.service)))
+}
+
+// ## The network
+
+// `allowed` is what the phone could have when the datagram was sent.
+type Packet =
+  | to_broker(phone: Size, Text)
+  | to_phone(phone: Size, Reply, allowed: Set<(Text, Text)>)
+
+type World {
+  rng: random.Rng,
+  start: Now,
+  hotel: Hotel = Hotel.new(),
+  broker: Broker = Broker.new(),
+  model: Model = Model {},
+  phones: List<Phone> = List.filled(4, Phone {}),
+  packets: List<Packet> = [],
+  key_of_session: Map<Text, (Text, List<Text>)> = Map(),  // and the types that it asked for
+  count: Int = 0,
+}
+
+fn World.now(self) -> Now {
+  Now { date: @date_at(@model.time), steady: @start.steady + 1s * @model.time }
+}
+
+fn World.date_at(self, time: Int) -> Moment { @start.date + 1s * time }
+
+fn World.pick<T: Copy + Owned>(edit self, choices: [T]) -> T { choices[@rng.below(choices.size)] }
+
+fn address_of(phone: Size) -> net.Peer { net.fake_sender([10, 0, 0, 1], u16(1000 + phone)) }
+
+fn World.ask(edit self, sender: Size, request: Str) -> Reply? {
+  @broker.respond(
+    @hotel,
+    wire.Datagram { sender: address_of(sender), bytes: request.bytes },
+    @now(),
+  )
+}
+
+fn World.deliver(edit self, packet: Packet) {
+  match packet {
+    :to_broker(phone, request) => {
+      reply = @ask(phone, request) else return
+      if reply is :subscribed(it) and json.decode<Request>(request) is :subscribe(asked) {
+        @key_of_session[it.session] = (asked.key, asked.services)
+      }
+
+      @packets.push(:to_phone(phone, reply, Set()))
+    }
+    :to_phone(phone, reply, allowed) => {
+      answer = @phones[phone].receive(reply) else return
+      @packets.push(:to_broker(phone, answer))
+
+      // By the time that anything is announced, all of the goodbyes have come.
+      if reply is :update(update) and not update.announcements.is_empty() {
+        expect allowed.has_all(pairs(@phones[phone].list))
+      }
+    }
+  }
+}
+
+fn World.run_broker(edit self) {
+  while @broker.has_work() {
+    (address, reply) = @broker.work(@hotel, @now()) else continue
+    phone =
+      List.filled_by(@phones.size, i => address_of(i)).find(address) else panic("it's a phone's")
+    var allowed = Set<(Text, Text)>()
+    if reply is :update(update) {
+      (key, types) = @key_of_session.get(update.session) else panic("it was subscribed")
+      allowed = @model.list_for(key, types)
+      expect allowed.has_all(pairs(update.announcements))
+      expect json.encode(reply).size <= 1400
+    }
+
+    @packets.push(:to_phone(phone, reply, allowed))
+  }
+}
+
+fn World.pass_time(edit self, seconds: Int) {
+  @model.time += seconds
+  @broker.sweep(@hotel, @now())
+}
+
+// Given a working network, and time for a repeat, every phone has just what it should.
+fn World.settle(edit self) {
+  for seconds in [0, 8] {
+    @pass_time(seconds)
+    for i in 0..@phones.size { @packets.push(:to_broker(i, @phones[i].keep_alive())) }
+    while not @packets.is_empty() {
+      @deliver(@packets.remove(0))
+      @run_broker()
+    }
+  }
+
+  for phone in @phones {
+    expected = @model.list_for(phone.key, phone.types)
+    expect pairs(phone.list) == expected and phone.list.size == expected.size
+  }
+}
+
+// ## What happens
+
+fn World.use_desk(edit self) {
+  (stay, room, device) = (@pick(stays), @pick(rooms), @pick(devices))
+  (start, is_public, key) = (@model.time + @rng.below(3) * 10, @rng.below(4) == 0, "key-{@count}")
+  end = start + 30
+  var model = copy @model
+  (kind, is_allowed) = match @rng.below(14) {
+    0 | 1 | 2 =>
+      ("arrive", model.keys.put(stay, key) is none and model.take_room(ModelHold { stay, room }))
+    3 | 4 => {
+      _ = model.drop_holds(it => it.stay == stay and it.end == never_ends)
+      ("move", model.take_room(ModelHold { stay, room }))
+    }
+    5 => ("join", model.take_room(ModelHold { stay, room }))
+    6 => ("split", model.drop_holds(it => it == ModelHold { stay, room }))
+    7 => ("book", model.take_room(ModelHold { stay, room, start, end }))
+    8 => ("cancel", model.drop_holds(it => it == ModelHold { stay, room, start, end }))
+    9 => {
+      _ = model.drop_holds(it => it.stay == stay)
+      ("checkout", model.keys.swap_remove(stay) is not none)
+    }
+    10 => ("remove", model.devices.swap_remove(device) is not none)
+    else => ("install", model.devices.put(device, ModelDevice { key, room, is_public }) is none)
+  }
+
+  command = json.decode<Command>(
+    json.object()
+      .put("type", kind)
+      .put("stay", stay)
+      .put("room", room)
+      .put("device", device)
+      .put("public", is_public)
+      .put("start", @date_at(start))
+      .put("end", @date_at(end))
+      .finish()
+  )
+  var draft = copy @hotel
+  command.apply(edit draft, ids.hash_key(key), @now().date) catch _ {
+    expect not is_allowed
+    return
+  }
+
+  expect is_allowed
+  @hotel = draft
+  @model = model
+  @broker.notice(@hotel, command.subject(), @now())
+}
+
+fn World.announce(edit self) {
+  (id, name, types) = (@pick(devices), @pick(device_names), @pick(service_sets))
+  (lifetime, padding) = (@pick([0, 10, 100, 1000]), "x".repeat(@pick([0, 700])))
+  edit device = @model.devices.get(id) else return
+  device.types = types
+  device.expires = @model.time + lifetime
+  services = types.map(service => OfferedService { service, txt: [padding] })
+  request = json.object()
+    .put("type", "announce")
+    .put("key", device.key)
+    .put("number", @count)
+    .put("name", name)
+    .put("lifetime", lifetime)
+    .put("services", services)
+    .finish()
+  expect @ask(99, request) is some(:ok(_))
+}
+
+data OfferedService is Json { service: Text, address: Text = "10.0.0.5:8009", txt: List<Text> }
+
+table Event    | weight: Int {
+  desk         | 8
+  announcement | 8
+  subscription | 3
+  renewal      | 2
+  delivery     | 20
+  repeat       | 3
+  loss         | 3
+  work         | 10
+  pause        | 2
+  calm         | 2
+}
+
+fn World.take_step(edit self, event: Event) {
+  @count += 1
+  phone = @rng.below(@phones.size)
+  match event {
+    :desk => @use_desk()
+    :announcement => @announce()
+    :subscription => {
+      @phones[phone].key = @model.keys.get(@pick(stays)) else return
+      @phones[phone].types = @pick(service_sets)
+      @packets.push(:to_broker(phone, @phones[phone].subscribe()))
+    }
+    :renewal => @packets.push(:to_broker(phone, @phones[phone].keep_alive()))
+    :delivery | :repeat | :loss => if not @packets.is_empty() {
+      at = @rng.below(@packets.size)
+      packet = if event is :repeat { copy @packets[at] } else { @packets.remove(at) }
+      if event is not :loss { @deliver(packet) }
+    }
+    :work => @run_broker()
+    :pause => @pass_time(@pick([1, 1, 10, 10, 70]))
+    :calm => @settle()
+  }
+}
+
+test "phones follow their stays as the model does, on a bad network" (seed: u32) {
+  var world = World { rng: random.new(seed), start: Now.read() }
+  events = Event.all.flat_map(event => List.filled(event.weight, event))
+  for step in 1..=600 {
+    world.take_step(world.pick(events))
+    if step == 400 {  // The broker restarts, and devices have yet to announce again.
+      world.broker = Broker.new()
+      for _, edit device in world.model.devices { device.expires = 0 }
+    }
+  }
+
+  world.settle()
+}
