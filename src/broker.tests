@@ -234,11 +234,14 @@ fn World.settle(edit self) {
 // ## What happens
 
 fn World.use_desk(edit self) {
-  (stay, room, device) = (@pick(stays), @pick(rooms), @pick(devices))
-  (start, is_public, key) = (@model.time + @rng.below(3) * 10, @rng.below(4) == 0, "key-{@count}")
+  (stay, device, choice) = (@pick(stays), @pick(devices), @rng.below(18))
+  (start, is_public, key) = (@model.time + @rng.below(4) * 20, @rng.below(4) == 0, "key-{@count}")
   end = start + 30
+
+  // Stays mostly book the one room, so that they often follow each other in it.
+  room: Text = if choice >= 12 and @rng.below(4) != 0 { "oak" } else { @pick(rooms) }
   var model = copy @model
-  (kind, is_allowed) = match @rng.below(14) {
+  (kind, is_allowed) = match choice {
     0 | 1 | 2 =>
       ("arrive", model.keys.put(stay, key) is none and model.take_room(ModelHold { stay, room }))
     3 | 4 => {
@@ -247,14 +250,14 @@ fn World.use_desk(edit self) {
     }
     5 => ("join", model.take_room(ModelHold { stay, room }))
     6 => ("split", model.drop_holds(it => it == ModelHold { stay, room }))
-    7 => ("book", model.take_room(ModelHold { stay, room, start, end }))
-    8 => ("cancel", model.drop_holds(it => it == ModelHold { stay, room, start, end }))
-    9 => {
+    7 => {
       _ = model.drop_holds(it => it.stay == stay)
       ("checkout", model.keys.swap_remove(stay) is not none)
     }
-    10 => ("remove", model.devices.swap_remove(device) is not none)
-    else => ("install", model.devices.put(device, ModelDevice { key, room, is_public }) is none)
+    8 => ("remove", model.devices.swap_remove(device) is not none)
+    9..=12 => ("install", model.devices.put(device, ModelDevice { key, room, is_public }) is none)
+    13 => ("cancel", model.drop_holds(it => it == ModelHold { stay, room, start, end }))
+    else => ("book", model.take_room(ModelHold { stay, room, start, end }))
   }
 
   command = json.decode<Command>(
