@@ -352,3 +352,62 @@ test "phones follow their stays as the model does, on a bad network" (seed: u32)
 
   world.settle()
 }
+
+// ## Limits
+
+// Ann and Bo are in rooms of their own, and each one's key is their name.
+fn two_guests() -> World {
+  var world = World { rng: random.new(0), start: Now.read() }
+  for stay in ["ann", "bo"] {
+    world.hotel.arrive(stay, ids.hash_key(stay), stay, world.start.date)
+  }
+
+  world
+}
+
+fn World.subscribe(edit self, phone: Size, key: Str) -> Reply {
+  var subscriber = Phone { key }
+  @ask(phone, subscriber.subscribe()) else panic("a subscription gets a reply")
+}
+
+fn refusal(reply: Reply) -> wire.Refusal? {
+  if reply is :refused(it) { it.reason } else { none }
+}
+
+test "one stay can't use up another's sessions, and gets its own back when they run out" {
+  var world = two_guests()
+  for phone in 0..sessions.max_sessions_per_stay {
+    expect refusal(world.subscribe(phone, "ann")) is none
+  }
+
+  expect refusal(world.subscribe(900, "ann")) == :full
+  expect refusal(world.subscribe(901, "bo")) is none
+
+  world.pass_time(10)
+  expect refusal(world.subscribe(900, "ann")) is none
+}
+
+test "ending its sessions doesn't let a stay subscribe faster" {
+  var world = two_guests()
+  for _ in 0..sessions.max_sessions_per_stay {
+    :subscribed(it) = world.subscribe(0, "ann") else panic("it's within the allowance")
+    _ = world.ask(0, about("unsubscribe", it.session))
+    world.pass_time(0)
+  }
+
+  expect refusal(world.subscribe(0, "ann")) == :too_fast
+  world.pass_time(1)
+  expect refusal(world.subscribe(0, "ann")) is none
+}
+
+test "a phone can't keep its session after a checkout by ignoring its goodbyes" {
+  var world = two_guests()
+  :subscribed(it) = world.subscribe(0, "ann") else panic("Ann has a stay")
+  renewal = about("renew", it.session)
+  expect world.ask(0, renewal) is some(:renewed(_))
+  world.hotel.check_out("ann")
+  world.pass_time(59)
+  expect world.ask(0, renewal) is some(:renewed(_))
+  world.pass_time(1)
+  expect world.ask(0, renewal) is some(:ended(_))
+}

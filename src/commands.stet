@@ -30,6 +30,11 @@ pub Command is Json { tag = :member("type") }
 
 pub fn Command.gives_key(self) -> Bool { self is :arrive(_) | :install(_) }
 
+// These have to work when the store is full, or a guest would keep what isn't theirs.
+pub fn Command.ends_access(self) -> Bool {
+  self is :move(_) | :split(_) | :cancel(_) | :checkout(_) | :remove(_)
+}
+
 // No command changes what more than one stay has, or more than one device.
 pub fn Command.subject(self) -> Subject {
   match self {

@@ -73,6 +73,7 @@ fn run_once(envelope: Envelope, command: Command) -> Receipt fails error.Error {
   }
 
   database.change(rules.no_caller(), (hotel, tx) => {
+    if command.ends_access() { tx.allow_when_full() }
     command.apply(edit hotel, new_key, tx.now)
     hotel.receipts.put(envelope.terminal, accepted)
     accepted
