@@ -150,9 +150,9 @@ pub fn Broker.work(edit self, hotel: Hotel, now: Now) -> (net.Peer, Reply)? {
   session.settled_from = now.date
   session.settled_until = view.next_change(hotel, session.pass, now.date)
 
-  wanted = view.list_for(hotel, @directory, session.pass, session.types, now)
+  session.view.refresh(hotel, @directory, session.pass, now)
   phone = session.phone
-  if session.next_update(wanted, now.steady) is some(Update { number, goodbyes, announcements }) {
+  if session.next_update(now.steady) is some(Update { number, goodbyes, announcements }) {
     return (phone, :update(Changes { session: id, number, goodbyes, announcements }))
   }
 

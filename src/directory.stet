@@ -22,7 +22,10 @@ fn is_service_type(text: Str) -> Bool {
   1 <= text.size <= 63 and text.bytes.all(c => c is 'a'..='z' | '0'..='9' | '.' | '-' | '_')
 }
 
-pub data Service is Json { service: ServiceType, address: addr.Endpoint, txt: List<Text> = [] }
+// This is most of a service, so the entries that are made for each phone share it.
+pub type Txt = Frozen<List<Text>>
+
+pub data Service is Json { service: ServiceType, address: addr.Endpoint, txt: Txt = Frozen.of([]) }
 
 pub type Services = List<Service>
   where are_services(it), "must be at most 8, of different types and at most 900 bytes each"
@@ -42,7 +45,7 @@ pub data Offer { name: Name, services: Services }
 // A listing outlasts its offer, so that a late announcement can still be told from a new one.
 pub type Listing {
   pub readonly device: Device,
-  pub readonly offer: Offer? = none,
+  pub readonly offer: Frozen<Offer>? = none,
   pub readonly expires: MonotonicTime,
   last_number: Number? = none,
   allowance: Bucket,
@@ -72,10 +75,10 @@ pub fn Directory.announce(
   is_goodbye = announcement.lifetime == 0 or announcement.services.is_empty()
   if not is_goodbye and listing.allowance.try_take(pace, now) is :wait(_) { return :too_fast }
 
-  offer: Offer? = if is_goodbye {
+  offer: Frozen<Offer>? = if is_goodbye {
     none
   } else {
-    Offer { name: announcement.name, services: announcement.services }
+    Frozen.of(Offer { name: announcement.name, services: announcement.services })
   }
 
   was_shown = listing.expires > now
@@ -87,10 +90,10 @@ pub fn Directory.announce(
 }
 
 // Returns none unless this installation of the device has an offer whose lifetime hasn't ended.
-pub fn Directory.offer(self, id: DeviceId, device: Device, now: MonotonicTime) -> read Offer? {
+pub fn Directory.offer(self, id: DeviceId, device: Device, now: MonotonicTime) -> Frozen<Offer>? {
   listing = try @listings.get(id)
   if listing.device != device or listing.expires <= now { return none }
-  try listing.offer
+  listing.offer
 }
 
 // Drops the offers whose lifetimes have ended, and returns their devices.

@@ -5,7 +5,11 @@ fn installed(key: Str) -> Device {
 }
 
 fn service(kind: ServiceType, txt: List<Text> = []) -> Service {
-  Service { service: kind, address: addr.Endpoint.read("10.0.0.5:8009") else panic("valid"), txt }
+  Service {
+    service: kind,
+    address: addr.Endpoint.read("10.0.0.5:8009") else panic("valid"),
+    txt: Frozen.of(txt),
+  }
 }
 
 fn Directory.say(

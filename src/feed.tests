@@ -3,7 +3,7 @@ import ./directory { Service }
 
 fn entry(device: Str, name: Str, padding: Size = 0) -> Entry {
   address = addr.Endpoint.read("10.0.0.5:8009") else panic("it's valid")
-  Entry(device, name, Service { service: "cast", address, txt: ["x".repeat(padding)] })
+  Entry(device, name, Service { service: "cast", address, txt: Frozen.of(["x".repeat(padding)]) })
 }
 
 test "what a phone knows isn't announced, and what it shouldn't know gets a goodbye" {

@@ -5,7 +5,7 @@ import ./directory { ServiceType }
 import ./feed { Feed, Update }
 import ./hotel { Pass }
 import ./ids { StayId }
-import ./view { Entry, Now }
+import ./view { Now, View }
 import ./wire { Refusal }
 
 // A whole meeting may share one key.
@@ -23,7 +23,7 @@ pub type SessionId = Text where it.size == 32, "must be the id of a session"
 pub type Session {
   pub readonly phone: net.Peer,
   pub readonly pass: Pass,
-  pub readonly types: List<ServiceType>,
+  pub view: View,
   pub readonly is_confirmed: Bool = false,
   expires: MonotonicTime,
   pub readonly feed: Feed,
@@ -42,13 +42,17 @@ pub fn Session.new(
   take feed: Feed,
   now: MonotonicTime,
 ) -> Session {
-  Session { phone, pass, types, feed, expires: now + time_to_confirm }
+  Session { phone, pass, view: View(types), feed, expires: now + time_to_confirm }
 }
 
 // Returns the update to send now, and sets the time to send another if this one isn't acknowledged.
-pub fn Session.next_update(edit self, wanted: [Entry], now: MonotonicTime) -> Update? {
+pub fn Session.next_update(edit self, now: MonotonicTime) -> Update? {
   previous = @feed.last_number
-  update = try @feed.next(wanted)
+  update = @feed.next(@view.entries) else {
+    @view.free_memory()
+    return none
+  }
+
   @resend_delay = if update.number == previous {
     min(@resend_delay * 2, max_resend_delay)
   } else {

@@ -3,9 +3,9 @@ import addr
 import codec
 import json { Json }
 import sha256
-import ./directory { Directory, Offer, Service, ServiceType }
+import ./directory { Directory, Offer, Service, ServiceType, Txt }
 import ./hotel { Device, Hotel, Pass }
-import ./ids { DeviceId }
+import ./ids { DeviceId, RoomId }
 import ./names { Candidate }
 
 // Bookings go by the date, and lifetimes by a clock that can't be set.
@@ -23,7 +23,7 @@ pub data Entry is Json {
   name: Text,
   service: ServiceType,
   address: addr.Endpoint,
-  txt: List<Text>,
+  txt: Txt,
 }
 
 pub fn Entry.new(device: DeviceId, name: Str, offered: Service) -> Entry {
@@ -46,34 +46,51 @@ fn devices_for(hotel: Hotel, pass: Pass, date: Moment) -> List<(DeviceId, Device
   found + hotel.devices.all_with_key(it => it.is_public, true).to_list()
 }
 
-// Names are settled among all of the stay's devices, so its phones agree on them whichever types
-// each has asked for.
-pub fn list_for(
-  hotel: Hotel,
-  directory: Directory,
-  pass: Pass,
-  types: [ServiceType],
-  now: Now,
-) -> List<Entry> {
-  devices = devices_for(hotel, pass, now.date)
-  var present = List<Present>()
-  for (id, device) in devices {
+// A device that the stay may see, and that has something to offer.
+data Sighting { id: DeviceId, room: RoomId, offer: Frozen<Offer> }
+
+fn sightings_for(hotel: Hotel, directory: Directory, pass: Pass, now: Now) -> List<Sighting> {
+  var sightings = List<Sighting>()
+  for (id, device) in devices_for(hotel, pass, now.date) {
     offer = directory.offer(id, device, now.steady) else continue
-    present.push(Present { id, room: device.room, offer })
+    sightings.push(Sighting { id, room: device.room, offer })
   }
 
-  shown_names = names.resolve(present.map(it => Candidate { name: it.offer.name, room: it.room }))
+  sightings
+}
+
+// Names are settled among all of the stay's devices, so its phones agree on them whichever types
+// each has asked for.
+fn entries_for(sightings: [Sighting], types: [ServiceType]) -> List<Entry> {
+  shown = names.resolve(sightings.map(it => Candidate { name: it.offer.name, room: it.room }))
   var entries = List<Entry>()
-  for at, device in present {
-    for offered in device.offer.services {
-      if types.has(offered.service) { entries.push(Entry(device.id, shown_names[at], offered)) }
+  for at, sighting in sightings {
+    for offered in sighting.offer.services {
+      if types.has(offered.service) { entries.push(Entry(sighting.id, shown[at], offered)) }
     }
   }
 
   entries
 }
 
-type Present { id: DeviceId, room: Str, offer: read Offer }
+// One phone's list, with what it was made from. A long list takes many datagrams, and this saves
+// naming and hashing all of it for each.
+pub type View {
+  types: List<ServiceType>,
+  sightings: List<Sighting> = [],
+  pub readonly entries: List<Entry> = [],
+}
+
+pub fn View.new(types: [ServiceType]) -> View { View { types } }
+
+// What the stay may see is read again on every call, so nothing here can be out of date.
+pub fn View.refresh(edit self, hotel: Hotel, directory: Directory, pass: Pass, now: Now) {
+  sightings = sightings_for(hotel, directory, pass, now)
+  if sightings == @sightings { return }
+  self = View { types: @types, entries: entries_for(sightings, @types), sightings }
+}
+
+pub fn View.free_memory(edit self) { self = View(@types) }
 
 // Returns the next time that one of the stay's bookings starts or ends.
 pub fn next_change(hotel: Hotel, pass: Pass, date: Moment) -> Moment? {

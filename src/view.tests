@@ -21,8 +21,14 @@ fn World.add(edit self, id: DeviceId, room: RoomId, name: Name, kind: ServiceTyp
   expect @directory.announce(id, device, announcement, @start.steady) is :changed
 }
 
+fn World.list(self, stay: StayId, hour: Int = 0) -> List<Entry> {
+  var view = View(["cast"])
+  view.refresh(@hotel, @directory, pass(stay), @at(hour))
+  view.entries
+}
+
 fn World.names_seen(self, stay: StayId, hour: Int = 0) -> List<Text> {
-  list_for(@hotel, @directory, pass(stay), ["cast"], @at(hour)).map(entry => entry.name)
+  @list(stay, hour).map(entry => entry.name)
 }
 
 fn sample_world() -> World {
@@ -37,8 +43,7 @@ fn sample_world() -> World {
 
 test "a stay sees its own devices and the public ones, until their lifetimes end" {
   world = sample_world()
-  entries = list_for(world.hotel, world.directory, pass("ann"), ["cast"], world.at(0))
-  expect entries.map(entry => entry.device) == ["tv-101", "jukebox"]
+  expect world.list("ann").map(entry => entry.device) == ["tv-101", "jukebox"]
   expect world.names_seen("ann", 23) == ["TV", "Jukebox"]
   expect world.names_seen("ann", 24).is_empty()
 }
