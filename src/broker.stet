@@ -34,6 +34,8 @@ pub type Broker { directory: Directory = Directory.new(), sessions: Sessions = S
 pub fn Broker.new() -> Broker { Broker {} }
 
 pub fn Broker.respond(edit self, hotel: Hotel, datagram: wire.Datagram, now: Now) -> Reply? {
+  claim result is not some(:update(_))  // Only `work` speaks of devices.
+
   request = json.decode<Request>(datagram.bytes) catch problem {
     return explain(hotel, datagram.bytes, problem)
   }
@@ -145,14 +147,20 @@ pub fn Broker.has_work(self) -> Bool { @sessions.has_due() }
 // Looks at one phone that may have news, and returns what to send it. Send that before the desk's
 // task next runs, since a command could take the room away.
 pub fn Broker.work(edit self, hotel: Hotel, now: Now) -> (net.Peer, Reply)? {
+  // A phone never hears about a private device outside its current stay.
+  claim if result is some((phone, :update(update))) {
+    (old @sessions).by_id.get(update.session) is some(session)
+      and session.phone == phone
+      and every entry in update.announcements {
+        view.may_hear(hotel, session.pass, entry.device, now.date)
+      }
+  }
+
   id = try @sessions.take_due(now.steady)
   edit session = @sessions.at(id)
-  session.settled_from = now.date
-  session.settled_until = view.next_change(hotel, session.pass, now.date)
-
-  session.view.refresh(hotel, @directory, session.pass, now)
   phone = session.phone
-  if session.next_update(now.steady) is some(Update { number, goodbyes, announcements }) {
+  if session.next_update(hotel, @directory, now)
+      is some(Update { number, goodbyes, announcements }) {
     return (phone, :update(Changes { session: id, number, goodbyes, announcements }))
   }
 

@@ -25,14 +25,33 @@ pub type Feed {
 
 pub fn Feed.new(known: [Tag]) -> Feed { Feed { confirmed: Set.of(known), possible: Set.of(known) } }
 
+spec fn is_wanted(tag: Tag, wanted: [Entry]) -> Bool {
+  any entry in wanted { entry.tag == tag }
+}
+
+pub spec fn is_safe(update: Update, possible: Set<Tag>, wanted: [Entry]) -> Bool {
+  (every entry in update.announcements { wanted.has(entry) })
+    and (every tag in update.goodbyes { not is_wanted(tag, wanted) })
+    // Nothing is announced while the phone may have an unwanted entry that has no goodbye.
+    and (update.announcements.is_empty()
+      or every tag in possible { is_wanted(tag, wanted) or update.goodbyes.has(tag) })
+}
+
 // Returns the update to send now, or none if the phone is known to have just the wanted entries.
 // An update keeps its number when it's repeated, so that a slow acknowledgment still counts.
 pub fn Feed.next(edit self, wanted: [Entry]) -> Update? {
+  claim if result is some(update) { is_safe(update, old @possible, wanted) }
+
+  // Whatever is announced is remembered, so that it gets its goodbye.
+  claim @possible.has_all(old @possible)
+  claim if result is some(update) {
+    every entry in update.announcements { @possible.has(entry.tag) }
+  }
+
   var update = @plan(wanted)
   if update.goodbyes.is_empty() and update.announcements.is_empty() { return none }
-  if update == @unacknowledged { return update }
 
-  @last_number += 1
+  if update != @unacknowledged { @last_number += 1 }
   update.number = @last_number
   for tag in update.goodbyes { @confirmed.swap_remove(tag) }
   for entry in update.announcements { @possible.add(entry.tag) }
@@ -42,6 +61,8 @@ pub fn Feed.next(edit self, wanted: [Entry]) -> Update? {
 
 // Goodbyes go first, and there are no announcements until the last of them fits.
 fn Feed.plan(self, wanted: [Entry]) -> Update {
+  claim is_safe(result, @possible, wanted)
+
   wanted_tags = Set.of(wanted.map(entry => entry.tag))
   var goodbyes = @possible.keys().filter(tag => not wanted_tags.has(tag))
   var announcements = List<Entry>()
@@ -64,6 +85,12 @@ fn Feed.plan(self, wanted: [Entry]) -> Update {
 // Returns false unless this is the first acknowledgment of the latest update. An earlier update's
 // says nothing about the phone's list, which a later one may have changed.
 pub fn Feed.acknowledge(edit self, number: Int) -> Bool {
+  // An entry is forgotten only once the phone has acknowledged its goodbye.
+  claim every tag in old @possible {
+    @possible.has(tag)
+      or (number == @last_number and old @unacknowledged is some(sent) and sent.goodbyes.has(tag))
+  }
+
   if number != @last_number { return false }
   update = @unacknowledged.take() else return false
   for tag in update.goodbyes { @possible.swap_remove(tag) }

@@ -1,6 +1,10 @@
 // DESK_KEY=… broker --listen HOST:PORT --desk HOST:PORT [--data DIR]
 //
 // A UDP broker that shows hotel guests only the devices that belong to their stay.
+//
+// A panic would end the whole broker, so no request may be able to overflow or go out of range.
+must only panic explicitly
+
 import cli
 import keys
 import net

@@ -1,9 +1,9 @@
 // The phones that have subscribed, and which of them may have news.
 import net
 import rate_limit { Bucket, BucketLimit }
-import ./directory { ServiceType }
+import ./directory { Directory, ServiceType }
 import ./feed { Feed, Update }
-import ./hotel { Pass }
+import ./hotel { Hotel, Pass }
 import ./ids { StayId }
 import ./view { Now, View }
 import ./wire { Refusal }
@@ -23,7 +23,7 @@ pub type SessionId = Text where it.size == 32, "must be the id of a session"
 pub type Session {
   pub readonly phone: net.Peer,
   pub readonly pass: Pass,
-  pub view: View,
+  pub readonly view: View,
   pub readonly is_confirmed: Bool = false,
   expires: MonotonicTime,
   pub readonly feed: Feed,
@@ -31,8 +31,8 @@ pub type Session {
   resend_at: MonotonicTime = MonotonicTime.distant_future(),
   resend_delay: Duration = first_resend_delay,
   // The dates between which no booking changes the phone's list.
-  pub settled_from: Moment? = none,
-  pub settled_until: Moment? = none,
+  settled_from: Moment? = none,
+  settled_until: Moment? = none,
 }
 
 pub fn Session.new(
@@ -46,7 +46,16 @@ pub fn Session.new(
 }
 
 // Returns the update to send now, and sets the time to send another if this one isn't acknowledged.
-pub fn Session.next_update(edit self, now: MonotonicTime) -> Update? {
+pub fn Session.next_update(edit self, hotel: Hotel, directory: Directory, now: Now) -> Update? {
+  claim if result is some(update) {
+    feed.is_safe(update, old @feed.possible, @view.entries)
+      and every entry in @view.entries { view.may_hear(hotel, old @pass, entry.device, now.date) }
+  }
+
+  @settled_from = now.date
+  @settled_until = view.next_change(hotel, @pass, now.date)
+  @view.refresh(hotel, directory, @pass, now)
+
   previous = @feed.last_number
   update = @feed.next(@view.entries) else {
     @view.free_memory()
@@ -59,7 +68,7 @@ pub fn Session.next_update(edit self, now: MonotonicTime) -> Update? {
     first_resend_delay
   }
 
-  @resend_at = now + @resend_delay
+  @resend_at = now.steady + @resend_delay
   update
 }
 
@@ -72,7 +81,7 @@ fn Session.has_timer_due(self, now: Now) -> Bool {
 type Party { sessions: Set<SessionId> = Set(), allowance: Bucket }
 
 pub type Sessions {
-  by_id: Map<SessionId, Session> = Map(),
+  pub readonly by_id: Map<SessionId, Session> = Map(),
   by_stay: Map<StayId, Party> = Map(),
   by_phone: Map<net.Peer, List<SessionId>> = Map(),  // Each list has the oldest first.
   due: Deque<SessionId> = Deque(),

@@ -31,14 +31,44 @@ pub fn Entry.new(device: DeviceId, name: Str, offered: Service) -> Entry {
   Entry { tag, device, name, service: offered.service, address: offered.address, txt: offered.txt }
 }
 
+// The rule of privacy: the stay is current, and the device is public or in a room that the stay
+// has.
+pub spec fn may_hear(hotel: Hotel, pass: Pass, id: DeviceId, date: Moment) -> Bool {
+  hotel.stays.row(pass.stay) is some(stay)
+    and stay.key == pass.key
+    and hotel.devices.row(id) is some(device)
+    and (device.is_public
+      or (hotel.rooms.row(device.room) is some(room) and room.is_held_by(pass.stay, date)))
+}
+
+// The harm that it's there to prevent: no two stays ever hear about the same private device at
+// once.
+pub proof fn private_device_has_one_audience(
+  hotel: Hotel,
+  mine: Pass,
+  theirs: Pass,
+  id: DeviceId,
+  date: Moment,
+) {
+  require hotel.devices.row(id) is some(device) and not device.is_public
+  require may_hear(hotel, mine, id, date), may_hear(hotel, theirs, id, date)
+  claim mine == theirs
+}
+
 // Returns the stay's private devices, and then the public ones.
 fn devices_for(hotel: Hotel, pass: Pass, date: Moment) -> List<(DeviceId, Device)> {
+  claim every it in result { may_hear(hotel, pass, it.0, date) }
+
   var found = List<(DeviceId, Device)>()
   if not hotel.honors(pass) { return found }
 
   for room in hotel.rooms_of(pass.stay) {
+    invariant every it in found { may_hear(hotel, pass, it.0, date) }
+
     if hotel.holder(room, date) != pass.stay { continue }
     for (id, device) in hotel.devices.all_with_key(it => it.room, room).to_list() {
+      invariant every it in found { may_hear(hotel, pass, it.0, date) }
+
       if not device.is_public { found.push((id, device)) }
     }
   }
@@ -50,6 +80,8 @@ fn devices_for(hotel: Hotel, pass: Pass, date: Moment) -> List<(DeviceId, Device
 data Sighting { id: DeviceId, room: RoomId, offer: Frozen<Offer> }
 
 fn sightings_for(hotel: Hotel, directory: Directory, pass: Pass, now: Now) -> List<Sighting> {
+  claim every it in result { may_hear(hotel, pass, it.id, now.date) }
+
   var sightings = List<Sighting>()
   for (id, device) in devices_for(hotel, pass, now.date) {
     offer = directory.offer(id, device, now.steady) else continue
@@ -59,13 +91,38 @@ fn sightings_for(hotel: Hotel, directory: Directory, pass: Pass, now: Now) -> Li
   sightings
 }
 
+spec fn all_come_from(entries: [Entry], sightings: [Sighting]) -> Bool {
+  every entry in entries {
+    any it in sightings { it.id == entry.device }
+  }
+}
+
+// A device has an entry for each of its services, and only those can share a name.
+pub spec fn names_differ(entries: [Entry]) -> Bool {
+  every a in entries {
+    every b in entries {
+      a.device == b.device or names.likeness(a.name) != names.likeness(b.name)
+    }
+  }
+}
+
 // Names are settled among all of the stay's devices, so its phones agree on them whichever types
 // each has asked for.
 fn entries_for(sightings: [Sighting], types: [ServiceType]) -> List<Entry> {
+  claim all_come_from(result, sightings), names_differ(result)
+
   shown = names.resolve(sightings.map(it => Candidate { name: it.offer.name, room: it.room }))
   var entries = List<Entry>()
   for at, sighting in sightings {
+    invariant every entry in entries {
+      any i in 0..at { entry.device == sightings[i].id and entry.name == shown[i] }
+    }
+
     for offered in sighting.offer.services {
+      invariant every entry in entries {
+        any i in 0..=at { entry.device == sightings[i].id and entry.name == shown[i] }
+      }
+
       if types.has(offered.service) { entries.push(Entry(sighting.id, shown[at], offered)) }
     }
   }
@@ -80,11 +137,15 @@ pub type View {
   sightings: List<Sighting> = [],
   pub readonly entries: List<Entry> = [],
 }
+  claim all_come_from(@entries, @sightings)
+  claim names_differ(@entries)
 
 pub fn View.new(types: [ServiceType]) -> View { View { types } }
 
 // What the stay may see is read again on every call, so nothing here can be out of date.
 pub fn View.refresh(edit self, hotel: Hotel, directory: Directory, pass: Pass, now: Now) {
+  claim every entry in @entries { may_hear(hotel, pass, entry.device, now.date) }
+
   sightings = sightings_for(hotel, directory, pass, now)
   if sightings == @sightings { return }
   self = View { types: @types, entries: entries_for(sightings, @types), sightings }
