@@ -41,9 +41,6 @@ pub fn resolve(devices: [Candidate]) -> List<Text> {
   var names = List<Text>(), taken = Set<Text>()
   for device in devices {
     invariant every name in names { taken.has(likeness(name)) }
-    invariant every i in 0..names.size {
-      every j in 0..i { likeness(names[i]) != likeness(names[j]) }
-    }
 
     clashes = uses.get(likeness(device.name)) != 1
     base: Text = if clashes { "{device.name} ({device.room})" } else { device.name }

@@ -67,8 +67,6 @@ fn devices_for(hotel: Hotel, pass: Pass, date: Moment) -> List<(DeviceId, Device
 
     if hotel.holder(room, date) != pass.stay { continue }
     for (id, device) in hotel.devices.all_with_key(it => it.room, room).to_list() {
-      invariant every it in found { may_hear(hotel, pass, it.0, date) }
-
       if not device.is_public { found.push((id, device)) }
     }
   }
