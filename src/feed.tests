@@ -1,5 +1,6 @@
 import addr
 import ./directory { Service }
+import ./names
 
 fn entry(device: Str, name: Str, padding: Size = 0) -> Entry {
   address = addr.Endpoint.read("10.0.0.5:8009") else panic("it's valid")
@@ -92,4 +93,19 @@ test "on any network, names stay unique and the phone catches up" (steps: List<S
 
   expect feed.next(wanted) is none
   expect phone.list.sorted_by(it => it.tag) == wanted.sorted_by(it => it.tag)
+}
+
+// An entry that didn't fit would never be sent, and would hold up those after it.
+test "the longest entry fits in an update, whichever characters its name has" {
+  for code in 0..0x3000 {
+    text = "{Char.of(u32(code)) else panic("it's below the surrogates")}"
+    if names.Name.of("a{text}") is not none { expect json.encode(text).size - 2 <= 2 * text.size }
+  }
+
+  id = "x".repeat(40)
+  bare = Service { service: "cast", address: entry("a", "A").address, txt: Frozen.of([""]) }
+  padding = directory.max_service_size - json.encode(bare).size
+  longest = entry(id, "{"\"".repeat(63)} ({id}) 9999", Size(padding))
+  var feed = Feed([])
+  expect feed.next([longest])?.announcements == [longest]
 }
