@@ -15,3 +15,21 @@ SPEC.md is a brief, so these were decided here. The owner may want them otherwis
 4. No two devices in my list have the same name.
 5. My list catches up with my stay, even if datagrams are lost, repeated or reordered. A device leaves it when my access or its lifetime ends.
 6. What the desk was told is done stays done, through a crash or a late copy of an older command.
+
+## Other rules
+- Names that clash get their rooms added, as in "TV (101)", and then a number, as in "TV (101) 2". They go back when the clash ends.
+- Names clash if they differ only in case, spacing, invisible characters or Unicode form. Letters from different scripts that look alike don't clash.
+- Names are settled among all of a stay's devices, so one may be changed for a device of a type that the phone didn't ask for.
+- A room needn't be declared. It can't be booked while a stay lives in it, nor lived in while it has a booking that hasn't ended.
+- Bookings follow the machine's date, so setting it back can reopen one. Lifetimes and sessions don't.
+- To swap two stays' rooms, split one from its room first. A stay with no room sees only public devices.
+- To move a device, remove it and install it again, which gives it a new key.
+- A goodbye is sent within about 200 ms of its cause. An unacknowledged update is repeated after 0.5 s, and then at doubling intervals of up to 8 s.
+- A datagram that's already on its way can't be recalled, so it may arrive after a move.
+- A session belongs to one address and port, where it replaces any older one. A phone whose address changes has to subscribe again.
+- After a restart, a phone gets goodbyes for the devices that haven't yet announced again.
+- A datagram gets no reply if it's too long, or has neither a `key` and a `number` nor a well-formed request about a session.
+- A stay may have 32 rooms, counting booked ones, and 256 sessions. After a burst of 256, it may subscribe 10 times a second.
+- A room may have 16 devices and 256 bookings that haven't ended. The hotel may have 64 public devices.
+- A device's name has up to 63 bytes. It may have 8 services, of different types and up to 900 bytes of JSON each. After a burst of 20, it may announce twice a second, and can always say goodbye.
+- A phone may ask for 32 types, and list 512 known tags. It has to drop any entries that it doesn't list.
