@@ -20,6 +20,8 @@ data ModelDevice {
   room: Text,
   is_public: Bool,
   types: List<Text> = [],
+  name: Text = "",
+  txt: List<Text> = [],
   expires: Int = 0,
 }
 
@@ -228,6 +230,11 @@ fn World.settle(edit self) {
   for phone in @phones {
     expected = @model.list_for(phone.key, phone.types)
     expect pairs(phone.list) == expected and phone.list.size == expected.size
+    for entry in phone.list {
+      device = @model.devices.get(entry.device) else panic("it's in the expected list")
+      expect entry.name == device.name or entry.name.starts_with("{device.name} ({device.room})")
+      expect entry.txt.value == device.txt
+    }
   }
 }
 
@@ -288,6 +295,8 @@ fn World.announce(edit self) {
   (lifetime, padding) = (@pick([0, 10, 100, 1000]), "x".repeat(@pick([0, 700])))
   edit device = @model.devices.get(id) else return
   device.types = types
+  device.name = name
+  device.txt = [padding]
   device.expires = @model.time + lifetime
   services = types.map(service => OfferedService { service, txt: [padding] })
   request = json.object()
