@@ -19,11 +19,12 @@ data ModelDevice {
   key: Text,
   room: Text,
   is_public: Bool,
-  types: List<Text> = [],
+  services: List<OfferedService> = [],
   name: Text = "",
-  txt: List<Text> = [],
   expires: Int = 0,
 }
+
+data OfferedService is Json { service: Text, address: Text, txt: List<Text> }
 
 const never_ends = 1 << 40
 
@@ -60,12 +61,22 @@ fn Model.list_for(self, key: Str, types: [Text]) -> Set<(Text, Text)> {
       has_room =
         @holds.any(it => it.stay == stay and it.room == device.room and it.start <= @time < it.end)
       if stay_key == key and (has_room or device.is_public) and @time < device.expires {
-        for kind in device.types.filter(it => types.has(it)) { list.add((id, kind)) }
+        for it in device.services {
+          if types.has(it.service) { list.add((id, it.service)) }
+        }
       }
     }
   }
 
   list
+}
+
+// Returns whether the entry says what its own device last announced.
+fn Model.is_current(self, entry: Entry) -> Bool {
+  device = @devices.get(entry.device) else return false
+  told = OfferedService { service: entry.service, address: "{entry.address}", txt: entry.txt.value }
+  device.services.has(told)
+    and (entry.name == device.name or entry.name.starts_with("{device.name} ({device.room})"))
 }
 
 // ## A phone, as README.md describes it
@@ -204,6 +215,7 @@ fn World.run_broker(edit self) {
       (key, types) = @key_of_session.get(update.session) else panic("it was subscribed")
       allowed = @model.list_for(key, types)
       expect allowed.has_all(pairs(update.announcements))
+      expect update.announcements.all(entry => @model.is_current(entry))
       expect json.encode(reply).size <= 1400
     }
 
@@ -230,11 +242,7 @@ fn World.settle(edit self) {
   for phone in @phones {
     expected = @model.list_for(phone.key, phone.types)
     expect pairs(phone.list) == expected and phone.list.size == expected.size
-    for entry in phone.list {
-      device = @model.devices.get(entry.device) else panic("it's in the expected list")
-      expect entry.name == device.name or entry.name.starts_with("{device.name} ({device.room})")
-      expect entry.txt.value == device.txt
-    }
+    expect phone.list.all(entry => @model.is_current(entry))
   }
 }
 
@@ -290,27 +298,31 @@ fn World.use_desk(edit self) {
   @broker.notice(@hotel, command.subject(), @now())
 }
 
+// No two devices or services have the same address or text. A device often changes nothing but its
+// address.
 fn World.announce(edit self) {
-  (id, name, types) = (@pick(devices), @pick(device_names), @pick(service_sets))
+  (host, name, types) = (@rng.below(devices.size), @pick(device_names), @pick(service_sets))
   (lifetime, padding) = (@pick([0, 10, 100, 1000]), "x".repeat(@pick([0, 700])))
+  (id, network, keeps_details) = (devices[host], @rng.below(3), @rng.below(3) == 0)
   edit device = @model.devices.get(id) else return
-  device.types = types
-  device.name = name
-  device.txt = [padding]
+  if device.services.is_empty() or not keeps_details {
+    device.name = name
+    device.services =
+      types.map(service => OfferedService { service, address: "", txt: [id, service, padding] })
+  }
+
+  for at, edit it in device.services { it.address = "10.0.{network}.{host}:{8000 + at}" }
   device.expires = @model.time + lifetime
-  services = types.map(service => OfferedService { service, txt: [padding] })
   request = json.object()
     .put("type", "announce")
     .put("key", device.key)
     .put("number", @count)
-    .put("name", name)
+    .put("name", device.name)
     .put("lifetime", lifetime)
-    .put("services", services)
+    .put("services", device.services)
     .finish()
   expect @ask(99, request) is some(:ok(_))
 }
-
-data OfferedService is Json { service: Text, address: Text = "10.0.0.5:8009", txt: List<Text> }
 
 table Event    | weight: Int {
   desk         | 8

@@ -5,6 +5,7 @@ import server/scenarios {
   checkpoint, count_writes_containing, move_clock, power_loss, run_command, send_sigterm,
   set_disk_fault, start, udp_connect_to, wait, write_bytes,
 }
+import ./view { Entry }
 import ./wire
 
 with scenarios
@@ -277,7 +278,14 @@ test "a session replaces the older ones at its address, once it's confirmed" {
 
 // ## Updates
 
-type Phone { name: Text, session: Text, devices: Map<Text, Text> = Map() }  // The keys are tags.
+// The keys are tags. `devices` keeps those that have left the list, since a goodbye can be
+// repeated.
+type Phone {
+  name: Text,
+  session: Text,
+  list: Map<Text, Entry> = Map(),
+  devices: Map<Text, Text> = Map(),
+}
 
 fn Phone.new(name: Str, key: Str) -> Phone {
   session = subscribe(name, key)
@@ -288,7 +296,12 @@ fn Phone.new(name: Str, key: Str) -> Phone {
 // Applies an update, and describes it as in "-old-tv +new-tv".
 fn Phone.apply(edit self, update: wire.Changes) -> Text {
   gone = update.goodbyes.map(tag => "-{@devices.get(tag) else tag}")
-  for entry in update.announcements { @devices[entry.tag] = entry.device }
+  for tag in update.goodbyes { @list.swap_remove(tag) }
+  for entry in update.announcements {
+    @list[entry.tag] = entry
+    @devices[entry.tag] = entry.device
+  }
+
   (gone + update.announcements.map(entry => "+{entry.device}")).join(" ")
 }
 
@@ -349,6 +362,26 @@ test "a phone gets a goodbye when a device leaves, and when its lifetime ends" {
     wait(2.5s)
     expect phone.news().is_empty()
     expect phone.news() == ["-tv"]
+  })
+}
+
+fn Phone.addresses(self) -> List<Text> {
+  @list.values().map(entry => "{entry.device} {entry.address}").sorted()
+}
+
+test "each entry has its own device's address, and is replaced when that changes" {
+  with_broker(() => {
+    var phone = Phone("phone", field(command(1, arrive_ann), "key"))
+    _ = add_tv(2, "tv", "101")
+    key = field(command(3, `"type":"install","device":"radio","room":"101"`), "key")
+    _ = phone.news()
+
+    for at, address in ["10.0.0.6:8009", "10.0.0.7:8009", "10.0.0.7:8010", "[fd00::7]:8010"] {
+      announcement = announce_tv.replace("TV", "Radio").replace("10.0.0.5:8009", address)
+      expect outcome(send("tv", request(key, at + 1, announcement))) == "ok"
+      expect phone.news() == [if at == 0 { "+radio" } else { "-radio +radio" }]
+      expect phone.addresses() == ["radio {address}", "tv 10.0.0.5:8009"]
+    }
   })
 }
 
@@ -447,7 +480,7 @@ test "after a restart, a phone lists what it knows and hears only what has chang
     start([])
     expect renew("phone", phone.session) == "ended"
     expect outcome(send("tv", request(device_key, 2, announce_tv))) == "ok"
-    known = json.encode(phone.devices.keys() + ["some-other-tag-0"])
+    known = json.encode(phone.list.keys() + ["some-other-tag-0"])
     phone.session =
       field(send("phone", request(key, 2, subscribe_cast + `,"known":` + known)), "session")
     expect renew("phone", phone.session) == "renewed"
