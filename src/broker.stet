@@ -147,12 +147,13 @@ pub fn Broker.has_work(self) -> Bool { @sessions.has_due() }
 // Looks at one phone that may have news, and returns what to send it. Send that before the desk's
 // task next runs, since a command could take the room away.
 pub fn Broker.work(edit self, hotel: Hotel, now: Now) -> (net.Peer, Reply)? {
-  // A phone never hears about a private device outside its current stay.
+  // A phone never hears about a private device outside its current stay, and what it does hear is
+  // that device's own address.
   claim if result is some((phone, :update(update))) {
     (old @sessions).by_id.get(update.session) is some(session)
       and session.phone == phone
       and every entry in update.announcements {
-        view.may_hear(hotel, session.pass, entry.device, now.date)
+        view.may_list(hotel, old @directory, session.pass, entry, now)
       }
   }
 

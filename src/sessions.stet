@@ -49,7 +49,7 @@ pub fn Session.new(
 pub fn Session.next_update(edit self, hotel: Hotel, directory: Directory, now: Now) -> Update? {
   claim if result is some(update) {
     feed.is_safe(update, old @feed.possible, @view.entries)
-      and every entry in @view.entries { view.may_hear(hotel, old @pass, entry.device, now.date) }
+      and every entry in @view.entries { view.may_list(hotel, directory, old @pass, entry, now) }
   }
 
   @settled_from = now.date

@@ -55,15 +55,45 @@ pub proof fn private_device_has_one_audience(
   claim mine == theirs
 }
 
+// The offer that the device installed under this id has made, unless its lifetime has ended.
+pub spec fn live_offer(hotel: Hotel, directory: Directory, id: DeviceId, now: Now) -> Offer? {
+  listing = try directory.listings.get(id)
+  if hotel.devices.row(id) != listing.device or now.steady >= listing.expires { return none }
+  (try listing.offer).value
+}
+
+pub spec fn Entry.is_from(self, offer: Offer) -> Bool {
+  any it in offer.services {
+    it.service == @service and it.address == @address and it.txt == @txt
+  }
+}
+
+// The stay may hear of the entry's device, and the entry has that device's own address and details.
+pub spec fn may_list(
+  hotel: Hotel,
+  directory: Directory,
+  pass: Pass,
+  entry: Entry,
+  now: Now,
+) -> Bool {
+  may_hear(hotel, pass, entry.device, now.date)
+    and live_offer(hotel, directory, entry.device, now) is some(offer)
+    and entry.is_from(offer)
+}
+
 // Returns the stay's private devices, and then the public ones.
 fn devices_for(hotel: Hotel, pass: Pass, date: Moment) -> List<(DeviceId, Device)> {
-  claim every it in result { may_hear(hotel, pass, it.0, date) }
+  claim every it in result {
+    may_hear(hotel, pass, it.0, date) and hotel.devices.row(it.0) == it.1
+  }
 
   var found = List<(DeviceId, Device)>()
   if not hotel.honors(pass) { return found }
 
   for room in hotel.rooms_of(pass.stay) {
-    invariant every it in found { may_hear(hotel, pass, it.0, date) }
+    invariant every it in found {
+      may_hear(hotel, pass, it.0, date) and hotel.devices.row(it.0) == it.1
+    }
 
     if hotel.holder(room, date) != pass.stay { continue }
     for (id, device) in hotel.devices.all_with_key(it => it.room, room).to_list() {
@@ -78,7 +108,10 @@ fn devices_for(hotel: Hotel, pass: Pass, date: Moment) -> List<(DeviceId, Device
 data Sighting { id: DeviceId, room: RoomId, offer: Frozen<Offer> }
 
 fn sightings_for(hotel: Hotel, directory: Directory, pass: Pass, now: Now) -> List<Sighting> {
-  claim every it in result { may_hear(hotel, pass, it.id, now.date) }
+  claim every it in result {
+    may_hear(hotel, pass, it.id, now.date)
+      and live_offer(hotel, directory, it.id, now) == it.offer.value
+  }
 
   var sightings = List<Sighting>()
   for (id, device) in devices_for(hotel, pass, now.date) {
@@ -91,7 +124,7 @@ fn sightings_for(hotel: Hotel, directory: Directory, pass: Pass, now: Now) -> Li
 
 spec fn all_come_from(entries: [Entry], sightings: [Sighting]) -> Bool {
   every entry in entries {
-    any it in sightings { it.id == entry.device }
+    any it in sightings { it.id == entry.device and entry.is_from(it.offer.value) }
   }
 }
 
@@ -104,6 +137,10 @@ pub spec fn names_differ(entries: [Entry]) -> Bool {
   }
 }
 
+spec fn Entry.shows(self, sighting: Sighting, name: Str) -> Bool {
+  @device == sighting.id and @name == name and @is_from(sighting.offer.value)
+}
+
 // Names are settled among all of the stay's devices, so its phones agree on them whichever types
 // each has asked for.
 fn entries_for(sightings: [Sighting], types: [ServiceType]) -> List<Entry> {
@@ -113,12 +150,12 @@ fn entries_for(sightings: [Sighting], types: [ServiceType]) -> List<Entry> {
   var entries = List<Entry>()
   for at, sighting in sightings {
     invariant every entry in entries {
-      any i in 0..at { entry.device == sightings[i].id and entry.name == shown[i] }
+      any i in 0..at { entry.shows(sightings[i], shown[i]) }
     }
 
     for offered in sighting.offer.services {
       invariant every entry in entries {
-        any i in 0..=at { entry.device == sightings[i].id and entry.name == shown[i] }
+        any i in 0..=at { entry.shows(sightings[i], shown[i]) }
       }
 
       if types.has(offered.service) { entries.push(Entry(sighting.id, shown[at], offered)) }
@@ -142,7 +179,7 @@ pub fn View.new(types: [ServiceType]) -> View { View { types } }
 
 // What the stay may see is read again on every call, so nothing here can be out of date.
 pub fn View.refresh(edit self, hotel: Hotel, directory: Directory, pass: Pass, now: Now) {
-  claim every entry in @entries { may_hear(hotel, pass, entry.device, now.date) }
+  claim every entry in @entries { may_list(hotel, directory, pass, entry, now) }
 
   sightings = sightings_for(hotel, directory, pass, now)
   if sightings == @sightings { return }
