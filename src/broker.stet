@@ -30,11 +30,22 @@ Request is Json { tag = :member("type") }
 data Envelope is Json { key: Text, number: Number }
 
 pub type Broker { directory: Directory = Directory.new(), sessions: Sessions = Sessions.new() }
+  // An offer only ever comes from a request.
+  claim every method except [respond, announce] {
+    every id: DeviceId { @directory.has_nothing_new(old @directory, id) }
+  }
 
 pub fn Broker.new() -> Broker { Broker {} }
 
 pub fn Broker.respond(edit self, hotel: Hotel, datagram: wire.Datagram, now: Now) -> Reply? {
   claim result is not some(:update(_))  // Only `work` speaks of devices.
+
+  // Nobody can set a device's address, or make its lifetime longer, without its key.
+  claim every id: DeviceId {
+    @directory.has_nothing_new(old @directory, id)
+      or (json.decode<Request>(datagram.bytes) returns :announce(it)
+        and @has_recorded(hotel, id, it, now))
+  }
 
   request = json.decode<Request>(datagram.bytes) catch problem {
     return explain(hotel, datagram.bytes, problem)
@@ -92,7 +103,29 @@ fn explain(hotel: Hotel, request: [u8], problem: json.Error) -> Reply? {
 
 // ## Devices
 
+spec fn Broker.has_recorded(
+  self,
+  hotel: Hotel,
+  id: DeviceId,
+  announcement: Announcement,
+  now: Now,
+) -> Bool {
+  hotel.devices.row(id) is some(device)
+    and device.key == ids.hash_key(announcement.key)
+    and @directory.listings.get(id) is some(listing)
+    and listing.device == device
+    and listing.records(announcement, now.steady)
+}
+
 fn Broker.announce(edit self, hotel: Hotel, announcement: Announcement, now: Now) -> Reply {
+  claim every id: DeviceId {
+    @directory.has_nothing_new(old @directory, id) or @has_recorded(hotel, id, announcement, now)
+  }
+
+  claim if result is :ok(_) {
+    any id, _ in @directory.listings { @has_recorded(hotel, id, announcement, now) }
+  }
+
   number = announcement.number
   (id, device) =
     hotel.device_with_key(ids.hash_key(announcement.key)) else return wire.refuse(number, :bad_key)

@@ -51,9 +51,27 @@ pub type Listing {
   allowance: Bucket,
 }
 
+// The listing has just what the announcement says, for just as long as it says.
+pub spec fn Listing.records(self, announcement: Announcement, now: MonotonicTime) -> Bool {
+  @expires == now + Duration.from_seconds(announcement.lifetime) and match @offer {
+    some(offer) => offer.name == announcement.name and offer.services == announcement.services
+    none => announcement.lifetime == 0 or announcement.services.is_empty()
+  }
+}
+
 pub type Directory { pub readonly listings: Map<DeviceId, Listing> = Map() }
 
 pub fn Directory.new() -> Directory { Directory {} }
+
+// If there's an offer under this id, `earlier` had it too, from the same device and for as long.
+pub spec fn Directory.has_nothing_new(self, earlier: Directory, id: DeviceId) -> Bool {
+  if @listings.get(id) is some(listing) and listing.offer is not none {
+    earlier.listings.get(id) is some(was)
+      and was.device == listing.device
+      and was.offer == listing.offer
+      and was.expires == listing.expires
+  }
+}
 
 pub type Outcome = changed | unchanged | stale(last: Number) | too_fast
 
@@ -64,6 +82,16 @@ pub fn Directory.announce(
   announcement: Announcement,
   now: MonotonicTime,
 ) -> Outcome {
+  claim every other: DeviceId {
+    other == id or @listings.get(other) == (old @listings).get(other)
+  }
+
+  claim if result is :changed | :unchanged {
+    @listings.get(id) is some(it) and it.device == device and it.records(announcement, now)
+  } else {
+    @has_nothing_new(old self, id)
+  }
+
   if @listings.get(id)?.device != device {
     @listings[id] = Listing { device, expires: now, allowance: Bucket.full(pace, now) }
   }
