@@ -190,6 +190,25 @@ pub fn Broker.work(edit self, hotel: Hotel, now: Now) -> (net.Peer, Reply)? {
       }
   }
 
+  // Goodbyes come first, and names are unique, in the update that's returned.
+  claim if result is some((_, :update(changes))) {
+    (old @sessions).by_id.get(changes.session) is some(earlier)
+      and @sessions.by_id.get(changes.session) is some(session)
+      and session.feed.unacknowledged is some(update)
+      and changes.number == update.number
+      and changes.goodbyes == update.goodbyes
+      and changes.announcements == update.announcements
+      and session.has_sent(update, earlier, hotel, old @directory, now)
+  }
+
+  // It ends a session only when the stay is over, and the phone has acknowledged every goodbye.
+  claim if result is some((phone, :ended(it))) {
+    (old @sessions).by_id.get(it.session) is some(session)
+      and session.phone == phone
+      and not hotel.honors(session.pass)
+      and session.feed.possible.is_empty()
+  }
+
   id = try @sessions.take_due(now.steady)
   edit session = @sessions.at(id)
   phone = session.phone

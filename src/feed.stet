@@ -37,15 +37,45 @@ pub spec fn is_safe(update: Update, possible: Set<Tag>, wanted: [Entry]) -> Bool
       or every tag in possible { is_wanted(tag, wanted) or update.goodbyes.has(tag) })
 }
 
+// The harm that it's there to prevent, on a phone whose `list` has no tag outside `possible`. It
+// never shows an unwanted entry beside a new one, nor two devices with the same name.
+pub proof fn phone_never_mixes_lists(
+  list: [Entry],
+  update: Update,
+  possible: Set<Tag>,
+  wanted: [Entry],
+) {
+  require is_safe(update, possible, wanted), view.names_differ(list), view.names_differ(wanted)
+  require every entry in list { possible.has(entry.tag) }
+
+  // Tags are hashes, which are taken not to collide.
+  require every a in list {
+    every b in wanted { a.tag != b.tag or a == b }
+  }
+
+  spec applied = list.filter(entry => not update.goodbyes.has(entry.tag)) + update.announcements
+  claim update.announcements.is_empty() or every entry in applied { wanted.has(entry) }
+  claim view.names_differ(applied)
+}
+
+// This feed is `earlier` once it has sent the update, on the way to the wanted entries.
+pub spec fn Feed.has_sent(self, update: Update, earlier: Feed, wanted: [Entry]) -> Bool {
+  is_safe(update, earlier.possible, wanted)
+    // Whatever is announced is remembered, so that it gets its goodbye.
+    and (every entry in update.announcements { @possible.has(entry.tag) })
+    // An acknowledgment of this number is about this update, and no other.
+    and @unacknowledged == update
+    and update.number == @last_number
+    and (update.number > earlier.last_number or earlier.unacknowledged == update)
+}
+
 // Returns the update to send now, or none if the phone is known to have just the wanted entries.
 // An update keeps its number when it's repeated, so that a slow acknowledgment still counts.
 pub fn Feed.next(edit self, wanted: [Entry]) -> Update? {
-  claim if result is some(update) { is_safe(update, old @possible, wanted) }
-
-  // Whatever is announced is remembered, so that it gets its goodbye.
   claim @possible.has_all(old @possible)
-  claim if result is some(update) {
-    every entry in update.announcements { @possible.has(entry.tag) }
+  claim match result {
+    some(update) => @has_sent(update, old self, wanted)
+    none => every tag in old @possible { is_wanted(tag, wanted) }  // No goodbye is held back.
   }
 
   var update = @plan(wanted)
@@ -61,7 +91,10 @@ pub fn Feed.next(edit self, wanted: [Entry]) -> Update? {
 
 // Goodbyes go first, and there are no announcements until the last of them fits.
 fn Feed.plan(self, wanted: [Entry]) -> Update {
-  claim is_safe(result, @possible, wanted)
+  claim is_safe(result, @possible, wanted), result.number == @last_number
+  claim if result.goodbyes.is_empty() {
+    every tag in @possible { is_wanted(tag, wanted) }
+  }
 
   wanted_tags = Set.of(wanted.map(entry => entry.tag))
   var goodbyes = @possible.keys().filter(tag => not wanted_tags.has(tag))

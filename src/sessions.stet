@@ -45,12 +45,25 @@ pub fn Session.new(
   Session { phone, pass, view: View(types), feed, expires: now + time_to_confirm }
 }
 
+// This session is `earlier` once it has sent the update. The update is a safe step toward a list
+// that the stay may have at this moment, in which no two devices have the same name.
+pub spec fn Session.has_sent(
+  self,
+  update: Update,
+  earlier: Session,
+  hotel: Hotel,
+  directory: Directory,
+  now: Now,
+) -> Bool {
+  @feed.has_sent(update, earlier.feed, @view.entries)
+    and view.names_differ(@view.entries)
+    and every entry in @view.entries { view.may_list(hotel, directory, earlier.pass, entry, now) }
+}
+
 // Returns the update to send now, and sets the time to send another if this one isn't acknowledged.
 pub fn Session.next_update(edit self, hotel: Hotel, directory: Directory, now: Now) -> Update? {
-  claim if result is some(update) {
-    feed.is_safe(update, old @feed.possible, @view.entries)
-      and every entry in @view.entries { view.may_list(hotel, directory, old @pass, entry, now) }
-  }
+  claim if result is some(update) { @has_sent(update, old self, hotel, directory, now) }
+  claim if result is none and not hotel.honors(old @pass) { (old @feed.possible).is_empty() }
 
   @settled_from = now.date
   @settled_until = view.next_change(hotel, @pass, now.date)
