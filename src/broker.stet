@@ -34,6 +34,10 @@ pub type Broker { directory: Directory = Directory.new(), sessions: Sessions = S
   claim every method except [respond, announce] {
     every id: DeviceId { @directory.has_nothing_new(old @directory, id) }
   }
+  // So does a session, a longer lease, or word that a phone has dropped an entry.
+  claim every method except [respond, subscribe] {
+    every id: SessionId { @sessions.has_nothing_new(old @sessions, id) }
+  }
 
 pub fn Broker.new() -> Broker { Broker {} }
 
@@ -45,6 +49,14 @@ pub fn Broker.respond(edit self, hotel: Hotel, datagram: wire.Datagram, now: Now
     @directory.has_nothing_new(old @directory, id)
       or (json.decode<Request>(datagram.bytes) returns :announce(it)
         and @has_recorded(hotel, id, it, now))
+  }
+
+  claim every id: SessionId {
+    @sessions.has_nothing_new(old @sessions, id)
+      or (json.decode<Request>(datagram.bytes) returns request
+        and @sessions.by_id.get(id) is some(session)
+        and session.phone == datagram.sender
+        and request.accounts_for(hotel, id, (old @sessions).by_id.get(id), session))
   }
 
   request = json.decode<Request>(datagram.bytes) catch problem {
@@ -157,6 +169,36 @@ fn Broker.wake_watchers(edit self, hotel: Hotel, device: Device, now: Now) {
 
 // ## Phones
 
+// The session is for the stay that has the phone's key, and starts from what the phone knows.
+spec fn Subscription.opens(self, hotel: Hotel, session: Session) -> Bool {
+  session.pass.key == ids.hash_key(@key)
+    and hotel.stays.row(session.pass.stay)?.key == session.pass.key
+    and not session.is_confirmed
+    and every tag in @known { session.feed.possible.has(tag) }
+}
+
+// What a phone's request may do to one of its sessions, apart from ending it.
+spec fn Request.accounts_for(
+  self,
+  hotel: Hotel,
+  id: SessionId,
+  before: Session?,
+  after: Session,
+) -> Bool {
+  match (self, before) {
+    (:subscribe(it), _) => it.opens(hotel, after)
+    // A lease is only extended while the key is good, or once to confirm the session.
+    (:renew(it), some(earlier)) => it.session == id
+      and after.is_renewal_of(earlier)
+      and (hotel.stays.row(earlier.pass.stay)?.key == earlier.pass.key or not earlier.is_confirmed)
+    (:ack(it), some(earlier)) => it.session == id
+      and after.has_owner_of(earlier)
+      and after.has_lease_of(earlier)
+      and after.feed.forgets_only_goodbyes(earlier.feed, it.number)
+    else => false
+  }
+}
+
 // Each copy of a request opens another session, and those that the phone doesn't confirm run out.
 fn Broker.subscribe(
   edit self,
@@ -165,6 +207,16 @@ fn Broker.subscribe(
   request: Subscription,
   now: Now,
 ) -> Reply {
+  claim every id: SessionId {
+    if result is :subscribed(it) and it.session == id {
+      @sessions.by_id.get(id) is some(session)
+        and session.phone == phone
+        and request.opens(hotel, session)
+    } else {
+      @sessions.has_nothing_new(old @sessions, id)
+    }
+  }
+
   number = request.number
   pass = hotel.pass_for(ids.hash_key(request.key)) else return wire.refuse(number, :bad_key)
   if not config.has_memory_for_growth() { return wire.refuse(number, :unavailable) }
@@ -185,6 +237,7 @@ pub fn Broker.work(edit self, hotel: Hotel, now: Now) -> (net.Peer, Reply)? {
   claim if result is some((phone, :update(update))) {
     (old @sessions).by_id.get(update.session) is some(session)
       and session.phone == phone
+      and now.steady < session.expires
       and every entry in update.announcements {
         view.may_list(hotel, old @directory, session.pass, entry, now)
       }

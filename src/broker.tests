@@ -432,3 +432,22 @@ test "a phone can't keep its session after a checkout by ignoring its goodbyes" 
   world.pass_time(1)
   expect world.ask(0, renewal) is some(:ended(_))
 }
+
+test "a checked-out phone's session runs out, even if the desk uses its stay's id again" {
+  var world = two_guests()
+  renewals = List.filled_by(2, phone => {
+    :subscribed(it) = world.subscribe(Size(phone), "ann") else panic("Ann has a stay")
+    about("renew", it.session)
+  })
+
+  expect world.ask(0, renewals[0]) is some(:renewed(_))
+  world.hotel.check_out("ann")
+  world.hotel.arrive("ann", ids.hash_key("another key"), "ann", world.start.date)
+
+  // The second phone confirms only now, which gives it one lease too.
+  expect world.ask(1, renewals[1]) is some(:renewed(_))
+  world.pass_time(59)
+  for phone, renewal in renewals { expect world.ask(phone, renewal) is some(:renewed(_)) }
+  world.pass_time(1)
+  for phone, renewal in renewals { expect world.ask(phone, renewal) is some(:ended(_)) }
+}

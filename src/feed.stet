@@ -115,14 +115,21 @@ fn Feed.plan(self, wanted: [Entry]) -> Update {
   Update { number: @last_number, goodbyes, announcements }
 }
 
+// An entry is forgotten only once the phone has acknowledged its goodbye, in the update with this
+// number.
+pub spec fn Feed.forgets_only_goodbyes(self, earlier: Feed, number: Int) -> Bool {
+  every tag in earlier.possible {
+    @possible.has(tag)
+      or (number == earlier.last_number
+        and earlier.unacknowledged is some(sent)
+        and sent.goodbyes.has(tag))
+  }
+}
+
 // Returns false unless this is the first acknowledgment of the latest update. An earlier update's
 // says nothing about the phone's list, which a later one may have changed.
 pub fn Feed.acknowledge(edit self, number: Int) -> Bool {
-  // An entry is forgotten only once the phone has acknowledged its goodbye.
-  claim every tag in old @possible {
-    @possible.has(tag)
-      or (number == @last_number and old @unacknowledged is some(sent) and sent.goodbyes.has(tag))
-  }
+  claim @forgets_only_goodbyes(old self, number)
 
   if number != @last_number { return false }
   update = @unacknowledged.take() else return false

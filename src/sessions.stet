@@ -25,7 +25,7 @@ pub type Session {
   pub readonly pass: Pass,
   pub readonly view: View,
   pub readonly is_confirmed: Bool = false,
-  expires: MonotonicTime,
+  pub readonly expires: MonotonicTime,
   pub readonly feed: Feed,
   is_due: Bool = false,
   resend_at: MonotonicTime = MonotonicTime.distant_future(),
@@ -43,6 +43,25 @@ pub fn Session.new(
   now: MonotonicTime,
 ) -> Session {
   Session { phone, pass, view: View(types), feed, expires: now + time_to_confirm }
+}
+
+pub spec fn Session.has_owner_of(self, earlier: Session) -> Bool {
+  @phone == earlier.phone and @pass == earlier.pass
+}
+
+pub spec fn Session.has_lease_of(self, earlier: Session) -> Bool {
+  @expires == earlier.expires and @is_confirmed == earlier.is_confirmed
+}
+
+// It has the same phone, key and lease, and has forgotten nothing that the phone may have.
+pub spec fn Session.continues(self, earlier: Session) -> Bool {
+  @has_owner_of(earlier)
+    and @has_lease_of(earlier)
+    and @feed.possible.has_all(earlier.feed.possible)
+}
+
+pub spec fn Session.is_renewal_of(self, earlier: Session) -> Bool {
+  @has_owner_of(earlier) and @is_confirmed and @feed.possible.has_all(earlier.feed.possible)
 }
 
 // This session is `earlier` once it has sent the update. The update is a safe step toward a list
@@ -102,6 +121,13 @@ pub type Sessions {
 
 pub fn Sessions.new() -> Sessions { Sessions {} }
 
+// There's no session with this id, or it continues the one in `earlier`.
+pub spec fn Sessions.has_nothing_new(self, earlier: Sessions, id: SessionId) -> Bool {
+  if @by_id.get(id) is some(session) {
+    earlier.by_id.get(id) is some(was) and session.continues(was)
+  }
+}
+
 pub fn Sessions.add(edit self, id: SessionId, take session: Session, now: MonotonicTime) {
   edit party =
     @by_stay.get_or_insert(session.pass.stay, Party { allowance: Bucket.full(pace, now) })
@@ -121,9 +147,19 @@ pub fn Sessions.at(self, id: SessionId) -> edit Session {
   @by_id.get(id) else panic("the caller knows that the session is open")
 }
 
+// That session is confirmed and may have another lease. Nothing else is new.
+pub spec fn Sessions.has_renewed(self, earlier: Sessions, id: SessionId) -> Bool {
+  (every other: SessionId { other == id or @has_nothing_new(earlier, other) })
+    and if @by_id.get(id) is some(session) {
+      earlier.by_id.get(id) is some(was) and session.is_renewal_of(was)
+    }
+}
+
 // The first renewal confirms a session, which then replaces any older ones at its address. So an
 // address never gets the updates of two stays, and a forged request can't end anyone's session.
 pub fn Sessions.renew(edit self, id: SessionId, now: MonotonicTime) {
+  claim @has_renewed(old self, id)
+
   edit session = @at(id)
   session.expires = now + lease
   if session.is_confirmed { return }
@@ -131,6 +167,8 @@ pub fn Sessions.renew(edit self, id: SessionId, now: MonotonicTime) {
 
   neighbors = copy @by_phone.get(session.phone) else panic("every session is listed by its phone")
   for older in neighbors {
+    invariant @has_renewed(old self, id)
+
     if older == id { break }
     @remove(older)
   }
