@@ -64,6 +64,12 @@ pub fn Calendar.add(edit self, hold: Hold) -> Bool {
 
 // Returns whether it removed any.
 pub fn Calendar.remove_where(edit self, matches: pure fn(Hold) -> Bool) -> Bool {
+  claim every hold: Hold {
+    @holds.has(hold) == ((old @holds).has(hold) and not matches(hold))
+  }
+
+  claim result == (old @holds).any(hold => matches(hold))
+
   size_before = @holds.size
   @holds.retain(hold => not matches(hold))
   @holds.size < size_before

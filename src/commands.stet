@@ -1,6 +1,6 @@
 // The front desk's commands. README.md describes each.
 import json { Json }
-import ./calendar { Period }
+import ./calendar { Hold, Period }
 import ./hotel { Device, Hotel }
 import ./ids { DeviceId, KeyHash, RoomId, StayId }
 import ./notices { Subject }
@@ -47,8 +47,85 @@ pub fn Command.subject(self) -> Subject {
   }
 }
 
+spec fn Command.gives(self, room: RoomId, hold: Hold) -> Bool {
+  match self {
+    :arrive(it) | :move(it) | :join(it) =>
+      room == it.room and hold.stay == it.stay and hold.term is :whole_stay
+    :book(it) => room == it.room
+      and hold.stay == it.stay
+      and hold.term is :booking(period)
+      and period.start == it.start
+      and period.end == it.end
+    :split(_) | :cancel(_) | :checkout(_) | :install(_) | :remove(_) => false
+  }
+}
+
+spec fn Command.takes(self, room: RoomId, hold: Hold) -> Bool {
+  match self {
+    :move(it) => room != it.room and hold.stay == it.stay and hold.term is :whole_stay
+    :split(it) => room == it.room and hold.stay == it.stay and hold.term is :whole_stay
+    :cancel(it) => room == it.room
+      and hold.stay == it.stay
+      and hold.term is :booking(period)
+      and period.start == it.start
+    :checkout(it) => hold.stay == it.stay
+    :arrive(_) | :join(_) | :book(_) | :install(_) | :remove(_) => false
+  }
+}
+
 // `new_key` is for a command that gives one out.
 pub fn Command.apply(self, edit hotel: Hotel, new_key: KeyHash, now: Moment) {
+  // It gives and takes the rooms that it names, and leaves the rest alone.
+  claim if succeeds {
+    every room: RoomId, hold: Hold {
+      if @gives(room, hold) {
+        hotel.has_hold(room, hold)
+      } else if @takes(room, hold) {
+        not hotel.has_hold(room, hold)
+      } else {
+        hotel.keeps(old hotel, room, hold, now)
+      }
+    }
+  }
+
+  // Only an arrival starts a stay, and only a checkout ends one. Its key never changes.
+  claim if succeeds {
+    every stay: StayId {
+      match self {
+        :arrive(it) if it.stay == stay =>
+          (old hotel).stays.row(stay) is none and hotel.stays.row(stay)?.key == new_key
+        :checkout(it) if it.stay == stay => hotel.stays.row(stay) is none
+        else => hotel.stays.row(stay) == (old hotel).stays.row(stay)
+      }
+    }
+  }
+
+  // A device stays as it was installed until it's removed.
+  claim if succeeds {
+    every id: DeviceId {
+      match self {
+        :install(it) if it.device == id => (old hotel).devices.row(id) is none
+          and hotel.devices.row(id) is some(device)
+          and device.key == new_key
+          and device.room == it.room
+          and device.is_public == it.public
+        :remove(it) if it.device == id => hotel.devices.row(id) is none
+        else => hotel.devices.row(id) == (old hotel).devices.row(id)
+      }
+    }
+  }
+
+  // What there is to take away can always be taken.
+  claim match self {
+    :split(OfRoom { stay, .. }) | :cancel(OfBooking { stay, .. }) => succeeds
+      == ((old hotel).stays.row(stay) is not none and any room: RoomId, hold: Hold {
+        @takes(room, hold) and (old hotel).has_hold(room, hold)
+      })
+    :checkout(it) => succeeds == ((old hotel).stays.row(it.stay) is not none)
+    :remove(it) => succeeds == ((old hotel).devices.row(it.device) is not none)
+    else => true
+  }
+
   match self {
     :arrive(it) => hotel.arrive(it.stay, new_key, it.room, now)
     :move(it) => hotel.move(it.stay, it.room, now)

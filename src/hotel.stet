@@ -25,6 +25,10 @@ pub data RoomIndexes { stay: store.Index<Text> }
 
 pub RoomIndexes is store.Indexes<RoomId, Calendar> {
   fn add_keys(edit self, _room: RoomId, calendar: Calendar) {
+    claim every stay: Text {
+      @stay.has(stay) == ((old @stay).has(stay) or any hold in calendar.holds { hold.stay == stay })
+    }
+
     for hold in calendar.holds { @stay.add(hold.stay) }
   }
 }
@@ -138,8 +142,16 @@ fn Hotel.check_stay(self, stay: StayId) {
 
 // ## Rooms
 
+pub spec fn Hotel.has_hold(self, room: RoomId, hold: Hold) -> Bool {
+  @rooms.row(room) is some(calendar) and calendar.holds.has(hold)
+}
+
 // This includes the rooms that the stay has booked for another time.
 pub fn Hotel.rooms_of(self, stay: StayId) -> List<RoomId> {
+  claim every room: RoomId, hold: Hold {
+    if hold.stay == stay and @has_hold(room, hold) { result.has(room) }
+  }
+
   @rooms.all_with_key(it => it.stay, stay).keys()
 }
 
@@ -147,7 +159,24 @@ pub fn Hotel.holder(self, room: RoomId, time: Moment) -> StayId? {
   (try @rooms.get(room)).holder(time)
 }
 
+// The hold is there just if it was before, except that one which has ended may have been dropped.
+pub spec fn Hotel.keeps(self, earlier: Hotel, room: RoomId, hold: Hold, now: Moment) -> Bool {
+  if @has_hold(room, hold) {
+    earlier.has_hold(room, hold)
+  } else {
+    not earlier.has_hold(room, hold) or hold.term.has_ended(now)
+  }
+}
+
 fn Hotel.add_hold(edit self, room: RoomId, hold: Hold, now: Moment) {
+  claim if succeeds {
+    @has_hold(room, hold)
+      and @stays.row(hold.stay) is not none
+      and every place: RoomId, other: Hold {
+        (place == room and other == hold) or @keeps(old self, place, other, now)
+      }
+  }
+
   @check_stay(hold.stay)
 
   // A booking that has ended doesn't keep anyone out, or count toward a quota.
@@ -163,6 +192,11 @@ fn Hotel.add_hold(edit self, room: RoomId, hold: Hold, now: Moment) {
 
 // Returns whether any of the room's holds matched.
 fn Hotel.release(edit self, room: RoomId, matches: pure fn(Hold) -> Bool) -> Bool {
+  claim every place: RoomId, hold: Hold {
+    @has_hold(place, hold)
+      == ((old self).has_hold(place, hold) and not (place == room and matches(hold)))
+  }
+
   var calendar = @rooms.get(room) else return false
   if not calendar.remove_where(matches) { return false }
   if calendar.holds.is_empty() { @rooms.remove(room) } else { @rooms.put(room, calendar) }
@@ -170,7 +204,19 @@ fn Hotel.release(edit self, room: RoomId, matches: pure fn(Hold) -> Bool) -> Boo
 }
 
 fn Hotel.release_everywhere(edit self, stay: StayId, matches: pure fn(Hold) -> Bool) {
-  for room in @rooms_of(stay) {
+  claim every room: RoomId, hold: Hold {
+    @has_hold(room, hold)
+      == ((old self).has_hold(room, hold) and not (hold.stay == stay and matches(hold)))
+  }
+
+  rooms = @rooms_of(stay)
+  for done, room in rooms {
+    invariant every place: RoomId, hold: Hold {
+      @has_hold(place, hold)
+        == ((old self).has_hold(place, hold)
+          and not (hold.stay == stay and matches(hold) and rooms[..done].has(place)))
+    }
+
     _ = @release(room, hold => hold.stay == stay and matches(hold))
   }
 }
