@@ -78,12 +78,25 @@ pub Hotel is saved_state.Stored {
     })
 
     tx.guard_rule("a checkout frees all of the stay's rooms", rooms_are_freed)
+
+    if not tx.skips_proof {
+      proved require if before.has_no_stray_holds() { after.has_no_stray_holds() }
+    }
   }
 }
 
 pub const database = saved_state.Database<Hotel>.new()
 
 pub fn Hotel.new() -> Hotel { Hotel {} }
+
+// Every room is held by a current stay, so a new one that's given an old id inherits nothing.
+pub spec fn Hotel.has_no_stray_holds(self) -> Bool {
+  every room: RoomId, hold: Hold {
+    if @has_hold(room, hold) { @stays.row(hold.stay) is not none }
+  }
+}
+
+pub proof fn new_hotel_has_no_stray_holds() { claim Hotel {}.has_no_stray_holds() }
 
 // ## Stays
 // A change that fails is discarded whole, so these needn't undo their edits when they refuse.

@@ -17,6 +17,7 @@ import ./desk
 import ./guests
 import ./hotel { database }
 import ./notices { Board, Notices }
+import ./privacy
 
 data Options is cli.Cli {
   listen: net.Address,  // where phones and devices reach the broker

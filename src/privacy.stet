@@ -1,0 +1,90 @@
+// Proves that the harms which guests care about never happen. Each is put in terms of what a phone
+// may hear, and not of how the commands work. Nothing calls this code.
+import ./calendar { Hold, Period }
+import ./commands { Command, OfBooking }
+import ./hotel { Hotel, Pass }
+import ./ids { DeviceId, KeyHash, RoomId }
+import ./view { may_hear }
+
+// Nothing that the desk does for another stay gives me a device or takes one from me, now or later.
+pub fn other_stays_change_nothing(
+  edit hotel: Hotel,
+  command: Command,
+  new_key: KeyHash,
+  now: Moment,
+  me: Pass,
+) -> ProofOnly<Bool> {
+  claim if succeeds { result }
+
+  if command.subject() is not :stay(other) or other == me.stay { return proof_only(true) }
+  before = copy hotel
+  command.apply(edit hotel, new_key, now)
+  proof_only(
+    every id: DeviceId,
+    date: Moment {
+      date < now or may_hear(hotel, me, id, date) == may_hear(before, me, id, date)
+    },
+  )
+}
+
+spec fn may_hear_in(hotel: Hotel, me: Pass, room: RoomId, date: Moment) -> Bool {
+  any id: DeviceId {
+    hotel.devices.row(id) is some(device)
+      and device.room == room
+      and not device.is_public
+      and may_hear(hotel, me, id, date)
+  }
+}
+
+spec fn has_booked(hotel: Hotel, me: Pass, room: RoomId, date: Moment) -> Bool {
+  hotel.rooms.row(room) is some(calendar) and any hold in calendar.holds {
+    hold.stay == me.stay and hold.term is :booking(period) and period.start <= date < period.end
+  }
+}
+
+// Once I've left a room, I hear of its private devices only during a booking of mine.
+pub fn leaving_ends_access(
+  edit hotel: Hotel,
+  command: Command,
+  new_key: KeyHash,
+  now: Moment,
+  me: Pass,
+  room: RoomId,
+  date: Moment,
+) -> ProofOnly<Bool> {
+  claim if succeeds { result }
+
+  has_left = match command {
+    :move(it) => it.stay == me.stay and it.room != room
+    :split(it) => it.stay == me.stay and it.room == room
+    else => false
+  }
+
+  command.apply(edit hotel, new_key, now)
+  proof_only(
+    if has_left and may_hear_in(hotel, me, room, date) { has_booked(hotel, me, room, date) }
+  )
+}
+
+// Once my booking is canceled, I don't hear of the room's private devices for any of its time.
+pub fn canceling_ends_access(
+  edit hotel: Hotel,
+  new_key: KeyHash,
+  now: Moment,
+  me: Pass,
+  room: RoomId,
+  period: Period,
+) -> ProofOnly<Bool> {
+  claim if succeeds { result }
+
+  before = copy hotel
+  Command.cancel(OfBooking { stay: me.stay, room, start: period.start })
+    .apply(edit hotel, new_key, now)
+  proof_only(
+    if before.has_hold(room, Hold { stay: me.stay, term: :booking(period) }) {
+      every date: Moment {
+        if period.start <= date < period.end { not may_hear_in(hotel, me, room, date) }
+      }
+    }
+  )
+}
