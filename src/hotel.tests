@@ -94,3 +94,32 @@ test "a room's devices and the public ones have quotas" {
   expect draft.install("more", device("more", "101")) fails :full
   expect hotel.install("more", device("more", "102", true)) fails :full
 }
+
+// ## The rules for every write
+// No command breaks these, so nothing else would notice if one were weakened.
+
+fn receipt(number: Number, outcome: Outcome = :done) -> Receipt {
+  Receipt { number, fingerprint: [0; 32], outcome }
+}
+
+fn may_save(make_edit: fn(edit Hotel) fails Refusal) -> Bool {
+  var before = sample_hotel()
+  before.receipts.put("desk", receipt(5))
+  var after = copy before, tx = saved_state.fake_tx("", at(0))
+  make_edit(edit after)
+  saved_state.run_rules(before, after, edit tx)
+  tx.broken_rule is none
+}
+
+test "a terminal's receipt can only be replaced by one with a higher number" {
+  expect may_save(hotel => hotel.receipts.put("desk", receipt(6)))
+  expect may_save(hotel => hotel.receipts.put("back", receipt(1)))
+  expect not may_save(hotel => hotel.receipts.put("desk", receipt(5, :refused(:full))))
+  expect not may_save(hotel => hotel.receipts.put("desk", receipt(4)))
+  expect not may_save(hotel => hotel.receipts.remove("desk"))
+}
+
+test "a stay can't be removed while it has a room" {
+  expect may_save(hotel => hotel.check_out("ann"))
+  expect not may_save(hotel => hotel.stays.remove("ann"))
+}
