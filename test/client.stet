@@ -1,0 +1,147 @@
+// Starts the built broker for the scripts here, and plays its desk, devices and phones on real
+// sockets. PROGRAM is its path, and PORT is a free port.
+import exec
+import json { Json }
+import net
+import tasks
+
+const desk_key = "the-front-desk-key"
+const max_update_size = 1400
+
+pub data Service is Json { service: Text, address: Text, txt: List<Text> }
+pub data Entry { tag: Text, device: Text, name: Text }
+
+data Reply is Json {
+  type: Text,
+  number: Int = 0,
+  key: Text = "",
+  session: Text = "",
+  goodbyes: List<Text> = [],
+  announcements: List<Entry> = [],
+}
+
+fn connect(port: Int) -> net.Socket {
+  :ok(socket) = Udp.connect("127.0.0.1", net.Port(port)) else panic("there's no socket")
+  socket
+}
+
+fn send(socket: net.Socket, request: Str) {
+  if Udp.write(socket, request) is not :sent { panic("couldn't send {request}") }
+}
+
+fn receive(socket: net.Socket) -> Reply {
+  var bytes = List<u8>()
+  arrival = tasks.limit_waits(30s, () => Udp.receive(socket, edit bytes, 65_536))
+  if arrival is not :ok(_, _) { panic("nothing arrived") }
+  if bytes.size > max_update_size { panic("a datagram has {bytes.size} bytes") }
+  reply = json.decode<Reply>(bytes) catch e { panic("a reply can't be read: {e}") }
+  if reply.type == "refused" { panic("refused: {bytes.utf8_lossy()}") }
+  reply
+}
+
+fn ask(socket: net.Socket, request: Str) -> Reply {
+  send(socket, request)
+  receive(socket)
+}
+
+// The desk, and one socket that speaks for every device.
+pub type Staff { desk: net.Socket, devices: net.Socket, number: Int = 0 }
+
+// Returns the key that the command gave out, if any. `id` is a stay's or a device's.
+pub fn Staff.command(edit self, kind: Str, id: Str, room: Str, is_public: Bool = false) -> Text {
+  @number += 1
+  request = json.object()
+    .put("type", kind)
+    .put("key", desk_key)
+    .put("number", @number)
+    .put("stay", id)
+    .put("device", id)
+    .put("room", room)
+    .put("public", is_public)
+  ask(@desk, request.finish()).key
+}
+
+pub fn Staff.add_device(
+  edit self,
+  id: Str,
+  room: Str,
+  is_public: Bool,
+  name: Str,
+  services: List<Service>,
+) {
+  key = @command("install", id, room, is_public)
+  request = json.object()
+    .put("type", "announce")
+    .put("key", key)
+    .put("number", 1)
+    .put("name", name)
+    .put("lifetime", 3600)
+    .put("services", services)
+  _ = ask(@devices, request.finish())
+}
+
+pub type Phone {
+  socket: net.Socket,
+  session: Text,
+  renewed: MonotonicTime,
+  pub readonly list: Map<Text, Entry>,
+}
+
+pub fn Phone.new(key: Str, types: List<Text>, known: List<Text> = []) -> Phone {
+  socket = connect(guest_port())
+  request = json.object()
+    .put("type", "subscribe")
+    .put("key", key)
+    .put("number", 1)
+    .put("services", types)
+    .put("known", known)
+  session = ask(socket, request.finish()).session
+  list = Map.of(known, tag => (tag, Entry { tag, device: "unknown", name: tag }))
+  var phone = Phone { socket, session, renewed: MonotonicTime.distant_past(), list }
+  phone.keep_alive()
+  phone
+}
+
+fn Phone.keep_alive(edit self) {
+  if Clock.monotonic() - @renewed < 15s { return }
+  @renewed = Clock.monotonic()
+  send(@socket, json.object().put("type", "renew").put("session", @session).finish())
+}
+
+// Applies updates until the list has `size` entries. With no losses, a repeat can only be of the
+// latest update, and applying that again changes nothing.
+pub fn Phone.follow_until(edit self, size: Int) {
+  while @list.size != size {
+    update = receive(@socket)
+    if update.type == "ended" { panic("the session ended") }
+    if update.type != "update" { continue }
+    for tag in update.goodbyes { @list.swap_remove(tag) }
+    for entry in update.announcements { @list[entry.tag] = entry }
+    ack = json.object().put("type", "ack").put("session", @session).put("number", update.number)
+    send(@socket, ack.finish())
+    @keep_alive()
+  }
+}
+
+// The guests' port. The desk has the next.
+fn guest_port() -> Int { Env.get("PORT")?.to_int() else panic("PORT isn't set") }
+
+pub fn with_broker(variables: List<exec.EnvVar>, check: fn(edit Staff)) {
+  program = Env.get("PROGRAM") else panic("PROGRAM isn't set")
+  port = guest_port()
+  start = exec.Start {
+    output: :pipe,
+    error: :inherit,
+    settings: variables + [exec.EnvVar { name: "DESK_KEY", value: desk_key }],
+  }
+
+  :started(server) = exec.start(
+    exec.any_program(program, ["--listen", "127.0.0.1:{port}", "--desk", "127.0.0.1:{port + 1}"]),
+    start,
+  ) else panic("the broker didn't start")
+  if Exec.stream(server, :output)?.next() is none { panic("the broker didn't start") }
+
+  var staff = Staff { desk: connect(port + 1), devices: connect(port) }
+  check(edit staff)
+  if exec.stop(server, :term, 10s) is not :exited(0) { panic("the broker didn't stop cleanly") }
+}
