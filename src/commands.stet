@@ -32,6 +32,9 @@ pub fn Command.gives_key(self) -> Bool { self is :arrive(_) | :install(_) }
 
 // These have to work when the store is full, or a guest would keep what isn't theirs.
 pub fn Command.ends_access(self) -> Bool {
+  claim result
+    or (self is not :remove(_) and every room: RoomId, hold: Hold { not @takes(room, hold) })
+
   self is :move(_) | :split(_) | :cancel(_) | :checkout(_) | :remove(_)
 }
 

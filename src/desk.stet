@@ -80,7 +80,11 @@ fn run_once(envelope: Envelope, command: Command) -> Receipt fails error.Error {
   }) catch Refusal(reason) {
     // A refusal uses up its number too, or a late copy could succeed after the desk was told no.
     refused = Receipt { ..accepted, outcome: :refused(reason) }
-    database.change(rules.no_caller(), (hotel, _) => hotel.receipts.put(envelope.terminal, refused))
+    database.change(rules.no_caller(), (hotel, tx) => {
+      tx.allow_when_full()  // The terminal won't go on to its next command without an answer.
+      hotel.receipts.put(envelope.terminal, refused)
+    })
+
     refused
   }
 }

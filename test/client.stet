@@ -11,13 +11,24 @@ const max_update_size = 1400
 pub data Service is Json { service: Text, address: Text, txt: List<Text> }
 pub data Entry { tag: Text, device: Text, name: Text }
 
-data Reply is Json {
+pub data Reply is Json {
   type: Text,
+  reason: Text = "",
   number: Int = 0,
   key: Text = "",
   session: Text = "",
   goodbyes: List<Text> = [],
   announcements: List<Entry> = [],
+}
+
+// Returns a refusal's reason, or any other reply's type.
+pub fn Reply.outcome(self) -> Text {
+  if @type == "refused" { @reason } else { @type }
+}
+
+fn Reply.accepted(self) -> Reply {
+  if @type == "refused" { panic("refused: {@reason}") }
+  self
 }
 
 fn connect(port: Int) -> net.Socket {
@@ -34,9 +45,7 @@ fn receive(socket: net.Socket) -> Reply {
   arrival = tasks.limit_waits(30s, () => Udp.receive(socket, edit bytes, 65_536))
   if arrival is not :ok(_, _) { panic("nothing arrived") }
   if bytes.size > max_update_size { panic("a datagram has {bytes.size} bytes") }
-  reply = json.decode<Reply>(bytes) catch e { panic("a reply can't be read: {e}") }
-  if reply.type == "refused" { panic("refused: {bytes.utf8_lossy()}") }
-  reply
+  json.decode<Reply>(bytes) catch e { panic("a reply can't be read: {e}") }
 }
 
 fn ask(socket: net.Socket, request: Str) -> Reply {
@@ -47,18 +56,47 @@ fn ask(socket: net.Socket, request: Str) -> Reply {
 // The desk, and one socket that speaks for every device.
 pub type Staff { desk: net.Socket, devices: net.Socket, number: Int = 0 }
 
-// Returns the key that the command gave out, if any. `id` is a stay's or a device's.
-pub fn Staff.command(edit self, kind: Str, id: Str, room: Str, is_public: Bool = false) -> Text {
+// `id` is a stay's or a device's. The broker ignores the fields that a command doesn't have.
+pub data Command {
+  kind: Text,
+  id: Text,
+  room: Text = "",
+  is_public: Bool = false,
+  terminal: Text = "desk",
+}
+
+// A booking always covers the present.
+pub fn Staff.try_command(edit self, command: Command) -> Reply {
   @number += 1
   request = json.object()
-    .put("type", kind)
+    .put("type", command.kind)
     .put("key", desk_key)
+    .put("terminal", command.terminal)
     .put("number", @number)
-    .put("stay", id)
-    .put("device", id)
-    .put("room", room)
-    .put("public", is_public)
-  ask(@desk, request.finish()).key
+    .put("stay", command.id)
+    .put("device", command.id)
+    .put("room", command.room)
+    .put("public", command.is_public)
+    .put("start", "2000-01-01T00:00:00Z")
+    .put("end", "9000-01-01T00:00:00Z")
+  ask(@desk, request.finish())
+}
+
+// Returns the key that the command gave out, if any.
+pub fn Staff.command(edit self, kind: Str, id: Str, room: Str, is_public: Bool = false) -> Text {
+  @try_command(Command { kind, id, room, is_public }).accepted().key
+}
+
+pub fn Staff.try_announce(edit self, key: Str, name: Str, services: List<Service>) -> Reply {
+  @number += 1
+  request = json.object()
+    .put("type", "announce")
+    .put("key", key)
+    .put("number", @number)
+    .put("name", name)
+    .put("lifetime", 3600)
+    .put("services", services)
+  ask(@devices, request.finish())
 }
 
 pub fn Staff.add_device(
@@ -70,14 +108,7 @@ pub fn Staff.add_device(
   services: List<Service>,
 ) {
   key = @command("install", id, room, is_public)
-  request = json.object()
-    .put("type", "announce")
-    .put("key", key)
-    .put("number", 1)
-    .put("name", name)
-    .put("lifetime", 3600)
-    .put("services", services)
-  _ = ask(@devices, request.finish())
+  _ = @try_announce(key, name, services).accepted()
 }
 
 pub type Phone {
@@ -95,7 +126,7 @@ pub fn Phone.new(key: Str, types: List<Text>, known: List<Text> = []) -> Phone {
     .put("number", 1)
     .put("services", types)
     .put("known", known)
-  session = ask(socket, request.finish()).session
+  session = ask(socket, request.finish()).accepted().session
   list = Map.of(known, tag => (tag, Entry { tag, device: "unknown", name: tag }))
   var phone = Phone { socket, session, renewed: MonotonicTime.distant_past(), list }
   phone.keep_alive()
@@ -108,19 +139,22 @@ fn Phone.keep_alive(edit self) {
   send(@socket, json.object().put("type", "renew").put("session", @session).finish())
 }
 
-// Applies updates until the list has `size` entries. With no losses, a repeat can only be of the
-// latest update, and applying that again changes nothing.
+// With no losses, a repeat can only be of the latest update, and applying that again changes
+// nothing.
+pub fn Phone.apply_next_update(edit self) {
+  update = receive(@socket).accepted()
+  if update.type == "ended" { panic("the session ended") }
+  if update.type != "update" { return }
+  for tag in update.goodbyes { @list.swap_remove(tag) }
+  for entry in update.announcements { @list[entry.tag] = entry }
+  ack = json.object().put("type", "ack").put("session", @session).put("number", update.number)
+  send(@socket, ack.finish())
+  @keep_alive()
+}
+
+// Applies updates until the list has `size` entries.
 pub fn Phone.follow_until(edit self, size: Int) {
-  while @list.size != size {
-    update = receive(@socket)
-    if update.type == "ended" { panic("the session ended") }
-    if update.type != "update" { continue }
-    for tag in update.goodbyes { @list.swap_remove(tag) }
-    for entry in update.announcements { @list[entry.tag] = entry }
-    ack = json.object().put("type", "ack").put("session", @session).put("number", update.number)
-    send(@socket, ack.finish())
-    @keep_alive()
-  }
+  while @list.size != size { @apply_next_update() }
 }
 
 // The guests' port. The desk has the next.

@@ -1,0 +1,97 @@
+// Fills the built broker's memory, and checks what it refuses and what it still does. A simulated
+// broker has no memory limit, so only a script can show this.
+import exec
+import ./client { Command, Phone, Reply, Service, Staff }
+
+const cast: List<Service> = [Service { service: "cast", address: "10.0.0.5:8009", txt: ["on"] }]
+
+// Short strings take the most memory for their size.
+fn bulky_services() -> List<Service> {
+  List.filled_by(8, i => Service { ..cast[0], service: "s{i}", txt: List.filled(200, "a") })
+}
+
+fn expect_outcome(what: Str, reply: Reply, expected: Str) {
+  if reply.outcome() != expected { panic("{what} got {reply.outcome()}, and not {expected}") }
+}
+
+// Waits for the phone's list to have just these devices.
+fn expect_list(edit phone: Phone, devices: List<Text>) {
+  while phone.list.values().map(it => it.device).sorted() != devices { phone.apply_next_update() }
+}
+
+fn long_id(prefix: Str, number: Int) -> Text { "{prefix}{number}".pad_end(40, '_') }
+
+fn repeat_until_unavailable(what: Str, request: fn(Int) -> Reply) {
+  for i in 0..20_000 {
+    reply = request(i)
+    if reply.outcome() != "ok" { return expect_outcome(what, reply, "unavailable") }
+  }
+
+  panic("{what} was never refused")
+}
+
+// Announcements are refused at 70% of the limit, and arrivals at 75%. The store keeps another 2%
+// for commands that end access. The memory in use varies a little, so this goes about a third of
+// the way into that reserve, with moves whose new terminals each need a receipt.
+fn fill_memory(edit staff: Staff) {
+  repeat_until_unavailable("a new device's announcement", i => {
+    key = staff.command("install", "filler-{i}", "store-{i}")
+    staff.try_announce(key, "Filler", bulky_services())
+  })
+
+  repeat_until_unavailable("an arrival", i => {
+    staff.try_command(Command { kind: "arrive", id: long_id("s", i), room: long_id("r", i) })
+  })
+
+  for i in 0..600 {
+    move = Command { kind: "move", id: "bo", room: "201", terminal: long_id("t", i) }
+    expect_outcome("a move", staff.try_command(move), "ok")
+  }
+}
+
+// The command comes from a new terminal, so that it needs room for a receipt, whatever it frees.
+fn expect_when_full(edit staff: Staff, kind: Str, id: Str, room: Str, expected: Str) {
+  arrival = staff.try_command(Command { kind: "arrive", id: "cy", room: "301" })
+  expect_outcome("an arrival", arrival, "unavailable")
+
+  command = Command { kind, id, room, terminal: "{kind}-{expected}" }
+  expect_outcome(kind, staff.try_command(command), expected)
+}
+
+fn check_access_ends(edit staff: Staff, edit phone: Phone) {
+  // A terminal repeats a command until it has an answer, so it has to get its refusals too.
+  expect_when_full(edit staff, "move", "ann", "201", "room_taken")
+  expect_when_full(edit staff, "checkout", "cy", "", "no_stay")
+
+  expect_when_full(edit staff, "split", "ann", "102", "ok")
+  expect_list(edit phone, ["101", "bar", "oak"])
+  expect_when_full(edit staff, "move", "ann", "103", "ok")
+  expect_list(edit phone, ["103", "bar", "oak"])
+  expect_when_full(edit staff, "cancel", "ann", "oak", "ok")
+  expect_list(edit phone, ["103", "bar"])
+  expect_when_full(edit staff, "remove", "bar", "", "ok")
+  expect_list(edit phone, ["103"])
+  expect_when_full(edit staff, "checkout", "ann", "", "ok")
+  expect_list(edit phone, [])
+}
+
+fn check_low_memory(edit staff: Staff) {
+  for room in ["101", "102", "103", "bar", "oak"] {
+    staff.add_device(room, room, room == "bar", "TV {room}", cast)
+  }
+
+  key = staff.command("arrive", "ann", "101")
+  _ = staff.command("join", "ann", "102")
+  _ = staff.command("book", "ann", "oak")
+  _ = staff.command("arrive", "bo", "201")
+  var phone = Phone(key, ["cast"])
+  expect_list(edit phone, ["101", "102", "bar", "oak"])
+
+  fill_memory(edit staff)
+  check_access_ends(edit staff, edit phone)
+}
+
+fn main() {
+  limit = exec.EnvVar { name: "STET_MEMORY", value: "16M" }
+  client.with_broker([limit], staff => check_low_memory(edit staff))
+}
