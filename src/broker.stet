@@ -141,11 +141,13 @@ fn Broker.announce(edit self, hotel: Hotel, announcement: Announcement, now: Now
   number = announcement.number
   (id, device) =
     hotel.device_with_key(ids.hash_key(announcement.key)) else return wire.refuse(number, :bad_key)
-  if not config.has_memory_for_growth() and not @directory.listings.has(id) {
+  @drop_if_removed(hotel, id, now)  // It may have been installed again since the last notice.
+
+  // Offers share memory with the store, which needs some to end a guest's access.
+  if not config.has_memory_for_growth() and @directory.would_grow(id, announcement) {
     return wire.refuse(number, :unavailable)
   }
 
-  @drop_if_removed(hotel, id, now)  // It may have been installed again since the last notice.
   match @directory.announce(id, device, announcement, now.steady) {
     :changed => {
       @wake_watchers(hotel, device, now)

@@ -27,6 +27,12 @@ pub type Txt = Frozen<List<Text>>
 
 pub data Service is Json { service: ServiceType, address: addr.Endpoint, txt: Txt = Frozen.of([]) }
 
+fn Service.fits_in_place_of(self, other: Service) -> Bool {
+  @service == other.service
+    and @txt.size <= other.txt.size
+    and @txt.join("").size <= other.txt.join("").size
+}
+
 pub type Services = List<Service>
   where are_services(it), "must be at most 8, of different types and at most 900 bytes each"
 
@@ -38,6 +44,8 @@ fn are_services(services: [Service]) -> Bool {
 
 // This replaces all that the device has said before. `lifetime` is in seconds, and 0 is a goodbye.
 pub data Announcement { key: Text, number: Number, name: Name, services: Services, lifetime: u32 }
+
+fn Announcement.is_goodbye(self) -> Bool { @lifetime == 0 or @services.is_empty() }
 
 // What guests are told of a device.
 pub data Offer { name: Name, services: Services }
@@ -100,7 +108,7 @@ pub fn Directory.announce(
   if listing.last_number is some(last) and announcement.number <= last { return :stale(last) }
 
   // A goodbye is always welcome, and can't be repeated to any effect without a new offer.
-  is_goodbye = announcement.lifetime == 0 or announcement.services.is_empty()
+  is_goodbye = announcement.is_goodbye()
   if not is_goodbye and listing.allowance.try_take(pace, now) is :wait(_) { return :too_fast }
 
   offer: Frozen<Offer>? = if is_goodbye {
@@ -115,6 +123,13 @@ pub fn Directory.announce(
   listing.expires = now + Duration.from_seconds(announcement.lifetime)
   listing.last_number = announcement.number
   if is_same { :unchanged } else { :changed }
+}
+
+// Returns whether the announcement would add a service to the device's offer, or text to a service.
+pub fn Directory.would_grow(self, id: DeviceId, announcement: Announcement) -> Bool {
+  if announcement.is_goodbye() { return false }
+  offer = @listings.get(id)?.offer else return true
+  not announcement.services.all(it => offer.services.any(earlier => it.fits_in_place_of(earlier)))
 }
 
 // Returns none unless this installation of the device has an offer whose lifetime hasn't ended.

@@ -84,3 +84,36 @@ test "services are limited in number and size, and have different types" {
   expect are_services(List.filled_by(8, i => service("s{i}")))
   expect not are_services(List.filled_by(9, i => service("s{i}")))
 }
+
+test "an offer grows only with more services or more text, and a goodbye never does" {
+  var directory = Directory.new()
+  first = Announcement {
+    key: "",
+    number: 1,
+    name: "TV",
+    services: [service("a", ["on"])],
+    lifetime: 60,
+  }
+
+  expect directory.would_grow("tv", first)
+  expect not directory.would_grow("tv", Announcement { ..first, lifetime: 0 })
+
+  _ = directory.announce("tv", installed("first"), first, Clock.monotonic())
+  changes = [
+    service("a", ["no"]),
+    service("a"),
+    service("a", ["off"]),
+    service("a", ["", ""]),
+    service("b"),
+  ]
+  expect changes.map(it => directory.would_grow("tv", Announcement {
+    ..first,
+    name: "Telly",
+    services: [it],
+  })) == [false, false, true, true, true]
+
+  expect directory.would_grow("tv", Announcement {
+    ..first,
+    services: first.services + [service("b")],
+  })
+}

@@ -9,7 +9,7 @@ const desk_key = "the-front-desk-key"
 const max_update_size = 1400
 
 pub data Service is Json { service: Text, address: Text, txt: List<Text> }
-pub data Entry { tag: Text, device: Text, name: Text }
+pub data Entry { tag: Text, device: Text, name: Text, address: Text = "" }
 
 pub data Reply is Json {
   type: Text,
@@ -118,15 +118,21 @@ pub type Phone {
   pub readonly list: Map<Text, Entry>,
 }
 
-pub fn Phone.new(key: Str, types: List<Text>, known: List<Text> = []) -> Phone {
-  socket = connect(guest_port())
+fn subscribe(socket: net.Socket, key: Str, types: List<Text>, known: List<Text>) -> Reply {
   request = json.object()
     .put("type", "subscribe")
     .put("key", key)
     .put("number", 1)
     .put("services", types)
     .put("known", known)
-  session = ask(socket, request.finish()).accepted().session
+  ask(socket, request.finish())
+}
+
+pub fn try_subscribe(key: Str) -> Reply { subscribe(connect(guest_port()), key, ["cast"], []) }
+
+pub fn Phone.new(key: Str, types: List<Text>, known: List<Text> = []) -> Phone {
+  socket = connect(guest_port())
+  session = subscribe(socket, key, types, known).accepted().session
   list = Map.of(known, tag => (tag, Entry { tag, device: "unknown", name: tag }))
   var phone = Phone { socket, session, renewed: MonotonicTime.distant_past(), list }
   phone.keep_alive()

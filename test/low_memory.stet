@@ -33,9 +33,12 @@ fn repeat_until_unavailable(what: Str, request: fn(Int) -> Reply) {
 // Announcements are refused at 70% of the limit, and arrivals at 75%. The store keeps another 2%
 // for commands that end access. The memory in use varies a little, so this goes about a third of
 // the way into that reserve, with moves whose new terminals each need a receipt.
-fn fill_memory(edit staff: Staff) {
+// Returns the keys of the devices that announced.
+fn fill_memory(edit staff: Staff) -> List<Text> {
+  var keys = List<Text>()
   repeat_until_unavailable("a new device's announcement", i => {
     key = staff.command("install", "filler-{i}", "store-{i}")
+    keys.push(key)
     staff.try_announce(key, "Filler", bulky_services())
   })
 
@@ -47,6 +50,8 @@ fn fill_memory(edit staff: Staff) {
     move = Command { kind: "move", id: "bo", room: "201", terminal: long_id("t", i) }
     expect_outcome("a move", staff.try_command(move), "ok")
   }
+
+  keys
 }
 
 // The command comes from a new terminal, so that it needs room for a receipt, whatever it frees.
@@ -56,6 +61,39 @@ fn expect_when_full(edit staff: Staff, kind: Str, id: Str, room: Str, expected: 
 
   command = Command { kind, id, room, terminal: "{kind}-{expected}" }
   expect_outcome(kind, staff.try_command(command), expected)
+}
+
+// Whatever would take more memory is refused, and a device that phones know can carry on.
+fn check_refusals(edit staff: Staff, edit phone: Phone, stay_key: Str, radio: Str, spare: Str) {
+  expect_outcome("a subscription", client.try_subscribe(stay_key), "unavailable")
+  expect_outcome("a first offer", staff.try_announce(spare, "Spare", cast), "unavailable")
+  expect_outcome("a new device's goodbye", staff.try_announce(spare, "Spare", []), "ok")
+  expect_outcome("an offer after it", staff.try_announce(spare, "Spare", cast), "unavailable")
+  expect_outcome(
+    "a larger offer",
+    staff.try_announce(radio, "Radio", bulky_services()),
+    "unavailable",
+  )
+  expect_outcome("a repeat", staff.try_announce(radio, "Radio", cast), "ok")
+
+  moved: List<Service> = [Service { ..cast[0], address: "10.0.0.66:8009" }]
+  expect_outcome("a new address", staff.try_announce(radio, "Radio", moved), "ok")
+  while not phone.list.values().any(it => it.address == "10.0.0.66:8009") {
+    phone.apply_next_update()
+  }
+
+  expect_outcome("a goodbye", staff.try_announce(radio, "Radio", []), "ok")
+  expect_list(edit phone, ["101", "102", "bar", "oak"])
+}
+
+fn check_recovery(edit staff: Staff, fillers: [Text], spare: Str) {
+  for key in fillers {
+    expect_outcome("a goodbye", staff.try_announce(key, "Filler", []), "ok")
+  }
+
+  expect_outcome("a first offer", staff.try_announce(spare, "Spare", cast), "ok")
+  var phone = Phone(staff.command("arrive", "cy", "301"), ["cast"])
+  expect_list(edit phone, ["spare"])
 }
 
 fn check_access_ends(edit staff: Staff, edit phone: Phone) {
@@ -80,15 +118,21 @@ fn check_low_memory(edit staff: Staff) {
     staff.add_device(room, room, room == "bar", "TV {room}", cast)
   }
 
+  spare = staff.command("install", "spare", "301")
+  radio = staff.command("install", "radio", "101")
+  expect_outcome("an offer", staff.try_announce(radio, "Radio", cast), "ok")
+
   key = staff.command("arrive", "ann", "101")
   _ = staff.command("join", "ann", "102")
   _ = staff.command("book", "ann", "oak")
   _ = staff.command("arrive", "bo", "201")
   var phone = Phone(key, ["cast"])
-  expect_list(edit phone, ["101", "102", "bar", "oak"])
+  expect_list(edit phone, ["101", "102", "bar", "oak", "radio"])
 
-  fill_memory(edit staff)
+  fillers = fill_memory(edit staff)
+  check_refusals(edit staff, edit phone, key, radio, spare)
   check_access_ends(edit staff, edit phone)
+  check_recovery(edit staff, fillers, spare)
 }
 
 fn main() {
