@@ -6,6 +6,7 @@ import keys
 import net
 import sha256
 import server/rules
+import server/saved_state
 import ./commands { Command }
 import ./hotel { database, Receipt }
 import ./ids { Id }
@@ -17,6 +18,8 @@ data Envelope is Json { key: Text, terminal: Id = "desk", number: Number }
 
 // Returns when it's canceled, or if the socket fails.
 pub fn serve(socket: net.Socket, desk_key: keys.Key) {
+  claim before wire.send(_, _, reply) { reply is not :update(_) }
+
   loop {
     match wire.receive(socket, forever) {
       :datagram(datagram) => if respond(datagram.bytes, desk_key) is some(reply) {
@@ -30,6 +33,9 @@ pub fn serve(socket: net.Socket, desk_key: keys.Key) {
 
 // What isn't a request gets no reply, or two servers could answer each other forever.
 fn respond(request: [u8], desk_key: keys.Key) -> Reply? {
+  // Only someone with the desk's key can give a room or take one away.
+  claim before run(envelope, _) { keys.equal(desk_key, envelope.key) returned some(_) }
+
   envelope = json.decode<Envelope>(request) catch _ { return none }
   number = envelope.number
   matched = keys.equal(desk_key, envelope.key) catch _ { return wire.refuse(number, :unavailable) }
@@ -61,6 +67,10 @@ fn run(envelope: Envelope, command: Command) -> Reply {
 // Runs the command unless its number has been used, and returns the terminal's latest receipt.
 // Only the desk's task writes to the store, so nothing changes between this read and its writes.
 fn run_once(envelope: Envelope, command: Command) -> Receipt fails error.Error {
+  claim before Command.apply {
+    not command.ends_access() or saved_state.Tx.allow_when_full called
+  }
+
   latest = database.state().receipts.get(envelope.terminal)
   if latest is some(receipt) and receipt.number >= envelope.number { return receipt }
 

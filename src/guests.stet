@@ -16,6 +16,14 @@ const max_reads_per_update = 16
 
 // Returns when it's canceled, or if the socket fails.
 pub fn serve(socket: net.Socket) {
+  // The only update that's sent is the one that `work` last returned, and it goes to that phone.
+  claim before wire.send(_, to, reply) {
+    reply is not :update(_)
+      or (last Broker.work returned some((phone, update))
+        and phone == to
+        and identical(update, reply))
+  }
+
   var broker = Broker.new(), next_sweep = Clock.monotonic()
   while tasks.yield_now() {
     now = Now.read()

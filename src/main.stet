@@ -18,6 +18,11 @@ import ./guests
 import ./hotel { database }
 import ./notices { Board, Notices }
 import ./privacy
+import ./wire
+
+// Each datagram is sent by one of the two loops, whose claims say what they may send.
+claim never uses Udp.reply except [wire.send]
+claim never uses wire.send except [guests.serve, desk.serve]
 
 data Options is cli.Cli {
   listen: net.Address,  // where phones and devices reach the broker

@@ -82,5 +82,7 @@ pub fn receive(socket: net.Socket, limit: Duration) -> Arrival {
 
 // A datagram that can't be sent is as good as lost, and every exchange here survives a loss.
 pub fn send(socket: net.Socket, to: net.Peer, reply: Reply) {
+  claim before Udp.reply(_, peer, bytes) { peer == to and bytes == json.encode(reply).bytes }
+
   _ = Udp.reply(socket, to, json.encode(reply))
 }
