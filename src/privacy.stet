@@ -2,9 +2,11 @@
 // may hear, and not of how the commands work. Nothing calls this code.
 import ./calendar { Hold, Period }
 import ./commands { Command, OfBooking }
+import ./directory { Directory }
 import ./hotel { Hotel, Pass }
 import ./ids { DeviceId, KeyHash, RoomId }
-import ./view { may_hear }
+import ./sessions { Session }
+import ./view { may_hear, Now }
 
 // Nothing that the desk does for another stay gives me a device or takes one from me, now or later.
 pub fn other_stays_change_nothing(
@@ -85,6 +87,28 @@ pub fn canceling_ends_access(
       every date: Moment {
         if period.start <= date < period.end { not may_hear_in(hotel, me, room, date) }
       }
+    }
+  )
+}
+
+// What other rooms' devices announce makes no difference to my update, or to what my session keeps
+// for later ones. So not even a name's suffix, an order or a number gives them away.
+pub fn hidden_offers_change_no_update(
+  session: Session,
+  hotel: Hotel,
+  one: Directory,
+  other: Directory,
+  now: Now,
+) -> ProofOnly<Bool> fails nothing {
+  claim result
+
+  proof view.hidden_offers_are_not_seen(hotel, one, other, session.pass, now)
+  var first = copy session, second = copy session
+  first_update = first.next_update(hotel, one, now)
+  second_update = second.next_update(hotel, other, now)
+  proof_only(
+    if view.look_alike(hotel, session.pass, one, other, now.date) {
+      identical(first_update, second_update) and identical(first, second)
     }
   )
 }

@@ -113,13 +113,48 @@ fn sightings_for(hotel: Hotel, directory: Directory, pass: Pass, now: Now) -> Li
       and live_offer(hotel, directory, it.id, now) == it.offer.value
   }
 
-  var sightings = List<Sighting>()
-  for (id, device) in devices_for(hotel, pass, now.date) {
-    offer = directory.offer(id, device, now.steady) else continue
-    sightings.push(Sighting { id, room: device.room, offer })
+  devices_for(hotel, pass, now.date).filter_map(it => sight(directory, it.0, it.1, now))
+}
+
+fn sight(directory: Directory, id: DeviceId, device: Device, now: Now) -> Sighting? {
+  Sighting { id, room: device.room, offer: try directory.offer(id, device, now.steady) }
+}
+
+// The two directories differ only in devices that the stay may not hear of.
+pub spec fn look_alike(
+  hotel: Hotel,
+  pass: Pass,
+  one: Directory,
+  other: Directory,
+  date: Moment,
+) -> Bool {
+  every id: DeviceId {
+    if may_hear(hotel, pass, id, date) { identical(one.listings.get(id), other.listings.get(id)) }
+  }
+}
+
+pub proof fn hidden_offers_are_not_seen(
+  hotel: Hotel,
+  one: Directory,
+  other: Directory,
+  pass: Pass,
+  now: Now,
+) {
+  claim if look_alike(hotel, pass, one, other, now.date) {
+    identical(sightings_for(hotel, one, pass, now), sightings_for(hotel, other, pass, now))
   }
 
-  sightings
+  if look_alike(hotel, pass, one, other, now.date) {
+    spec devices = devices_for(hotel, pass, now.date)
+    prove every it in devices {
+      identical(sight(one, it.0, it.1, now), sight(other, it.0, it.1, now))
+    }
+
+    prove identical(
+      devices.filter_map(it => sight(one, it.0, it.1, now)),
+      devices.filter_map(it => sight(other, it.0, it.1, now)),
+    )
+  }
 }
 
 spec fn all_come_from(entries: [Entry], sightings: [Sighting]) -> Bool {
