@@ -175,6 +175,7 @@ fn Broker.wake_watchers(edit self, hotel: Hotel, device: Device, now: Now) {
 spec fn Subscription.opens(self, hotel: Hotel, session: Session) -> Bool {
   session.pass.key == ids.hash_key(@key)
     and hotel.stays.row(session.pass.stay)?.key == session.pass.key
+    and session.view.types == @services
     and not session.is_confirmed
     and every tag in @known { session.feed.possible.has(tag) }
 }

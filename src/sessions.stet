@@ -46,7 +46,7 @@ pub fn Session.new(
 }
 
 pub spec fn Session.has_owner_of(self, earlier: Session) -> Bool {
-  @phone == earlier.phone and @pass == earlier.pass
+  @phone == earlier.phone and @pass == earlier.pass and @view.types == earlier.view.types
 }
 
 pub spec fn Session.has_lease_of(self, earlier: Session) -> Bool {
@@ -65,7 +65,7 @@ pub spec fn Session.is_renewal_of(self, earlier: Session) -> Bool {
 }
 
 // This session is `earlier` once it has sent the update. The update is a safe step toward a list
-// that the stay may have at this moment, in which no two devices have the same name.
+// of just what the stay may have at this moment, in which no two devices have the same name.
 pub spec fn Session.has_sent(
   self,
   update: Update,
@@ -76,6 +76,7 @@ pub spec fn Session.has_sent(
 ) -> Bool {
   @feed.has_sent(update, earlier.feed, @view.entries)
     and view.names_differ(@view.entries)
+    and view.is_complete(hotel, directory, earlier.pass, @view, now)
     and every entry in @view.entries { view.may_list(hotel, directory, earlier.pass, entry, now) }
 }
 

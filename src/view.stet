@@ -87,18 +87,40 @@ fn devices_for(hotel: Hotel, pass: Pass, date: Moment) -> List<(DeviceId, Device
     may_hear(hotel, pass, it.0, date) and hotel.devices.row(it.0) == it.1
   }
 
+  claim every id: DeviceId {
+    if may_hear(hotel, pass, id, date) {
+      any it in result { it.0 == id }
+    }
+  }
+
   var found = List<(DeviceId, Device)>()
   if not hotel.honors(pass) { return found }
 
-  for room in hotel.rooms_of(pass.stay) {
+  rooms = hotel.rooms_of(pass.stay)
+  for done, room in rooms {
+    invariant every id: DeviceId {
+      if may_hear(hotel, pass, id, date)
+          and hotel.devices.row(id) is some(device)
+          and not device.is_public
+          and rooms[..done].has(device.room) {
+        any it in found { it.0 == id }
+      }
+    }
+
     invariant every it in found {
       may_hear(hotel, pass, it.0, date) and hotel.devices.row(it.0) == it.1
     }
 
     if hotel.holder(room, date) != pass.stay { continue }
-    for (id, device) in hotel.devices.all_with_key(it => it.room, room).to_list() {
-      if not device.is_public { found.push((id, device)) }
+    var private = hotel.devices.all_with_key(it => it.room, room).to_list()
+    private.retain(it => not it.1.is_public)
+    prove every id: DeviceId {
+      if hotel.devices.row(id) is some(device) and not device.is_public and device.room == room {
+        any it in private { it.0 == id }
+      }
     }
+
+    found.append(private)
   }
 
   found + hotel.devices.all_with_key(it => it.is_public, true).to_list()
@@ -111,6 +133,12 @@ fn sightings_for(hotel: Hotel, directory: Directory, pass: Pass, now: Now) -> Li
   claim every it in result {
     may_hear(hotel, pass, it.id, now.date)
       and live_offer(hotel, directory, it.id, now) == it.offer.value
+  }
+
+  claim every id: DeviceId {
+    if may_hear(hotel, pass, id, now.date) and live_offer(hotel, directory, id, now) is not none {
+      any it in result { it.id == id }
+    }
   }
 
   devices_for(hotel, pass, now.date).filter_map(it => sight(directory, it.0, it.1, now))
@@ -163,6 +191,39 @@ spec fn all_come_from(entries: [Entry], sightings: [Sighting]) -> Bool {
   }
 }
 
+spec fn lists_all_of(
+  entries: [Entry],
+  id: DeviceId,
+  services: [Service],
+  types: [ServiceType],
+) -> Bool {
+  every it in services {
+    if types.has(it.service) {
+      any entry in entries { entry.device == id and entry.service == it.service }
+    }
+  }
+}
+
+spec fn all_are_listed(entries: [Entry], sightings: [Sighting], types: [ServiceType]) -> Bool {
+  every it in sightings { lists_all_of(entries, it.id, it.offer.services, types) }
+}
+
+// No service of these types is missing, for any device that the stay may hear of.
+pub spec fn is_complete(
+  hotel: Hotel,
+  directory: Directory,
+  pass: Pass,
+  view: View,
+  now: Now,
+) -> Bool {
+  every id: DeviceId {
+    if may_hear(hotel, pass, id, now.date)
+        and live_offer(hotel, directory, id, now) is some(offer) {
+      lists_all_of(view.entries, id, offer.services, view.types)
+    }
+  }
+}
+
 // A device has an entry for each of its services, and only those can share a name.
 pub spec fn names_differ(entries: [Entry]) -> Bool {
   every a in entries {
@@ -180,6 +241,7 @@ spec fn Entry.shows(self, sighting: Sighting, name: Str) -> Bool {
 // each has asked for.
 fn entries_for(sightings: [Sighting], types: [ServiceType]) -> List<Entry> {
   claim all_come_from(result, sightings), names_differ(result)
+  claim all_are_listed(result, sightings, types)
 
   shown = names.resolve(sightings.map(it => Candidate { name: it.offer.name, room: it.room }))
   var entries = List<Entry>()
@@ -188,7 +250,11 @@ fn entries_for(sightings: [Sighting], types: [ServiceType]) -> List<Entry> {
       any i in 0..at { entry.shows(sightings[i], shown[i]) }
     }
 
-    for offered in sighting.offer.services {
+    invariant all_are_listed(entries, sightings[..at], types)
+
+    for done, offered in sighting.offer.services {
+      invariant all_are_listed(entries, sightings[..at], types)
+      invariant lists_all_of(entries, sighting.id, sighting.offer.services[..done], types)
       invariant every entry in entries {
         any i in 0..=at { entry.shows(sightings[i], shown[i]) }
       }
@@ -203,11 +269,12 @@ fn entries_for(sightings: [Sighting], types: [ServiceType]) -> List<Entry> {
 // One phone's list, with what it was made from. A long list takes many datagrams, and this saves
 // naming and hashing all of it for each.
 pub type View {
-  types: List<ServiceType>,
+  pub readonly types: List<ServiceType>,
   sightings: List<Sighting> = [],
   pub readonly entries: List<Entry> = [],
 }
   claim all_come_from(@entries, @sightings)
+  claim all_are_listed(@entries, @sightings, @types)
   claim names_differ(@entries)
 
 pub fn View.new(types: [ServiceType]) -> View { View { types } }
@@ -215,6 +282,7 @@ pub fn View.new(types: [ServiceType]) -> View { View { types } }
 // What the stay may see is read again on every call, so nothing here can be out of date.
 pub fn View.refresh(edit self, hotel: Hotel, directory: Directory, pass: Pass, now: Now) {
   claim every entry in @entries { may_list(hotel, directory, pass, entry, now) }
+  claim is_complete(hotel, directory, pass, self, now)
 
   sightings = sightings_for(hotel, directory, pass, now)
   if sightings == @sightings { return }
