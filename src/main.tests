@@ -455,6 +455,48 @@ test "a device that the desk removes gets a goodbye" {
   })
 }
 
+const book_oak = `"type":"book","stay":"ann","room":"oak",`
+  + `"start":"2027-03-01T09:00:00Z","end":"2027-03-01T11:00:00Z"`
+
+const cancel_oak = `"type":"cancel","stay":"ann","room":"oak","start":"2027-03-01T09:00:00Z"`
+
+test "canceling a booking that has begun sends its devices' goodbyes" {
+  with_guests((ann, _) => {
+    expect outcome(command(7, book_oak)) == "ok"
+    expect ann.news() == ["-tv-101 +tv-101 +tv-oak"]
+    expect outcome(command(8, cancel_oak)) == "ok"
+    expect ann.news() == ["-tv-oak -tv-101 +tv-101"]
+  })
+}
+
+test "whatever fails, access that the desk was told has ended doesn't come back" {
+  (ending, room) = each(
+    (`"type":"move","stay":"ann","room":"102"`, "101"),
+    (`"type":"split","stay":"ann","room":"101"`, "101"),
+    (cancel_oak, "oak"),
+    (check_out_ann, "101"),
+  )
+
+  with_broker(() => {
+    expect outcome(command(1, arrive_ann)) == "ok"
+    expect outcome(command(2, book_oak)) == "ok"
+    first = simulate(() => command(3, ending))
+    udp_connect_to("again", desk_port)
+    if outcome(first) != "ok" {
+      expect outcome(send("again", request(desk_key, 3, ending), 30s)) == "ok"
+    }
+
+    power_loss()
+    start([])
+    expect outcome(send("again", request(desk_key, 1, arrive_ann))) == "stale"
+    expect outcome(send("again", request(desk_key, 2, book_oak))) == "stale"
+
+    // The room is free for the next guest.
+    arrive_bo = `"type":"arrive","stay":"bo","room":` + json.encode(room)
+    expect outcome(send("again", request(desk_key, 4, arrive_bo))) == "ok"
+  })
+}
+
 test "a booking's devices come and go with the date, even if the clock is set" {
   with_guests((ann, bo) => {
     times = `"start":"2027-03-01T10:00:00Z","end":"2027-03-01T11:00:00Z"`
