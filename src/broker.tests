@@ -313,15 +313,25 @@ fn World.announce(edit self) {
 
   for at, edit it in device.services { it.address = "10.0.{network}.{host}:{8000 + at}" }
   device.expires = @model.time + lifetime
-  request = json.object()
-    .put("type", "announce")
-    .put("key", device.key)
-    .put("number", @count)
-    .put("name", device.name)
-    .put("lifetime", lifetime)
-    .put("services", device.services)
-    .finish()
+  request = announcement(device.key, @count, device.name, lifetime, device.services)
   expect @ask(99, request) is some(:ok(_))
+}
+
+fn announcement(
+  key: Str,
+  number: Int,
+  name: Str,
+  lifetime: Int,
+  services: List<OfferedService>,
+) -> Text {
+  json.object()
+    .put("type", "announce")
+    .put("key", key)
+    .put("number", number)
+    .put("name", name)
+    .put("lifetime", lifetime)
+    .put("services", services)
+    .finish()
 }
 
 table Event    | weight: Int {
@@ -374,7 +384,7 @@ test "phones follow their stays as the model does, on a bad network" (seed: u32)
   world.settle()
 }
 
-// ## Limits
+// ## Limits and rare orders of events
 
 // Ann and Bo are in rooms of their own, and each one's key is their name.
 fn two_guests() -> World {
@@ -450,4 +460,42 @@ test "a checked-out phone's session runs out, even if the desk uses its stay's i
   for phone, renewal in renewals { expect world.ask(phone, renewal) is some(:renewed(_)) }
   world.pass_time(1)
   for phone, renewal in renewals { expect world.ask(phone, renewal) is some(:ended(_)) }
+}
+
+// Installs a television, whose key is "tv-" and its room.
+fn World.install_tv(edit self, room: Str) {
+  @hotel.install("tv", Device { key: ids.hash_key("tv-{room}"), room, is_public: false })
+}
+
+fn World.announce_tv(edit self, room: Str) -> Reply {
+  @count += 1
+  services: List<OfferedService> = [
+    OfferedService { service: "cast", address: "10.0.0.5:8009", txt: [] },
+  ]
+  @ask(99, announcement("tv-{room}", @count, "TV", 60, services))
+    else panic("an announcement gets a reply")
+}
+
+test "a device is told when it announces too fast" {
+  var world = two_guests()
+  world.install_tv("ann")
+  for _ in 0..20 { expect world.announce_tv("ann") is :ok(_) }
+  expect refusal(world.announce_tv("ann")) == :too_fast
+}
+
+test "a device's old room gets its goodbye, even if it announces from the next before the notice" {
+  var world = two_guests()
+  world.install_tv("ann")
+  expect world.announce_tv("ann") is :ok(_)
+  :subscribed(it) = world.subscribe(0, "ann") else panic("Ann has a stay")
+  _ = world.ask(0, about("renew", it.session))
+  some((_, :update(first))) = world.broker.work(world.hotel, world.now()) else panic("there's a TV")
+
+  world.hotel.remove("tv")
+  world.install_tv("bo")
+  expect world.announce_tv("bo") is :ok(_)
+  world.broker.notice(world.hotel, :device("tv"), world.now())
+  expect world.broker.work(world.hotel, world.now()) is some((_, :update(second)))
+    and second.goodbyes == [first.announcements[0].tag]
+    and second.announcements.is_empty()
 }

@@ -94,6 +94,25 @@ test "a copy of a command gets the same reply, even after a restart, and its key
   })
 }
 
+test "no two commands get the same key, even with the same number" {
+  with_broker(() => {
+    first = command(1, arrive_ann)
+    expect outcome(command(2, check_out_ann)) == "ok"
+    second = command(1, `"terminal":"back",` + arrive_ann)
+    expect outcome(second) == "ok" and field(second, "key") != field(first, "key")
+  })
+}
+
+test "once the desk's key has changed, a copy of a command gets no key" {
+  with_broker(() => {
+    expect outcome(command(1, arrive_ann)) == "ok"
+    send_sigterm()
+    start(["DESK_KEY=the-next-desk-key"])
+    expect outcome(command(1, arrive_ann)) == "bad_key"
+    expect outcome(send("desk", request("the-next-desk-key", 1, arrive_ann))) == "stale"
+  })
+}
+
 test "a late copy of an arrival doesn't undo the checkout" {
   with_broker(() => {
     expect outcome(command(1, arrive_ann)) == "ok"
@@ -235,6 +254,28 @@ test "only a current stay's key can subscribe" {
     for wrong in ["", key, device_key, desk_key] {
       expect outcome(send("phone", request(wrong, 1, subscribe_cast))) == "bad_key"
     }
+  })
+}
+
+test "every character of a key counts" {
+  with_broker(() => {
+    key = field(command(1, arrive_ann), "key")
+    _ = subscribe("phone", key)
+    guesses = List.filled_by(key.size, at => "{key[..at]}x{key[at + 1..]}")
+    for guess in guesses + [key.first_bytes(31), "{key}0"] {
+      expect outcome(send("phone", request(guess, 1, subscribe_cast))) == "bad_key"
+    }
+  })
+}
+
+test "a request may have 16 KB, and a guest is told what's wrong with one" {
+  with_broker(() => {
+    key = field(command(1, arrive_ann), "key")
+    udp_connect_to("phone", guest_port)
+    fields = request(key, 1, subscribe_cast)
+    expect outcome(send("phone", fields.pad_start(16_384))) == "subscribed"
+    expect send("phone", fields.pad_start(16_385)) == ""
+    expect outcome(send("phone", fields.replace("cast", "CAST"))) == "malformed"
   })
 }
 
