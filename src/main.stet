@@ -21,8 +21,11 @@ import ./privacy
 import ./wire
 
 // Each datagram is sent by one of the two loops, whose claims say what they may send.
-claim never uses Udp.reply except [wire.send]
+claim never uses Udp except [wire.send, wire.receive, net.listen_udp]
 claim never uses wire.send except [guests.serve, desk.serve]
+
+// There's no way to the saved records around the check of the desk's key.
+claim never uses saved_state.Database.change except [desk.respond]
 
 data Options is cli.Cli {
   listen: net.Address,  // where phones and devices reach the broker
