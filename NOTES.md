@@ -7,6 +7,7 @@ SPEC.md is a brief, so these were decided here. The owner may want them otherwis
 - **Can two stays share a room?** No. A joined suite is several rooms in one stay, whose guests share its key, and a meeting room is booked by one stay at a time.
 - **Does a move keep a joined room?** No. The guest leaves the whole suite, and keeps any bookings.
 - **What's a device that isn't private?** One that the desk installed as public, such as a lobby speaker. Every current stay sees it, and nobody else does.
+- **Must a checkout work on a full disk?** It's taken that it needn't, since the desk is only told `ok` once a command is saved. Until there's room, the guest keeps their access.
 
 ## What must always hold
 1. My phone never hears about a private device outside my current stay.
@@ -14,7 +15,9 @@ SPEC.md is a brief, so these were decided here. The owner may want them otherwis
 3. When I move, my phone gets the old room's goodbyes before the new room's announcements.
 4. No two devices in my list have the same name.
 5. My list catches up with my stay, even if datagrams are lost, repeated or reordered. A device leaves it when my access or its lifetime ends.
-6. What the desk was told is done stays done, through a crash or a late copy of an older command.
+6. An entry has its own device's address, so what I play goes to that device.
+7. Nothing that I'm sent tells me what's in another stay's rooms.
+8. What the desk was told is done stays done, through a crash or a late copy of an older command.
 
 ## Other rules
 - Names that clash get their rooms added, as in "TV (101)", and then a number, as in "TV (101) 2". They go back when the clash ends.

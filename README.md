@@ -34,6 +34,8 @@ A request with a `key` also has a `number`, from 1 to 2^53 - 1, which its reply 
 ### The front desk
 A command has `key`, which is DESK_KEY, and a `number` that's higher than the last. If there are several terminals, each gives its id in `terminal`, and numbers its own commands. Send one at a time, and repeat it unchanged until the reply is anything but `unavailable`. A repeat gets the same reply, and an `ok` means that it's on disk.
 
+While the store is full, an arrival can stay `unavailable`. So that it doesn't hold up a checkout, a terminal may give up on it and go on to a higher number. It then won't know whether the earlier command was saved.
+
 | type | Fields | What it does |
 |-|-|-|
 | `arrive` | `stay`, `room` | Starts a stay. The reply has the `key` for the guests' phones |
@@ -59,19 +61,47 @@ Give every announcement a higher number, even a repeat. After `stale`, go on fro
 An entry that changes gets a goodbye, and is announced under a new tag.
 
 ## What's proved
-These are about the code that makes updates, and take the store's word for what the desk has saved. The loop that hands it the latest records and the time, and sends its updates, is only tested.
-- An update goes to the address that subscribed. It announces only devices that are public or in a room that the stay has at that moment, and none once the stay has ended.
+The proofs take the store's word for its rows, and the JSON library's for what a datagram says. Keys and tags are compared by hashes, which are taken not to collide.
+
+**What a phone is sent**
+- An update goes to the address that subscribed, while its session lasts. It announces only devices that are public or in a room that the stay has at that moment, and none once the stay has ended.
+- Each entry has the service type, address and `txt` of its own device's offer, whose lifetime hasn't ended.
+- Each update is a step toward a list in which no two devices have the same name, and which leaves out no live service that the stay may see and the phone asked for.
+- An update announces nothing until it has a goodbye for every entry outside that list that the phone may have. An entry that was announced, or given in `known`, counts as one of those until its goodbye is acknowledged.
+- So if a phone has only such entries, with different names, an update never leaves it with an old room's device beside a new one, or with two devices of one name.
+- What other rooms' private devices announce makes no difference to an update's contents. This says nothing of timing, or of whether those devices are installed.
+
+These hold of the update that's handed to the socket, and no other code sends one. They stop at the records and the time that it was made from: that the loop passes the latest, and does get round to every phone, is only tested.
+
+**Keys and sessions**
+- Only an announcement with a device's key can set that device's offer, or make its lifetime longer. One that gets `ok` is recorded as it was given.
+- A session belongs to the stay whose key the phone gave, and keeps that key, its address and its types.
+- Only a `renew` from that address extends it. Once the key has ended, a confirmed session is never extended, even if the stay's id is used again.
+- A command runs only if the request has the desk's key.
+
+**Rooms**
 - No two stays have a room at the same moment, so no two may hear about the same private device.
-- An update announces nothing until it has a goodbye for every unwanted entry that the phone may have. An entry that was announced counts as one of those until its goodbye is acknowledged.
-- In the list that a phone is being brought to, no two devices have the same name.
-- No request can make the broker's own code index out of range or overflow, apart from counting to 2^63. It does check at run time that its tables agree, and stops if they don't.
+- A command that succeeds gives and takes just the rooms, stays and devices that the table above says. It may also drop bookings that have ended.
+- After a move or a split, a stay may hear of the old room's private devices only during a booking of its own. After a cancellation, it may not for any of that booking's time.
+- A command about one stay doesn't change what another may hear, then or later.
+- If there's something to take, `split`, `cancel`, `checkout` and `remove` aren't refused, though saving them can fail. They and `move` ask for the store's reserve.
+- No write leaves a room with a stay that has ended, so a new stay with an old id inherits nothing.
+
+No request can make the broker's own code index out of range or overflow, apart from counting to 2^63.
+
+## What's checked at run time
+- Every write is refused unless a terminal's numbers rise, and a checkout frees all of its rooms.
+- The broker stops if its tables of sessions disagree.
 
 ## What's only tested
-- That each command gives and takes the right rooms, where a booking starts and ends, and that a key leads to its own stay or device.
-- That phones do hear of all their devices, with the right details, and get goodbyes when a lifetime or access ends.
-- That a phone's own list keeps to the rules above when datagrams are lost, repeated or reordered. Several phones are run against a plain model of the hotel.
-- Which names count as the same, and the quotas.
-- That commands survive crashes and power failures. Every write is also checked for a terminal's numbers rising, and a checkout freeing all of its rooms.
+- That phones do catch up, and get goodbyes promptly when a lifetime or access ends. Several are run against a plain model of the hotel, with datagrams lost, repeated and reordered. That also tests that a phone never has an entry which the broker has forgotten.
+- That valid arrivals, moves, joins, bookings, installations, subscriptions and announcements are accepted, and that a refused command changes nothing.
+- That a booking gives access from its start until just before its end, and that a late announcement doesn't replace a newer one.
+- That an entry's name comes from its device's, which names count as the same, and the quotas.
+- That no reply to a guest's phone or devices depends on another stay's rooms, devices or phones. The same steps are run with that stay and without it. Low memory is left out, since everyone shares it.
+- That an unconfirmed session gets no updates, and how keys are made.
+- That commands survive crashes and power failures, and take effect once.
+- What's refused when memory is low, and that the desk can still end access then. test/low_memory.stet fills the built program. A full disk is only simulated, and then no command can be saved.
 
 test/run.stet runs the largest stay and a busy hotel through the built program. With 10,000 rooms and as many phones, a public device's announcement reached them all in 0.3 seconds on one core.
 
@@ -79,3 +109,4 @@ test/run.stet runs the largest stay and a busy hotel through the built program. 
 - **desk.stet** serves the desk's port. It runs **commands.stet** on **hotel.stet**, the saved records, where **calendar.stet** says who has a room. It tells the other port's task through **notices.stet**.
 - **guests.stet** serves the other port, with **broker.stet**. That keeps announcements in **directory.stet**, and phones in **sessions.stet**.
 - **view.stet** works out what a phone should have, with **names.stet**, and **feed.stet** turns that into updates.
+- **privacy.stet** has only proofs, of the harms that must never happen.
