@@ -1,0 +1,126 @@
+// Runs a phone beside devices that keep changing, on a network that's slow but loses nothing.
+import json { Json }
+import ./broker { Broker }
+import ./hotel { Device }
+import ./ids
+import ./view { Entry, Tag }
+import ./wire
+
+const tick = 100ms
+const service_types: List<Text> = List.filled_by(8, i => "type-{i}")
+
+// What a device does at each announcement.
+type Habit = steady | counts
+
+// It's public if it's in the lobby. `period` is in ticks.
+data Gadget { room: Text, habit: Habit, period: Int = 5, services: Size = 1, padding: Size = 100 }
+
+data OfferedService is Json { service: Text, address: Text = "10.0.0.5:8009", txt: List<Text> }
+
+// Ann starts in room 101. Each gadget's position is its id, its name and its key.
+type Run {
+  gadgets: List<Gadget>,
+  round_trip: Int,  // in ticks
+  start: Now,
+  ticks: Int = 0,
+  hotel: Hotel = Hotel.new(),
+  broker: Broker = Broker.new(),
+  session: Text = "",
+  list: Map<Tag, Entry> = Map(),
+  acks: List<(Int, Int)> = [],  // when each arrives, and its number
+}
+
+fn Run.new(gadgets: [Gadget], round_trip: Int) -> Run {
+  var run = Run { gadgets: copy gadgets, round_trip, start: Now.read() }
+  run.hotel.arrive("ann", ids.hash_key("ann"), "101", run.start.date)
+  for at, Gadget { room, .. } in gadgets {
+    run.hotel.install("{at}", Device {
+      key: ids.hash_key("{at}"),
+      room,
+      is_public: room == "lobby",
+    })
+
+    run.announce(at)
+  }
+
+  some(:subscribed(it)) = run.ask(request("subscribe", "ann", 1).put("services", service_types))
+    else panic("Ann has a stay")
+  run.session = it.session
+  run
+}
+
+fn Run.now(self) -> Now {
+  Now { date: @start.date + tick * @ticks, steady: @start.steady + tick * @ticks }
+}
+
+fn request(kind: Str, key: Str, number: Int) -> json.Writer {
+  json.object().put("type", kind).put("key", key).put("number", number)
+}
+
+fn Run.ask(edit self, take fields: json.Writer) -> wire.Reply? {
+  bytes = fields.put("session", @session).finish().into_bytes()
+  sender = net.fake_sender([10, 0, 0, 1], 1000)
+  @broker.respond(@hotel, wire.Datagram { sender, bytes }, @now())
+}
+
+fn Run.announce(edit self, at: Int) {
+  gadget = copy @gadgets[at]
+  round = @ticks / gadget.period
+  state = if gadget.habit is :counts { round } else { 0 }
+  services = service_types[..gadget.services].map(service => OfferedService {
+    service,
+    txt: ["x".repeat(gadget.padding), "{state}"],
+  })
+
+  fields = request("announce", "{at}", round + 1).put("name", "{at}").put("lifetime", 86_400)
+  expect @ask(fields.put("services", services)) is some(:ok(_))
+}
+
+fn Run.take_tick(edit self) {
+  if @ticks % 150 == 0 { expect @ask(request("renew", "", 1)) is some(:renewed(_)) }
+  @ticks += 1
+  for at, gadget in copy @gadgets {
+    if gadget.habit is not :steady and @ticks % gadget.period == 0 { @announce(at) }
+  }
+
+  while @acks.first() is some((arrival, _)) and arrival <= @ticks {
+    _ = @ask(request("ack", "", @acks.remove(0).1))
+  }
+
+  @broker.sweep(@hotel, @now())
+  while @broker.has_work() {
+    some((_, :update(update))) = @broker.work(@hotel, @now()) else continue
+    for tag in update.goodbyes { @list.swap_remove(tag) }
+    for entry in update.announcements { @list[entry.tag] = entry }
+    @acks.push((@ticks + @round_trip, update.number))
+  }
+}
+
+// The phone has every service of the steady devices in these rooms, and nothing from other rooms.
+fn Run.has_caught_up(self, rooms: [Text]) -> Bool {
+  for at, gadget in @gadgets {
+    listed = @list.count((_, entry) => entry.device == "{at}")
+    if not rooms.has(gadget.room) and listed > 0 { return false }
+    if rooms.has(gadget.room) and gadget.habit is :steady and listed != gadget.services {
+      return false
+    }
+  }
+
+  true
+}
+
+fn Run.catches_up(edit self, rooms: [Text], max_ticks: Int) -> Bool {
+  for _ in 0..max_ticks {
+    @take_tick()
+    if @has_caught_up(rooms) { return true }
+  }
+
+  false
+}
+
+test "a device that changes faster than the phone can answer doesn't keep others off its list" {
+  padding: Size = each(100, 800)
+  speakers = List.filled(10, Gadget { room: "lobby", habit: :steady, padding })
+  var run = Run([Gadget { room: "101", habit: :counts, padding }] + speakers, round_trip: 6)
+  expect run.catches_up(["101", "lobby"], max_ticks: 600)
+}
