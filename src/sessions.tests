@@ -1,5 +1,6 @@
 // Runs a phone beside devices that keep changing, on a network that's slow but loses nothing.
 import json { Json }
+import random
 import ./broker { Broker }
 import ./hotel { Device }
 import ./ids
@@ -9,8 +10,9 @@ import ./wire
 const tick = 100ms
 const service_types: List<Text> = List.filled_by(8, i => "type-{i}")
 
-// What a device does at each announcement.
-type Habit = steady | counts
+// At each announcement, a device may say something new, go back to what it said before, or come or
+// go.
+type Habit = steady | counts | alternates | blinks
 
 // It's public if it's in the lobby. `period` is in ticks.
 data Gadget { room: Text, habit: Habit, period: Int = 5, services: Size = 1, padding: Size = 100 }
@@ -66,13 +68,19 @@ fn Run.ask(edit self, take fields: json.Writer) -> wire.Reply? {
 fn Run.announce(edit self, at: Int) {
   gadget = copy @gadgets[at]
   round = @ticks / gadget.period
-  state = if gadget.habit is :counts { round } else { 0 }
+  state = match gadget.habit {
+    :counts => round
+    :alternates => round % 2
+    :steady | :blinks => 0
+  }
+
+  lifetime = if gadget.habit is :blinks and round % 2 == 1 { 0 } else { 86_400 }
   services = service_types[..gadget.services].map(service => OfferedService {
     service,
     txt: ["x".repeat(gadget.padding), "{state}"],
   })
 
-  fields = request("announce", "{at}", round + 1).put("name", "{at}").put("lifetime", 86_400)
+  fields = request("announce", "{at}", round + 1).put("name", "{at}").put("lifetime", lifetime)
   expect @ask(fields.put("services", services)) is some(:ok(_))
 }
 
@@ -123,4 +131,25 @@ test "a device that changes faster than the phone can answer doesn't keep others
   speakers = List.filled(10, Gadget { room: "lobby", habit: :steady, padding })
   var run = Run([Gadget { room: "101", habit: :counts, padding }] + speakers, round_trip: 6)
   expect run.catches_up(["101", "lobby"], max_ticks: 600)
+}
+
+// Each service may need an update of its own, and so may its goodbye. Twenty seconds is enough for
+// one, even when it's repeated before the phone can answer.
+test "whatever other devices do, those that hold still come and go with the stay" (seed: u32) {
+  var rng = random.new(seed)
+  gadgets = List.filled_by(6, _ => Gadget {
+    room: ["101", "102", "lobby"][rng.below(3)],
+    habit: if rng.below(2) == 0 { :steady } else { Habit.all[rng.below(Habit.all.size)] },
+    period: 5 + rng.below(6),
+    services: [1, 8][rng.below(2)],
+    padding: [0, 300, 800][rng.below(3)],
+  })
+
+  max_ticks = 2 * 200 * gadgets.sum(it => it.services)
+  var run = Run(gadgets, round_trip: 1 + rng.below(30))
+  expect run.catches_up(["101", "lobby"], max_ticks)
+
+  run.hotel.move("ann", "102", run.now().date)
+  run.broker.notice(run.hotel, :stay("ann"), run.now())
+  expect run.catches_up(["102", "lobby"], max_ticks)
 }
