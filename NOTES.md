@@ -14,7 +14,7 @@ SPEC.md is a brief, so these were decided here. The owner may want them otherwis
 2. Nobody else has my room while I do.
 3. When I move, my phone gets the old room's goodbyes before the new room's announcements.
 4. No two devices in my list have the same name.
-5. My list catches up with my stay, even if datagrams are lost, repeated or reordered. A device leaves it when my access or its lifetime ends.
+5. My list catches up with my stay, even if datagrams are lost, repeated or reordered, or other devices keep changing. A device leaves it when my access or its lifetime ends.
 6. An entry has its own device's address, so what I play goes to that device.
 7. Nothing that I'm sent tells me what's in another stay's rooms.
 8. What the desk was told is done stays done, through a crash or a late copy of an older command.
@@ -27,7 +27,8 @@ SPEC.md is a brief, so these were decided here. The owner may want them otherwis
 - Bookings follow the machine's date, so setting it back can reopen one. Lifetimes and sessions don't.
 - To swap two stays' rooms, split one from its room first. A stay with no room sees only public devices.
 - To move a device, remove it and install it again, which gives it a new key.
-- A goodbye is sent within about 200 ms of its cause. An unacknowledged update is repeated after 0.5 s, and then at doubling intervals of up to 8 s.
+- An unacknowledged update is repeated after 0.5 s, and then at doubling intervals of up to 8 s.
+- A goodbye is sent within about 200 ms of its cause, or later if hundreds of long lists are being sent. While an update is unacknowledged, news from a device or the end of its lifetime waits for the acknowledgment or the next repeat. A change of access never waits for that.
 - A datagram that's already on its way can't be recalled, so it may arrive after a move.
 - A session belongs to one address and port, where it replaces any older one. A phone whose address changes has to subscribe again.
 - After a restart, a phone gets goodbyes for the devices that haven't yet announced again.

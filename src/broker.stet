@@ -8,7 +8,7 @@ import ./feed { Feed, Update }
 import ./hotel { Device, Hotel }
 import ./ids { DeviceId }
 import ./notices { Subject }
-import ./sessions { Session, SessionId, Sessions }
+import ./sessions { Cause, Session, SessionId, Sessions }
 import ./view { Now, Tag }
 import ./wire { Accepted, Changes, Number, OfSession, Reply, Subscribed }
 
@@ -94,14 +94,14 @@ pub fn Broker.respond(edit self, hotel: Hotel, datagram: wire.Datagram, now: Now
 // Acts on what the desk may have changed.
 pub fn Broker.notice(edit self, hotel: Hotel, subject: Subject, now: Now) {
   match subject {
-    :stay(stay) => @sessions.wake_stay(stay)
+    :stay(stay) => @sessions.wake_stay(stay, :access)
     :device(id) => @drop_if_removed(hotel, id, now)
   }
 }
 
 // Acts on the time that has passed.
 pub fn Broker.sweep(edit self, hotel: Hotel, now: Now) {
-  for device in @directory.expire(now.steady) { @wake_watchers(hotel, device, now) }
+  for device in @directory.expire(now.steady) { @wake_watchers(hotel, device, :offer, now) }
   @sessions.sweep(now)
 }
 
@@ -150,7 +150,7 @@ fn Broker.announce(edit self, hotel: Hotel, announcement: Announcement, now: Now
 
   match @directory.announce(id, device, announcement, now.steady) {
     :changed => {
-      @wake_watchers(hotel, device, now)
+      @wake_watchers(hotel, device, :offer, now)
       :ok(Accepted { number })
     }
     :unchanged => :ok(Accepted { number })
@@ -161,12 +161,12 @@ fn Broker.announce(edit self, hotel: Hotel, announcement: Announcement, now: Now
 
 fn Broker.drop_if_removed(edit self, hotel: Hotel, id: DeviceId, now: Now) {
   removed = @directory.drop_unless(id, hotel.devices.get(id)) else return
-  @wake_watchers(hotel, removed, now)
+  @wake_watchers(hotel, removed, :access, now)
 }
 
-fn Broker.wake_watchers(edit self, hotel: Hotel, device: Device, now: Now) {
-  if device.is_public { return @sessions.wake_all() }
-  if hotel.holder(device.room, now.date) is some(stay) { @sessions.wake_stay(stay) }
+fn Broker.wake_watchers(edit self, hotel: Hotel, device: Device, cause: Cause, now: Now) {
+  if device.is_public { return @sessions.wake_all(cause) }
+  if hotel.holder(device.room, now.date) is some(stay) { @sessions.wake_stay(stay, cause) }
 }
 
 // ## Phones

@@ -89,13 +89,14 @@ pub fn Session.next_update(edit self, hotel: Hotel, directory: Directory, now: N
   @settled_until = view.next_change(hotel, @pass, now.date)
   @view.refresh(hotel, directory, @pass, now)
 
-  previous = @feed.last_number
+  is_overdue = @is_overdue(now.steady)
   update = @feed.next(@view.entries) else {
     @view.free_memory()
     return none
   }
 
-  @resend_delay = if update.number == previous {
+  // The wait grows even if the update has changed, so that a slow phone gets time to answer.
+  @resend_delay = if is_overdue {
     min(@resend_delay * 2, max_resend_delay)
   } else {
     first_resend_delay
@@ -105,8 +106,12 @@ pub fn Session.next_update(edit self, hotel: Hotel, directory: Directory, now: N
   update
 }
 
+fn Session.is_overdue(self, now: MonotonicTime) -> Bool {
+  @feed.unacknowledged is not none and now >= @resend_at
+}
+
 fn Session.has_timer_due(self, now: Now) -> Bool {
-  (@feed.unacknowledged is not none and now.steady >= @resend_at)
+  @is_overdue(now.steady)
     or (@settled_from is some(from) and now.date < from)
     or (@settled_until is some(until) and now.date >= until)
 }
@@ -212,6 +217,15 @@ pub fn Sessions.sweep(edit self, now: Now) {
 // ## Who may have news
 // A session waits in line at most once, however many changes there are before its turn.
 
+// Only the latest update's acknowledgment counts, and devices can change faster than a phone can
+// answer. So their news waits until the update on its way is acknowledged or overdue. A change of
+// access replaces that update at once.
+pub type Cause = access | offer
+
+fn Sessions.tell(edit self, id: SessionId, cause: Cause) {
+  if cause is :access or @at(id).feed.unacknowledged is none { @wake(id) }
+}
+
 fn Sessions.wake(edit self, id: SessionId) {
   edit session = @at(id)
   if session.is_due or not session.is_confirmed { return }
@@ -219,13 +233,13 @@ fn Sessions.wake(edit self, id: SessionId) {
   @due.push_back(id)
 }
 
-pub fn Sessions.wake_stay(edit self, stay: StayId) {
+pub fn Sessions.wake_stay(edit self, stay: StayId, cause: Cause) {
   party = @by_stay.get(stay) else return
-  for id in party.sessions.keys() { @wake(id) }
+  for id in party.sessions.keys() { @tell(id, cause) }
 }
 
-pub fn Sessions.wake_all(edit self) {
-  for id in @by_id.keys() { @wake(id) }
+pub fn Sessions.wake_all(edit self, cause: Cause) {
+  for id in @by_id.keys() { @tell(id, cause) }
 }
 
 pub fn Sessions.has_due(self) -> Bool { not @due.is_empty() }

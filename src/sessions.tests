@@ -84,6 +84,11 @@ fn Run.announce(edit self, at: Int) {
   expect @ask(fields.put("services", services)) is some(:ok(_))
 }
 
+fn Run.move(edit self, room: Str) {
+  @hotel.move("ann", room, @now().date)
+  @broker.notice(@hotel, :stay("ann"), @now())
+}
+
 fn Run.take_tick(edit self) {
   if @ticks % 150 == 0 { expect @ask(request("renew", "", 1)) is some(:renewed(_)) }
   @ticks += 1
@@ -149,7 +154,14 @@ test "whatever other devices do, those that hold still come and go with the stay
   var run = Run(gadgets, round_trip: 1 + rng.below(30))
   expect run.catches_up(["101", "lobby"], max_ticks)
 
-  run.hotel.move("ann", "102", run.now().date)
-  run.broker.notice(run.hotel, :stay("ann"), run.now())
+  run.move("102")
   expect run.catches_up(["102", "lobby"], max_ticks)
+}
+
+test "a move doesn't wait for a phone that has yet to answer" {
+  gadgets = ["101", "102"].map(room => Gadget { room, habit: :steady })
+  var run = Run(gadgets, round_trip: 1000)
+  for _ in 0..100 { run.take_tick() }
+  run.move("102")
+  expect run.catches_up(["102"], max_ticks: 1)
 }

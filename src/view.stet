@@ -267,7 +267,7 @@ fn entries_for(sightings: [Sighting], types: [ServiceType]) -> List<Entry> {
 }
 
 // One phone's list, with what it was made from. A long list takes many datagrams, and this saves
-// naming and hashing all of it for each.
+// naming and hashing all of it for each, and keeps each entry's place in line.
 pub type View {
   pub readonly types: List<ServiceType>,
   sightings: List<Sighting> = [],
@@ -286,7 +286,13 @@ pub fn View.refresh(edit self, hotel: Hotel, directory: Directory, pass: Pass, n
 
   sightings = sightings_for(hotel, directory, pass, now)
   if sightings == @sightings { return }
-  self = View { types: @types, entries: entries_for(sightings, @types), sightings }
+
+  // Entries are announced in this order. New ones go to the back, or a device that kept changing
+  // could fill every update.
+  places = Set.of(@entries.map(it => it.tag))
+  var entries = entries_for(sightings, @types)
+  entries.sort_by(it => places.position(it.tag) else places.size)
+  self = View { types: @types, entries, sightings }
 }
 
 pub fn View.free_memory(edit self) { self = View(@types) }
