@@ -131,12 +131,22 @@ fn subscribe(socket: net.Socket, key: Str, types: List<Text>, known: List<Text>)
 pub fn try_subscribe(key: Str) -> Reply { subscribe(connect(guest_port()), key, ["cast"], []) }
 
 pub fn Phone.new(key: Str, types: List<Text>, known: List<Text> = []) -> Phone {
+  var phone = Phone.unconfirmed(key, types, known)
+  phone.keep_alive()
+  phone
+}
+
+pub fn Phone.unconfirmed(key: Str, types: List<Text>, known: List<Text> = []) -> Phone {
   socket = connect(guest_port())
   session = subscribe(socket, key, types, known).accepted().session
   list = Map.of(known, tag => (tag, Entry { tag, device: "unknown", name: tag }))
-  var phone = Phone { socket, session, renewed: MonotonicTime.distant_past(), list }
-  phone.keep_alive()
-  phone
+  Phone { socket, session, renewed: MonotonicTime.distant_past(), list }
+}
+
+// Returns once the broker has confirmed the session.
+pub fn Phone.confirm(edit self) {
+  @keep_alive()
+  if receive(@socket).type != "renewed" { panic("the session wasn't confirmed") }
 }
 
 fn Phone.keep_alive(edit self) {
@@ -166,7 +176,8 @@ pub fn Phone.follow_until(edit self, size: Int) {
 // The guests' port. The desk has the next.
 fn guest_port() -> Int { Env.get("PORT")?.to_int() else panic("PORT isn't set") }
 
-pub fn with_broker(variables: List<exec.EnvVar>, check: fn(edit Staff)) {
+// `data` is the folder for its records.
+pub fn with_broker(data: Str, variables: List<exec.EnvVar>, check: fn(edit Staff)) {
   program = Env.get("PROGRAM") else panic("PROGRAM isn't set")
   port = guest_port()
   start = exec.Start {
@@ -175,10 +186,16 @@ pub fn with_broker(variables: List<exec.EnvVar>, check: fn(edit Staff)) {
     settings: variables + [exec.EnvVar { name: "DESK_KEY", value: desk_key }],
   }
 
-  :started(server) = exec.start(
-    exec.any_program(program, ["--listen", "127.0.0.1:{port}", "--desk", "127.0.0.1:{port + 1}"]),
-    start,
-  ) else panic("the broker didn't start")
+  arguments: List<Text> = [
+    "--listen",
+    "127.0.0.1:{port}",
+    "--desk",
+    "127.0.0.1:{port + 1}",
+    "--data",
+    data,
+  ]
+  :started(server) =
+    exec.start(exec.any_program(program, arguments), start) else panic("the broker didn't start")
   if Exec.stream(server, :output)?.next() is none { panic("the broker didn't start") }
 
   var staff = Staff { desk: connect(port + 1), devices: connect(port) }

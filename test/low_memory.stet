@@ -135,7 +135,25 @@ fn check_low_memory(edit staff: Staff) {
   check_recovery(edit staff, fillers, spare)
 }
 
+// Subscriptions are small until they're confirmed. Then these phones' lists would take twice the
+// limit.
+fn check_long_lists(edit staff: Staff) {
+  types = List.filled_by(8, i => "s{i}")
+  services = types.map(service => Service { ..cast[0], service })
+  for i in 0..64 {
+    staff.add_device("bar-{i}", "bar-{i}", true, "Bar {i}", services)
+  }
+
+  key = staff.command("arrive", "ann", "101")
+  var phones = List.filled_by(256, _ => Phone.unconfirmed(key, types))
+  for edit phone in phones { phone.confirm() }
+
+  arrival = staff.try_command(Command { kind: "arrive", id: "bo", room: "201" })
+  expect_outcome("an arrival beside long lists", arrival, "ok")
+}
+
 fn main() {
   limit = exec.EnvVar { name: "STET_MEMORY", value: "16M" }
-  client.with_broker([limit], staff => check_low_memory(edit staff))
+  client.with_broker("full", [limit], staff => check_low_memory(edit staff))
+  client.with_broker("lists", [limit], staff => check_long_lists(edit staff))
 }

@@ -79,7 +79,7 @@ fn check_largest_stay(edit staff: Staff) {
 
 fn main() {
   rooms = Size.of((Env.get("ROOMS") else "500").to_int() else -1) else panic("ROOMS isn't a count")
-  client.with_broker([], staff => {
+  client.with_broker("data", [], staff => {
     check_busy_hotel(edit staff, rooms)
     check_largest_stay(edit staff)
   })
