@@ -234,7 +234,7 @@ pub fn Broker.has_work(self) -> Bool { @sessions.has_due() }
 
 // Looks at one phone that may have news, and returns what to send it. Send that before the desk's
 // task next runs, since a command could take the room away.
-pub fn Broker.work(edit self, hotel: Hotel, now: Now) -> (net.Peer, Reply)? {
+pub fn Broker.work(edit self, hotel: Hotel, now: Now, has_memory: Bool) -> (net.Peer, Reply)? {
   // A phone never hears about a private device outside its current stay, and what it does hear is
   // that device's own address.
   claim if result is some((phone, :update(update))) {
@@ -263,6 +263,13 @@ pub fn Broker.work(edit self, hotel: Hotel, now: Now) -> (net.Peer, Reply)? {
       and session.phone == phone
       and not hotel.honors(session.pass)
       and session.feed.possible.is_empty()
+  }
+
+  // While memory is low, a phone's list takes no more of it.
+  claim if not has_memory and result is some((_, :update(update))) {
+    (old @sessions).by_id.get(update.session) is some(earlier)
+      and @sessions.by_id.get(update.session) is some(session)
+      and session.fits_in(earlier)
   }
 
   id = try @sessions.take_due(now.steady)

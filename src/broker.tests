@@ -207,7 +207,7 @@ fn World.deliver(edit self, packet: Packet) {
 
 fn World.run_broker(edit self) {
   while @broker.has_work() {
-    (address, reply) = @broker.work(@hotel, @now()) else continue
+    (address, reply) = @broker.work(@hotel, @now(), has_memory: true) else continue
     phone =
       List.filled_by(@phones.size, i => address_of(i)).find(address) else panic("it's a phone's")
     var allowed = Set<(Text, Text)>()
@@ -489,13 +489,14 @@ test "a device's old room gets its goodbye, even if it announces from the next b
   expect world.announce_tv("ann") is :ok(_)
   :subscribed(it) = world.subscribe(0, "ann") else panic("Ann has a stay")
   _ = world.ask(0, about("renew", it.session))
-  some((_, :update(first))) = world.broker.work(world.hotel, world.now()) else panic("there's a TV")
+  some((_, :update(first))) =
+    world.broker.work(world.hotel, world.now(), has_memory: true) else panic("there's a TV")
 
   world.hotel.remove("tv")
   world.install_tv("bo")
   expect world.announce_tv("bo") is :ok(_)
   world.broker.notice(world.hotel, :device("tv"), world.now())
-  expect world.broker.work(world.hotel, world.now()) is some((_, :update(second)))
+  expect world.broker.work(world.hotel, world.now(), has_memory: true) is some((_, :update(second)))
     and second.goodbyes == [first.announcements[0].tag]
     and second.announcements.is_empty()
 }

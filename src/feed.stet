@@ -19,11 +19,16 @@ pub type Feed {
   // The phone has all of `confirmed`, and nothing outside `possible`.
   confirmed: Set<Tag>,
   pub readonly possible: Set<Tag>,
+  pub readonly peak: Size,  // the most that `possible` has held, which it still has room for
   pub readonly last_number: Int = 0,
   pub readonly unacknowledged: Update? = none,
 }
+  claim @possible.size <= @peak
 
-pub fn Feed.new(known: [Tag]) -> Feed { Feed { confirmed: Set.of(known), possible: Set.of(known) } }
+pub fn Feed.new(known: [Tag]) -> Feed {
+  possible = Set.of(known)
+  Feed { confirmed: possible, possible, peak: possible.size }
+}
 
 spec fn is_wanted(tag: Tag, wanted: [Entry]) -> Bool {
   any entry in wanted { entry.tag == tag }
@@ -85,6 +90,7 @@ pub fn Feed.next(edit self, wanted: [Entry]) -> Update? {
   update.number = @last_number
   for tag in update.goodbyes { @confirmed.swap_remove(tag) }
   for entry in update.announcements { @possible.add(entry.tag) }
+  @peak = max(@peak, @possible.size)
   @unacknowledged = update
   update
 }

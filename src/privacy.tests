@@ -114,7 +114,7 @@ fn heard_by_ann(steps: [Step], is_bo_there: Bool) -> List<Text> {
     }
 
     while run.broker.has_work() {
-      (phone, reply) = run.broker.work(run.hotel, run.now) else continue
+      (phone, reply) = run.broker.work(run.hotel, run.now, has_memory: true) else continue
       run.hear(if phone == Guest.ann.address() { :ann } else { :bo }, reply)
     }
   }

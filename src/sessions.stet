@@ -80,6 +80,13 @@ pub spec fn Session.has_sent(
     and every entry in @view.entries { view.may_list(hotel, directory, earlier.pass, entry, now) }
 }
 
+// It has no more tags than `earlier` had room for, and keeps no copy of its list.
+pub spec fn Session.fits_in(self, earlier: Session) -> Bool {
+  @feed.possible.size <= earlier.feed.peak
+    and @feed.peak == earlier.feed.peak
+    and @view.entries.is_empty()
+}
+
 // Returns the update to send now, and sets the time to send another if this one isn't acknowledged.
 pub fn Session.next_update(edit self, hotel: Hotel, directory: Directory, now: Now) -> Update? {
   claim if result is some(update) { @has_sent(update, old self, hotel, directory, now) }

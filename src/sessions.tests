@@ -102,7 +102,7 @@ fn Run.take_tick(edit self) {
 
   @broker.sweep(@hotel, @now())
   while @broker.has_work() {
-    some((_, :update(update))) = @broker.work(@hotel, @now()) else continue
+    some((_, :update(update))) = @broker.work(@hotel, @now(), has_memory: true) else continue
     for tag in update.goodbyes { @list.swap_remove(tag) }
     for entry in update.announcements { @list[entry.tag] = entry }
     @acks.push((@ticks + @round_trip, update.number))
