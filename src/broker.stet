@@ -41,6 +41,16 @@ pub type Broker { directory: Directory = Directory.new(), sessions: Sessions = S
 
 pub fn Broker.new() -> Broker { Broker {} }
 
+// A datagram full of goodbyes takes about 10 KB until it's acknowledged.
+const memory_per_update = 12 << 10
+
+// Goodbyes can't wait for memory, so enough is kept back to send them to every phone at once.
+pub fn Broker.has_memory(self) -> Bool {
+  kept_back =
+    @sessions.by_id.size.checked_mul(memory_per_update) else panic("sessions fit in memory")
+  config.has_memory_for_growth(kept_back)
+}
+
 pub fn Broker.respond(edit self, hotel: Hotel, datagram: wire.Datagram, now: Now) -> Reply? {
   claim result is not some(:update(_))  // Only `work` speaks of devices.
 
@@ -144,7 +154,7 @@ fn Broker.announce(edit self, hotel: Hotel, announcement: Announcement, now: Now
   @drop_if_removed(hotel, id, now)  // It may have been installed again since the last notice.
 
   // Offers share memory with the store, which needs some to end a guest's access.
-  if not config.has_memory_for_growth() and @directory.would_grow(id, announcement) {
+  if not @has_memory() and @directory.would_grow(id, announcement) {
     return wire.refuse(number, :unavailable)
   }
 
@@ -222,7 +232,7 @@ fn Broker.subscribe(
 
   number = request.number
   pass = hotel.pass_for(ids.hash_key(request.key)) else return wire.refuse(number, :bad_key)
-  if not config.has_memory_for_growth() { return wire.refuse(number, :unavailable) }
+  if not @has_memory() { return wire.refuse(number, :unavailable) }
 
   id: SessionId = codec.hex(Random.bytes(16))
   session = Session(phone, pass, request.services, Feed(request.known), now.steady)
@@ -275,7 +285,7 @@ pub fn Broker.work(edit self, hotel: Hotel, now: Now, has_memory: Bool) -> (net.
   id = try @sessions.take_due(now.steady)
   edit session = @sessions.at(id)
   phone = session.phone
-  if session.next_update(hotel, @directory, now)
+  if session.next_update(hotel, @directory, now, has_memory)
       is some(Update { number, goodbyes, announcements }) {
     return (phone, :update(Changes { session: id, number, goodbyes, announcements }))
   }

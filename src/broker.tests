@@ -205,9 +205,9 @@ fn World.deliver(edit self, packet: Packet) {
   }
 }
 
-fn World.run_broker(edit self) {
+fn World.run_broker(edit self, has_memory: Bool = true) {
   while @broker.has_work() {
-    (address, reply) = @broker.work(@hotel, @now(), has_memory: true) else continue
+    (address, reply) = @broker.work(@hotel, @now(), has_memory) else continue
     phone =
       List.filled_by(@phones.size, i => address_of(i)).find(address) else panic("it's a phone's")
     var allowed = Set<(Text, Text)>()
@@ -364,7 +364,7 @@ fn World.take_step(edit self, event: Event) {
       packet = if event is :repeat { copy @packets[at] } else { @packets.remove(at) }
       if event is not :loss { @deliver(packet) }
     }
-    :work => @run_broker()
+    :work => @run_broker(has_memory: @rng.below(4) != 0)
     :pause => @pass_time(@pick([1, 1, 10, 10, 70]))
     :calm => @settle()
   }

@@ -16,9 +16,9 @@ const max_goodbyes = max_lists_size / goodbye_size
 pub data Update { number: Int, goodbyes: List<Tag>, announcements: List<Entry> }
 
 pub type Feed {
-  // The phone has all of `confirmed`, and nothing outside `possible`.
-  confirmed: Set<Tag>,
+  // The phone has nothing outside `possible`, and all of it that isn't `in_doubt`.
   pub readonly possible: Set<Tag>,
+  in_doubt: Set<Tag> = Set(),
   pub readonly peak: Size,  // the most that `possible` has held, which it still has room for
   pub readonly last_number: Int = 0,
   pub readonly unacknowledged: Update? = none,
@@ -27,7 +27,7 @@ pub type Feed {
 
 pub fn Feed.new(known: [Tag]) -> Feed {
   possible = Set.of(known)
-  Feed { confirmed: possible, possible, peak: possible.size }
+  Feed { possible, peak: possible.size }
 }
 
 spec fn is_wanted(tag: Tag, wanted: [Entry]) -> Bool {
@@ -74,29 +74,44 @@ pub spec fn Feed.has_sent(self, update: Update, earlier: Feed, wanted: [Entry]) 
     and (update.number > earlier.last_number or earlier.unacknowledged == update)
 }
 
-// Returns the update to send now, or none if the phone is known to have just the wanted entries.
+// Returns the update to send now, or none if the phone is known to have all that it can for now.
 // An update keeps its number when it's repeated, so that a slow acknowledgment still counts.
-pub fn Feed.next(edit self, wanted: [Entry]) -> Update? {
+// Unless the list `may_grow`, an entry is held back until there's room for it within the peak.
+pub fn Feed.next(edit self, wanted: [Entry], may_grow: Bool) -> Update? {
   claim @possible.has_all(old @possible)
+  claim may_grow or @peak == old @peak
   claim match result {
     some(update) => @has_sent(update, old self, wanted)
     none => every tag in old @possible { is_wanted(tag, wanted) }  // No goodbye is held back.
   }
 
-  var update = @plan(wanted)
+  var update = @plan(wanted, room: if may_grow { wanted.size } else { @peak - @possible.size })
   if update.goodbyes.is_empty() and update.announcements.is_empty() { return none }
 
   if update != @unacknowledged { @last_number += 1 }
   update.number = @last_number
-  for tag in update.goodbyes { @confirmed.swap_remove(tag) }
-  for entry in update.announcements { @possible.add(entry.tag) }
+  for tag in update.goodbyes { @in_doubt.add(tag) }
+  for done, entry in update.announcements {
+    invariant @possible.size
+      <= old @possible.size + count_new(update.announcements[..done], old @possible)
+
+    @possible.add(entry.tag)
+    @in_doubt.add(entry.tag)
+  }
+
   @peak = max(@peak, @possible.size)
   @unacknowledged = update
   update
 }
 
-// Goodbyes go first, and there are no announcements until the last of them fits.
-fn Feed.plan(self, wanted: [Entry]) -> Update {
+spec fn count_new(entries: [Entry], possible: Set<Tag>) -> Int {
+  entries.count(entry => not possible.has(entry.tag))
+}
+
+// Goodbyes go first, and there are no announcements until the last of them fits. `room` is how many
+// tags it may add to `possible`.
+fn Feed.plan(self, wanted: [Entry], room: Size) -> Update {
+  claim count_new(result.announcements, @possible) <= room
   claim is_safe(result, @possible, wanted), result.number == @last_number
   claim if result.goodbyes.is_empty() {
     every tag in @possible { is_wanted(tag, wanted) }
@@ -110,12 +125,17 @@ fn Feed.plan(self, wanted: [Entry]) -> Update {
     return Update { number: @last_number, goodbyes, announcements }
   }
 
-  var size = goodbyes.size * goodbye_size
+  var size = goodbyes.size * goodbye_size, added = 0
   for entry in wanted {
-    if @confirmed.has(entry.tag) { continue }
+    invariant count_new(announcements, @possible) == added and added <= room
+
+    is_new = not @possible.has(entry.tag)
+    is_needed = if is_new { added < room } else { @in_doubt.has(entry.tag) }
+    if not is_needed { continue }
     size += json.encode(entry).size + 1
     if size > max_lists_size { break }
     announcements.push(entry)
+    if is_new { added += 1 }
   }
 
   Update { number: @last_number, goodbyes, announcements }
@@ -139,7 +159,11 @@ pub fn Feed.acknowledge(edit self, number: Int) -> Bool {
 
   if number != @last_number { return false }
   update = @unacknowledged.take() else return false
-  for tag in update.goodbyes { @possible.swap_remove(tag) }
-  for entry in update.announcements { @confirmed.add(entry.tag) }
+  for tag in update.goodbyes {
+    @possible.swap_remove(tag)
+    @in_doubt.swap_remove(tag)
+  }
+
+  for entry in update.announcements { @in_doubt.swap_remove(entry.tag) }
   true
 }

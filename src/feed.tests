@@ -10,25 +10,26 @@ fn entry(device: Str, name: Str, padding: Size = 0) -> Entry {
 test "what a phone knows isn't announced, and what it shouldn't know gets a goodbye" {
   (kept, gone, added) = (entry("a", "A"), entry("b", "B"), entry("c", "C"))
   var feed = Feed([kept.tag, gone.tag])
-  expect feed.next([kept, added])
+  expect feed.next([kept, added], may_grow: true)
     == Update { number: 1, goodbyes: [gone.tag], announcements: [added] }
   expect feed.acknowledge(1) and not feed.acknowledge(1)
-  expect feed.next([kept, added]) is none
+  expect feed.next([kept, added], may_grow: true) is none
 }
 
 test "an announcement is repeated only while it's wanted, and then gets a goodbye" {
   (before, after) = (entry("a", "TV"), entry("b", "TV"))
   var feed = Feed([])
-  first = feed.next([before])
-  expect feed.next([before]) == first
-  expect feed.next([after]) == Update { number: 2, goodbyes: [before.tag], announcements: [after] }
+  first = feed.next([before], may_grow: true)
+  expect feed.next([before], may_grow: true) == first
+  expect feed.next([after], may_grow: true)
+    == Update { number: 2, goodbyes: [before.tag], announcements: [after] }
   expect not feed.acknowledge(1)
 }
 
 test "announcements wait for goodbyes that take several datagrams" {
   known = List.filled_by(2 * max_goodbyes + 1, i => entry("old-{i}", "TV").tag)
   var feed = Feed(known), sizes = List<(Int, Int)>()
-  while feed.next([entry("new", "TV")]) is some(update) {
+  while feed.next([entry("new", "TV")], may_grow: true) is some(update) {
     sizes.push((update.goodbyes.size, update.announcements.size))
     expect feed.acknowledge(update.number)
   }
@@ -70,7 +71,7 @@ test "on any network, names stay unique and the phone catches up" (steps: List<S
   for step in steps + List.filled(5, Step.exchange) {
     if step is :want(choice) { wanted = choice.entries() }
     match step {
-      :want(_) | :resend | :exchange => if feed.next(wanted) is some(update) {
+      :want(_) | :resend | :exchange => if feed.next(wanted, may_grow: true) is some(update) {
         expect update.announcements.all(it => wanted.has(it))
         updates.push(update)
         if step is :exchange {
@@ -88,10 +89,10 @@ test "on any network, names stay unique and the phone catches up" (steps: List<S
     }
 
     tags = Set.of(phone.list.map(it => it.tag))
-    expect tags.has_all(feed.confirmed) and feed.possible.has_all(tags)
+    expect tags.has_all(feed.possible.difference(feed.in_doubt)) and feed.possible.has_all(tags)
   }
 
-  expect feed.next(wanted) is none
+  expect feed.next(wanted, may_grow: true) is none
   expect phone.list.sorted_by(it => it.tag) == wanted.sorted_by(it => it.tag)
 }
 
@@ -107,5 +108,5 @@ test "the longest entry fits in an update, whichever characters its name has" {
   padding = directory.max_service_size - json.encode(bare).size
   longest = entry(id, "{"\"".repeat(63)} ({id}) 9999", Size(padding))
   var feed = Feed([])
-  expect feed.next([longest])?.announcements == [longest]
+  expect feed.next([longest], may_grow: true)?.announcements == [longest]
 }

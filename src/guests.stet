@@ -2,7 +2,6 @@
 // latest records for each datagram that it handles.
 import net
 import tasks
-import server/config
 import ./broker { Broker }
 import ./hotel { database }
 import ./notices { Notices }
@@ -34,7 +33,7 @@ pub fn serve(socket: net.Socket) {
       next_sweep = now.steady + sweep_interval
     }
 
-    if broker.work(database.state(), now, config.has_memory_for_growth()) is some((phone, update)) {
+    if broker.work(database.state(), now, broker.has_memory()) is some((phone, update)) {
       wire.send(socket, phone, update)
     }
 

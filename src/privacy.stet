@@ -99,13 +99,14 @@ pub fn hidden_offers_change_no_update(
   one: Directory,
   other: Directory,
   now: Now,
+  has_memory: Bool,
 ) -> ProofOnly<Bool> fails nothing {
   claim result
 
   proof view.hidden_offers_are_not_seen(hotel, one, other, session.pass, now)
   var first = copy session, second = copy session
-  first_update = first.next_update(hotel, one, now)
-  second_update = second.next_update(hotel, other, now)
+  first_update = first.next_update(hotel, one, now, has_memory)
+  second_update = second.next_update(hotel, other, now, has_memory)
   proof_only(
     if view.look_alike(hotel, session.pass, one, other, now.date) {
       identical(first_update, second_update) and identical(first, second)

@@ -16,6 +16,7 @@ const time_to_confirm = 10s
 pub const lease = 60s
 const first_resend_delay = 500ms
 const max_resend_delay = 8s
+const memory_retry_delay = 8s
 
 // It's random, so a phone that repeats it has shown that it receives at its address.
 pub type SessionId = Text where it.size == 32, "must be the id of a session"
@@ -30,6 +31,7 @@ pub type Session {
   is_due: Bool = false,
   resend_at: MonotonicTime = MonotonicTime.distant_future(),
   resend_delay: Duration = first_resend_delay,
+  retry_at: MonotonicTime? = none,  // for entries that were held back for lack of memory
   // The dates between which no booking changes the phone's list.
   settled_from: Moment? = none,
   settled_until: Moment? = none,
@@ -74,10 +76,12 @@ pub spec fn Session.has_sent(
   directory: Directory,
   now: Now,
 ) -> Bool {
-  @feed.has_sent(update, earlier.feed, @view.entries)
-    and view.names_differ(@view.entries)
-    and view.is_complete(hotel, directory, earlier.pass, @view, now)
-    and every entry in @view.entries { view.may_list(hotel, directory, earlier.pass, entry, now) }
+  goal = earlier.view.refreshed(hotel, directory, earlier.pass, now)
+  @feed.has_sent(update, earlier.feed, goal.entries)
+    and goal.types == earlier.view.types
+    and view.names_differ(goal.entries)
+    and view.is_complete(hotel, directory, earlier.pass, goal, now)
+    and every entry in goal.entries { view.may_list(hotel, directory, earlier.pass, entry, now) }
 }
 
 // It has no more tags than `earlier` had room for, and keeps no copy of its list.
@@ -88,7 +92,14 @@ pub spec fn Session.fits_in(self, earlier: Session) -> Bool {
 }
 
 // Returns the update to send now, and sets the time to send another if this one isn't acknowledged.
-pub fn Session.next_update(edit self, hotel: Hotel, directory: Directory, now: Now) -> Update? {
+pub fn Session.next_update(
+  edit self,
+  hotel: Hotel,
+  directory: Directory,
+  now: Now,
+  has_memory: Bool,
+) -> Update? {
+  claim has_memory or @fits_in(old self)
   claim if result is some(update) { @has_sent(update, old self, hotel, directory, now) }
   claim if result is none and not hotel.honors(old @pass) { (old @feed.possible).is_empty() }
 
@@ -97,10 +108,11 @@ pub fn Session.next_update(edit self, hotel: Hotel, directory: Directory, now: N
   @view.refresh(hotel, directory, @pass, now)
 
   is_overdue = @is_overdue(now.steady)
-  update = @feed.next(@view.entries) else {
-    @view.free_memory()
-    return none
-  }
+  next = @feed.next(@view.entries, may_grow: has_memory)
+  is_held_back = next is none and @feed.possible.size < @view.entries.size
+  @retry_at = if is_held_back { now.steady + memory_retry_delay } else { none }
+  if next is none or not has_memory { @view.free_memory() }
+  update = try next
 
   // The wait grows even if the update has changed, so that a slow phone gets time to answer.
   @resend_delay = if is_overdue {
@@ -119,6 +131,7 @@ fn Session.is_overdue(self, now: MonotonicTime) -> Bool {
 
 fn Session.has_timer_due(self, now: Now) -> Bool {
   @is_overdue(now.steady)
+    or (@retry_at is some(time) and now.steady >= time)
     or (@settled_from is some(from) and now.date < from)
     or (@settled_until is some(until) and now.date >= until)
 }

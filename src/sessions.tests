@@ -25,6 +25,7 @@ type Run {
   round_trip: Int,  // in ticks
   start: Now,
   ticks: Int = 0,
+  has_memory: Bool = true,
   hotel: Hotel = Hotel.new(),
   broker: Broker = Broker.new(),
   session: Text = "",
@@ -102,7 +103,7 @@ fn Run.take_tick(edit self) {
 
   @broker.sweep(@hotel, @now())
   while @broker.has_work() {
-    some((_, :update(update))) = @broker.work(@hotel, @now(), has_memory: true) else continue
+    some((_, :update(update))) = @broker.work(@hotel, @now(), @has_memory) else continue
     for tag in update.goodbyes { @list.swap_remove(tag) }
     for entry in update.announcements { @list[entry.tag] = entry }
     @acks.push((@ticks + @round_trip, update.number))
@@ -164,4 +165,21 @@ test "a move doesn't wait for a phone that has yet to answer" {
   for _ in 0..100 { run.take_tick() }
   run.move("102")
   expect run.catches_up(["102"], max_ticks: 1)
+}
+
+test "while memory is low, a list can change but not grow, and it catches up afterward" {
+  gadgets = ["101", "102"].map(room => Gadget { room, habit: :steady, services: 3, padding: 800 })
+  var run = Run(gadgets + [Gadget { room: "103", habit: :steady, services: 8 }], round_trip: 1)
+  expect run.catches_up(["101"], max_ticks: 10)
+
+  run.has_memory = false
+  run.move("102")
+  expect run.catches_up(["102"], max_ticks: 10)
+
+  run.move("103")
+  expect not run.catches_up(["103"], max_ticks: 300)
+  expect run.list.values().map(it => it.device) == ["2", "2", "2"]
+
+  run.has_memory = true
+  expect run.catches_up(["103"], max_ticks: 90)
 }

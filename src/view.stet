@@ -295,6 +295,13 @@ pub fn View.refresh(edit self, hotel: Hotel, directory: Directory, pass: Pass, n
   self = View { types: @types, entries, sightings }
 }
 
+// What `refresh` would make of this view.
+pub spec fn View.refreshed(self, hotel: Hotel, directory: Directory, pass: Pass, now: Now) -> View {
+  var view = copy self
+  view.refresh(hotel, directory, pass, now)
+  view
+}
+
 pub fn View.free_memory(edit self) { self = View(@types) }
 
 // Returns the next time that one of the stay's bookings starts or ends.

@@ -131,14 +131,18 @@ fn subscribe(socket: net.Socket, key: Str, types: List<Text>, known: List<Text>)
 pub fn try_subscribe(key: Str) -> Reply { subscribe(connect(guest_port()), key, ["cast"], []) }
 
 pub fn Phone.new(key: Str, types: List<Text>, known: List<Text> = []) -> Phone {
-  var phone = Phone.unconfirmed(key, types, known)
+  var phone =
+    Phone.unconfirmed(key, types, known) else panic("the broker has no memory for a phone")
   phone.keep_alive()
   phone
 }
 
-pub fn Phone.unconfirmed(key: Str, types: List<Text>, known: List<Text> = []) -> Phone {
+// Returns none if the broker's memory is low.
+pub fn Phone.unconfirmed(key: Str, types: List<Text>, known: List<Text> = []) -> Phone? {
   socket = connect(guest_port())
-  session = subscribe(socket, key, types, known).accepted().session
+  reply = subscribe(socket, key, types, known)
+  if reply.outcome() == "unavailable" { return none }
+  session = reply.accepted().session
   list = Map.of(known, tag => (tag, Entry { tag, device: "unknown", name: tag }))
   Phone { socket, session, renewed: MonotonicTime.distant_past(), list }
 }

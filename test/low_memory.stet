@@ -135,6 +135,12 @@ fn check_low_memory(edit staff: Staff) {
   check_recovery(edit staff, fillers, spare)
 }
 
+fn expect_arrival_beside(edit staff: Staff, take phones: List<Phone>) {
+  for edit phone in phones { phone.confirm() }
+  arrival = staff.try_command(Command { kind: "arrive", id: "bo", room: "201" })
+  expect_outcome("an arrival beside {phones.size} phones", arrival, "ok")
+}
+
 // Subscriptions are small until they're confirmed. Then these phones' lists would take twice the
 // limit.
 fn check_long_lists(edit staff: Staff) {
@@ -145,15 +151,25 @@ fn check_long_lists(edit staff: Staff) {
   }
 
   key = staff.command("arrive", "ann", "101")
-  var phones = List.filled_by(256, _ => Phone.unconfirmed(key, types))
-  for edit phone in phones { phone.confirm() }
+  phones = List.filled_by(256, _ => Phone.unconfirmed(key, types) else panic("there's memory"))
+  expect_arrival_beside(edit staff, phones)
+}
 
-  arrival = staff.try_command(Command { kind: "arrive", id: "bo", room: "201" })
-  expect_outcome("an arrival beside long lists", arrival, "ok")
+// Phones subscribe until they're refused, and each is owed a datagram full of goodbyes.
+fn check_many_goodbyes(edit staff: Staff) {
+  keys = List.filled_by(8, i => staff.command("arrive", "stay-{i}", "{i}"))
+  known = List.filled_by(65, i => i.zero_pad(16))
+  var phones = List<Phone>()
+  while Phone.unconfirmed(keys[phones.size % 8], ["cast"], known) is some(phone) {
+    phones.push(phone)
+  }
+
+  expect_arrival_beside(edit staff, phones)
 }
 
 fn main() {
   limit = exec.EnvVar { name: "STET_MEMORY", value: "16M" }
   client.with_broker("full", [limit], staff => check_low_memory(edit staff))
   client.with_broker("lists", [limit], staff => check_long_lists(edit staff))
+  client.with_broker("goodbyes", [limit], staff => check_many_goodbyes(edit staff))
 }
