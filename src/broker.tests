@@ -500,3 +500,14 @@ test "a device's old room gets its goodbye, even if it announces from the next b
     and second.goodbyes == [first.announcements[0].tag]
     and second.announcements.is_empty()
 }
+
+test "a new stay can subscribe, however many phones the last one with its id left behind" {
+  var world = two_guests()
+  for phone in 0..sessions.max_sessions_per_stay {
+    expect refusal(world.subscribe(phone, "ann")) is none
+  }
+
+  world.hotel.check_out("ann")
+  world.hotel.arrive("ann", ids.hash_key("another key"), "ann", world.start.date)
+  expect refusal(world.subscribe(900, "another key")) is none
+}
