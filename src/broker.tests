@@ -511,3 +511,25 @@ test "a new stay can subscribe, however many phones the last one with its id lef
   world.hotel.arrive("ann", ids.hash_key("another key"), "ann", world.start.date)
   expect refusal(world.subscribe(900, "another key")) is none
 }
+
+type Burst { phones: u8, then: Ending, pause: Bool }
+type Ending = nothing_more | confirm | unsubscribe
+
+test "a new stay has its whole allowance, whatever the last one with its id did" (
+  bursts: [Burst; 3],
+) {
+  var world = two_guests()
+  for burst in bursts {
+    if burst.pause { world.pass_time(5) }
+    for phone in 0..burst.phones {
+      :subscribed(it) = world.subscribe(phone, "ann") else break
+      if burst.then is :confirm { _ = world.ask(phone, about("renew", it.session)) }
+      if burst.then is :unsubscribe { _ = world.ask(phone, about("unsubscribe", it.session)) }
+    }
+  }
+
+  world.hotel.check_out("ann")
+  world.hotel.arrive("ann", ids.hash_key("another key"), "ann", world.start.date)
+  refusals = List.filled_by(257, phone => refusal(world.subscribe(Size(phone), "another key")))
+  expect refusals[..256].all(it => it is none) and refusals[256] == :full
+}
