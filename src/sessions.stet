@@ -4,7 +4,7 @@ import rate_limit { Bucket, BucketLimit }
 import ./directory { Directory, ServiceType }
 import ./feed { Feed, Update }
 import ./hotel { Hotel, Pass }
-import ./ids { StayId }
+import ./ids { KeyHash, StayId }
 import ./view { Now, View }
 import ./wire { Refusal }
 
@@ -136,11 +136,12 @@ fn Session.has_timer_due(self, now: Now) -> Bool {
     or (@settled_until is some(until) and now.date >= until)
 }
 
+// The phones that share one key. A stay's id may also have those of a stay that has ended.
 type Party { sessions: Set<SessionId> = Set(), allowance: Bucket }
 
 pub type Sessions {
   pub readonly by_id: Map<SessionId, Session> = Map(),
-  by_stay: Map<StayId, Party> = Map(),
+  by_stay: Map<StayId, Map<KeyHash, Party>> = Map(),
   by_phone: Map<net.Peer, List<SessionId>> = Map(),  // Each list has the oldest first.
   due: Deque<SessionId> = Deque(),
 }
@@ -155,8 +156,8 @@ pub spec fn Sessions.has_nothing_new(self, earlier: Sessions, id: SessionId) -> 
 }
 
 pub fn Sessions.add(edit self, id: SessionId, take session: Session, now: MonotonicTime) {
-  edit party =
-    @by_stay.get_or_insert(session.pass.stay, Party { allowance: Bucket.full(pace, now) })
+  edit parties = @by_stay.get_or_insert(session.pass.stay, Map())
+  edit party = parties.get_or_insert(session.pass.key, Party { allowance: Bucket.full(pace, now) })
   if party.sessions.size >= max_sessions_per_stay { fail Refusal.full }
   if party.allowance.try_take(pace, now) is :wait(_) { fail Refusal.too_fast }
   party.sessions.add(id)
@@ -208,7 +209,8 @@ pub fn Sessions.acknowledge(edit self, id: SessionId, number: Int) {
 
 pub fn Sessions.remove(edit self, id: SessionId) {
   session = @by_id.swap_remove(id) else return
-  edit party = @by_stay.get(session.pass.stay) else panic("every session is listed by its stay")
+  edit parties = @by_stay.get(session.pass.stay) else panic("every session is listed by its stay")
+  edit party = parties.get(session.pass.key) else panic("every session is listed by its key")
   party.sessions.swap_remove(id)
 
   edit neighbors = @by_phone.get(session.phone) else panic("every session is listed by its phone")
@@ -229,9 +231,13 @@ pub fn Sessions.sweep(edit self, now: Now) {
 
   for id in expired { @remove(id) }
   for id in due { @wake(id) }
-  @by_stay.retain(
-    (_, party) => not party.sessions.is_empty() or not party.allowance.is_full(pace, now.steady)
-  )
+  for _, edit parties in @by_stay {
+    parties.retain(
+      (_, it) => not it.sessions.is_empty() or not it.allowance.is_full(pace, now.steady)
+    )
+  }
+
+  @by_stay.retain((_, parties) => not parties.is_empty())
 }
 
 // ## Who may have news
@@ -254,8 +260,8 @@ fn Sessions.wake(edit self, id: SessionId) {
 }
 
 pub fn Sessions.wake_stay(edit self, stay: StayId, cause: Cause) {
-  party = @by_stay.get(stay) else return
-  for id in party.sessions.keys() { @tell(id, cause) }
+  parties = @by_stay.get(stay) else return
+  for id in parties.values().flat_map(party => party.sessions.keys()) { @tell(id, cause) }
 }
 
 pub fn Sessions.wake_all(edit self, cause: Cause) {
