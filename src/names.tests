@@ -48,3 +48,18 @@ test "whatever devices are called, their names differ, and a unique one is kept"
     }
   }
 }
+
+test "blank characters, a hair's space and Turkish capitals don't tell two names apart" {
+  (one, other) = each(
+    ("TV", "TV\u{2800}"),
+    ("TV", "TV\u{1d159}"),
+    ("TV", "TV\u{fff9}"),
+    ("TV", "T\u{200a}V"),
+    ("Living Room", "Living\u{200b}Room"),
+    ("IŞIK", "Işık"),
+    ("İPEK", "ipek"),
+  )
+
+  expect resolved([(one, "a"), (other, "b")]) == ["{one} (a)", "{other} (b)"]
+  expect Name.of("\u{2800}") is none
+}
