@@ -63,3 +63,18 @@ test "blank characters, a hair's space and Turkish capitals don't tell two names
   expect resolved([(one, "a"), (other, "b")]) == ["{one} (a)", "{other} (b)"]
   expect Name.of("\u{2800}") is none
 }
+
+test "no character's case, and no space or formatting mark, makes a name differ" {
+  var differing = List<Text>()
+  for code in 0..0x20000 {
+    c = Char.of(u32(code)) else continue
+    name = "a{c}b"
+    if c.is_unsafe_to_print() or unicode.category(c) is :unassigned | :other_letter { continue }
+
+    var spellings: List<Text> = [unicode.upper(name), unicode.lower(name), unicode.nfd(name)]
+    if unicode.category(c) is :space_separator | :format { spellings.push("ab") }
+    if spellings.any(it => likeness(it) != likeness(name)) { differing.push(code.hex(4)) }
+  }
+
+  expect differing == []
+}
