@@ -21,7 +21,7 @@ SPEC.md is a brief, so these were decided here. The owner may want them otherwis
 
 ## Other rules
 - Names that clash get their rooms added, as in "TV (101)", and then a number, as in "TV (101) 2". They go back when the clash ends.
-- Names clash if they differ only in case, spacing, invisible characters or Unicode form. Letters from different scripts that look alike don't clash.
+- Names clash if they differ only in case, spacing, invisible characters or Unicode form, so "Living Room" clashes with "livingroom". Turkish ı and İ count as i. Letters from different scripts that look alike don't clash.
 - Names are settled among all of a stay's devices, so one may be changed for a device of a type that the phone didn't ask for.
 - A room needn't be declared. It can't be booked while a stay lives in it, nor lived in while it has a booking that hasn't ended.
 - Bookings follow the machine's date, so setting it back can reopen one. Lifetimes and sessions don't.

@@ -13,14 +13,24 @@ fn is_name(text: Str) -> Bool {
 // Two names are the same if a guest would read them as the same. So case, spacing, invisible
 // characters and the ways of encoding a letter don't count.
 pub fn likeness(name: Str) -> Text {
-  if name.is_ascii() { return name.lower_ascii().words().list().join(" ") }
+  if name.is_ascii() { return name.lower_ascii().replace(" ", "") }
 
   var visible = ""
-  for c in name.chars {
-    if not unicode.is_default_ignorable(c) { visible.push_char(c) }
+  for c in unicode.nfkc(name).chars {
+    if not is_invisible(c) { visible.push_char(c) }
   }
 
-  unicode.name_key(unicode.words(unicode.nfkc(visible)).join(" "))
+  // Turkish pairs I with ı and İ with i, so all four count as one letter.
+  unicode.name_key(visible.replace("ı", "i")).replace("i\u{307}", "i")
+}
+
+// The last two are a braille cell with no dots and a note with no head, which Unicode calls
+// symbols.
+fn is_invisible(c: Char) -> Bool {
+  c.is_space()
+    or unicode.is_default_ignorable(c)
+    or unicode.category(c) is :format
+    or c is '\u{2800}' | '\u{1d159}'
 }
 
 pub data Candidate { name: Str, room: Str }
