@@ -80,6 +80,13 @@ test "a malformed command is told what's wrong, and other datagrams get no reply
   })
 }
 
+test "a terminal whose id has a capital is told so" {
+  with_broker(() => {
+    reply = command(1, `"terminal":"Front-1",` + check_out_ann)
+    expect outcome(reply) == "malformed" and field(reply, "detail").contains("terminal")
+  })
+}
+
 test "a copy of a command gets the same reply, even after a restart, and its key isn't on disk" {
   with_broker(() => {
     reply = command(1, arrive_ann)
