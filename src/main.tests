@@ -324,6 +324,30 @@ test "a session replaces the older ones at its address, once it's confirmed" {
   })
 }
 
+test "with a good key and number, a request is told of a mistake in any other field" {
+  with_broker(() => {
+    stay_key = field(command(1, arrive_ann), "key")
+    device_key = field(command(2, install_tv), "key")
+    udp_connect_to("guest", guest_port)
+    requests: List<(Text, Text, Text)> = [
+      ("desk", desk_key, `"terminal":"back",` + book_oak),
+      ("desk", desk_key, `"public":true,` + install_tv),
+      ("guest", device_key, announce_tv),
+      ("guest", stay_key, `"known":[],` + subscribe_cast),
+    ]
+
+    for (client, key, fields) in requests {
+      doc = json.parse("\{{fields}}")
+      for name in doc.root().entries().map(it => it.name) {
+        for mistake in ["-1", "\{}", `["Not a name"]`] {
+          spoiled = fields.replace("\"{name}\":", "\"{name}\":{mistake},\"unknown\":")
+          expect (name, outcome(send(client, request(key, 3, spoiled)))) == (name, "malformed")
+        }
+      }
+    }
+  })
+}
+
 // ## Updates
 
 // The keys are tags. `devices` keeps those that have left the list, since a goodbye can be
