@@ -13,8 +13,11 @@ import ./ids { Id }
 import ./notices { Notices }
 import ./wire { Accepted, Number, Refusal, Reply }
 
-// The fields that every command has. Each terminal numbers its own commands.
-data Envelope is Json { key: Text, terminal: Id = "desk", number: Number }
+// What has to be readable in a command for it to get a reply.
+data Envelope is Json { key: Text, number: Number }
+
+// Each terminal numbers its own commands.
+data Sender is Json { terminal: Id = "desk" }
 
 // Returns when it's canceled, or if the socket fails.
 pub fn serve(socket: net.Socket, desk_key: keys.Key) {
@@ -34,15 +37,16 @@ pub fn serve(socket: net.Socket, desk_key: keys.Key) {
 // What isn't a request gets no reply, or two servers could answer each other forever.
 fn respond(request: [u8], desk_key: keys.Key) -> Reply? {
   // Only someone with the desk's key can give a room or take one away.
-  claim before run(envelope, _) { keys.equal(desk_key, envelope.key) returned some(_) }
+  claim before run(envelope, _, _) { keys.equal(desk_key, envelope.key) returned some(_) }
 
   envelope = json.decode<Envelope>(request) catch _ { return none }
   number = envelope.number
   matched = keys.equal(desk_key, envelope.key) catch _ { return wire.refuse(number, :unavailable) }
   if matched is none { return wire.refuse(number, :bad_key) }
 
+  sender = json.decode<Sender>(request) catch e { return wire.malformed(number, e) }
   command = json.decode<Command>(request) catch e { return wire.malformed(number, e) }
-  reply = run(envelope, command) catch e {
+  reply = run(envelope, sender.terminal, command) catch e {
     Log.line("can't save a command: {e}")
     wire.refuse(number, :unavailable)
   }
@@ -51,9 +55,9 @@ fn respond(request: [u8], desk_key: keys.Key) -> Reply? {
   reply
 }
 
-fn run(envelope: Envelope, command: Command) -> Reply {
+fn run(envelope: Envelope, terminal: Id, command: Command) -> Reply {
   number = envelope.number
-  receipt = run_once(envelope, command)
+  receipt = run_once(envelope, terminal, command)
   is_same_command = sha256.constant_time_eq(receipt.fingerprint, fingerprint(envelope, command))
   if receipt.number != number or not is_same_command { return wire.stale(number, receipt.number) }
 
@@ -66,12 +70,12 @@ fn run(envelope: Envelope, command: Command) -> Reply {
 
 // Runs the command unless its number has been used, and returns the terminal's latest receipt.
 // Only the desk's task writes to the store, so nothing changes between this read and its writes.
-fn run_once(envelope: Envelope, command: Command) -> Receipt fails error.Error {
+fn run_once(envelope: Envelope, terminal: Id, command: Command) -> Receipt fails error.Error {
   claim before Command.apply {
     not command.ends_access() or saved_state.Tx.allow_when_full called
   }
 
-  latest = database.state().receipts.get(envelope.terminal)
+  latest = database.state().receipts.get(terminal)
   if latest is some(receipt) and receipt.number >= envelope.number { return receipt }
 
   salt = Random.bytes(16)
@@ -85,14 +89,14 @@ fn run_once(envelope: Envelope, command: Command) -> Receipt fails error.Error {
   database.change(rules.no_caller(), (hotel, tx) => {
     if command.ends_access() { tx.allow_when_full() }
     command.apply(edit hotel, new_key, tx.now)
-    hotel.receipts.put(envelope.terminal, accepted)
+    hotel.receipts.put(terminal, accepted)
     accepted
   }) catch Refusal(reason) {
     // A refusal uses up its number too, or a late copy could succeed after the desk was told no.
     refused = Receipt { ..accepted, outcome: :refused(reason) }
     database.change(rules.no_caller(), (hotel, tx) => {
       tx.allow_when_full()  // The terminal won't go on to its next command without an answer.
-      hotel.receipts.put(envelope.terminal, refused)
+      hotel.receipts.put(terminal, refused)
     })
 
     refused
