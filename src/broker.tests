@@ -533,3 +533,19 @@ test "a new stay has its whole allowance, whatever the last one with its id did"
   refusals = List.filled_by(257, phone => refusal(world.subscribe(Size(phone), "another key")))
   expect refusals[..256].all(it => it is none) and refusals[256] == :full
 }
+
+// Subscribes with these tags, and returns the first update, or the refusal.
+fn first_reply_knowing(known: List<Text>) -> Reply {
+  var world = two_guests()
+  request = json.object().put("type", "subscribe").put("key", "ann").put("number", 1)
+  reply = world.ask(0, request.put("services", ["cast"]).put("known", known).finish())
+    else panic("a subscription gets a reply")
+  :subscribed(it) = reply else return reply
+  _ = world.ask(0, about("renew", it.session))
+  world.broker.work(world.hotel, world.now(), has_memory: true)?.1 else panic("it's owed goodbyes")
+}
+
+test "tags that JSON has to escape don't make an update too long" {
+  known = List.filled_by(70, i => "\u{1}".repeat(14) + i.zero_pad(2))
+  expect json.encode(first_reply_knowing(known)).size <= 1400
+}
