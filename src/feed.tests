@@ -110,3 +110,11 @@ test "the longest entry fits in an update, whichever characters its name has" {
   var feed = Feed([])
   expect feed.next([longest], may_grow: true)?.announcements == [longest]
 }
+
+test "any tag's goodbye has the size that's allowed for it" {
+  for code in 0..0x3000 {
+    c = Char.of(u32(code)) else panic("it's below the surrogates")
+    tag = Tag.of("{c}" + "a".repeat(16 - c.utf8_size())) else continue
+    expect json.encode(tag).size + 1 == goodbye_size
+  }
+}
