@@ -38,4 +38,4 @@ SPEC.md is a brief, so these were decided here. The owner may want them otherwis
 - A device's name has up to 63 bytes. It may have 8 services, of different types and up to 900 bytes of JSON each. After a burst of 20, it may announce twice a second, and can always say goodbye.
 - From 70% of the memory limit, counting 12 KB extra for each session, a subscription is `unavailable`, and so is an announcement that adds a service or text. A device can still repeat its offer, change its name or address, and say goodbye. A phone's list can change, but gets no longer than it has been, and the rest is tried again every 8 s.
 - From 75%, a command that adds data is `unavailable`. `move`, `split`, `cancel`, `checkout`, `remove` and refusals can use a reserve of another 2%.
-- A phone may ask for 32 types, and list 512 known tags. It has to drop any entries that it doesn't list.
+- A phone may ask for 32 types, and list 512 known tags. It has to drop any entries that it doesn't list. A tag has 16 characters of base64url, and any other is `malformed`.

@@ -14,7 +14,13 @@ pub data Now { date: Moment, steady: MonotonicTime }
 pub fn Now.read() -> Now { Now { date: Clock.now(), steady: Clock.monotonic() } }
 
 // A hash of the rest of an entry. An entry never changes, and is replaced by one with another tag.
-pub type Tag = Text where it.size == 16, "must be a tag from an announcement"
+pub type Tag = Text where is_tag(it), "must be a tag from an announcement"
+
+// A phone's own tags come back to it in goodbyes, so they mustn't grow when they're written as
+// JSON.
+fn is_tag(text: Str) -> Bool {
+  text.size == 16 and text.bytes.all(c => c is 'A'..='Z' | 'a'..='z' | '0'..='9' | '-' | '_')
+}
 
 // One service of one device, as a phone is told of it.
 pub data Entry is Json {
@@ -27,7 +33,8 @@ pub data Entry is Json {
 }
 
 pub fn Entry.new(device: DeviceId, name: Str, offered: Service) -> Entry {
-  tag = codec.base64_url(sha256.sha256("{device}\n{name}\n{json.encode(offered)}")[..12])
+  hash = sha256.sha256("{device}\n{name}\n{json.encode(offered)}")
+  tag = Tag.of(codec.base64_url(hash[..12])) else panic("12 bytes make 16 characters of base64url")
   Entry { tag, device, name, service: offered.service, address: offered.address, txt: offered.txt }
 }
 
