@@ -53,8 +53,8 @@ While the store is full, an arrival can stay `unavailable`. So that it doesn't h
 Give every announcement a higher number, even a repeat. After `stale`, go on from `last`. Announce three times in each lifetime, and at least every 30 seconds, since the broker forgets announcements when it restarts.
 
 ### Phones
-1. Send `subscribe` with `key`, a new `number`, `services` (the types wanted) and `known` (the tags in the phone's list). From then on, ignore any earlier session. Take the `session` from the first `subscribed` reply with that number. After `bad_key`, clear the list.
-2. Send `renew` with the `session` at once, and then every 15 seconds. The reply is `renewed`. A session ends if the first takes 10 seconds, or after 60 without another. If nothing has come for that long, clear the list.
+1. Send `subscribe` with `key`, a new `number`, `services` (the types wanted) and `known` (the tags in the phone's list). From then on, ignore any earlier session. Take the `session` from the first `subscribed` reply with that number. After `bad_key`, clear the list. After silence, `full`, `too_fast` or `unavailable`, try again in a few seconds.
+2. Send `renew` with the `session` at once, and then every 15 seconds. The reply is `renewed`. A session ends if the first takes 10 seconds, or after 60 without another. After 60 seconds without a `renewed`, clear the list, even if refusals are arriving, since a phone with no session gets no goodbyes.
 3. An `update` has `session`, `number`, `goodbyes` and `announcements`. If its number is the session's highest yet, remove the tags in `goodbyes`, and then add the announcements that the list doesn't have. Each has `tag`, `device`, `name`, `service`, `address` and `txt`. Answer the update, and any repeat of it, with `ack`, which has its `session` and `number`.
 4. `ended` says that the `session` is over, as after a checkout or a restart, so subscribe again. `unsubscribe` ends a `session` early.
 
@@ -65,13 +65,14 @@ The proofs take the store's word for its rows, and the JSON library's for what a
 
 **What a phone is sent**
 - An update goes to the address that subscribed, while its session lasts. It announces only devices that are public or in a room that the stay has at that moment, and none once the stay has ended.
-- Each entry has the service type, address and `txt` of its own device's offer, whose lifetime hasn't ended.
+- Each entry has the service type, address and `txt` of its own device's offer, whose lifetime hasn't ended. Nothing checks that the address a device gives is really its own.
 - Each update is a step toward a list in which no two devices have the same name, and which leaves out no live service that the stay may see and the phone asked for.
 - An update announces nothing until it has a goodbye for every entry outside that list that the phone may have. An entry that was announced, or given in `known`, counts as one of those until its goodbye is acknowledged.
 - So if a phone has only such entries, with different names, an update never leaves it with an old room's device beside a new one, or with two devices of one name.
 - What other rooms' private devices announce makes no difference to an update's contents. This says nothing of timing, or of whether those devices are installed.
+- While memory is low, an update doesn't make a phone's list longer than it has been.
 
-These hold of the update that's handed to the socket, and no other code sends one. They stop at the records and the time that it was made from: that the loop passes the latest, and does get round to every phone, is only tested.
+These hold of the update that's handed to the socket, and no other code sends one. They stop at the records, the time and the state of memory that it was made from: that the loop passes the latest, and does get round to every phone, is only tested. Goodbyes go by tags, and it's only tested that an entry's tag changes when the entry does.
 
 **Keys and sessions**
 - Only an announcement with a device's key can set that device's offer, or make its lifetime longer. One that gets `ok` is recorded as it was given.
@@ -85,7 +86,7 @@ These hold of the update that's handed to the socket, and no other code sends on
 - After a move or a split, a stay may hear of the old room's private devices only during a booking of its own. After a cancellation, it may not for any of that booking's time.
 - A command about one stay doesn't change what another may hear, then or later.
 - If there's something to take, `split`, `cancel`, `checkout` and `remove` aren't refused, though saving them can fail. They and `move` ask for the store's reserve.
-- No write leaves a room with a stay that has ended, so a new stay with an old id inherits nothing.
+- No write leaves a room with a stay that has ended, so a new stay with an old id inherits no room.
 
 No request can make the broker's own code index out of range or overflow, apart from counting to 2^63.
 
@@ -94,14 +95,15 @@ No request can make the broker's own code index out of range or overflow, apart 
 - The broker stops if its tables of sessions disagree.
 
 ## What's only tested
-- That phones do catch up, and get goodbyes promptly when a lifetime or access ends. Several are run against a plain model of the hotel, with datagrams lost, repeated and reordered. That also tests that a phone never has an entry which the broker has forgotten.
+- That phones do catch up, and get goodbyes when a lifetime or access ends. Several are run against a plain model of the hotel, with datagrams lost, repeated and reordered. That also tests that a phone never has an entry which the broker has forgotten.
+- That a device which holds still reaches a slow phone while others keep changing.
 - That valid arrivals, moves, joins, bookings, installations, subscriptions and announcements are accepted, and that a refused command changes nothing.
 - That a booking gives access from its start until just before its end, and that a late announcement doesn't replace a newer one.
-- That an entry's name comes from its device's, which names count as the same, and the quotas.
+- That an entry's name comes from its device's, which names count as the same, the quotas, and the size of an update.
 - That no reply to a guest's phone or devices depends on another stay's rooms, devices or phones. The same steps are run with that stay and without it. Low memory is left out, since everyone shares it.
 - That an unconfirmed session gets no updates, and how keys are made.
 - That commands survive crashes and power failures, and take effect once.
-- What's refused when memory is low, and that the desk can still end access then. test/low_memory.stet fills the built program. A full disk is only simulated, and then no command can be saved.
+- What's refused when memory is low, and that the desk can still end access then. test/low_memory.stet fills the built program, with offers and with phones' lists. A full disk is only simulated, and then no command can be saved.
 
 test/run.stet runs the largest stay and a busy hotel through the built program. With 10,000 rooms and as many phones, a public device's announcement reached them all in 0.3 seconds on one core.
 
