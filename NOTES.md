@@ -1,29 +1,34 @@
 # Notes
 
 ## Open questions
-SPEC.md is a brief, so these were decided here. The owner may want them otherwise.
-- **Is the guest network encrypted?** It's taken to be. Keys and announcements travel as plain text, so anyone who can read another guest's packets can use that guest's key.
-- **Do phones speak mDNS?** It's taken that they don't. Multicast reaches everyone and carries no proof of a stay, so the broker has a unicast protocol of its own, for the hotel's app.
-- **Can two stays share a room?** No. A joined suite is several rooms in one stay, whose guests share its key, and a meeting room is booked by one stay at a time.
-- **Does a move keep a joined room?** No. The guest leaves the whole suite, and keeps any bookings.
-- **What's a device that isn't private?** One that the desk installed as public, such as a lobby speaker. Every current stay sees it, and nobody else does.
-- **Must a checkout work on a full disk?** It's taken that it needn't, since the desk is only told `ok` once a command is saved. Until there's room, the guest keeps their access.
-- **Can a device be trusted to give its own address?** It's taken that it can. Someone who copies the key out of their room's television can later point the next guest's phone at their own laptop. The desk could give each device's address when it's installed instead.
-- **Do the people in a meeting or a suite all trust each other?** It's taken that they do, since a stay has one key. A meeting's guests see the host's bedroom too, unless the meeting is a stay of its own. After a split, someone who leaves keeps the key until the checkout.
-- **Must a booking stay ended if the date is set back?** It's taken that it needn't. Its stay then sees the meeting room again, though the next meeting may be in it.
-- **May one stay use up the memory that all share?** It's taken that the limit is large enough. Each session counts for 12 KB, and for up to 350 bytes an entry until its phone catches up, so the largest stay can take 400 MB. Other guests then can't subscribe, though the desk still works.
+- **Does an invitation stay ended if the date is set back?** An invitation never comes back, but a booking needn't stay ended then, and a guest sees the room as the host does. It's taken that the invitation follows its booking, so a booking that reopens has its guests again, even if that takes one past 32 rooms. An invitation that a command ended never comes back.
 
 ## What must always hold
-1. My phone never hears about a private device outside my current stay.
-2. Nobody else has my room while I do.
-3. When I move, my phone gets the old room's goodbyes before the new room's announcements.
+1. My phone never hears about a private device outside my current stay, which includes the meetings that I'm invited to while they last.
+2. Nobody else has my room while I do, and a room that someone lives in is never shared.
+3. When I move, or my meeting does, my phone gets the old room's goodbyes before the new room's announcements.
 4. No two devices in my list have the same name.
 5. My list catches up with my stay, even if datagrams are lost, repeated or reordered, or other devices keep changing. A device leaves it when my access or its lifetime ends.
 6. An entry has its own device's address, so what I play goes to that device.
-7. Nothing that I'm sent tells me what's in another stay's rooms.
+7. Nothing that I'm sent tells me what's in another stay's rooms, apart from the room of a meeting that we share. Sharing one tells nobody anything about anyone's other rooms, even through a name.
 8. What the desk was told is done stays done, through a crash or a late copy of an older command.
+9. Two stays hear about the same private device only during a booking of its room that each is the host of or invited to.
+10. Once my invitation has ended, I hear nothing more through it, and nor does a new stay with my id.
 
 ## Other rules
+- The guest network has to be encrypted. Keys and announcements travel as plain text, so anyone who can read another guest's packets can use that guest's key.
+- Phones don't speak mDNS. Multicast reaches everyone and carries no proof of a stay, so the broker has a unicast protocol of its own, for the hotel's app.
+- Two stays can't have one room. A joined suite is several rooms in one stay, and a meeting room is booked by one stay at a time, which may invite others.
+- A stay has one key, so the people in a suite have to trust each other. After a split, someone who leaves keeps the key until the checkout. A meeting's guests each use their own stay's key.
+- A move leaves the whole suite, and keeps any bookings and invitations.
+- A device is private unless the desk installed it as public, such as a lobby speaker. Every current stay sees a public one, and nobody else does.
+- A device is trusted to give its own address. Someone who copies the key out of their room's television can later point the next guest's phone at their own laptop.
+- A checkout needn't work on a full disk, since the desk is only told `ok` once a command is saved. Until there's room, the guest keeps their access.
+- A booking needn't stay ended if the date is set back. Its stay then sees the meeting room again, though the next meeting may be in it.
+- The memory limit has to be large enough, since one stay may use up what all share. Each session counts for 12 KB, and for up to 350 bytes an entry until its phone catches up, so the largest stay can take 400 MB. Other guests then can't subscribe, though the desk still works.
+- An invitation gives only the sight of the room's devices, from the booking's start until just before its end. A stay may have several at once.
+- An invitation ends with `uninvite`, with the guest's checkout, or when its booking ends, is canceled or goes with the host's checkout. A new booking with the same room and start has no guests. A `rebook` keeps them.
+- Someone whose list a command doesn't change gets no update.
 - Names that clash get their rooms added, as in "TV (101)", and then a number, as in "TV (101) 2". They go back when the clash ends.
 - Names clash if they differ only in case, spacing, invisible characters or Unicode form, so "Living Room" clashes with "livingroom". Turkish ı and İ count as i. Letters from different scripts that look alike don't clash.
 - Names are settled among all of a stay's devices, so one may be changed for a device of a type that the phone didn't ask for.
@@ -37,9 +42,10 @@ SPEC.md is a brief, so these were decided here. The owner may want them otherwis
 - A session belongs to one address and port, where it replaces any older one. A phone whose address changes has to subscribe again.
 - After a restart, a phone gets goodbyes for the devices that haven't yet announced again. A device's first announcement then counts whatever its number, so a late copy of an old one can undo a goodbye.
 - A datagram gets no reply if it's too long, or has neither a `key` and a `number` in range, nor a well-formed request about a session.
-- A stay may have 32 rooms, counting booked ones, and 256 sessions. After a burst of 256, it may subscribe 10 times a second.
-- A room may have 16 devices and 256 bookings that haven't ended. The hotel may have 64 public devices.
+- A stay may have 32 rooms. A room counts once while the stay has it, has booked it or is invited to it, so a `rebook` is `full` if it would take any guest over.
+- A stay may have 256 sessions. After a burst of 256, it may subscribe 10 times a second.
+- A room may have 16 devices and 256 bookings that haven't ended. A booking may have 500 guests. The hotel may have 64 public devices.
 - A device's name has up to 63 bytes. It may have 8 services, of different types and up to 900 bytes of JSON each. After a burst of 20, it may announce twice a second, and can always say goodbye.
 - From 70% of the memory limit, counting 12 KB extra for each session, a subscription is `unavailable`, and so is an announcement that adds a service or text. A device can still repeat its offer, change its name or address, and say goodbye. A phone's list can change, but gets no longer than it has been, and the rest is tried again every 8 s.
-- From 75%, a command that adds data is `unavailable`. `move`, `split`, `cancel`, `checkout`, `remove` and refusals can use a reserve of another 2%.
+- From 75%, a command that adds data is `unavailable`, as `visit` and `invite` are. `move`, `split`, `cancel`, `uninvite`, `rebook`, `checkout`, `remove` and refusals can use a reserve of another 2%.
 - A phone may ask for 32 types, and list 512 known tags. It has to drop any entries that it doesn't list. A tag has 16 characters of base64url, and any other is `malformed`.
