@@ -39,6 +39,7 @@ While the store is full, an arrival can stay `unavailable`. So that it doesn't h
 | type | Fields | What it does |
 |-|-|-|
 | `arrive` | `stay`, `room` | Starts a stay. The reply has the `key` for the guests' phones |
+| `visit` | `stay` | Starts a stay with no room, such as a day delegate's. The reply has its `key` |
 | `move` | `stay`, `room` | Gives the stay this room in place of its room or suite |
 | `join`, `split` | `stay`, `room` | Adds a free room to the stay's suite, or takes one out |
 | `book` | `stay`, `room`, `start`, `end` | Gives the stay a meeting room from `start` until just before `end` |

@@ -257,7 +257,8 @@ fn World.use_desk(edit self) {
   room: Text = if choice >= 12 and @rng.below(4) != 0 { "oak" } else { @pick(rooms) }
   var model = copy @model
   (kind, is_allowed) = match choice {
-    0 | 1 | 2 =>
+    0 => ("visit", model.keys.put(stay, key) is none)
+    1 | 2 =>
       ("arrive", model.keys.put(stay, key) is none and model.take_room(ModelHold { stay, room }))
     3 | 4 => {
       _ = model.drop_holds(it => it.stay == stay and it.end == never_ends)

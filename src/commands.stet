@@ -17,6 +17,7 @@ pub data OfDevice { device: DeviceId }
 
 pub type Command =
   | arrive(OfRoom)
+  | visit(OfStay)
   | move(OfRoom)
   | join(OfRoom)
   | split(OfRoom)
@@ -28,7 +29,7 @@ pub type Command =
 
 pub Command is Json { tag = :member("type") }
 
-pub fn Command.gives_key(self) -> Bool { self is :arrive(_) | :install(_) }
+pub fn Command.gives_key(self) -> Bool { self is :arrive(_) | :visit(_) | :install(_) }
 
 // These have to work when the store is full, or a guest would keep what isn't theirs.
 pub fn Command.ends_access(self) -> Bool {
@@ -44,7 +45,7 @@ pub fn Command.subject(self) -> Subject {
     :arrive(it) | :move(it) | :join(it) | :split(it) => :stay(it.stay)
     :book(it) => :stay(it.stay)
     :cancel(it) => :stay(it.stay)
-    :checkout(it) => :stay(it.stay)
+    :visit(it) | :checkout(it) => :stay(it.stay)
     :install(it) => :device(it.device)
     :remove(it) => :device(it.device)
   }
@@ -59,7 +60,7 @@ spec fn Command.gives(self, room: RoomId, hold: Hold) -> Bool {
       and hold.term is :booking(period)
       and period.start == it.start
       and period.end == it.end
-    :split(_) | :cancel(_) | :checkout(_) | :install(_) | :remove(_) => false
+    :visit(_) | :split(_) | :cancel(_) | :checkout(_) | :install(_) | :remove(_) => false
   }
 }
 
@@ -72,7 +73,7 @@ spec fn Command.takes(self, room: RoomId, hold: Hold) -> Bool {
       and hold.term is :booking(period)
       and period.start == it.start
     :checkout(it) => hold.stay == it.stay
-    :arrive(_) | :join(_) | :book(_) | :install(_) | :remove(_) => false
+    :arrive(_) | :visit(_) | :join(_) | :book(_) | :install(_) | :remove(_) => false
   }
 }
 
@@ -91,11 +92,11 @@ pub fn Command.apply(self, edit hotel: Hotel, new_key: KeyHash, now: Moment) {
     }
   }
 
-  // Only an arrival starts a stay, and only a checkout ends one. Its key never changes.
+  // Only an arrival or a visit starts a stay, and only a checkout ends one. Its key never changes.
   claim if succeeds {
     every stay: StayId {
       match self {
-        :arrive(it) if it.stay == stay =>
+        :arrive(OfRoom { stay: id, .. }) | :visit(OfStay { stay: id }) if id == stay =>
           (old hotel).stays.row(stay) is none and hotel.stays.row(stay)?.key == new_key
         :checkout(it) if it.stay == stay => hotel.stays.row(stay) is none
         else => hotel.stays.row(stay) == (old hotel).stays.row(stay)
@@ -131,6 +132,7 @@ pub fn Command.apply(self, edit hotel: Hotel, new_key: KeyHash, now: Moment) {
 
   match self {
     :arrive(it) => hotel.arrive(it.stay, new_key, it.room, now)
+    :visit(it) => hotel.visit(it.stay, new_key)
     :move(it) => hotel.move(it.stay, it.room, now)
     :join(it) => hotel.join(it.stay, it.room, now)
     :split(it) => hotel.split(it.stay, it.room)

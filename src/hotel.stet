@@ -101,9 +101,13 @@ pub proof fn new_hotel_has_no_stray_holds() { claim Hotel {}.has_no_stray_holds(
 // ## Stays
 // A change that fails is discarded whole, so these needn't undo their edits when they refuse.
 
-pub fn Hotel.arrive(edit self, stay: StayId, key: KeyHash, room: RoomId, now: Moment) {
+pub fn Hotel.visit(edit self, stay: StayId, key: KeyHash) {
   if @stays.has(stay) { fail Refusal.exists }
   @stays.insert(stay, Stay { key })
+}
+
+pub fn Hotel.arrive(edit self, stay: StayId, key: KeyHash, room: RoomId, now: Moment) {
+  @visit(stay, key)
   @join(stay, room, now)
 }
 

@@ -520,6 +520,23 @@ test "a checkout sends goodbyes, and then ends the session" {
   })
 }
 
+test "a visitor gets a key and no room, and is an ordinary stay from then on" {
+  with_guests((_, _) => {
+    visit = `"type":"visit","stay":"day"`
+    reply = command(7, visit)
+    expect command(7, visit) == reply
+    var day = Phone("day", field(reply, "key"))
+    expect day.news().is_empty()
+    expect outcome(command(8, visit)) == "exists"
+    expect outcome(command(9, `"type":"visit","stay":"ann"`)) == "exists"
+
+    expect outcome(command(10, book_oak.replace("ann", "day"))) == "ok"
+    expect day.news() == ["+tv-oak"]
+    expect outcome(command(11, `"type":"checkout","stay":"day"`)) == "ok"
+    expect day.news() == ["-tv-oak", "ended"]
+  })
+}
+
 test "a device that the desk removes gets a goodbye" {
   with_guests((ann, _) => {
     expect outcome(command(7, `"type":"remove","device":"tv-101"`)) == "ok"
