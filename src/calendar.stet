@@ -1,9 +1,14 @@
 // Who has one room, and when. Guest rooms and meeting rooms differ only in how they're held.
 import server/store
-import ./ids { StayId }
+import ./ids { RoomId, StayId }
 
 // It includes its start and not its end, so one booking can begin as another ends.
 pub data Period { start: Moment, end: Moment } where start < end
+
+pub Period is Ordered
+
+// Where and when a booking is. No two bookings of a room overlap, so this tells them apart.
+pub data Slot is Ordered { room: RoomId, period: Period }
 
 pub type Term = whole_stay | booking(Period)
 
@@ -25,6 +30,11 @@ fn Term.overlaps(self, other: Term) -> Bool {
 }
 
 pub data Hold { stay: StayId, term: Term }
+
+// Returns none unless it's a booking.
+pub fn Hold.slot(self, room: RoomId) -> Slot? {
+  if @term is :booking(period) { Slot { room, period } } else { none }
+}
 
 pub type Calendar { pub readonly holds: List<Hold> = [] }
   // allow(slow-guard): hotel.stet limits the number of holds on a room.

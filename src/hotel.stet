@@ -1,12 +1,13 @@
 // What the front desk has published. This is all that the broker saves.
 import server/saved_state
 import server/store
-import ./calendar { Calendar, Hold, Period }
+import ./calendar { Calendar, Hold, Period, Slot }
 import ./ids { DeviceId, Id, KeyHash, RoomId, StayId }
 import ./wire { Number, Refusal }
 
-const max_rooms_per_stay = 32  // This counts the rooms that it has booked.
+const max_rooms_per_stay = 32  // This counts the rooms that it has booked or is invited to.
 const max_bookings_per_room = 256
+const max_guests_per_booking = 500
 const max_devices_per_room = 16
 const max_public_devices = 64
 
@@ -30,6 +31,22 @@ pub RoomIndexes is store.Indexes<RoomId, Calendar> {
     }
 
     for hold in calendar.holds { @stay.add(hold.stay) }
+  }
+}
+
+// Who is invited to one booking. A guest's checkout ends their pass, and leaves it here until the
+// list is next written. Rewriting all of a guest's lists could be too much for one change.
+pub data GuestList { passes: List<Pass> }
+
+pub data GuestIndexes { key: store.Index<KeyHash> }
+
+pub GuestIndexes is store.Indexes<Slot, GuestList> {
+  fn add_keys(edit self, _slot: Slot, list: GuestList) {
+    claim every key: KeyHash {
+      @key.has(key) == ((old @key).has(key) or any pass in list.passes { pass.key == key })
+    }
+
+    for pass in list.passes { @key.add(pass.key) }
   }
 }
 
@@ -57,6 +74,8 @@ pub type Outcome = done | gave_key(salt: List<u8>) | refused(Refusal)
 pub type Hotel {
   pub readonly stays: store.Table<StayId, Stay, store.InMemory, StayIndexes> = store.Table(),
   pub readonly rooms: store.Table<RoomId, Calendar, store.InMemory, RoomIndexes> = store.Table(),
+  pub readonly guest_lists: store.Table<Slot, GuestList, store.InMemory, GuestIndexes> =
+    store.Table(),
   pub readonly devices: store.Table<DeviceId, Device, store.InMemory, DeviceIndexes> =
     store.Table(),
   pub receipts: store.Table<Id, Receipt> = store.Table(),
@@ -111,7 +130,7 @@ pub fn Hotel.arrive(edit self, stay: StayId, key: KeyHash, room: RoomId, now: Mo
   @join(stay, room, now)
 }
 
-// The stay leaves its whole suite, and keeps its bookings.
+// The stay leaves its whole suite, and keeps its bookings and invitations.
 pub fn Hotel.move(edit self, stay: StayId, room: RoomId, now: Moment) {
   @release_everywhere(stay, hold => hold.term is :whole_stay)
   @join(stay, room, now)
@@ -157,6 +176,79 @@ fn Hotel.check_stay(self, stay: StayId) {
   if not @stays.has(stay) { fail Refusal.no_stay }
 }
 
+fn Hotel.pass_of(self, stay: StayId) -> Pass {
+  Pass { stay, key: @stays.get(stay)?.key else fail Refusal.no_stay }
+}
+
+// ## Meetings
+
+pub fn Hotel.invite(
+  edit self,
+  host: StayId,
+  room: RoomId,
+  start: Moment,
+  guest: StayId,
+  now: Moment,
+) {
+  pass = @pass_of(guest)
+  slot = @open_booking(host, room, start, now)
+  var guests = @guests_of(slot)
+  if guest == host or guests.has(pass) { fail Refusal.exists }
+  if guests.size >= max_guests_per_booking { fail Refusal.full }
+  guests.push(pass)
+  @set_guests(slot, guests)
+  @check_room_quota(pass, now)
+}
+
+pub fn Hotel.uninvite(
+  edit self,
+  host: StayId,
+  room: RoomId,
+  start: Moment,
+  guest: StayId,
+  now: Moment,
+) {
+  pass = @pass_of(guest)
+  slot = @open_booking(host, room, start, now)
+  guests = @guests_of(slot)
+  if not guests.has(pass) { fail Refusal.not_held }
+  @set_guests(slot, guests.filter(other => other != pass))
+}
+
+// Returns the host's booking that a command names, unless it has ended.
+fn Hotel.open_booking(self, host: StayId, room: RoomId, start: Moment, now: Moment) -> Slot {
+  @check_stay(host)
+  slot =
+    @bookings_in(room, host).first_where(it => it.period.start == start) else fail Refusal.not_held
+  if slot.period.end <= now { fail Refusal.not_held }
+  slot
+}
+
+// This may include bookings that have ended.
+pub fn Hotel.bookings_in(self, room: RoomId, host: StayId) -> List<Slot> {
+  calendar = @rooms.get(room) else return []
+  calendar.holds.filter_map(hold => if hold.stay == host { hold.slot(room) } else { none })
+}
+
+// This may include invitations to bookings that have ended.
+pub fn Hotel.invitations_of(self, guest: Pass) -> List<Slot> {
+  @guest_lists.all_with_key(it => it.key, guest.key).keys()
+}
+
+// This leaves out those who have checked out.
+pub fn Hotel.guests_of(self, slot: Slot) -> List<Pass> {
+  list = @guest_lists.get(slot) else return []
+  list.passes.filter(pass => @honors(pass))
+}
+
+fn Hotel.set_guests(edit self, slot: Slot, take passes: List<Pass>) {
+  if passes.is_empty() {
+    @guest_lists.remove(slot)
+  } else {
+    @guest_lists.put(slot, GuestList { passes })
+  }
+}
+
 // ## Rooms
 
 pub spec fn Hotel.has_hold(self, room: RoomId, hold: Hold) -> Bool {
@@ -194,7 +286,7 @@ fn Hotel.add_hold(edit self, room: RoomId, hold: Hold, now: Moment) {
       }
   }
 
-  @check_stay(hold.stay)
+  pass = @pass_of(hold.stay)
 
   // A booking that has ended doesn't keep anyone out, or count toward a quota.
   @release_everywhere(hold.stay, other => other.term.has_ended(now))
@@ -204,10 +296,24 @@ fn Hotel.add_hold(edit self, room: RoomId, hold: Hold, now: Moment) {
   if not calendar.add(hold) { fail Refusal.room_taken }
   if calendar.holds.size > max_bookings_per_room { fail Refusal.full }
   @rooms.put(room, calendar)
-  if @rooms.count_by(it => it.stay, hold.stay) > max_rooms_per_stay { fail Refusal.full }
+  @check_room_quota(pass, now)
 }
 
-// Returns whether any of the room's holds matched.
+fn Hotel.check_room_quota(self, pass: Pass, now: Moment) {
+  var rooms = Set<RoomId>()
+  for (room, calendar) in @rooms.all_with_key(it => it.stay, pass.stay).to_list() {
+    has_room = calendar.holds.any(hold => hold.stay == pass.stay and not hold.term.has_ended(now))
+    if has_room { rooms.add(room) }
+  }
+
+  for slot in @invitations_of(pass) {
+    if now < slot.period.end { rooms.add(slot.room) }
+  }
+
+  if rooms.size > max_rooms_per_stay { fail Refusal.full }
+}
+
+// Returns whether any of the room's holds matched. A booking's invitations go with it.
 fn Hotel.release(edit self, room: RoomId, matches: pure fn(Hold) -> Bool) -> Bool {
   claim every place: RoomId, hold: Hold {
     @has_hold(place, hold)
@@ -215,6 +321,10 @@ fn Hotel.release(edit self, room: RoomId, matches: pure fn(Hold) -> Bool) -> Boo
   }
 
   var calendar = @rooms.get(room) else return false
+  for hold in calendar.holds {
+    if matches(hold) and hold.slot(room) is some(slot) { @guest_lists.remove(slot) }
+  }
+
   if not calendar.remove_where(matches) { return false }
   if calendar.holds.is_empty() { @rooms.remove(room) } else { @rooms.put(room, calendar) }
   true

@@ -68,6 +68,92 @@ test "a stay's rooms and a room's bookings have quotas, which ended bookings don
   expect hotel.book("bo", "oak", hours(900, 901), at(1)) succeeds
 }
 
+// ## Meetings
+
+// Ann has booked oak from 9 to 10, and invited Bo.
+fn sample_meeting() -> Hotel {
+  var hotel = sample_hotel()
+  hotel.book("ann", "oak", hours(9, 10), at(0))
+  hotel.invite("ann", "oak", at(9), "bo", at(0))
+  hotel
+}
+
+fn Hotel.guests_in(self, room: RoomId, start: Int, end: Int) -> List<Text> {
+  @guests_of(Slot { room, period: hours(start, end) }).map(pass => pass.stay)
+}
+
+// A refused change is discarded, so this tries it on a copy.
+fn Hotel.refusal(self, change: fn(edit Hotel) fails Refusal) -> Refusal? {
+  var draft = copy self
+  change(edit draft) catch reason { return reason }
+  none
+}
+
+test "an invitation needs two current stays, then the host's open booking, and then a new guest" {
+  cases: List<(StayId, RoomId, Int, StayId, Int, Refusal, Refusal?)> = [
+    // The host, room, start, guest and time, and then how `invite` and `uninvite` end.
+    ("nobody", "elm", 9, "bo", 0, :no_stay, :no_stay),
+    ("ann", "elm", 9, "nobody", 0, :no_stay, :no_stay),
+    ("bo", "oak", 9, "bo", 0, :not_held, :not_held),
+    ("ann", "oak", 8, "bo", 0, :not_held, :not_held),
+    ("ann", "101", 0, "bo", 0, :not_held, :not_held),
+    ("ann", "oak", 9, "bo", 10, :not_held, :not_held),
+    ("ann", "oak", 9, "ann", 9, :exists, :not_held),
+    ("ann", "oak", 9, "bo", 9, :exists, none),
+  ]
+
+  hotel = sample_meeting()
+  for (host, room, start, guest, now, inviting, uninviting) in cases {
+    expect hotel.refusal(it => it.invite(host, room, at(start), guest, at(now))) == inviting
+    expect hotel.refusal(it => it.uninvite(host, room, at(start), guest, at(now))) == uninviting
+  }
+}
+
+test "a guest list goes with its booking, and a new booking in its place has no guests" {
+  var hotel = sample_meeting()
+  match each("cancel", "checkout", "end") {
+    "cancel" => hotel.cancel("ann", "oak", at(9))
+    "checkout" => hotel.check_out("ann")
+    else => hotel.book("bo", "oak", hours(9, 11), at(10))
+  }
+
+  expect hotel.guest_lists.size() == 0
+}
+
+test "a booking may have 500 guests, not counting those who have checked out" {
+  var hotel = sample_meeting()
+  for i in 1..=500 { hotel.visit("day-{i}", ids.hash_key("day-{i}")) }
+  for i in 1..500 { hotel.invite("ann", "oak", at(9), "day-{i}", at(0)) }
+  expect hotel.refusal(it => it.invite("ann", "oak", at(9), "day-500", at(0))) == :full
+  expect hotel.refusal(it => it.invite("ann", "oak", at(9), "bo", at(0))) == :exists
+
+  hotel.check_out("bo")
+  hotel.visit("bo", ids.hash_key("another key"))
+  expect not hotel.guests_in("oak", 9, 10).has("bo")
+  hotel.invite("ann", "oak", at(9), "day-500", at(0))
+  expect hotel.guest_lists.all().values().map(it => it.passes.size) == [500]
+}
+
+test "a room counts once toward a stay's 32 while it's booked or the stay is invited to it" {
+  var hotel = sample_meeting()
+  for room in 0..29 { hotel.join("bo", "suite-{room}", at(0)) }
+  hotel.book("bo", "ash", hours(1, 2), at(0))
+  hotel.book("bo", "oak", hours(1, 2), at(0))
+  for room in ["ash", "elm", "oak"] { hotel.book("ann", room, hours(14, 15), at(0)) }
+
+  expect hotel.refusal(it => it.join("bo", "202", at(0))) == :full
+  expect hotel.refusal(it => it.invite("ann", "elm", at(14), "bo", at(0))) == :full
+  expect hotel.refusal(it => it.invite("ann", "ash", at(14), "bo", at(0))) is none
+  expect hotel.refusal(it => it.invite("ann", "oak", at(14), "bo", at(0))) is none
+
+  // Bo's own bookings end at 2, and his invitation at 10.
+  hotel.invite("ann", "elm", at(14), "bo", at(2))
+  expect hotel.refusal(it => it.book("bo", "fir", hours(20, 21), at(9))) == :full
+  expect hotel.refusal(it => it.book("bo", "fir", hours(20, 21), at(10))) is none
+}
+
+// ## Devices
+
 fn device(key: Str, room: RoomId, is_public: Bool = false) -> Device {
   Device { key: ids.hash_key(key), room, is_public }
 }
