@@ -176,7 +176,7 @@ fn Broker.drop_if_removed(edit self, hotel: Hotel, id: DeviceId, now: Now) {
 
 fn Broker.wake_watchers(edit self, hotel: Hotel, device: Device, cause: Cause, now: Now) {
   if device.is_public { return @sessions.wake_all(cause) }
-  if hotel.holder(device.room, now.date) is some(stay) { @sessions.wake_stay(stay, cause) }
+  for stay in hotel.audience(device.room, now.date) { @sessions.wake_stay(stay, cause) }
 }
 
 // ## Phones

@@ -56,10 +56,12 @@ pub proof fn room_is_never_shared(calendar: Calendar, me: StayId, other: StayId,
   claim me == other
 }
 
-pub fn Calendar.holder(self, time: Moment) -> StayId? {
-  claim every stay: StayId { (result == stay) == @is_held_by(stay, time) }
+pub fn Calendar.hold_at(self, time: Moment) -> Hold? {
+  claim every hold: Hold {
+    (result == hold) == (@holds.has(hold) and hold.term.covers(time))
+  }
 
-  @holds.first_where(hold => hold.term.covers(time))?.stay
+  @holds.first_where(hold => hold.term.covers(time))
 }
 
 // Returns false if the room is taken for any of that time.

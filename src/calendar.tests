@@ -8,7 +8,8 @@ test "one booking can begin as another ends, in whichever order they're made" {
   var calendar = Calendar.new()
   expect calendar.add(booking("bo", 10, 11))
   expect calendar.add(booking("ann", 9, 10))
-  expect [8, 9, 10, 11].map(hour => calendar.holder(at(hour)) else "-") == ["-", "ann", "bo", "-"]
+  expect [8, 9, 10, 11].map(hour => calendar.hold_at(at(hour))?.stay else "-")
+    == ["-", "ann", "bo", "-"]
 }
 
 test "a booking can't overlap another" {

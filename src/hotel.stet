@@ -182,6 +182,14 @@ fn Hotel.pass_of(self, stay: StayId) -> Pass {
 
 // ## Meetings
 
+// The hold is one of the room's bookings, and its guest list has this pass.
+pub spec fn Hotel.is_invited(self, guest: Pass, room: RoomId, hold: Hold) -> Bool {
+  @has_hold(room, hold)
+    and hold.term is :booking(period)
+    and @guest_lists.row(Slot { room, period }) is some(list)
+    and list.passes.has(guest)
+}
+
 pub fn Hotel.invite(
   edit self,
   host: StayId,
@@ -264,8 +272,42 @@ pub fn Hotel.rooms_of(self, stay: StayId) -> List<RoomId> {
   @rooms.all_with_key(it => it.stay, stay).keys()
 }
 
-pub fn Hotel.holder(self, room: RoomId, time: Moment) -> StayId? {
-  (try @rooms.get(room)).holder(time)
+fn Hotel.hold_at(self, room: RoomId, time: Moment) -> Hold? { (try @rooms.get(room)).hold_at(time) }
+
+// The stay has the room at that time, or is invited to the booking that does.
+pub spec fn Hotel.admits(self, pass: Pass, room: RoomId, time: Moment) -> Bool {
+  any hold: Hold {
+    @has_hold(room, hold)
+      and hold.term.covers(time)
+      and (hold.stay == pass.stay or @is_invited(pass, room, hold))
+  }
+}
+
+pub fn Hotel.rooms_open_to(self, pass: Pass, time: Moment) -> List<RoomId> {
+  claim every room: RoomId { result.has(room) == @admits(pass, room, time) }
+
+  var rooms = @rooms_of(pass.stay)
+  for slot in @invitations_of(pass) {
+    if slot.period.start <= time < slot.period.end { rooms.push_unique(slot.room) }
+  }
+
+  rooms.filter(room => @is_open_to(pass, room, time))
+}
+
+fn Hotel.is_open_to(self, pass: Pass, room: RoomId, time: Moment) -> Bool {
+  claim result == @admits(pass, room, time)
+
+  hold = @hold_at(room, time) else return false
+  if hold.stay == pass.stay { return true }
+  slot = hold.slot(room) else return false
+  @guest_lists.read(slot, list => list.passes.has(pass)) == true
+}
+
+// Returns the stay that has the room at that time, and any guests of its booking.
+pub fn Hotel.audience(self, room: RoomId, time: Moment) -> List<StayId> {
+  hold = @hold_at(room, time) else return []
+  slot = hold.slot(room) else return [hold.stay]
+  [hold.stay] + @guests_of(slot).map(guest => guest.stay)
 }
 
 // The hold is there just if it was before, except that one which has ended may have been dropped.

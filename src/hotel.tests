@@ -45,7 +45,7 @@ test "a stay can cancel one of its own bookings" {
   expect hotel.cancel("bo", "oak", at(9)) fails :not_held
 
   hotel.cancel("ann", "oak", at(9))
-  expect hotel.holder("oak", at(9)) is none and hotel.holder("oak", at(10)) == "ann"
+  expect hotel.audience("oak", at(9)).is_empty() and hotel.audience("oak", at(10)) == ["ann"]
 }
 
 test "a booking that has ended can't be made, and keeps nobody out" {

@@ -38,13 +38,16 @@ spec fn may_hear_in(hotel: Hotel, me: Pass, room: RoomId, date: Moment) -> Bool 
   }
 }
 
-spec fn has_booked(hotel: Hotel, me: Pass, room: RoomId, date: Moment) -> Bool {
+spec fn has_meeting(hotel: Hotel, me: Pass, room: RoomId, date: Moment) -> Bool {
   hotel.rooms.row(room) is some(calendar) and any hold in calendar.holds {
-    hold.stay == me.stay and hold.term is :booking(period) and period.start <= date < period.end
+    (hold.stay == me.stay or hotel.is_invited(me, room, hold))
+      and hold.term is :booking(period)
+      and period.start <= date < period.end
   }
 }
 
-// Once I've left a room, I hear of its private devices only during a booking of mine.
+// Once I've left a room, I hear of its private devices only during a booking that's mine or that
+// I'm invited to.
 pub fn leaving_ends_access(
   edit hotel: Hotel,
   command: Command,
@@ -64,7 +67,7 @@ pub fn leaving_ends_access(
 
   command.apply(edit hotel, new_key, now)
   proof_only(
-    if has_left and may_hear_in(hotel, me, room, date) { has_booked(hotel, me, room, date) }
+    if has_left and may_hear_in(hotel, me, room, date) { has_meeting(hotel, me, room, date) }
   )
 }
 

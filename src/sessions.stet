@@ -8,7 +8,7 @@ import ./ids { KeyHash, StayId }
 import ./view { Now, View }
 import ./wire { Refusal }
 
-// A whole meeting may share one key.
+// Everyone in a stay shares one key.
 pub const max_sessions_per_stay = 256
 const pace: BucketLimit = BucketLimit { n: 10, per: 1s, burst: max_sessions_per_stay }
 

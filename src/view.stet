@@ -3,6 +3,7 @@ import addr
 import codec
 import json { Json }
 import sha256
+import ./calendar { Hold }
 import ./directory { Directory, Offer, Service, ServiceType, Txt }
 import ./hotel { Device, Hotel, Pass }
 import ./ids { DeviceId, RoomId }
@@ -39,17 +40,16 @@ pub fn Entry.new(device: DeviceId, name: Str, offered: Service) -> Entry {
 }
 
 // The rule of privacy: the stay is current, and the device is public or in a room that the stay
-// has.
+// has, or where it's a guest at a meeting.
 pub spec fn may_hear(hotel: Hotel, pass: Pass, id: DeviceId, date: Moment) -> Bool {
   hotel.stays.row(pass.stay) is some(stay)
     and stay.key == pass.key
     and hotel.devices.row(id) is some(device)
-    and (device.is_public
-      or (hotel.rooms.row(device.room) is some(room) and room.is_held_by(pass.stay, date)))
+    and (device.is_public or hotel.admits(pass, device.room, date))
 }
 
-// The harm that it's there to prevent: no two stays ever hear about the same private device at
-// once.
+// The harm that it's there to prevent: two stays hear about the same private device only during a
+// booking of its room that each is the host of or invited to.
 pub proof fn private_device_has_one_audience(
   hotel: Hotel,
   mine: Pass,
@@ -59,7 +59,14 @@ pub proof fn private_device_has_one_audience(
 ) {
   require hotel.devices.row(id) is some(device) and not device.is_public
   require may_hear(hotel, mine, id, date), may_hear(hotel, theirs, id, date)
-  claim mine == theirs
+  claim mine == theirs or any room: RoomId, hold: Hold {
+    hotel.devices.row(id)?.room == room
+      and hotel.has_hold(room, hold)
+      and hold.term is :booking(period)
+      and period.start <= date < period.end
+      and (hold.stay == mine.stay or hotel.is_invited(mine, room, hold))
+      and (hold.stay == theirs.stay or hotel.is_invited(theirs, room, hold))
+  }
 }
 
 // The offer that the device installed under this id has made, unless its lifetime has ended.
@@ -103,7 +110,7 @@ fn devices_for(hotel: Hotel, pass: Pass, date: Moment) -> List<(DeviceId, Device
   var found = List<(DeviceId, Device)>()
   if not hotel.honors(pass) { return found }
 
-  rooms = hotel.rooms_of(pass.stay)
+  rooms = hotel.rooms_open_to(pass, date)
   for done, room in rooms {
     invariant every id: DeviceId {
       if may_hear(hotel, pass, id, date)
@@ -118,7 +125,6 @@ fn devices_for(hotel: Hotel, pass: Pass, date: Moment) -> List<(DeviceId, Device
       may_hear(hotel, pass, it.0, date) and hotel.devices.row(it.0) == it.1
     }
 
-    if hotel.holder(room, date) != pass.stay { continue }
     var private = hotel.devices.all_with_key(it => it.room, room).to_list()
     private.retain(it => not it.1.is_public)
     prove every id: DeviceId {
@@ -311,7 +317,7 @@ pub spec fn View.refreshed(self, hotel: Hotel, directory: Directory, pass: Pass,
 
 pub fn View.free_memory(edit self) { self = View(@types) }
 
-// Returns the next time that one of the stay's bookings starts or ends.
+// Returns the next time that one of the stay's bookings or invitations starts or ends.
 pub fn next_change(hotel: Hotel, pass: Pass, date: Moment) -> Moment? {
   var times = List<Moment>()
   for room in hotel.rooms_of(pass.stay) {
@@ -323,5 +329,6 @@ pub fn next_change(hotel: Hotel, pass: Pass, date: Moment) -> Moment? {
     }
   }
 
+  for slot in hotel.invitations_of(pass) { times.extend([slot.period.start, slot.period.end]) }
   times.filter(time => time > date).min()
 }

@@ -79,6 +79,51 @@ test "a meeting room's devices are seen only during the booking" {
   expect changes == [period.start, period.end, none]
 }
 
+// Ann has booked oak for the second hour, and invited Bo.
+fn sample_meeting() -> World {
+  var world = sample_world()
+  period = Period { start: world.at(1).date, end: world.at(2).date }
+  world.hotel.book("ann", "oak", period, world.start.date)
+  world.hotel.invite("ann", "oak", period.start, "bo", world.start.date)
+  world
+}
+
+test "a guest sees the meeting room only during the booking, and none of the host's other rooms" {
+  world = sample_meeting()
+  expect world.list("bo", 1).map(entry => entry.device) == ["tv-201", "projector", "jukebox"]
+  expect world.names_seen("bo", 1) == ["TV", "Projector", "Jukebox"]
+  for hour in [0, 2] { expect world.names_seen("bo", hour) == ["TV", "Jukebox"] }
+
+  changes = [0, 1, 2].map(hour => next_change(world.hotel, pass("bo"), world.at(hour).date))
+  expect changes == [world.at(1).date, world.at(2).date, none]
+}
+
+test "a name that clashes in the host's list isn't changed in a guest's" {
+  var world = sample_meeting()
+  world.add("beamer", "101", "Projector")
+  expect world.names_seen("ann", 1).has("Projector (oak)")
+  expect world.names_seen("bo", 1).has("Projector")
+}
+
+test "a guest who has booked the same room for another time lists its devices once" {
+  var world = sample_meeting()
+  period = Period { start: world.at(2).date, end: world.at(3).date }
+  world.hotel.book("bo", "oak", period, world.start.date)
+  for hour in [1, 2] {
+    expect world.names_seen("bo", hour) == ["TV", "Projector", "Jukebox"]
+  }
+}
+
+test "a guest's invitation doesn't pass to a new stay with the same id" {
+  var world = sample_meeting()
+  world.hotel.check_out("bo")
+  key = ids.hash_key("another key")
+  world.hotel.visit("bo", key)
+  expect world.names_seen("bo", 1).is_empty()
+  expect world.hotel.rooms_open_to(Pass { stay: "bo", key }, world.at(1).date).is_empty()
+  expect world.hotel.audience("oak", world.at(1).date) == ["ann"]
+}
+
 test "after a checkout the key shows nothing, even if the stay's id is used again" {
   var world = sample_world()
   world.hotel.check_out("ann")
