@@ -44,7 +44,8 @@ While the store is full, an arrival can stay `unavailable`. So that it doesn't h
 | `join`, `split` | `stay`, `room` | Adds a free room to the stay's suite, or takes one out |
 | `book` | `stay`, `room`, `start`, `end` | Gives the stay a meeting room from `start` until just before `end` |
 | `cancel` | `stay`, `room`, `start` | Drops that booking, even if it has begun |
-| `checkout` | `stay` | Ends the stay, its key and its bookings |
+| `invite`, `uninvite` | `stay`, `room`, `start`, `guest` | Invites the stay `guest` to that booking, before it or during it, or takes that back |
+| `checkout` | `stay` | Ends the stay, its key, its bookings and its invitations |
 | `install` | `device`, `room`, `public` (false by default) | Puts a device in a room. The reply has the device's `key` |
 | `remove` | `device` | Takes a device away, and ends its key |
 

@@ -13,7 +13,13 @@ const service_sets: List<List<Text>> = [["cast"], ["audio"], ["cast", "audio"]]
 // ## The model
 // Its times are in seconds from the start of the test.
 
-data ModelHold { stay: Text, room: Text, start: Int = 0, end: Int = never_ends }
+data ModelHold {
+  stay: Text,
+  room: Text,
+  start: Int = 0,
+  end: Int = never_ends,
+  guests: List<Text> = [],
+}
 
 data ModelDevice {
   key: Text,
@@ -53,13 +59,41 @@ fn Model.drop_holds(edit self, matches: fn(ModelHold) -> Bool) -> Bool {
   had_any
 }
 
+// Returns the host's booking with this room and start, unless it has ended.
+fn Model.find_booking(self, named: ModelHold) -> Size? {
+  @holds.find_where(it => {
+    (it.stay, it.room, it.start) == (named.stay, named.room, named.start)
+      and @time < it.end < never_ends
+  })
+}
+
+fn Model.cancel(edit self, named: ModelHold) -> ModelHold? {
+  @holds.remove(try @find_booking(named))
+}
+
+fn Model.invite(edit self, named: ModelHold, guest: Str) -> Bool {
+  at = @find_booking(named) else return false
+  if not @keys.has(guest) or guest == named.stay or @holds[at].guests.has(guest) { return false }
+  @holds[at].guests.push(guest)
+  true
+}
+
+fn Model.uninvite(edit self, named: ModelHold, guest: Str) -> Bool {
+  at = @find_booking(named) else return false
+  @holds[at].guests.remove(@holds[at].guests.find(guest) else return false)
+  true
+}
+
 // Returns each device and type that a phone with this key should have.
 fn Model.list_for(self, key: Str, types: [Text]) -> Set<(Text, Text)> {
   var list = Set<(Text, Text)>()
   for stay, stay_key in @keys {
     for id, device in @devices {
-      has_room =
-        @holds.any(it => it.stay == stay and it.room == device.room and it.start <= @time < it.end)
+      has_room = @holds.any(
+        it => (it.stay == stay or it.guests.has(stay))
+          and it.room == device.room
+          and it.start <= @time < it.end
+      )
       if stay_key == key and (has_room or device.is_public) and @time < device.expires {
         for it in device.services {
           if types.has(it.service) { list.add((id, it.service)) }
@@ -268,25 +302,64 @@ fn World.use_desk(edit self) {
     6 => ("split", model.drop_holds(it => it == ModelHold { stay, room }))
     7 => {
       _ = model.drop_holds(it => it.stay == stay)
+      for edit hold in model.holds { hold.guests.retain(guest => guest != stay) }
       ("checkout", model.keys.swap_remove(stay) is not none)
     }
     8 => ("remove", model.devices.swap_remove(device) is not none)
     9..=12 => ("install", model.devices.put(device, ModelDevice { key, room, is_public }) is none)
-    13 => ("cancel", model.drop_holds(it => it == ModelHold { stay, room, start, end }))
+    13 => ("cancel", model.cancel(ModelHold { stay, room, start }) is not none)
     else => ("book", model.take_room(ModelHold { stay, room, start, end }))
   }
 
-  command = json.decode<Command>(
-    json.object()
-      .put("type", kind)
-      .put("stay", stay)
-      .put("room", room)
-      .put("device", device)
-      .put("public", is_public)
-      .put("start", @date_at(start))
-      .put("end", @date_at(end))
-      .finish()
-  )
+  fields = @fields(kind, ModelHold { stay, room, start, end })
+  @command(fields.put("device", device).put("public", is_public), key, is_allowed, model)
+}
+
+// Mostly, this names a booking that has been made.
+fn World.manage_meeting(edit self) {
+  bookings = @model.holds.filter(it => it.end != never_ends and it.end + 10 > @model.time)
+  var named = ModelHold {
+    stay: @pick(stays),
+    room: "oak",
+    start: @model.time,
+    end: @model.time + 60,
+  }
+
+  (guest, choice) = (@pick(stays), @rng.below(10))
+  if choice > 1 and not bookings.is_empty() { named = @pick(bookings) }
+  if @rng.below(8) == 0 { named.stay = @pick(stays) }
+
+  var model = copy @model
+  (kind, is_allowed) = match choice {
+    0 | 1 => ("book", model.take_room(named))
+    // Whether a booking that has ended can be canceled is left open.
+    2 if named.end > model.time => ("cancel", model.cancel(named) is not none)
+    3 | 4 => ("uninvite", model.uninvite(named, guest))
+    else => ("invite", model.invite(named, guest))
+  }
+
+  @command(@fields(kind, named).put("guest", guest), "", is_allowed, model)
+}
+
+fn World.fields(self, kind: Str, hold: ModelHold) -> json.Writer {
+  json.object()
+    .put("type", kind)
+    .put("stay", hold.stay)
+    .put("room", hold.room)
+    .put("start", @date_at(hold.start))
+    .put("end", @date_at(hold.end))
+}
+
+// `model` is what the hotel becomes if the command is allowed.
+fn World.command(
+  edit self,
+  take fields: json.Writer,
+  key: Str,
+  is_allowed: Bool,
+  take model: Model,
+) {
+  command = json.decode<Command>(fields.finish())
+  subjects = command.subjects(@hotel)
   var draft = copy @hotel
   command.apply(edit draft, ids.hash_key(key), @now().date) catch _ {
     expect not is_allowed
@@ -296,7 +369,7 @@ fn World.use_desk(edit self) {
   expect is_allowed
   @hotel = draft
   @model = model
-  @broker.notice(@hotel, command.subject(), @now())
+  for subject in subjects { @broker.notice(@hotel, subject, @now()) }
 }
 
 // No two devices or services have the same address or text. A device often changes nothing but its
@@ -337,6 +410,7 @@ fn announcement(
 
 table Event    | weight: Int {
   desk         | 8
+  meeting      | 6
   announcement | 8
   subscription | 3
   renewal      | 2
@@ -353,6 +427,7 @@ fn World.take_step(edit self, event: Event) {
   phone = @rng.below(@phones.size)
   match event {
     :desk => @use_desk()
+    :meeting => @manage_meeting()
     :announcement => @announce()
     :subscription => {
       @phones[phone].key = @model.keys.get(@pick(stays)) else return
@@ -374,9 +449,9 @@ fn World.take_step(edit self, event: Event) {
 test "phones follow their stays as the model does, on a bad network" (seed: u32) {
   var world = World { rng: random.new(seed), start: Now.read() }
   events = Event.all.flat_map(event => List.filled(event.weight, event))
-  for step in 1..=600 {
+  for step in 1..=660 {
     world.take_step(world.pick(events))
-    if step == 400 {  // The broker restarts, and devices have yet to announce again.
+    if step == 440 {  // The broker restarts, and devices have yet to announce again.
       world.broker = Broker.new()
       for _, edit device in world.model.devices { device.expires = 0 }
     }

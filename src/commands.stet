@@ -1,6 +1,6 @@
 // The front desk's commands. README.md describes each.
 import json { Json }
-import ./calendar { Hold, Period }
+import ./calendar { Hold, Period, Slot }
 import ./hotel { Device, Hotel }
 import ./ids { DeviceId, KeyHash, RoomId, StayId }
 import ./notices { Subject }
@@ -12,6 +12,7 @@ pub data Booking { stay: StayId, room: RoomId, start: Moment, end: Moment }
   where start < end, "must start before it ends"
 
 pub data OfBooking { stay: StayId, room: RoomId, start: Moment }
+pub data Invitation { stay: StayId, room: RoomId, start: Moment, guest: StayId }
 pub data Installation { device: DeviceId, room: RoomId, public: Bool = false }
 pub data OfDevice { device: DeviceId }
 
@@ -23,6 +24,8 @@ pub type Command =
   | split(OfRoom)
   | book(Booking)
   | cancel(OfBooking)
+  | invite(Invitation)
+  | uninvite(Invitation)
   | checkout(OfStay)
   | install(Installation)
   | remove(OfDevice)
@@ -34,21 +37,35 @@ pub fn Command.gives_key(self) -> Bool { self is :arrive(_) | :visit(_) | :insta
 // These have to work when the store is full, or a guest would keep what isn't theirs.
 pub fn Command.ends_access(self) -> Bool {
   claim result
-    or (self is not :remove(_) and every room: RoomId, hold: Hold { not @takes(room, hold) })
+    or (self is not :uninvite(_) | :remove(_)
+      and every room: RoomId, hold: Hold { not @takes(room, hold) })
 
-  self is :move(_) | :split(_) | :cancel(_) | :checkout(_) | :remove(_)
+  self is :move(_) | :split(_) | :cancel(_) | :uninvite(_) | :checkout(_) | :remove(_)
 }
 
-// No command changes what more than one stay has, or more than one device.
-pub fn Command.subject(self) -> Subject {
+// Returns whom the command may affect. Ask before it runs, since a booking's guest list goes with
+// it.
+pub fn Command.subjects(self, hotel: Hotel) -> List<Subject> {
   match self {
-    :arrive(it) | :move(it) | :join(it) | :split(it) => :stay(it.stay)
-    :book(it) => :stay(it.stay)
-    :cancel(it) => :stay(it.stay)
-    :visit(it) | :checkout(it) => :stay(it.stay)
-    :install(it) => :device(it.device)
-    :remove(it) => :device(it.device)
+    :arrive(it) | :move(it) | :join(it) | :split(it) => [:stay(it.stay)]
+    :visit(it) => [:stay(it.stay)]
+    :book(it) => [:stay(it.stay)]
+    :cancel(it) => host_and_guests(hotel, it.stay, hotel.bookings_at(it.stay, it.room, it.start))
+    :invite(it) | :uninvite(it) => [:stay(it.guest)]
+    :checkout(it) => host_and_guests(hotel, it.stay, hotel.bookings_of(it.stay))
+    :install(it) => [:device(it.device)]
+    :remove(it) => [:device(it.device)]
   }
+}
+
+fn host_and_guests(hotel: Hotel, host: StayId, bookings: [Slot]) -> List<Subject> {
+  var stays = Set<StayId>()
+  stays.add(host)
+  for slot in bookings {
+    for guest in hotel.guests_of(slot) { stays.add(guest.stay) }
+  }
+
+  stays.map(stay => Subject.stay(stay))
 }
 
 spec fn Command.gives(self, room: RoomId, hold: Hold) -> Bool {
@@ -60,7 +77,14 @@ spec fn Command.gives(self, room: RoomId, hold: Hold) -> Bool {
       and hold.term is :booking(period)
       and period.start == it.start
       and period.end == it.end
-    :visit(_) | :split(_) | :cancel(_) | :checkout(_) | :install(_) | :remove(_) => false
+    :visit(_)
+      | :split(_)
+      | :cancel(_)
+      | :invite(_)
+      | :uninvite(_)
+      | :checkout(_)
+      | :install(_)
+      | :remove(_) => false
   }
 }
 
@@ -73,7 +97,14 @@ spec fn Command.takes(self, room: RoomId, hold: Hold) -> Bool {
       and hold.term is :booking(period)
       and period.start == it.start
     :checkout(it) => hold.stay == it.stay
-    :arrive(_) | :visit(_) | :join(_) | :book(_) | :install(_) | :remove(_) => false
+    :arrive(_)
+      | :visit(_)
+      | :join(_)
+      | :book(_)
+      | :invite(_)
+      | :uninvite(_)
+      | :install(_)
+      | :remove(_) => false
   }
 }
 
@@ -138,6 +169,8 @@ pub fn Command.apply(self, edit hotel: Hotel, new_key: KeyHash, now: Moment) {
     :split(it) => hotel.split(it.stay, it.room)
     :book(it) => hotel.book(it.stay, it.room, Period { start: it.start, end: it.end }, now)
     :cancel(it) => hotel.cancel(it.stay, it.room, it.start)
+    :invite(it) => hotel.invite(it.stay, it.room, it.start, it.guest, now)
+    :uninvite(it) => hotel.uninvite(it.stay, it.room, it.start, it.guest, now)
     :checkout(it) => hotel.check_out(it.stay)
     :install(it) =>
       hotel.install(it.device, Device { key: new_key, room: it.room, is_public: it.public })

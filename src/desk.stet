@@ -46,12 +46,14 @@ fn respond(request: [u8], desk_key: keys.Key) -> Reply? {
 
   sender = json.decode<Sender>(request) catch e { return wire.malformed(number, e) }
   command = json.decode<Command>(request) catch e { return wire.malformed(number, e) }
+  subjects = command.subjects(database.state())
   reply = run(envelope, sender.terminal, command) catch e {
     Log.line("can't save a command: {e}")
     wire.refuse(number, :unavailable)
   }
 
-  Notices.post(command.subject())  // Even a command that failed may have been saved.
+  // Even a command that failed may have been saved.
+  for subject in subjects { Notices.post(subject) }
   reply
 }
 

@@ -226,14 +226,22 @@ pub fn Hotel.uninvite(
 // Returns the host's booking that a command names, unless it has ended.
 fn Hotel.open_booking(self, host: StayId, room: RoomId, start: Moment, now: Moment) -> Slot {
   @check_stay(host)
-  slot =
-    @bookings_in(room, host).first_where(it => it.period.start == start) else fail Refusal.not_held
+  slot = @bookings_at(host, room, start).first() else fail Refusal.not_held
   if slot.period.end <= now { fail Refusal.not_held }
   slot
 }
 
+// There's at most one, which may have ended.
+pub fn Hotel.bookings_at(self, host: StayId, room: RoomId, start: Moment) -> List<Slot> {
+  @bookings_in(host, room).filter(slot => slot.period.start == start)
+}
+
 // This may include bookings that have ended.
-pub fn Hotel.bookings_in(self, room: RoomId, host: StayId) -> List<Slot> {
+pub fn Hotel.bookings_of(self, host: StayId) -> List<Slot> {
+  @rooms_of(host).flat_map(room => @bookings_in(host, room))
+}
+
+fn Hotel.bookings_in(self, host: StayId, room: RoomId) -> List<Slot> {
   calendar = @rooms.get(room) else return []
   calendar.holds.filter_map(hold => if hold.stay == host { hold.slot(room) } else { none })
 }

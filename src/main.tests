@@ -558,6 +558,30 @@ test "canceling a booking that has begun sends its devices' goodbyes" {
   })
 }
 
+const invite_bo =
+  `"type":"invite","stay":"ann","room":"oak","start":"2027-03-01T09:00:00Z","guest":"bo"`
+
+const uninvite_bo = invite_bo.replace("invite", "uninvite")
+
+test "a guest gets goodbyes when an invitation ends, even if the command has to be repeated" {
+  ending = each(uninvite_bo, cancel_oak, check_out_ann)
+  with_broker(() => {
+    expect outcome(command(1, arrive_ann)) == "ok"
+    key = field(command(2, `"type":"visit","stay":"bo"`), "key")
+    expect outcome(command(3, book_oak)) == "ok"
+    expect outcome(command(4, invite_bo)) == "ok"
+    _ = add_tv(5, "screen", "oak")
+    var bo = Phone("bo", key)
+    expect bo.news() == ["+screen"]
+
+    set_disk_fault(each(:ok, :full, :error, :slow(5s)))
+    _ = send("desk", request(desk_key, 6, ending), 30s)
+    set_disk_fault(:ok)
+    expect outcome(command(6, ending)) == "ok"
+    expect bo.news() == ["-screen"]
+  })
+}
+
 test "whatever fails, access that the desk was told has ended doesn't come back" {
   (ending, room) = each(
     (`"type":"move","stay":"ann","room":"102"`, "101"),

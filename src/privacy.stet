@@ -8,7 +8,24 @@ import ./ids { DeviceId, KeyHash, RoomId }
 import ./sessions { Session }
 import ./view { may_hear, Now }
 
-// Nothing that the desk does for another stay gives me a device or takes one from me, now or later.
+// The command is about my stay, my invitation, or the end of a booking that I'm invited to.
+spec fn concerns(command: Command, hotel: Hotel, me: Pass) -> Bool {
+  match command {
+    :arrive(it) | :move(it) | :join(it) | :split(it) => it.stay == me.stay
+    :visit(it) => it.stay == me.stay
+    :book(it) => it.stay == me.stay
+    :invite(it) | :uninvite(it) => it.guest == me.stay
+    :cancel(it) => it.stay == me.stay or any period: Period {
+      period.start == it.start
+        and hotel.is_invited(me, it.room, Hold { stay: it.stay, term: :booking(period) })
+    }
+    :checkout(it) => it.stay == me.stay
+      or any room: RoomId, hold: Hold { hold.stay == it.stay and hotel.is_invited(me, room, hold) }
+    :install(_) | :remove(_) => true
+  }
+}
+
+// Nothing else that the desk does for a stay gives me a device or takes one from me, now or later.
 pub fn other_stays_change_nothing(
   edit hotel: Hotel,
   command: Command,
@@ -18,13 +35,14 @@ pub fn other_stays_change_nothing(
 ) -> ProofOnly<Bool> {
   claim if succeeds { result }
 
-  if command.subject() is not :stay(other) or other == me.stay { return proof_only(true) }
   before = copy hotel
   command.apply(edit hotel, new_key, now)
   proof_only(
     every id: DeviceId,
     date: Moment {
-      date < now or may_hear(hotel, me, id, date) == may_hear(before, me, id, date)
+      concerns(command, before, me)
+        or date < now
+        or may_hear(hotel, me, id, date) == may_hear(before, me, id, date)
     },
   )
 }

@@ -58,8 +58,9 @@ fn Run.command(edit self, kind: Str, guest: Guest, which: Which = :first) {
   var draft = copy @hotel
   key = ids.hash_key(if kind == "install" { id[..] } else { guest.name })
   command.apply(edit draft, key, @now.date) catch _ { return }
+  subjects = command.subjects(@hotel)
   @hotel = draft
-  @broker.notice(@hotel, command.subject(), @now)
+  for subject in subjects { @broker.notice(@hotel, subject, @now) }
 }
 
 fn Run.ask(edit self, guest: Guest, request: Str) {
