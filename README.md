@@ -45,6 +45,7 @@ While the store is full, an arrival can stay `unavailable`. So that it doesn't h
 | `book` | `stay`, `room`, `start`, `end` | Gives the stay a meeting room from `start` until just before `end` |
 | `cancel` | `stay`, `room`, `start` | Drops that booking, even if it has begun |
 | `invite`, `uninvite` | `stay`, `room`, `start`, `guest` | Invites the stay `guest` to that booking, before it or during it, or takes that back |
+| `rebook` | `stay`, `room`, `start`, `to_room`, `to_start`, `to_end` | Changes that booking's room, times or both, and keeps its invitations. Later commands name it by its new room and start |
 | `checkout` | `stay` | Ends the stay, its key, its bookings and its invitations |
 | `install` | `device`, `room`, `public` (false by default) | Puts a device in a room. The reply has the device's `key` |
 | `remove` | `device` | Takes a device away, and ends its key |

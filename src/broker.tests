@@ -84,6 +84,11 @@ fn Model.uninvite(edit self, named: ModelHold, guest: Str) -> Bool {
   true
 }
 
+fn Model.rebook(edit self, named: ModelHold, to: ModelHold) -> Bool {
+  booking = @cancel(named) else return false
+  to.end > @time and @take_room(ModelHold { ..to, guests: booking.guests })
+}
+
 // Returns each device and type that a phone with this key should have.
 fn Model.list_for(self, key: Str, types: [Text]) -> Set<(Text, Text)> {
   var list = Set<(Text, Text)>()
@@ -325,9 +330,17 @@ fn World.manage_meeting(edit self) {
     end: @model.time + 60,
   }
 
-  (guest, choice) = (@pick(stays), @rng.below(10))
+  (guest, choice) = (@pick(stays), @rng.below(13))
   if choice > 1 and not bookings.is_empty() { named = @pick(bookings) }
   if @rng.below(8) == 0 { named.stay = @pick(stays) }
+
+  start = named.start + @pick([-20, 0, 0, 20])
+  to = ModelHold {
+    stay: named.stay,
+    room: @pick(rooms + ["oak"]),
+    start,
+    end: start + @pick([20, 60, 90]),
+  }
 
   var model = copy @model
   (kind, is_allowed) = match choice {
@@ -335,10 +348,16 @@ fn World.manage_meeting(edit self) {
     // Whether a booking that has ended can be canceled is left open.
     2 if named.end > model.time => ("cancel", model.cancel(named) is not none)
     3 | 4 => ("uninvite", model.uninvite(named, guest))
+    5..=7 => ("rebook", model.rebook(named, to))
     else => ("invite", model.invite(named, guest))
   }
 
-  @command(@fields(kind, named).put("guest", guest), "", is_allowed, model)
+  fields = @fields(kind, named)
+    .put("guest", guest)
+    .put("to_room", to.room)
+    .put("to_start", @date_at(to.start))
+    .put("to_end", @date_at(to.end))
+  @command(fields, "", is_allowed, model)
 }
 
 fn World.fields(self, kind: Str, hold: ModelHold) -> json.Writer {

@@ -13,6 +13,20 @@ pub data Booking { stay: StayId, room: RoomId, start: Moment, end: Moment }
 
 pub data OfBooking { stay: StayId, room: RoomId, start: Moment }
 pub data Invitation { stay: StayId, room: RoomId, start: Moment, guest: StayId }
+
+pub data Rebooking {
+  stay: StayId,
+  room: RoomId,
+  start: Moment,
+  to_room: RoomId,
+  to_start: Moment,
+  to_end: Moment,
+} where to_start < to_end, "must start before it ends"
+
+fn Rebooking.to(self) -> Slot {
+  Slot { room: @to_room, period: Period { start: @to_start, end: @to_end } }
+}
+
 pub data Installation { device: DeviceId, room: RoomId, public: Bool = false }
 pub data OfDevice { device: DeviceId }
 
@@ -26,6 +40,7 @@ pub type Command =
   | cancel(OfBooking)
   | invite(Invitation)
   | uninvite(Invitation)
+  | rebook(Rebooking)
   | checkout(OfStay)
   | install(Installation)
   | remove(OfDevice)
@@ -40,7 +55,7 @@ pub fn Command.ends_access(self) -> Bool {
     or (self is not :uninvite(_) | :remove(_)
       and every room: RoomId, hold: Hold { not @takes(room, hold) })
 
-  self is :move(_) | :split(_) | :cancel(_) | :uninvite(_) | :checkout(_) | :remove(_)
+  self is :move(_) | :split(_) | :cancel(_) | :uninvite(_) | :rebook(_) | :checkout(_) | :remove(_)
 }
 
 // Returns whom the command may affect. Ask before it runs, since a booking's guest list goes with
@@ -50,7 +65,8 @@ pub fn Command.subjects(self, hotel: Hotel) -> List<Subject> {
     :arrive(it) | :move(it) | :join(it) | :split(it) => [:stay(it.stay)]
     :visit(it) => [:stay(it.stay)]
     :book(it) => [:stay(it.stay)]
-    :cancel(it) => host_and_guests(hotel, it.stay, hotel.bookings_at(it.stay, it.room, it.start))
+    :cancel(OfBooking { stay, room, start }) | :rebook(Rebooking { stay, room, start, .. }) =>
+      host_and_guests(hotel, stay, hotel.bookings_at(stay, room, start))
     :invite(it) | :uninvite(it) => [:stay(it.guest)]
     :checkout(it) => host_and_guests(hotel, it.stay, hotel.bookings_of(it.stay))
     :install(it) => [:device(it.device)]
@@ -77,6 +93,11 @@ spec fn Command.gives(self, room: RoomId, hold: Hold) -> Bool {
       and hold.term is :booking(period)
       and period.start == it.start
       and period.end == it.end
+    :rebook(it) => room == it.to_room
+      and hold.stay == it.stay
+      and hold.term is :booking(period)
+      and period.start == it.to_start
+      and period.end == it.to_end
     :visit(_)
       | :split(_)
       | :cancel(_)
@@ -96,6 +117,11 @@ spec fn Command.takes(self, room: RoomId, hold: Hold) -> Bool {
       and hold.stay == it.stay
       and hold.term is :booking(period)
       and period.start == it.start
+    :rebook(it) => room == it.room
+      and hold.stay == it.stay
+      and hold.term is :booking(period)
+      and period.start == it.start
+      and not @gives(room, hold)
     :checkout(it) => hold.stay == it.stay
     :arrive(_)
       | :visit(_)
@@ -171,6 +197,7 @@ pub fn Command.apply(self, edit hotel: Hotel, new_key: KeyHash, now: Moment) {
     :cancel(it) => hotel.cancel(it.stay, it.room, it.start)
     :invite(it) => hotel.invite(it.stay, it.room, it.start, it.guest, now)
     :uninvite(it) => hotel.uninvite(it.stay, it.room, it.start, it.guest, now)
+    :rebook(it) => hotel.rebook(it.stay, it.room, it.start, it.to(), now)
     :checkout(it) => hotel.check_out(it.stay)
     :install(it) =>
       hotel.install(it.device, Device { key: new_key, room: it.room, is_public: it.public })

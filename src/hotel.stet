@@ -223,6 +223,14 @@ pub fn Hotel.uninvite(
   @set_guests(slot, guests.filter(other => other != pass))
 }
 
+pub fn Hotel.rebook(edit self, host: StayId, room: RoomId, start: Moment, to: Slot, now: Moment) {
+  guests = @guests_of(@open_booking(host, room, start, now))
+  @cancel(host, room, start)
+  @book(host, to.room, to.period, now)
+  @set_guests(to, guests)
+  for guest in guests { @check_room_quota(guest, now) }
+}
+
 // Returns the host's booking that a command names, unless it has ended.
 fn Hotel.open_booking(self, host: StayId, room: RoomId, start: Moment, now: Moment) -> Slot {
   @check_stay(host)

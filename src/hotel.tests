@@ -152,6 +152,58 @@ test "a room counts once toward a stay's 32 while it's booked or the stay is inv
   expect hotel.refusal(it => it.book("bo", "fir", hours(20, 21), at(10))) is none
 }
 
+// Tries to move Ann's booking from oak at 9.
+fn Hotel.rebooking(self, room: RoomId, start: Int, end: Int, now: Int = 9) -> Refusal? {
+  @refusal(it => it.rebook("ann", "oak", at(9), Slot { room, period: hours(start, end) }, at(now)))
+}
+
+test "a rebooking takes its guests along, and leaves none behind" {
+  var hotel = sample_meeting()
+  (room, start, end): (RoomId, Int, Int) =
+    each(("oak", 9, 10), ("oak", 9, 12), ("oak", 8, 10), ("elm", 9, 10))
+  to = Slot { room, period: hours(start, end) }
+  hotel.rebook("ann", "oak", at(9), to, at(9))
+  expect hotel.bookings_of("ann") == [to] and hotel.guest_lists.all().keys() == [to]
+  expect hotel.guests_in(room, start, end) == ["bo"]
+}
+
+test "a rebooking needs an open booking, then a time that isn't past, and then a free room" {
+  var hotel = sample_meeting()
+  hotel.book("ann", "oak", hours(11, 12), at(0))
+  expect hotel.rebooking("201", 7, 8, now: 10) == :not_held
+  expect hotel.rebooking("201", 8, 9) == :past
+  expect hotel.rebooking("201", 9, 10) == :room_taken
+  expect hotel.rebooking("oak", 9, 12) == :room_taken
+  expect hotel.rebooking("oak", 9, 11) is none
+
+  hotel.check_out("ann")
+  expect hotel.rebooking("201", 7, 8) == :no_stay
+}
+
+test "a rebooking isn't counted twice, for the room, the host or a guest" {
+  var hotel = sample_meeting()
+  for hour in 1..max_bookings_per_room {
+    hotel.book("bo", "oak", hours(hour + 20, hour + 21), at(0))
+  }
+
+  for hour in 0..max_bookings_per_room {
+    hotel.book("bo", "ash", hours(hour + 20, hour + 21), at(0))
+  }
+
+  for room in 0..30 { hotel.join("ann", "suite-{room}", at(0)) }
+  expect hotel.rebooking("oak", 9, 11) is none and hotel.rebooking("elm", 9, 10) is none
+  expect hotel.rebooking("ash", 9, 10) == :full
+
+  // Whoever has another booking of oak would have both rooms.
+  for room in 0..29 { hotel.join("bo", "wing-{room}", at(0)) }
+  expect hotel.rebooking("elm", 9, 10) == :full
+  hotel.split("bo", "201")
+  expect hotel.rebooking("elm", 9, 10) is none
+  hotel.cancel("bo", "oak", at(21))
+  hotel.book("ann", "oak", hours(21, 22), at(0))
+  expect hotel.rebooking("elm", 9, 10) == :full
+}
+
 // ## Devices
 
 fn device(key: Str, room: RoomId, is_public: Bool = false) -> Device {

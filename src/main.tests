@@ -332,6 +332,8 @@ test "with a good key and number, a request is told of a mistake in any other fi
     requests: List<(Text, Text, Text)> = [
       ("desk", desk_key, `"terminal":"back",` + book_oak),
       ("desk", desk_key, `"public":true,` + install_tv),
+      ("desk", desk_key, invite_bo),
+      ("desk", desk_key, rebook_elm),
       ("guest", device_key, announce_tv),
       ("guest", stay_key, `"known":[],` + subscribe_cast),
     ]
@@ -563,8 +565,17 @@ const invite_bo =
 
 const uninvite_bo = invite_bo.replace("invite", "uninvite")
 
-test "a guest gets goodbyes when an invitation ends, even if the command has to be repeated" {
-  ending = each(uninvite_bo, cancel_oak, check_out_ann)
+const rebook_elm = `"type":"rebook","stay":"ann","room":"oak","start":"2027-03-01T09:00:00Z",`
+  + `"to_room":"elm","to_start":"2027-03-01T09:00:00Z","to_end":"2027-03-01T11:00:00Z"`
+
+test "a rebooking has to start before it ends" {
+  with_broker(() => {
+    expect outcome(command(1, rebook_elm.replace("T11", "T09"))) == "malformed"
+  })
+}
+
+test "a guest gets goodbyes on losing a room, even if the command has to be repeated" {
+  ending = each(uninvite_bo, rebook_elm, cancel_oak, check_out_ann)
   with_broker(() => {
     expect outcome(command(1, arrive_ann)) == "ok"
     key = field(command(2, `"type":"visit","stay":"bo"`), "key")
@@ -587,6 +598,7 @@ test "whatever fails, access that the desk was told has ended doesn't come back"
     (`"type":"move","stay":"ann","room":"102"`, "101"),
     (`"type":"split","stay":"ann","room":"101"`, "101"),
     (cancel_oak, "oak"),
+    (rebook_elm, "oak"),
     (check_out_ann, "101"),
   )
 

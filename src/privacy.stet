@@ -1,24 +1,25 @@
 // Proves that the harms which guests care about never happen. Each is put in terms of what a phone
 // may hear, and not of how the commands work. Nothing calls this code.
 import ./calendar { Hold, Period }
-import ./commands { Command, OfBooking }
+import ./commands { Command, OfBooking, Rebooking }
 import ./directory { Directory }
 import ./hotel { Hotel, Pass }
 import ./ids { DeviceId, KeyHash, RoomId }
 import ./sessions { Session }
 import ./view { may_hear, Now }
 
-// The command is about my stay, my invitation, or the end of a booking that I'm invited to.
+// The command is about my stay, my invitation, or a booking that I'm invited to.
 spec fn concerns(command: Command, hotel: Hotel, me: Pass) -> Bool {
   match command {
     :arrive(it) | :move(it) | :join(it) | :split(it) => it.stay == me.stay
     :visit(it) => it.stay == me.stay
     :book(it) => it.stay == me.stay
     :invite(it) | :uninvite(it) => it.guest == me.stay
-    :cancel(it) => it.stay == me.stay or any period: Period {
-      period.start == it.start
-        and hotel.is_invited(me, it.room, Hold { stay: it.stay, term: :booking(period) })
-    }
+    :cancel(OfBooking { stay, room, start }) | :rebook(Rebooking { stay, room, start, .. }) => stay
+        == me.stay
+      or any period: Period {
+        period.start == start and hotel.is_invited(me, room, Hold { stay, term: :booking(period) })
+      }
     :checkout(it) => it.stay == me.stay
       or any room: RoomId, hold: Hold { hold.stay == it.stay and hotel.is_invited(me, room, hold) }
     :install(_) | :remove(_) => true
