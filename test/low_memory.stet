@@ -1,6 +1,7 @@
 // Fills the built broker's memory, and checks what it refuses and what it still does. A simulated
 // broker has no memory limit, so only a script can show this.
 import exec
+import tasks
 import ./client { Command, Phone, Reply, Service, Staff }
 
 const cast: List<Service> = [Service { service: "cast", address: "10.0.0.5:8009", txt: ["on"] }]
@@ -35,6 +36,9 @@ fn repeat_until_unavailable(what: Str, request: fn(Int) -> Reply) {
 // the way into that reserve, with moves whose new terminals each need a receipt.
 // Returns the keys of the devices that announced.
 fn fill_memory(edit staff: Staff) -> List<Text> {
+  // The store makes a change of its own soon after it starts, which takes memory.
+  _ = tasks.sleep(2s)
+
   var keys = List<Text>()
   repeat_until_unavailable("a new device's announcement", i => {
     key = staff.command("install", "filler-{i}", "store-{i}")
@@ -56,8 +60,11 @@ fn fill_memory(edit staff: Staff) -> List<Text> {
 
 // The command comes from a new terminal, so that it needs room for a receipt, whatever it frees.
 fn expect_when_full(edit staff: Staff, kind: Str, id: Str, room: Str, expected: Str) {
-  arrival = staff.try_command(Command { kind: "arrive", id: "cy", room: "301" })
-  expect_outcome("an arrival", arrival, "unavailable")
+  // The commands before it may have freed enough for another arrival.
+  repeat_until_unavailable("an arrival", i => {
+    filler = long_id("{kind}-{expected}-", i)
+    staff.try_command(Command { kind: "arrive", id: filler, room: filler })
+  })
 
   command = Command { kind, id, room, terminal: "{kind}-{expected}" }
   expect_outcome(kind, staff.try_command(command), expected)
