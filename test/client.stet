@@ -63,11 +63,14 @@ pub data Command {
   room: Text = "",
   is_public: Bool = false,
   terminal: Text = "desk",
+  guest: Text = "",
+  to_room: Text = "",
 }
 
 // A booking always covers the present.
 pub fn Staff.try_command(edit self, command: Command) -> Reply {
   @number += 1
+  (start, end) = ("2000-01-01T00:00:00Z", "9000-01-01T00:00:00Z")
   request = json.object()
     .put("type", command.kind)
     .put("key", desk_key)
@@ -77,14 +80,26 @@ pub fn Staff.try_command(edit self, command: Command) -> Reply {
     .put("device", command.id)
     .put("room", command.room)
     .put("public", command.is_public)
-    .put("start", "2000-01-01T00:00:00Z")
-    .put("end", "9000-01-01T00:00:00Z")
+    .put("guest", command.guest)
+    .put("to_room", command.to_room)
+    .put("start", start)
+    .put("end", end)
+    .put("to_start", start)
+    .put("to_end", end)
   ask(@desk, request.finish())
 }
 
 // Returns the key that the command gave out, if any.
 pub fn Staff.command(edit self, kind: Str, id: Str, room: Str, is_public: Bool = false) -> Text {
   @try_command(Command { kind, id, room, is_public }).accepted().key
+}
+
+pub fn Staff.invite(edit self, host: Str, room: Str, guest: Str) {
+  _ = @try_command(Command { kind: "invite", id: host, room, guest }).accepted()
+}
+
+pub fn Staff.rebook(edit self, host: Str, room: Str, to_room: Str) {
+  _ = @try_command(Command { kind: "rebook", id: host, room, to_room }).accepted()
 }
 
 pub fn Staff.try_announce(edit self, key: Str, name: Str, services: List<Service>) -> Reply {

@@ -142,6 +142,31 @@ fn check_low_memory(edit staff: Staff) {
   check_recovery(edit staff, fillers, spare)
 }
 
+// The meeting has all 500 guests, so that there's as much to write as there can be.
+fn check_meeting(edit staff: Staff) {
+  for room in ["oak", "elm"] { staff.add_device(room, room, false, "TV", cast) }
+  _ = staff.command("arrive", "bo", "201")
+  for room in ["oak", "ash"] { _ = staff.command("book", "bo", room) }
+  guests = List.filled_by(500, i => long_id("g", i))
+  keys = guests.map(guest => staff.command("visit", guest, ""))
+  for guest in guests { staff.invite("bo", "oak", guest) }
+  var phone = Phone(keys[0], ["cast"])
+  expect_list(edit phone, ["oak"])
+
+  _ = fill_memory(edit staff)
+  expect_when_full(edit staff, "visit", long_id("v", 0), "", "unavailable")
+  invitation = Command { kind: "invite", id: "bo", room: "ash", guest: guests[0] }
+  expect_outcome("an invitation", staff.try_command(invitation), "unavailable")
+
+  rebooking = Command { kind: "rebook", id: "bo", room: "oak", to_room: "elm", terminal: "rebook" }
+  expect_outcome("a rebooking", staff.try_command(rebooking), "ok")
+  expect_list(edit phone, ["elm"])
+  ending = Command { ..invitation, kind: "uninvite", room: "elm", terminal: "uninvite" }
+  expect_outcome("an uninvite", staff.try_command(ending), "ok")
+  expect_list(edit phone, [])
+  expect_when_full(edit staff, "checkout", "bo", "", "ok")
+}
+
 fn expect_arrival_beside(edit staff: Staff, take phones: List<Phone>) {
   for edit phone in phones { phone.confirm() }
   arrival = staff.try_command(Command { kind: "arrive", id: "bo", room: "201" })
@@ -177,6 +202,7 @@ fn check_many_goodbyes(edit staff: Staff) {
 fn main() {
   limit = exec.EnvVar { name: "STET_MEMORY", value: "16M" }
   client.with_broker("full", [limit], staff => check_low_memory(edit staff))
+  client.with_broker("meeting", [limit], staff => check_meeting(edit staff))
   client.with_broker("lists", [limit], staff => check_long_lists(edit staff))
   client.with_broker("goodbyes", [limit], staff => check_many_goodbyes(edit staff))
 }

@@ -1,5 +1,5 @@
-// Checks the built broker with a busy hotel, and then the largest stay. ROOMS can set the size of
-// the hotel.
+// Checks the built broker with a busy hotel, the largest stay and the largest meeting. ROOMS can
+// set the size of the hotel.
 import json
 import ./client { Phone, Service, Staff }
 
@@ -77,10 +77,44 @@ fn check_largest_stay(edit staff: Staff) {
   timed("its goodbyes arrived", () => phone.follow_until(0))
 }
 
+// Each of the 500 guests has a phone, and is invited to 32 rooms.
+fn check_largest_meeting(edit staff: Staff) {
+  cast: List<Service> = [Service { service: "cast", address: "10.0.0.5:8009", txt: [] }]
+  for i in 0..16 {
+    staff.add_device("screen-{i}", "hall-0", false, "Screen", cast)
+  }
+
+  staff.add_device("board", "annex", false, "Board", cast)
+
+  guests = List.filled_by(500, i => longest_id("guest-", i))
+  keys = guests.map(guest => staff.command("visit", guest, ""))
+  _ = staff.command("visit", "host", "")
+  timed("16,000 invitations were made", () => {
+    for hall in 0..32 {
+      _ = staff.command("book", "host", "hall-{hall}")
+      for guest in guests { staff.invite("host", "hall-{hall}", guest) }
+    }
+  })
+
+  var phones = keys.map(key => Phone(key, ["cast"]))
+  for edit phone in phones { phone.follow_until(16) }
+  timed("500 guests changed rooms", () => {
+    staff.rebook("host", "hall-0", "annex")
+    for edit phone in phones { phone.follow_until(1) }
+  })
+
+  timed("their host's checkout reached them", () => {
+    _ = staff.command("checkout", "host", "")
+    for edit phone in phones { phone.follow_until(0) }
+  })
+}
+
 fn main() {
   rooms = Size.of((Env.get("ROOMS") else "500").to_int() else -1) else panic("ROOMS isn't a count")
   client.with_broker("data", [], staff => {
     check_busy_hotel(edit staff, rooms)
     check_largest_stay(edit staff)
   })
+
+  client.with_broker("meeting", [], staff => check_largest_meeting(edit staff))
 }
