@@ -1,7 +1,7 @@
 // The front desk's commands. README.md describes each.
 import json { Json }
 import ./calendar { Hold, Period, Slot }
-import ./hotel { Device, Hotel }
+import ./hotel { Device, Hotel, Pass }
 import ./ids { DeviceId, KeyHash, RoomId, StayId }
 import ./notices { Subject }
 
@@ -75,10 +75,20 @@ pub fn Command.subjects(self, hotel: Hotel) -> List<Subject> {
 }
 
 fn host_and_guests(hotel: Hotel, host: StayId, bookings: [Slot]) -> List<Subject> {
+  claim result.has(:stay(host))
+  claim every slot in bookings {
+    every guest in hotel.guests_of(slot) { result.has(:stay(guest.stay)) }
+  }
+
   var stays = Set<StayId>()
   stays.add(host)
-  for slot in bookings {
-    for guest in hotel.guests_of(slot) { stays.add(guest.stay) }
+  for done, slot in bookings {
+    invariant stays.has(host)
+    invariant every it in bookings[..done] {
+      every guest in hotel.guests_of(it) { stays.has(guest.stay) }
+    }
+
+    stays.extend(hotel.guests_of(slot).map(guest => guest.stay))
   }
 
   stays.map(stay => Subject.stay(stay))
@@ -134,6 +144,23 @@ spec fn Command.takes(self, room: RoomId, hold: Hold) -> Bool {
   }
 }
 
+spec fn is_booking(hold: Hold, host: StayId, start: Moment) -> Bool {
+  hold.stay == host and hold.term is :booking(period) and period.start == start
+}
+
+// Says whether a current stay is invited to a booking that's there once the command has run.
+spec fn Command.leaves_invited(self, before: Hotel, guest: Pass, room: RoomId, hold: Hold) -> Bool {
+  match self {
+    :invite(it) | :uninvite(it)
+      if it.guest == guest.stay and it.room == room and is_booking(hold, it.stay, it.start) =>
+        self is :invite(_)
+    :rebook(it) if @gives(room, hold) => any earlier: Hold {
+      is_booking(earlier, it.stay, it.start) and before.is_invited(guest, it.room, earlier)
+    }
+    else => before.is_invited(guest, room, hold)
+  }
+}
+
 // `new_key` is for a command that gives one out.
 pub fn Command.apply(self, edit hotel: Hotel, new_key: KeyHash, now: Moment) {
   // It gives and takes the rooms that it names, and leaves the rest alone.
@@ -145,6 +172,28 @@ pub fn Command.apply(self, edit hotel: Hotel, new_key: KeyHash, now: Moment) {
         not hotel.has_hold(room, hold)
       } else {
         hotel.keeps(old hotel, room, hold, now)
+      }
+    }
+  }
+
+  claim if succeeds and (old hotel).has_no_stray_guests() { hotel.has_no_stray_guests() }
+
+  // A rebooking never takes the place of another booking.
+  claim if succeeds and self is :rebook(it) {
+    every room: RoomId, hold: Hold {
+      if @gives(room, hold) and (old hotel).has_hold(room, hold) {
+        room == it.room and is_booking(hold, it.stay, it.start)
+      }
+    }
+  }
+
+  // Only `invite` makes an invitation, which then stays with its booking until it's taken back.
+  claim if succeeds and (old hotel).has_no_stray_guests() {
+    every guest: Pass, room: RoomId, hold: Hold {
+      if hotel.honors(guest) and hotel.has_hold(room, hold) {
+        hotel.is_invited(guest, room, hold) == @leaves_invited(old hotel, guest, room, hold)
+      } else {
+        not hotel.is_invited(guest, room, hold) or (old hotel).is_invited(guest, room, hold)
       }
     }
   }
@@ -181,6 +230,14 @@ pub fn Command.apply(self, edit hotel: Hotel, new_key: KeyHash, now: Moment) {
     :split(OfRoom { stay, .. }) | :cancel(OfBooking { stay, .. }) => succeeds
       == ((old hotel).stays.row(stay) is not none and any room: RoomId, hold: Hold {
         @takes(room, hold) and (old hotel).has_hold(room, hold)
+      })
+    :uninvite(it) => succeeds
+      == ((old hotel).stays.row(it.stay) is not none and any guest: Pass, hold: Hold {
+        guest.stay == it.guest
+          and (old hotel).honors(guest)
+          and is_booking(hold, it.stay, it.start)
+          and not hold.term.has_ended(now)
+          and (old hotel).is_invited(guest, it.room, hold)
       })
     :checkout(it) => succeeds == ((old hotel).stays.row(it.stay) is not none)
     :remove(it) => succeeds == ((old hotel).devices.row(it.device) is not none)

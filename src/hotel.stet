@@ -100,6 +100,7 @@ pub Hotel is saved_state.Stored {
 
     if not tx.skips_proof {
       proved require if before.has_no_stray_holds() { after.has_no_stray_holds() }
+      proved require if before.has_no_stray_guests() { after.has_no_stray_guests() }
     }
   }
 }
@@ -116,6 +117,13 @@ pub spec fn Hotel.has_no_stray_holds(self) -> Bool {
 }
 
 pub proof fn new_hotel_has_no_stray_holds() { claim Hotel {}.has_no_stray_holds() }
+
+// Every guest list has its booking, so a new booking in the same place inherits no guests.
+pub spec fn Hotel.has_no_stray_guests(self) -> Bool {
+  every slot: Slot { @guest_lists.row(slot) is none or @is_booked(slot) }
+}
+
+pub proof fn new_hotel_has_no_stray_guests() { claim Hotel {}.has_no_stray_guests() }
 
 // ## Stays
 // A change that fails is discarded whole, so these needn't undo their edits when they refuse.
@@ -182,6 +190,23 @@ fn Hotel.pass_of(self, stay: StayId) -> Pass {
 
 // ## Meetings
 
+spec fn Hotel.is_booked(self, slot: Slot) -> Bool {
+  any hold: Hold {
+    @has_hold(slot.room, hold) and hold.term == :booking(slot.period)
+  }
+}
+
+// The guest lists are as they were, except that those of bookings which have gone have gone too.
+spec fn Hotel.keeps_guests(self, earlier: Hotel) -> Bool {
+  every slot: Slot {
+    if earlier.is_booked(slot) and not @is_booked(slot) {
+      @guest_lists.row(slot) is none
+    } else {
+      identical(@guest_lists.row(slot), earlier.guest_lists.row(slot))
+    }
+  }
+}
+
 // The hold is one of the room's bookings, and its guest list has this pass.
 pub spec fn Hotel.is_invited(self, guest: Pass, room: RoomId, hold: Hold) -> Bool {
   @has_hold(room, hold)
@@ -233,6 +258,13 @@ pub fn Hotel.rebook(edit self, host: StayId, room: RoomId, start: Moment, to: Sl
 
 // Returns the host's booking that a command names, unless it has ended.
 fn Hotel.open_booking(self, host: StayId, room: RoomId, start: Moment, now: Moment) -> Slot {
+  claim if succeeds {
+    result.room == room
+      and result.period.start == start
+      and now < result.period.end
+      and @has_hold(room, Hold { stay: host, term: :booking(result.period) })
+  }
+
   @check_stay(host)
   slot = @bookings_at(host, room, start).first() else fail Refusal.not_held
   if slot.period.end <= now { fail Refusal.not_held }
@@ -241,11 +273,23 @@ fn Hotel.open_booking(self, host: StayId, room: RoomId, start: Moment, now: Mome
 
 // There's at most one, which may have ended.
 pub fn Hotel.bookings_at(self, host: StayId, room: RoomId, start: Moment) -> List<Slot> {
+  claim every period: Period {
+    if period.start == start and @has_hold(room, Hold { stay: host, term: :booking(period) }) {
+      result.has(Slot { room, period })
+    }
+  }
+
   @bookings_in(host, room).filter(slot => slot.period.start == start)
 }
 
 // This may include bookings that have ended.
 pub fn Hotel.bookings_of(self, host: StayId) -> List<Slot> {
+  claim every room: RoomId, hold: Hold {
+    if hold.stay == host and @has_hold(room, hold) and hold.slot(room) is some(slot) {
+      result.has(slot)
+    }
+  }
+
   @rooms_of(host).flat_map(room => @bookings_in(host, room))
 }
 
@@ -256,6 +300,10 @@ fn Hotel.bookings_in(self, host: StayId, room: RoomId) -> List<Slot> {
 
 // This may include invitations to bookings that have ended.
 pub fn Hotel.invitations_of(self, guest: Pass) -> List<Slot> {
+  claim every room: RoomId, hold: Hold {
+    if @is_invited(guest, room, hold) { hold.slot(room) is some(slot) and result.has(slot) }
+  }
+
   @guest_lists.all_with_key(it => it.key, guest.key).keys()
 }
 
@@ -263,6 +311,17 @@ pub fn Hotel.invitations_of(self, guest: Pass) -> List<Slot> {
 pub fn Hotel.guests_of(self, slot: Slot) -> List<Pass> {
   list = @guest_lists.get(slot) else return []
   list.passes.filter(pass => @honors(pass))
+}
+
+fn Hotel.drop_guests(edit self, slots: [Slot]) {
+  claim every slot: Slot {
+    identical(
+      @guest_lists.row(slot),
+      if slots.has(slot) { none } else { (old self).guest_lists.row(slot) },
+    )
+  }
+
+  for slot in slots { @guest_lists.remove(slot) }
 }
 
 fn Hotel.set_guests(edit self, slot: Slot, take passes: List<Pass>) {
@@ -303,7 +362,13 @@ pub fn Hotel.rooms_open_to(self, pass: Pass, time: Moment) -> List<RoomId> {
   claim every room: RoomId { result.has(room) == @admits(pass, room, time) }
 
   var rooms = @rooms_of(pass.stay)
-  for slot in @invitations_of(pass) {
+  invitations = @invitations_of(pass)
+  for done, slot in invitations {
+    invariant every room in @rooms_of(pass.stay) { rooms.has(room) }
+    invariant every it in invitations[..done] {
+      if it.period.start <= time < it.period.end { rooms.has(it.room) }
+    }
+
     if slot.period.start <= time < slot.period.end { rooms.push_unique(slot.room) }
   }
 
@@ -344,6 +409,10 @@ fn Hotel.add_hold(edit self, room: RoomId, hold: Hold, now: Moment) {
       }
   }
 
+  claim if succeeds and not hold.term.has_ended(now) {
+    not (old self).has_hold(room, hold) and @keeps_guests(old self)
+  }
+
   pass = @pass_of(hold.stay)
 
   // A booking that has ended doesn't keep anyone out, or count toward a quota.
@@ -378,10 +447,14 @@ fn Hotel.release(edit self, room: RoomId, matches: pure fn(Hold) -> Bool) -> Boo
       == ((old self).has_hold(place, hold) and not (place == room and matches(hold)))
   }
 
+  claim @keeps_guests(old self)
+
   var calendar = @rooms.get(room) else return false
-  for hold in calendar.holds {
-    if matches(hold) and hold.slot(room) is some(slot) { @guest_lists.remove(slot) }
-  }
+  @drop_guests(calendar.holds.filter_map(hold => if matches(hold) {
+    hold.slot(room)
+  } else {
+    none
+  }))
 
   if not calendar.remove_where(matches) { return false }
   if calendar.holds.is_empty() { @rooms.remove(room) } else { @rooms.put(room, calendar) }
@@ -394,8 +467,11 @@ fn Hotel.release_everywhere(edit self, stay: StayId, matches: pure fn(Hold) -> B
       == ((old self).has_hold(room, hold) and not (hold.stay == stay and matches(hold)))
   }
 
+  claim @keeps_guests(old self)
+
   rooms = @rooms_of(stay)
   for done, room in rooms {
+    invariant @keeps_guests(old self)
     invariant every place: RoomId, hold: Hold {
       @has_hold(place, hold)
         == ((old self).has_hold(place, hold)

@@ -1,10 +1,10 @@
 // Proves that the harms which guests care about never happen. Each is put in terms of what a phone
 // may hear, and not of how the commands work. Nothing calls this code.
-import ./calendar { Hold, Period }
+import ./calendar { Hold, Period, Slot }
 import ./commands { Command, OfBooking, Rebooking }
 import ./directory { Directory }
 import ./hotel { Hotel, Pass }
-import ./ids { DeviceId, KeyHash, RoomId }
+import ./ids { DeviceId, KeyHash, RoomId, StayId }
 import ./sessions { Session }
 import ./view { may_hear, Now }
 
@@ -34,10 +34,26 @@ pub fn other_stays_change_nothing(
   now: Moment,
   me: Pass,
 ) -> ProofOnly<Bool> {
+  proved require hotel.has_no_stray_guests()
   claim if succeeds { result }
 
   before = copy hotel
   command.apply(edit hotel, new_key, now)
+  prove concerns(command, before, me) or hotel.stays.row(me.stay) == before.stays.row(me.stay)
+  prove every room: RoomId, hold: Hold {
+    if not concerns(command, before, me) and before.honors(me) and not hold.term.has_ended(now) {
+      (hotel.has_hold(room, hold) and hold.stay == me.stay)
+          == (before.has_hold(room, hold) and hold.stay == me.stay)
+        and hotel.is_invited(me, room, hold) == before.is_invited(me, room, hold)
+    }
+  }
+
+  prove every room: RoomId, date: Moment {
+    if not concerns(command, before, me) and before.honors(me) and date >= now {
+      hotel.admits(me, room, date) == before.admits(me, room, date)
+    }
+  }
+
   proof_only(
     every id: DeviceId,
     date: Moment {
@@ -46,6 +62,12 @@ pub fn other_stays_change_nothing(
         or may_hear(hotel, me, id, date) == may_hear(before, me, id, date)
     },
   )
+}
+
+// Whatever may change my list has my phones looked at.
+pub proof fn those_concerned_are_told(hotel: Hotel, command: Command, me: Pass) {
+  require hotel.honors(me), concerns(command, hotel, me), command is not :install(_) | :remove(_)
+  claim command.subjects(hotel).has(:stay(me.stay))
 }
 
 spec fn may_hear_in(hotel: Hotel, me: Pass, room: RoomId, date: Moment) -> Bool {
@@ -110,6 +132,61 @@ pub fn canceling_ends_access(
         if period.start <= date < period.end { not may_hear_in(hotel, me, room, date) }
       }
     }
+  )
+}
+
+// The command ends the host's booking for me, at this date.
+spec fn ends_meeting(command: Command, me: Pass, host: StayId, slot: Slot, date: Moment) -> Bool {
+  booking = (host, slot.room, slot.period.start)
+  match command {
+    :uninvite(it) =>
+      (it.stay, it.room, it.start) == booking and it.guest == me.stay and me.stay != host
+    :cancel(it) => (it.stay, it.room, it.start) == booking
+    :rebook(it) => (it.stay, it.room, it.start) == booking
+      and not (it.to_room == slot.room and it.to_start <= date < it.to_end)
+    :checkout(it) => it.stay == host or it.stay == me.stay
+    else => false
+  }
+}
+
+// Once my invitation has ended, or the meeting has gone elsewhere, I don't hear of the room's
+// private devices for the time that it had.
+pub fn ending_a_meeting_ends_access(
+  edit hotel: Hotel,
+  command: Command,
+  new_key: KeyHash,
+  now: Moment,
+  me: Pass,
+  host: StayId,
+  slot: Slot,
+  date: Moment,
+) -> ProofOnly<Bool> {
+  proved require hotel.has_no_stray_guests()
+  proved require hotel.has_hold(slot.room, Hold { stay: host, term: :booking(slot.period) })
+  proved require slot.period.start <= date < slot.period.end,
+    ends_meeting(command, me, host, slot, date)
+  claim if succeeds { result }
+
+  command.apply(edit hotel, new_key, now)
+  proof_only(not may_hear_in(hotel, me, slot.room, date))
+}
+
+// Nor does it come back. If I have no invitation, only an `invite` that names me gives me one.
+pub fn only_inviting_invites(
+  edit hotel: Hotel,
+  command: Command,
+  new_key: KeyHash,
+  now: Moment,
+  me: Pass,
+) -> ProofOnly<Bool> {
+  proved require hotel.has_no_stray_guests()
+  proved require every room: RoomId, hold: Hold { not hotel.is_invited(me, room, hold) }
+  claim if succeeds { result }
+
+  command.apply(edit hotel, new_key, now)
+  proof_only(
+    (command is :invite(it) and it.guest == me.stay)
+      or every room: RoomId, hold: Hold { not hotel.is_invited(me, room, hold) },
   )
 }
 
