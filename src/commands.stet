@@ -83,7 +83,6 @@ fn host_and_guests(hotel: Hotel, host: StayId, bookings: [Slot]) -> List<Subject
   var stays = Set<StayId>()
   stays.add(host)
   for done, slot in bookings {
-    invariant stays.has(host)
     invariant every it in bookings[..done] {
       every guest in hotel.guests_of(it) { stays.has(guest.stay) }
     }

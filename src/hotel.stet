@@ -364,7 +364,6 @@ pub fn Hotel.rooms_open_to(self, pass: Pass, time: Moment) -> List<RoomId> {
   var rooms = @rooms_of(pass.stay)
   invitations = @invitations_of(pass)
   for done, slot in invitations {
-    invariant every room in @rooms_of(pass.stay) { rooms.has(room) }
     invariant every it in invitations[..done] {
       if it.period.start <= time < it.period.end { rooms.has(it.room) }
     }

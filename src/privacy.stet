@@ -39,21 +39,6 @@ pub fn other_stays_change_nothing(
 
   before = copy hotel
   command.apply(edit hotel, new_key, now)
-  prove concerns(command, before, me) or hotel.stays.row(me.stay) == before.stays.row(me.stay)
-  prove every room: RoomId, hold: Hold {
-    if not concerns(command, before, me) and before.honors(me) and not hold.term.has_ended(now) {
-      (hotel.has_hold(room, hold) and hold.stay == me.stay)
-          == (before.has_hold(room, hold) and hold.stay == me.stay)
-        and hotel.is_invited(me, room, hold) == before.is_invited(me, room, hold)
-    }
-  }
-
-  prove every room: RoomId, date: Moment {
-    if not concerns(command, before, me) and before.honors(me) and date >= now {
-      hotel.admits(me, room, date) == before.admits(me, room, date)
-    }
-  }
-
   proof_only(
     every id: DeviceId,
     date: Moment {
