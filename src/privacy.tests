@@ -3,6 +3,7 @@
 import json
 import net
 import ./broker { Broker }
+import ./hotel { Device }
 import ./ids
 import ./wire
 
@@ -102,11 +103,26 @@ fn Run.act(edit self, guest: Guest, action: Action, number: Int) {
   }
 }
 
-fn heard_by_ann(steps: [Step], is_bo_there: Bool) -> List<Text> {
+// Both have stays with no rooms yet, and share oak, whose device has the same name as theirs.
+fn Run.start_meeting(edit self, host: Guest) {
+  for guest in Guest.all { @hotel.visit(guest.name, ids.hash_key(guest.name)) }
+  @hotel.book(host.name, "oak", Period { start: @now.date, end: @now.date + 5m }, @now.date)
+  @hotel.invite(host.name, "oak", @now.date, if host is :ann { "bo" } else { "ann" }, @now.date)
+  @hotel.install("screen", Device { key: ids.hash_key("screen"), room: "oak", is_public: false })
+  services = [OfferedService { address: "10.0.9.9:8009" }]
+  fields = request("announce", "screen", 1).put("name", "first").put("lifetime", 3600)
+  @ask(:bo, fields.put("services", services[..]).finish())
+}
+
+// Bo's checkout is always run, since it ends any meeting that he hosts.
+fn heard_by_ann(steps: [Step], is_bo_there: Bool, host: Guest? = none) -> List<Text> {
   var run = Run { now: Now.read() }
+  if host is some(guest) { run.start_meeting(guest) }
   for at, step in steps {
     match step {
-      :act(guest, action) => if guest is :ann or is_bo_there { run.act(guest, action, at + 1) }
+      :act(guest, action) => if guest is :ann or is_bo_there or action is :checkout {
+        run.act(guest, action, at + 1)
+      }
       :wait(seconds) => {
         pause = 1s * Int(seconds % 32)
         run.now = Now { date: run.now.date + pause, steady: run.now.steady + pause }
@@ -141,4 +157,15 @@ test "Ann can't tell that Bo, his phone or his devices are there" (more: List<St
   alone = heard_by_ann(steps, is_bo_there: false)
   expect alone.any(it => it.contains("10.0.0.0:8009"))
   expect heard_by_ann(steps, is_bo_there: true) == alone
+}
+
+test "sharing a meeting tells Ann nothing of Bo's other rooms, his phone or his devices" (
+  host: Guest,
+  more: List<Step>,
+) {
+  actions = [Action.join(:first)] + opening
+  steps = [Guest.bo, :ann].flat_map(guest => actions.map(action => Step.act(guest, action))) + more
+  alone = heard_by_ann(steps, is_bo_there: false, host)
+  expect alone.any(it => it.contains("first (oak)"))
+  expect heard_by_ann(steps, is_bo_there: true, host) == alone
 }
