@@ -28,6 +28,7 @@
 - The memory limit has to be large enough, since one stay may use up what all share. Each session counts for 12 KB, and for up to 350 bytes an entry until its phone catches up, so the largest stay can take 400 MB. Other guests then can't subscribe, though the desk still works.
 - An invitation gives only the sight of the room's devices, from the booking's start until just before its end. A stay may have several at once.
 - An invitation ends with `uninvite`, with the guest's checkout, or when its booking ends, is canceled or goes with the host's checkout. A new booking with the same room and start has no guests. A `rebook` keeps them.
+- A host's checkout ends all of its meetings in one step, which takes about 4 ms and 300 KB for every 1,000 invitations, even if that's past the memory limit. Other work may wait meanwhile. With hundreds of full meetings, cancel them first.
 - Someone whose list a command doesn't change gets no update.
 - Names that clash get their rooms added, as in "TV (101)", and then a number, as in "TV (101) 2". They go back when the clash ends.
 - Names clash if they differ only in case, spacing, invisible characters or Unicode form, so "Living Room" clashes with "livingroom". Turkish ı and İ count as i. Letters from different scripts that look alike don't clash.

@@ -1,5 +1,5 @@
 # Room device announcements
-A UDP broker that shows hotel guests only the televisions and speakers that belong to their stay. The front desk publishes arrivals, moves, joined suites, bookings and checkouts. Devices announce their services, and phones subscribe by service type. The broker passes each announcement to the right phones, settles clashing names, and sends goodbyes when access or a lifetime ends.
+A UDP broker that shows hotel guests only the televisions and speakers that belong to their stay. The front desk publishes arrivals, moves, joined suites, bookings, invitations and checkouts. Devices announce their services, and phones subscribe by service type. The broker passes each announcement to the right phones, settles clashing names, and sends goodbyes when access or a lifetime ends.
 
 ## Running it
     stet build
@@ -26,6 +26,33 @@ This checks a guest in and shows them their television, from bash in another ter
     ask 3 '{"type":"move",'$desk',"number":3,"stay":"ann","room":"102"}'
     hear 5  # It gets a goodbye. If you were slow, repeats of the announcement come first.
 
+### Running a meeting
+One stay books the room and is the host. Everyone else keeps their own key and is invited, and someone with no room first gets a stay from `visit`. This goes on from above:
+
+    at() { date -u -d "$1" +'"%FT%TZ"'; }
+    start=$(at now)
+    meeting='"stay":"ann","room":"oak","start":'$start
+    screen=$(ask 3 '{"type":"install",'$desk',"number":4,"device":"screen","room":"oak"}' | field key)
+    ask 4 '{"type":"announce","key":'$screen',"number":1,"name":"Screen","lifetime":90,"services":'$cast'}'
+
+    ask 3 '{"type":"book",'$desk',"number":5,'$meeting',"end":'$(at '1 hour')'}'
+    day=$(ask 3 '{"type":"visit",'$desk',"number":6,"stay":"day"}' | field key)
+    ask 3 '{"type":"invite",'$desk',"number":7,'$meeting',"guest":"day"}'
+
+    exec 6<>/dev/udp/127.0.0.1/7000
+    session=$(ask 6 '{"type":"subscribe","key":'$day',"number":1,"services":["_cast._tcp"]}' | field session)
+    ask 6 '{"type":"renew","session":'$session'}'
+    hear 6  # The delegate sees the screen, and nothing in Ann's own room.
+
+    # The meeting runs late. Another to_room would move it, with all of its guests.
+    ask 3 '{"type":"rebook",'$desk',"number":8,'$meeting',"to_room":"oak","to_start":'$start',"to_end":'$(at '2 hours')'}'
+
+    ask 3 '{"type":"uninvite",'$desk',"number":9,'$meeting',"guest":"day"}'
+    hear 6  # The screen gets a goodbye, after any repeats of its announcement.
+    ask 3 '{"type":"checkout",'$desk',"number":10,"stay":"day"}'
+
+Invitations end by themselves when the booking does. A visitor's stay lasts until its checkout, like any other.
+
 ## The protocol
 Each datagram is one JSON object, whose `type` says what it is. A request may have 16 KB, and an update has at most 1,400 bytes. Ids have 1 to 40 of `a-z`, `0-9`, `-` and `_`. Service types have up to 63 of those and `.`. Times are RFC 3339.
 
@@ -50,6 +77,13 @@ While the store is full, an arrival can stay `unavailable`. So that it doesn't h
 | `install` | `device`, `room`, `public` (false by default) | Puts a device in a room. The reply has the device's `key` |
 | `remove` | `device` | Takes a device away, and ends its key |
 
+In `invite`, `uninvite` and `rebook`, `stay` is the booking's host. After `malformed`, they give the first of these that applies:
+1. `no_stay`: the host or the guest isn't a current stay.
+2. `not_held`: the host has no such booking, or it has ended, or `uninvite` names someone who isn't invited.
+3. `exists`: `invite` names the host, or someone already invited.
+4. `past`, and then `room_taken`: `rebook` is checked as `book` is, but a booking isn't in its own way.
+5. `full`: the booking, the room, the host or any guest would go over a limit.
+
 ### Devices
 `announce` has `key`, `number`, `name`, `lifetime` in seconds, and `services`. Each service has its type in `service`, an IP `address` with a port, and optionally `txt`, a list of strings. An announcement replaces the one before, and a lifetime of 0 is a goodbye.
 
@@ -64,15 +98,15 @@ Give every announcement a higher number, even a repeat. After `stale`, go on fro
 An entry that changes gets a goodbye, and is announced under a new tag.
 
 ## What's proved
-The proofs take the store's word for its rows, and the JSON library's for what a datagram says. Keys and tags are compared by hashes, which are taken not to collide.
+The proofs take the store's word for its rows, and the JSON library's for what a datagram says. Keys and tags are compared by hashes, which are taken not to collide, and a new key is taken to differ from all earlier ones.
 
 **What a phone is sent**
-- An update goes to the address that subscribed, while its session lasts. It announces only devices that are public or in a room that the stay has at that moment, and none once the stay has ended.
+- An update goes to the address that subscribed, while its session lasts. It announces only devices that are public, in a room that the stay has at that moment, or in one whose booking at that moment it's invited to, and none once the stay has ended.
 - Each entry has the service type, address and `txt` of its own device's offer, whose lifetime hasn't ended. Nothing checks that the address a device gives is really its own.
 - Each update is a step toward a list in which no two devices have the same name, and which leaves out no live service that the stay may see and the phone asked for.
 - An update announces nothing until it has a goodbye for every entry outside that list that the phone may have. An entry that was announced, or given in `known`, counts as one of those until its goodbye is acknowledged.
 - So if a phone has only such entries, with different names, an update never leaves it with an old room's device beside a new one, or with two devices of one name.
-- What other rooms' private devices announce makes no difference to an update's contents. This says nothing of timing, or of whether those devices are installed.
+- What other rooms' private devices announce makes no difference to an update's contents, even if they belong to someone in the same meeting. This says nothing of timing, or of whether those devices are installed.
 - While memory is low, an update doesn't make a phone's list longer than it has been.
 
 These hold of the update that's handed to the socket, and no other code sends one. They stop at the records, the time and the state of memory that it was made from: that the loop passes the latest, and does get round to every phone, is only tested. Goodbyes go by tags, and it's only tested that an entry's tag changes when the entry does.
@@ -84,12 +118,18 @@ These hold of the update that's handed to the socket, and no other code sends on
 - A command runs only if the request has the desk's key.
 
 **Rooms**
-- No two stays have a room at the same moment, so no two may hear about the same private device.
+- No two stays have a room at the same moment. Two may hear about the same private device only during a booking of its room that each is the host of or invited to.
 - A command that succeeds gives and takes just the rooms, stays and devices that the table above says. It may also drop bookings that have ended.
-- After a move or a split, a stay may hear of the old room's private devices only during a booking of its own. After a cancellation, it may not for any of that booking's time.
-- A command about one stay doesn't change what another may hear, then or later.
-- If there's something to take, `split`, `cancel`, `checkout` and `remove` aren't refused, though saving them can fail. They and `move` ask for the store's reserve.
+- After a move or a split, a stay may hear of the old room's private devices only during a booking that's its own or that it's invited to. After a cancellation, it may not for any of that booking's time.
+- A command about one stay doesn't change what another may hear, then or later, unless it invites or uninvites that stay, or is a `cancel`, `rebook` or `checkout` that affects a booking that it's invited to.
+- If there's something to take, `split`, `cancel`, `uninvite`, `checkout` and `remove` aren't refused, though saving them can fail. They, `move` and `rebook` ask for the store's reserve.
 - No write leaves a room with a stay that has ended, so a new stay with an old id inherits no room.
+
+**Meetings**
+- Only `invite` makes an invitation, for the named guest's current key and the named host's booking. It lasts until `uninvite`, the guest's checkout or the booking's removal, and `rebook` takes it along.
+- No write leaves a guest list without its booking, so a new booking has no guests. A new stay with an old id has another key, so it has no invitations.
+- After `uninvite`, `cancel` or either one's checkout, the guest may not hear of the room's private devices for any of the booking's time. After `rebook`, nobody may for the time that it gave up. A later command can give the room again.
+- Every current stay whose rooms or invitations a command may change is among those that the command names for another look. That the desk then tells the other port is only tested.
 
 No request can make the broker's own code index out of range or overflow, apart from counting to 2^63.
 
@@ -99,19 +139,20 @@ No request can make the broker's own code index out of range or overflow, apart 
 
 ## What's only tested
 - That phones do catch up, and get goodbyes when a lifetime or access ends. Several are run against a plain model of the hotel, with datagrams lost, repeated and reordered. That also tests that a phone never has an entry which the broker has forgotten.
+- That a meeting's guests are woken when it starts or ends and when its devices change, and that someone whose list doesn't change gets no update.
 - That a device which holds still reaches a slow phone while others keep changing.
-- That valid arrivals, moves, joins, bookings, installations, subscriptions and announcements are accepted, and that a refused command changes nothing.
+- That valid arrivals, visits, moves, joins, bookings, invitations, rebookings, installations, subscriptions and announcements are accepted, which reason a refusal gives, and that a refused command changes nothing.
 - That a booking gives access from its start until just before its end, and that a late announcement doesn't replace a newer one.
 - That an entry's name comes from its device's, which names count as the same, the quotas, and the size of an update.
-- That no reply to a guest's phone or devices depends on another stay's rooms, devices or phones. The same steps are run with that stay and without it. Low memory is left out, since everyone shares it.
+- That no reply to a guest's phone or devices depends on another stay's rooms, devices or phones. The same steps are run with that stay's and without them, both when the two share a meeting and when they don't. Low memory is left out, since everyone shares it.
 - That an unconfirmed session gets no updates, and how keys are made.
 - That commands survive crashes and power failures, and take effect once.
 - What's refused when memory is low, and that the desk can still end access then. test/low_memory.stet fills the built program, with offers and with phones' lists. A full disk is only simulated, and then no command can be saved.
 
-test/run.stet runs the largest stay and a busy hotel through the built program. With 10,000 rooms and as many phones, a public device's announcement reached them all in 0.3 seconds on one core.
+test/run.stet runs the largest stay, a busy hotel and 32 meetings of 500 guests through the built program. With 10,000 rooms and as many phones, a public device's announcement reached them all in 0.3 seconds on one core.
 
 ## The code
-- **desk.stet** serves the desk's port. It runs **commands.stet** on **hotel.stet**, the saved records, where **calendar.stet** says who has a room. It tells the other port's task through **notices.stet**.
+- **desk.stet** serves the desk's port. It runs **commands.stet** on **hotel.stet**, the saved records, which include each booking's guest list. **calendar.stet** says who has a room. It tells the other port's task through **notices.stet**.
 - **guests.stet** serves the other port, with **broker.stet**. That keeps announcements in **directory.stet**, and phones in **sessions.stet**.
 - **view.stet** works out what a phone should have, with **names.stet**, and **feed.stet** turns that into updates.
 - **privacy.stet** has only proofs, of the harms that must never happen.

@@ -15,11 +15,11 @@ pub type Refusal =
   | malformed    // A field is missing or out of range.
   | bad_key      // The key is wrong, or has ended.
   | stale        // A different request with this number, or a higher one, came first.
-  | exists       // That id is in use.
+  | exists       // That id is in use, or that stay is already in the meeting.
   | no_stay      // There's no such stay.
   | no_device    // There's no such device.
   | room_taken   // Someone has the room for some of that time.
-  | not_held     // The stay doesn't have that room or booking.
+  | not_held     // The stay doesn't have that room or booking, or that guest isn't invited.
   | past         // The booking would be over already.
   | full         // It would go over a quota.
   | too_fast     // The sender has used up its allowance for now.
