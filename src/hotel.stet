@@ -427,9 +427,12 @@ fn Hotel.add_hold(edit self, room: RoomId, hold: Hold, now: Moment) {
 
 fn Hotel.check_room_quota(self, pass: Pass, now: Moment) {
   var rooms = Set<RoomId>()
-  for (room, calendar) in @rooms.all_with_key(it => it.stay, pass.stay).to_list() {
-    has_room = calendar.holds.any(hold => hold.stay == pass.stay and not hold.term.has_ended(now))
-    if has_room { rooms.add(room) }
+  for room in @rooms_of(pass.stay) {
+    has_room = @rooms.read(room, calendar => {
+      calendar.holds.any(hold => hold.stay == pass.stay and not hold.term.has_ended(now))
+    })
+
+    if has_room == true { rooms.add(room) }
   }
 
   for slot in @invitations_of(pass) {
@@ -449,12 +452,8 @@ fn Hotel.release(edit self, room: RoomId, matches: pure fn(Hold) -> Bool) -> Boo
   claim @keeps_guests(old self)
 
   var calendar = @rooms.get(room) else return false
-  @drop_guests(calendar.holds.filter_map(hold => if matches(hold) {
-    hold.slot(room)
-  } else {
-    none
-  }))
-
+  slots = calendar.holds.filter_map(hold => if matches(hold) { hold.slot(room) } else { none })
+  @drop_guests(slots)
   if not calendar.remove_where(matches) { return false }
   if calendar.holds.is_empty() { @rooms.remove(room) } else { @rooms.put(room, calendar) }
   true
