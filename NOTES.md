@@ -1,10 +1,10 @@
 # Notes
 
 ## Open questions
-- **Does an invitation stay ended if the date is set back?** An invitation never comes back, but a booking needn't stay ended then, and a guest sees the room as the host does. It's taken that the invitation follows its booking, so a booking that reopens has its guests again, even if that takes one past 32 rooms. An invitation that a command ended never comes back.
+- **Who sees a room when set-up time runs into another stay's booking or set-up time?** A host is meant to see the room for all of their set-up time, and `setup` can't get a command refused. But two stays would then hear the same devices, against rules 2, 7 and 9. It's taken that the rules win, and that the booking which starts first has the room. The later host goes without for just that time, and the desk isn't told.
 
 ## What must always hold
-1. My phone never hears about a private device outside my current stay, which includes the meetings that I'm invited to while they last.
+1. My phone never hears about a private device outside my current stay, which includes my own bookings' set-up time, and the meetings that I'm invited to while they last.
 2. Nobody else has my room while I do, and a room that someone lives in is never shared.
 3. When I move, or my meeting does, my phone gets the old room's goodbyes before the new room's announcements.
 4. No two devices in my list have the same name.
@@ -14,6 +14,8 @@
 8. What the desk was told is done stays done, through a crash or a late copy of an older command.
 9. Two stays hear about the same private device only during a booking of its room that each is the host of or invited to.
 10. Once my invitation has ended, I hear nothing more through it, and nor does a new stay with my id.
+11. A meeting's set-up time shows its guests nothing before the meeting starts.
+12. Once my booking is canceled or moved, I hear nothing more through the set-up time that it had.
 
 ## Other rules
 - The guest network has to be encrypted. Keys and announcements travel as plain text, so anyone who can read another guest's packets can use that guest's key.
@@ -25,9 +27,12 @@
 - A device is trusted to give its own address. Someone who copies the key out of their room's television can later point the next guest's phone at their own laptop.
 - A checkout needn't work on a full disk, since the desk is only told `ok` once a command is saved. Until there's room, the guest keeps their access.
 - A booking needn't stay ended if the date is set back. Its stay then sees the meeting room again, though the next meeting may be in it.
+- If the date is set back, an invitation follows its booking. So a booking that reopens has its guests again, even if that takes one past 32 rooms. An invitation that a command ended never comes back.
 - The memory limit has to be large enough, since one stay may use up what all share. Each session counts for 12 KB, and for up to 350 bytes an entry until its phone catches up, so the largest stay can take 400 MB. Other guests then can't subscribe, though the desk still works.
 - An invitation gives only the sight of the room's devices, from the booking's start until just before its end. A stay may have several at once.
 - An invitation ends with `uninvite`, with the guest's checkout, or when its booking ends, is canceled or goes with the host's checkout. A new booking with the same room and start has no guests. A `rebook` keeps them.
+- A booking may have up to an hour of set-up time, in which only its host sees the room's devices. It isn't booked time, so it keeps nobody from booking the room. It goes with its booking, and a `rebook` keeps it unless it gives another.
+- Set-up time gives way to any earlier booking of the room, and to that booking's set-up time, whichever was made first. The host sees the room for the rest of it, even before that booking, and at once if that booking goes.
 - A host's checkout ends all of its meetings in one step, which takes about 4 ms and 300 KB for every 1,000 invitations, even if that's past the memory limit. Other work may wait meanwhile. With hundreds of full meetings, cancel them first.
 - Someone whose list a command doesn't change gets no update.
 - Names that clash get their rooms added, as in "TV (101)", and then a number, as in "TV (101) 2". They go back when the clash ends.
