@@ -843,6 +843,17 @@ test "a booking that ran out leaves no guests for a longer one with the same sta
   })
 }
 
+test "if the date is set back, an invitation follows its booking, unless a command ended it" {
+  with_meeting(90, day => {
+    expect day.run("invite ann oak 10:00 cy") == "ok"
+    expect day.run("uninvite ann oak 10:00 cy") == "ok"
+    move_clock(30m)
+    expect day.list("bo") == bo_alone
+    move_clock(-30m)
+    expect day.list("bo") == bo_in_oak and day.list("cy") == ""
+  })
+}
+
 test "an invitation gives nothing else, and a refusal changes nothing" {
   with_meeting(90, day => {
     expect day.run("invite ann oak 10:00 nobody") == "no_stay"
