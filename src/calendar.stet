@@ -29,7 +29,15 @@ fn Term.overlaps(self, other: Term) -> Bool {
   }
 }
 
-pub data Hold { stay: StayId, term: Term }
+// How many seconds before its start a booking's host sees the room.
+pub type Setup = Int where 0 <= it <= 3600, "must be 0 to 3600 seconds"
+
+// Set-up time isn't booked time, so it may overlap other holds and their set-up time.
+pub data Hold { stay: StayId, term: Term, setup: Setup = 0 }
+
+pub fn Hold.is_setup_time(self, time: Moment) -> Bool {
+  @term is :booking(period) and period.start - 1s * @setup <= time < period.start
+}
 
 // Returns none unless it's a booking.
 pub fn Hold.slot(self, room: RoomId) -> Slot? {
@@ -62,6 +70,35 @@ pub fn Calendar.hold_at(self, time: Moment) -> Hold? {
   }
 
   @holds.first_where(hold => hold.term.covers(time))
+}
+
+// It's the hold's set-up time, nobody has booked that time, and no earlier booking is being set up.
+pub spec fn Calendar.lets_set_up(self, hold: Hold, time: Moment) -> Bool {
+  @holds.has(hold)
+    and hold.term is :booking(period)
+    and 0s < period.start - time <= 1s * hold.setup
+    and every other in @holds {
+      not other.term.covers(time)
+        and not (other.term is :booking(it)
+          and it.start < period.start
+          and other.is_setup_time(time))
+    }
+}
+
+// Returns the booking whose host has the room to set up in.
+pub fn Calendar.setup_at(self, time: Moment) -> Hold? {
+  claim every hold: Hold { (result == hold) == @lets_set_up(hold, time) }
+
+  if @holds.any(hold => hold.term.covers(time)) { return none }
+  waiting = @holds.filter_map(hold => {
+    if hold.term is :booking(period) and hold.is_setup_time(time) {
+      (period.start, hold)
+    } else {
+      none
+    }
+  })
+
+  waiting.min_by(it => it.0)?.1
 }
 
 // Returns false if the room is taken for any of that time.

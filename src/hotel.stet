@@ -150,7 +150,8 @@ pub fn Hotel.join(edit self, stay: StayId, room: RoomId, now: Moment) {
 
 pub fn Hotel.split(edit self, stay: StayId, room: RoomId) {
   @check_stay(stay)
-  if not @release(room, hold => hold == Hold { stay, term: :whole_stay }) { fail Refusal.not_held }
+  was_held = @release(room, hold => hold.stay == stay and hold.term is :whole_stay)
+  if not was_held { fail Refusal.not_held }
 }
 
 pub fn Hotel.book(edit self, stay: StayId, room: RoomId, period: Period, now: Moment) {
