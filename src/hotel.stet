@@ -1,7 +1,7 @@
 // What the front desk has published. This is all that the broker saves.
 import server/saved_state
 import server/store
-import ./calendar { Calendar, Hold, Period, Slot }
+import ./calendar { Calendar, Hold, Period, Setup, Slot }
 import ./ids { DeviceId, Id, KeyHash, RoomId, StayId }
 import ./wire { Number, Refusal }
 
@@ -154,9 +154,16 @@ pub fn Hotel.split(edit self, stay: StayId, room: RoomId) {
   if not was_held { fail Refusal.not_held }
 }
 
-pub fn Hotel.book(edit self, stay: StayId, room: RoomId, period: Period, now: Moment) {
+pub fn Hotel.book(
+  edit self,
+  stay: StayId,
+  room: RoomId,
+  period: Period,
+  now: Moment,
+  setup: Setup = 0,
+) {
   if period.end <= now { fail Refusal.past }
-  @add_hold(room, Hold { stay, term: :booking(period) }, now)
+  @add_hold(room, Hold { stay, term: :booking(period), setup }, now)
 }
 
 pub fn Hotel.cancel(edit self, stay: StayId, room: RoomId, start: Moment) {
@@ -350,9 +357,20 @@ pub fn Hotel.rooms_of(self, stay: StayId) -> List<RoomId> {
 
 fn Hotel.hold_at(self, room: RoomId, time: Moment) -> Hold? { (try @rooms.get(room)).hold_at(time) }
 
-// The stay has the room at that time, or is invited to the booking that does.
+pub spec fn Hotel.lets_set_up(self, host: StayId, room: RoomId, time: Moment) -> Bool {
+  @rooms.row(room) is some(calendar)
+    and any hold in calendar.holds { hold.stay == host and calendar.lets_set_up(hold, time) }
+}
+
+fn Hotel.host_setting_up(self, room: RoomId, time: Moment) -> StayId? {
+  claim every host: StayId { (result == host) == @lets_set_up(host, room, time) }
+
+  try @rooms.read(room, calendar => calendar.setup_at(time)?.stay)
+}
+
+// The stay has the room at that time, is invited to the booking that does, or is setting up there.
 pub spec fn Hotel.admits(self, pass: Pass, room: RoomId, time: Moment) -> Bool {
-  any hold: Hold {
+  @lets_set_up(pass.stay, room, time) or any hold: Hold {
     @has_hold(room, hold)
       and hold.term.covers(time)
       and (hold.stay == pass.stay or @is_invited(pass, room, hold))
@@ -378,14 +396,15 @@ pub fn Hotel.rooms_open_to(self, pass: Pass, time: Moment) -> List<RoomId> {
 fn Hotel.is_open_to(self, pass: Pass, room: RoomId, time: Moment) -> Bool {
   claim result == @admits(pass, room, time)
 
-  hold = @hold_at(room, time) else return false
+  hold = @hold_at(room, time) else return @host_setting_up(room, time) == pass.stay
   if hold.stay == pass.stay { return true }
   slot = hold.slot(room) else return false
   @guest_lists.read(slot, list => list.passes.has(pass)) == true
 }
 
-// Returns the stay that has the room at that time, and any guests of its booking.
+// Returns the stay that has the room at that time, and any guests of its booking once it has begun.
 pub fn Hotel.audience(self, room: RoomId, time: Moment) -> List<StayId> {
+  if @host_setting_up(room, time) is some(host) { return [host] }
   hold = @hold_at(room, time) else return []
   slot = hold.slot(room) else return [hold.stay]
   [hold.stay] + @guests_of(slot).map(guest => guest.stay)

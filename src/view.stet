@@ -40,7 +40,7 @@ pub fn Entry.new(device: DeviceId, name: Str, offered: Service) -> Entry {
 }
 
 // The rule of privacy: the stay is current, and the device is public or in a room that the stay
-// has, or where it's a guest at a meeting.
+// has or is setting up, or where it's a guest at a meeting.
 pub spec fn may_hear(hotel: Hotel, pass: Pass, id: DeviceId, date: Moment) -> Bool {
   hotel.stays.row(pass.stay) is some(stay)
     and stay.key == pass.key
@@ -317,14 +317,17 @@ pub spec fn View.refreshed(self, hotel: Hotel, directory: Directory, pass: Pass,
 
 pub fn View.free_memory(edit self) { self = View(@types) }
 
-// Returns the next time that one of the stay's bookings or invitations starts or ends.
+// Returns the next time that the date alone may change the stay's list.
 pub fn next_change(hotel: Hotel, pass: Pass, date: Moment) -> Moment? {
   var times = List<Moment>()
   for room in hotel.rooms_of(pass.stay) {
     calendar = hotel.rooms.get(room) else panic("the index only has rooms that exist")
+
+    // During its set-up time, the stay may have to give way to other stays' bookings.
+    is_setup_time = calendar.holds.any(hold => hold.stay == pass.stay and hold.is_setup_time(date))
     for hold in calendar.holds {
-      if hold.stay == pass.stay and hold.term is :booking(period) {
-        times.extend([period.start, period.end])
+      if (hold.stay == pass.stay or is_setup_time) and hold.term is :booking(period) {
+        times.extend([period.start - 1s * hold.setup, period.start, period.end])
       }
     }
   }

@@ -124,6 +124,34 @@ test "a guest's invitation doesn't pass to a new stay with the same id" {
   expect world.hotel.audience("oak", world.at(1).date) == ["ann"]
 }
 
+test "set-up time shows the room to the host, and not to a guest" {
+  var world = sample_world()
+  period = Period { start: world.at(2).date, end: world.at(3).date }
+  world.hotel.book("ann", "oak", period, world.start.date, setup: 3600)
+  world.hotel.invite("ann", "oak", period.start, "bo", world.start.date)
+  audiences: List<List<Text>> = [[], ["ann"], ["ann", "bo"], []]
+  for hour, audience in audiences {
+    expect world.hotel.audience("oak", world.at(hour).date) == audience
+    for stay in ["ann", "bo"] {
+      expect world.names_seen(stay, hour).has("Projector") == audience.has(stay)
+    }
+  }
+
+  changes = [0, 1, 2].map(hour => next_change(world.hotel, pass("ann"), world.at(hour).date))
+  expect changes == [world.at(1).date, period.start, period.end]
+  expect next_change(world.hotel, pass("bo"), world.start.date) == period.start
+}
+
+test "a host who has to wait for the meeting before is looked at again when it ends" {
+  var world = sample_world()
+  (early, late) = (world.at(1).date + 30m, world.at(2).date)
+  world.hotel.book("bo", "oak", Period { start: world.at(0).date, end: early }, world.start.date)
+  world.hotel.book("ann", "oak", Period { start: late, end: late + 1h }, world.start.date, 3600)
+  expect not world.names_seen("ann", 1).has("Projector")
+  expect next_change(world.hotel, pass("ann"), world.at(1).date) == early
+  expect world.hotel.audience("oak", early) == ["ann"]
+}
+
 test "after a checkout the key shows nothing, even if the stay's id is used again" {
   var world = sample_world()
   world.hotel.check_out("ann")
