@@ -39,6 +39,11 @@ pub fn Hold.is_setup_time(self, time: Moment) -> Bool {
   @term is :booking(period) and period.start - 1s * @setup <= time < period.start
 }
 
+// Says whether a booking for that period would end during this one's set-up time.
+pub fn Hold.gives_way_to(self, earlier: Period) -> Bool {
+  @term is :booking(period) and period.start - 1s * @setup < earlier.end <= period.start
+}
+
 // Returns none unless it's a booking.
 pub fn Hold.slot(self, room: RoomId) -> Slot? {
   if @term is :booking(period) { Slot { room, period } } else { none }

@@ -1,6 +1,6 @@
 // The front desk's commands. README.md describes each.
 import json { Json }
-import ./calendar { Hold, Period, Slot }
+import ./calendar { Hold, Period, Setup, Slot }
 import ./hotel { Device, Hotel, Pass }
 import ./ids { DeviceId, KeyHash, RoomId, StayId }
 import ./notices { Subject }
@@ -8,8 +8,15 @@ import ./notices { Subject }
 pub data OfStay { stay: StayId }
 pub data OfRoom { stay: StayId, room: RoomId }
 
-pub data Booking { stay: StayId, room: RoomId, start: Moment, end: Moment }
+// A `setup` that's left out stays out of the command's fingerprint, so older receipts still match.
+pub data Booking { stay: StayId, room: RoomId, start: Moment, end: Moment, setup: Setup? = none }
   where start < end, "must start before it ends"
+
+pub Booking is Json { null_is_none = false }
+
+fn Booking.slot(self) -> Slot {
+  Slot { room: @room, period: Period { start: @start, end: @end } }
+}
 
 pub data OfBooking { stay: StayId, room: RoomId, start: Moment }
 pub data Invitation { stay: StayId, room: RoomId, start: Moment, guest: StayId }
@@ -64,30 +71,39 @@ pub fn Command.subjects(self, hotel: Hotel) -> List<Subject> {
   match self {
     :arrive(it) | :move(it) | :join(it) | :split(it) => [:stay(it.stay)]
     :visit(it) => [:stay(it.stay)]
-    :book(it) => [:stay(it.stay)]
-    :cancel(OfBooking { stay, room, start }) | :rebook(Rebooking { stay, room, start, .. }) =>
-      host_and_guests(hotel, stay, hotel.bookings_at(stay, room, start))
+    :book(it) => [Subject.stay(it.stay)] + later_hosts(hotel, it.slot())
+    :cancel(it) => affected_by(hotel, it.stay, hotel.bookings_at(it.stay, it.room, it.start))
+    :rebook(it) => affected_by(hotel, it.stay, hotel.bookings_at(it.stay, it.room, it.start))
+      + later_hosts(hotel, it.to())
     :invite(it) | :uninvite(it) => [:stay(it.guest)]
-    :checkout(it) => host_and_guests(hotel, it.stay, hotel.bookings_of(it.stay))
+    :checkout(it) => affected_by(hotel, it.stay, hotel.bookings_of(it.stay))
     :install(it) => [:device(it.device)]
     :remove(it) => [:device(it.device)]
   }
 }
 
-fn host_and_guests(hotel: Hotel, host: StayId, bookings: [Slot]) -> List<Subject> {
+fn later_hosts(hotel: Hotel, booking: Slot) -> List<Subject> {
+  hotel.hosts_giving_way_to(booking).map(host => Subject.stay(host))
+}
+
+// Returns the host, the bookings' guests, and the hosts whose set-up time gives way to them.
+fn affected_by(hotel: Hotel, host: StayId, bookings: [Slot]) -> List<Subject> {
   claim result.has(:stay(host))
   claim every slot in bookings {
-    every guest in hotel.guests_of(slot) { result.has(:stay(guest.stay)) }
+    (every guest in hotel.guests_of(slot) { result.has(:stay(guest.stay)) })
+      and every other in hotel.hosts_giving_way_to(slot) { result.has(:stay(other)) }
   }
 
   var stays = Set<StayId>()
   stays.add(host)
   for done, slot in bookings {
     invariant every it in bookings[..done] {
-      every guest in hotel.guests_of(it) { stays.has(guest.stay) }
+      (every guest in hotel.guests_of(it) { stays.has(guest.stay) })
+        and every other in hotel.hosts_giving_way_to(it) { stays.has(other) }
     }
 
     stays.extend(hotel.guests_of(slot).map(guest => guest.stay))
+    stays.extend(hotel.hosts_giving_way_to(slot))
   }
 
   stays.map(stay => Subject.stay(stay))
@@ -95,13 +111,14 @@ fn host_and_guests(hotel: Hotel, host: StayId, bookings: [Slot]) -> List<Subject
 
 spec fn Command.gives(self, room: RoomId, hold: Hold) -> Bool {
   match self {
-    :arrive(it) | :move(it) | :join(it) =>
-      room == it.room and hold.stay == it.stay and hold.term is :whole_stay
+    :arrive(it) | :move(it) | :join(it) => room == it.room
+      and hold == Hold { stay: it.stay, term: :whole_stay }
     :book(it) => room == it.room
       and hold.stay == it.stay
       and hold.term is :booking(period)
       and period.start == it.start
       and period.end == it.end
+      and hold.setup == (it.setup else 0)
     :rebook(it) => room == it.to_room
       and hold.stay == it.stay
       and hold.term is :booking(period)
@@ -249,7 +266,7 @@ pub fn Command.apply(self, edit hotel: Hotel, new_key: KeyHash, now: Moment) {
     :move(it) => hotel.move(it.stay, it.room, now)
     :join(it) => hotel.join(it.stay, it.room, now)
     :split(it) => hotel.split(it.stay, it.room)
-    :book(it) => hotel.book(it.stay, it.room, Period { start: it.start, end: it.end }, now)
+    :book(it) => hotel.book(it.stay, it.room, it.slot().period, now, it.setup else 0)
     :cancel(it) => hotel.cancel(it.stay, it.room, it.start)
     :invite(it) => hotel.invite(it.stay, it.room, it.start, it.guest, now)
     :uninvite(it) => hotel.uninvite(it.stay, it.room, it.start, it.guest, now)

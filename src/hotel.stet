@@ -368,6 +368,17 @@ fn Hotel.host_setting_up(self, room: RoomId, time: Moment) -> StayId? {
   try @rooms.read(room, calendar => calendar.setup_at(time)?.stay)
 }
 
+// Returns those who would lose some of their set-up time to a booking in this slot.
+pub fn Hotel.hosts_giving_way_to(self, slot: Slot) -> List<StayId> {
+  claim every hold: Hold {
+    if @has_hold(slot.room, hold) and hold.gives_way_to(slot.period) { result.has(hold.stay) }
+  }
+
+  @rooms.read(slot.room, calendar => {
+    calendar.holds.filter(hold => hold.gives_way_to(slot.period)).map(hold => hold.stay)
+  }) else []
+}
+
 // The stay has the room at that time, is invited to the booking that does, or is setting up there.
 pub spec fn Hotel.admits(self, pass: Pass, room: RoomId, time: Moment) -> Bool {
   @lets_set_up(pass.stay, room, time) or any hold: Hold {

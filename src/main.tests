@@ -685,10 +685,11 @@ type Day { number: Int = 0, keys: Map<Text, Text> = Map(), phones: Map<Text, Pho
 fn date(time: Str) -> Text { "2027-03-01T{time}:00Z" }
 
 // Runs a command that's written as its type and then its fields' values, with times like 10:00.
+// A `setup` is written as JSON.
 fn Day.run(edit self, line: Str) -> Text {
   words = line.words().list()
   names = match words[0] {
-    "book" => "type stay room start end"
+    "book" => "type stay room start end setup"
     "invite" | "uninvite" => "type stay room start guest"
     "rebook" => "type stay room start to_room to_start to_end"
     else => "type stay room start"
@@ -698,7 +699,11 @@ fn Day.run(edit self, line: Str) -> Text {
   var fields = json.object().put("key", desk_key).put("number", @number)
   for at, name in names.words().list().first_items(words.size) {
     word = words[at]
-    fields = fields.put(name, if word.has(':') { date(word) } else { copy word })
+    fields = if name == "setup" {
+      fields.put(name, json.parse(word).root().raw())
+    } else {
+      fields.put(name, if word.has(':') { date(word) } else { copy word })
+    }
   }
 
   reply = send("desk", fields.finish())
@@ -723,8 +728,17 @@ fn Day.list(edit self, stay: Str) -> Text {
   phone.list.values().map(entry => "{entry.device}: {entry.name}").sorted().join(", ")
 }
 
+// Kills the broker and starts it again, and has the devices announce.
+fn Day.restart(self) {
+  kill()
+  start([])
+  for (id, _) in meeting_devices {
+    expect outcome(send(id, request(@key(id), 2, announce_tv))) == "ok"
+  }
+}
+
 // It's 09:00, and then `minutes` later. Ann has booked oak from 10:00 to 11:00, and invited Bo.
-fn with_meeting(minutes: Int, scenario: fn(edit Day)) {
+fn with_meeting(minutes: Int, setup: Str = "", scenario: fn(edit Day)) {
   with_broker(() => {
     var day = Day {}
     for (id, room) in meeting_devices {
@@ -738,7 +752,7 @@ fn with_meeting(minutes: Int, scenario: fn(edit Day)) {
       _ = day.news(stay)
     }
 
-    expect day.run("book ann oak 10:00 11:00") == "ok"
+    expect day.run("book ann oak 10:00 11:00 {setup}") == "ok"
     expect day.run("invite ann oak 10:00 bo") == "ok"
     move_clock(1m * minutes)
     for stay in ["ann", "bo"] { _ = day.news(stay) }
@@ -891,12 +905,7 @@ test "a guest's 32 rooms include their meetings', and a meeting may have 500 gue
 test "an invitation outlasts a move and a restart" {
   with_meeting(90, day => {
     expect day.run("move bo 104") == "ok" and day.list("bo") == "screen: TV"
-    kill()
-    start([])
-    for (id, _) in meeting_devices {
-      expect outcome(send(id, request(day.key(id), 2, announce_tv))) == "ok"
-    }
-
+    day.restart()
     day.subscribe("bo")
     expect day.list("bo") == "screen: TV"
   })
@@ -924,6 +933,143 @@ test "when terminals invite a guest and move the meeting at once, the guest is i
 
     expect outcomes[1] == "ok"
     expect (outcomes[0], day.list("cy")) is ("ok", "board: TV") | ("not_held", "")
+  })
+}
+
+// ## Set-up time
+
+// It's that many minutes after 09:00, and Ann's meeting has set-up time from 09:45.
+fn with_setup(minutes: Int, scenario: fn(edit Day)) {
+  with_meeting(minutes, setup: "900", day => scenario(edit day))
+}
+
+const ann_alone = "tv-101: TV"
+const ann_in_oak = "screen: TV (oak), tv-101: TV (101)"
+
+test "the host sees the room from set-up time, and the guest from the start" {
+  with_setup(44, day => {
+    expect day.list("ann") == ann_alone and day.list("bo") == bo_alone
+    move_clock(1m)
+    expect day.list("ann") == ann_in_oak and day.news("bo").is_empty()
+    move_clock(14m)
+    expect day.news("bo").is_empty()
+    move_clock(1m)
+    expect day.list("bo") == bo_in_oak and day.news("ann").is_empty()
+    move_clock(1h)
+    expect day.list("ann") == ann_alone and day.list("bo") == bo_alone
+  })
+}
+
+test "a booking is canceled by its start, and its set-up time goes with it" {
+  with_setup(50, day => {
+    expect day.run("cancel ann oak 09:45") == "not_held" and day.list("ann") == ann_in_oak
+    expect day.run("cancel ann oak 10:00") == "ok" and day.list("ann") == ann_alone
+    expect day.run("book ann oak 10:00 11:00") == "ok"
+    move_clock(9m)
+    expect day.news("ann").is_empty()
+    move_clock(1m)
+    expect day.list("ann") == ann_in_oak
+  })
+}
+
+const bad_setups: List<Text> = ["-1", "3601", "1.5", `"900"`, "null", "true"]
+
+test "a booking's setup is a whole number up to 3600, and may have begun already" {
+  with_setup(0, day => {
+    for setup in bad_setups {
+      expect day.run("book bo elm 09:10 09:30 {setup}") == "malformed"
+    }
+
+    expect day.news("bo").is_empty()
+    expect day.run("book bo elm 09:10 09:30 3600") == "ok"
+    expect day.list("bo") == "board: TV (elm), tv-102: TV (102)"
+  })
+}
+
+test "set-up time outlasts a restart, and not its host's checkout" {
+  with_setup(30, day => {
+    day.restart()
+    for stay in ["ann", "bo"] { day.subscribe(stay) }
+    expect day.list("ann") == ann_alone and day.list("bo") == bo_alone
+    move_clock(15m)
+    expect day.list("ann") == ann_in_oak
+    move_clock(5m)
+    expect day.run("checkout ann") == "ok" and day.list("ann") == ""
+    expect day.run("arrive ann 101") == "ok"
+    day.subscribe("ann")
+    expect day.news("ann") == ["+tv-101"]
+    move_clock(10m)
+    expect day.news("ann").is_empty() and day.news("bo").is_empty()
+  })
+}
+
+test "the host hears of the room's changes during set-up time, and the guest doesn't" {
+  with_setup(50, day => {
+    expect outcome(send("screen", request(day.key("screen"), 2, announce_tv.replace("TV", "Wall"))))
+      == "ok"
+    expect day.list("ann") == "screen: Wall, tv-101: TV" and day.news("bo").is_empty()
+  })
+}
+
+test "set-up time waits for the meeting before it, and for that one's set-up time" {
+  with_setup(0, day => {
+    expect day.run("book cy oak 09:50 09:55 120") == "ok"
+    move_clock(45m)
+    expect day.list("ann") == ann_in_oak and day.list("cy") == ""
+    move_clock(3m)
+    expect day.list("ann") == ann_alone and day.list("cy") == "screen: TV"
+    move_clock(2m)
+    expect day.news("ann").is_empty() and day.news("cy").is_empty()
+    move_clock(5m)
+    expect day.list("ann") == ann_in_oak and day.list("cy") == ""
+    expect day.news("bo").is_empty()
+  })
+}
+
+test "a host who is setting up loses the room to another stay's booking, and has it back at once" {
+  ending = each("cancel cy oak 09:40", "checkout cy", "rebook cy oak 09:40 elm 09:40 10:00")
+  with_setup(50, day => {
+    expect day.run("book cy oak 09:40 10:00") == "ok"
+    expect day.list("ann") == ann_alone and day.list("cy") == "screen: TV"
+    expect day.run(ending) == "ok" and day.list("ann") == ann_in_oak
+  })
+}
+
+test "a host who is setting up loses the room to a meeting that's moved into it, when that starts" {
+  with_setup(50, day => {
+    expect day.run("book cy elm 09:55 10:00") == "ok"
+    expect day.run("rebook cy elm 09:55 oak 09:55 10:00") == "ok" and day.news("ann").is_empty()
+    move_clock(5m)
+    expect day.list("ann") == ann_alone
+    expect day.run("invite cy oak 09:55 ann") == "ok" and day.list("ann") == ann_in_oak
+  })
+}
+
+test "when terminals book a room at once with set-up time, only the earliest host sees it" {
+  with_setup(30, day => {
+    outcomes = simulate(
+      only: [],
+      () => tasks.map(
+        [("bo", "09:40", "09:42"), ("cy", "09:42", "09:44")],
+        ((stay, start, end)) => {
+          udp_connect_to("desk-{stay}", desk_port)
+          fields = json.object()
+            .put("key", desk_key)
+            .put("number", 1)
+            .put("terminal", stay)
+            .put("type", "book")
+            .put("stay", stay)
+            .put("room", "oak")
+            .put("start", date(start))
+            .put("end", date(end))
+            .put("setup", 3600)
+          outcome(send("desk-{stay}", fields.finish()))
+        },
+      ),
+    )
+
+    expect outcomes == ["ok", "ok"]
+    expect day.list("bo") == bo_in_oak and day.list("cy") == ""
   })
 }
 
