@@ -28,7 +28,10 @@ pub data Rebooking {
   to_room: RoomId,
   to_start: Moment,
   to_end: Moment,
+  setup: Setup? = none,
 } where to_start < to_end, "must start before it ends"
+
+pub Rebooking is Json { null_is_none = false }
 
 fn Rebooking.to(self) -> Slot {
   Slot { room: @to_room, period: Period { start: @to_start, end: @to_end } }
@@ -109,7 +112,7 @@ fn affected_by(hotel: Hotel, host: StayId, bookings: [Slot]) -> List<Subject> {
   stays.map(stay => Subject.stay(stay))
 }
 
-spec fn Command.gives(self, room: RoomId, hold: Hold) -> Bool {
+spec fn Command.gives(self, before: Hotel, room: RoomId, hold: Hold) -> Bool {
   match self {
     :arrive(it) | :move(it) | :join(it) => room == it.room
       and hold == Hold { stay: it.stay, term: :whole_stay }
@@ -124,6 +127,11 @@ spec fn Command.gives(self, room: RoomId, hold: Hold) -> Bool {
       and hold.term is :booking(period)
       and period.start == it.to_start
       and period.end == it.to_end
+      and any earlier: Hold {
+        before.has_hold(it.room, earlier)
+          and is_booking(earlier, it.stay, it.start)
+          and hold.setup == (it.setup else earlier.setup)
+      }
     :visit(_)
       | :split(_)
       | :cancel(_)
@@ -135,6 +143,7 @@ spec fn Command.gives(self, room: RoomId, hold: Hold) -> Bool {
   }
 }
 
+// A `rebook` that changes nothing takes a hold and gives it back.
 spec fn Command.takes(self, room: RoomId, hold: Hold) -> Bool {
   match self {
     :move(it) => room != it.room and hold.stay == it.stay and hold.term is :whole_stay
@@ -147,7 +156,6 @@ spec fn Command.takes(self, room: RoomId, hold: Hold) -> Bool {
       and hold.stay == it.stay
       and hold.term is :booking(period)
       and period.start == it.start
-      and not @gives(room, hold)
     :checkout(it) => hold.stay == it.stay
     :arrive(_)
       | :visit(_)
@@ -170,7 +178,7 @@ spec fn Command.leaves_invited(self, before: Hotel, guest: Pass, room: RoomId, h
     :invite(it) | :uninvite(it)
       if it.guest == guest.stay and it.room == room and is_booking(hold, it.stay, it.start) =>
         self is :invite(_)
-    :rebook(it) if @gives(room, hold) => any earlier: Hold {
+    :rebook(it) if @gives(before, room, hold) => any earlier: Hold {
       is_booking(earlier, it.stay, it.start) and before.is_invited(guest, it.room, earlier)
     }
     else => before.is_invited(guest, room, hold)
@@ -182,7 +190,7 @@ pub fn Command.apply(self, edit hotel: Hotel, new_key: KeyHash, now: Moment) {
   // It gives and takes the rooms that it names, and leaves the rest alone.
   claim if succeeds {
     every room: RoomId, hold: Hold {
-      if @gives(room, hold) {
+      if @gives(old hotel, room, hold) {
         hotel.has_hold(room, hold)
       } else if @takes(room, hold) {
         not hotel.has_hold(room, hold)
@@ -197,7 +205,7 @@ pub fn Command.apply(self, edit hotel: Hotel, new_key: KeyHash, now: Moment) {
   // A rebooking never takes the place of another booking.
   claim if succeeds and self is :rebook(it) {
     every room: RoomId, hold: Hold {
-      if @gives(room, hold) and (old hotel).has_hold(room, hold) {
+      if @gives(old hotel, room, hold) and (old hotel).has_hold(room, hold) {
         room == it.room and is_booking(hold, it.stay, it.start)
       }
     }
@@ -270,7 +278,7 @@ pub fn Command.apply(self, edit hotel: Hotel, new_key: KeyHash, now: Moment) {
     :cancel(it) => hotel.cancel(it.stay, it.room, it.start)
     :invite(it) => hotel.invite(it.stay, it.room, it.start, it.guest, now)
     :uninvite(it) => hotel.uninvite(it.stay, it.room, it.start, it.guest, now)
-    :rebook(it) => hotel.rebook(it.stay, it.room, it.start, it.to(), now)
+    :rebook(it) => hotel.rebook(it.stay, it.room, it.start, it.to(), now, it.setup)
     :checkout(it) => hotel.check_out(it.stay)
     :install(it) =>
       hotel.install(it.device, Device { key: new_key, room: it.room, is_public: it.public })

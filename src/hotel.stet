@@ -256,10 +256,20 @@ pub fn Hotel.uninvite(
   @set_guests(slot, guests.filter(other => other != pass))
 }
 
-pub fn Hotel.rebook(edit self, host: StayId, room: RoomId, start: Moment, to: Slot, now: Moment) {
+// Without `setup`, the booking keeps what it had.
+pub fn Hotel.rebook(
+  edit self,
+  host: StayId,
+  room: RoomId,
+  start: Moment,
+  to: Slot,
+  now: Moment,
+  setup: Setup? = none,
+) {
   guests = @guests_of(@open_booking(host, room, start, now))
+  booking = @hold_at(room, start) else panic("a booking has its room at its start")
   @cancel(host, room, start)
-  @book(host, to.room, to.period, now)
+  @book(host, to.room, to.period, now, setup else booking.setup)
   @set_guests(to, guests)
   for guest in guests { @check_room_quota(guest, now) }
 }

@@ -691,7 +691,7 @@ fn Day.run(edit self, line: Str) -> Text {
   names = match words[0] {
     "book" => "type stay room start end setup"
     "invite" | "uninvite" => "type stay room start guest"
-    "rebook" => "type stay room start to_room to_start to_end"
+    "rebook" => "type stay room start to_room to_start to_end setup"
     else => "type stay room start"
   }
 
@@ -972,6 +972,37 @@ test "a booking is canceled by its start, and its set-up time goes with it" {
   })
 }
 
+test "set-up time follows a meeting to another room, and leaves the old one first" {
+  with_setup(50, day => {
+    expect day.run("rebook ann oak 10:00 elm 10:00 11:00") == "ok"
+    expect day.news("ann") == ["-screen +board"]
+    expect day.list("ann") == "board: TV (elm), tv-101: TV (101)"
+    move_clock(9m)
+    expect day.news("bo").is_empty()
+    move_clock(1m)
+    expect day.list("bo") == "board: TV (elm), tv-102: TV (102)"
+  })
+}
+
+test "a rebooking keeps its set-up time, counted from the new start, unless it gives another" {
+  with_setup(50, day => {
+    expect day.run("rebook ann oak 10:00 oak 10:30 11:30") == "ok" and day.list("ann") == ann_alone
+    move_clock(24m)
+    expect day.news("ann").is_empty()
+    move_clock(1m)
+    expect day.list("ann") == ann_in_oak
+
+    move_clock(5m)
+    same = "rebook ann oak 10:30 oak 10:30 11:30"
+    expect day.run("{same} 0") == "ok" and day.list("ann") == ann_alone
+    expect day.run("{same} 3600") == "ok" and day.list("ann") == ann_in_oak
+    move_clock(9m)
+    expect day.news("bo").is_empty()
+    move_clock(1m)
+    expect day.list("bo") == bo_in_oak
+  })
+}
+
 const bad_setups: List<Text> = ["-1", "3601", "1.5", `"900"`, "null", "true"]
 
 test "a booking's setup is a whole number up to 3600, and may have begun already" {
@@ -983,6 +1014,17 @@ test "a booking's setup is a whole number up to 3600, and may have begun already
     expect day.news("bo").is_empty()
     expect day.run("book bo elm 09:10 09:30 3600") == "ok"
     expect day.list("bo") == "board: TV (elm), tv-102: TV (102)"
+  })
+}
+
+test "a rebooking that's malformed or refused leaves the set-up time as it was" {
+  with_setup(50, day => {
+    for setup in bad_setups {
+      expect day.run("rebook ann oak 10:00 oak 10:00 11:00 {setup}") == "malformed"
+    }
+
+    expect day.run("rebook ann oak 10:00 103 10:00 11:00 0") == "room_taken"
+    expect day.news("ann").is_empty() and day.list("ann") == ann_in_oak
   })
 }
 
