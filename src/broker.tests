@@ -9,6 +9,7 @@ const rooms: List<Text> = ["101", "102", "103", "oak"]
 const devices: List<Text> = ["a", "b", "c", "d", "e", "f"]
 const device_names: List<Text> = ["TV", "tv", "TV (101)", "Radio"]
 const service_sets: List<List<Text>> = [["cast"], ["audio"], ["cast", "audio"]]
+const setups: List<Int?> = [none, none, 0, 15, 40, 3600]
 
 // ## The model
 // Its times are in seconds from the start of the test.
@@ -18,6 +19,7 @@ data ModelHold {
   room: Text,
   start: Int = 0,
   end: Int = never_ends,
+  setup: Int = 0,
   guests: List<Text> = [],
 }
 
@@ -84,9 +86,18 @@ fn Model.uninvite(edit self, named: ModelHold, guest: Str) -> Bool {
   true
 }
 
-fn Model.rebook(edit self, named: ModelHold, to: ModelHold) -> Bool {
+fn Model.rebook(edit self, named: ModelHold, to: ModelHold, setup: Int?) -> Bool {
   booking = @cancel(named) else return false
-  to.end > @time and @take_room(ModelHold { ..to, guests: booking.guests })
+  moved = ModelHold { ..to, guests: booking.guests, setup: setup else booking.setup }
+  to.end > @time and @take_room(moved)
+}
+
+// A host sees the room from the set-up time on, except while an earlier booking's host does.
+fn Model.shows_host(self, hold: ModelHold) -> Bool {
+  hold.start - hold.setup <= @time < hold.end
+    and not @holds.any(
+      it => it.room == hold.room and it.start < hold.start and it.start - it.setup <= @time < it.end
+    )
 }
 
 // Returns each device and type that a phone with this key should have.
@@ -95,9 +106,9 @@ fn Model.list_for(self, key: Str, types: [Text]) -> Set<(Text, Text)> {
   for stay, stay_key in @keys {
     for id, device in @devices {
       has_room = @holds.any(
-        it => (it.stay == stay or it.guests.has(stay))
-          and it.room == device.room
-          and it.start <= @time < it.end
+        it => it.room == device.room
+          and ((it.stay == stay and @shows_host(it))
+            or (it.guests.has(stay) and it.start <= @time < it.end))
       )
       if stay_key == key and (has_room or device.is_public) and @time < device.expires {
         for it in device.services {
@@ -290,7 +301,7 @@ fn World.settle(edit self) {
 fn World.use_desk(edit self) {
   (stay, device, choice) = (@pick(stays), @pick(devices), @rng.below(18))
   (start, is_public, key) = (@model.time + @rng.below(4) * 20, @rng.below(4) == 0, "key-{@count}")
-  end = start + 30
+  (end, setup) = (start + 30, @pick(setups))
 
   // Stays mostly book the one room, so that they often follow each other in it.
   room: Text = if choice >= 12 and @rng.below(4) != 0 { "oak" } else { @pick(rooms) }
@@ -313,10 +324,10 @@ fn World.use_desk(edit self) {
     8 => ("remove", model.devices.swap_remove(device) is not none)
     9..=12 => ("install", model.devices.put(device, ModelDevice { key, room, is_public }) is none)
     13 => ("cancel", model.cancel(ModelHold { stay, room, start }) is not none)
-    else => ("book", model.take_room(ModelHold { stay, room, start, end }))
+    else => ("book", model.take_room(ModelHold { stay, room, start, end, setup: setup else 0 }))
   }
 
-  fields = @fields(kind, ModelHold { stay, room, start, end })
+  fields = @fields(kind, ModelHold { stay, room, start, end }, setup)
   @command(fields.put("device", device).put("public", is_public), key, is_allowed, model)
 }
 
@@ -330,7 +341,7 @@ fn World.manage_meeting(edit self) {
     end: @model.time + 60,
   }
 
-  (guest, choice) = (@pick(stays), @rng.below(13))
+  (guest, choice, setup) = (@pick(stays), @rng.below(13), @pick(setups))
   if choice > 1 and not bookings.is_empty() { named = @pick(bookings) }
   if @rng.below(8) == 0 { named.stay = @pick(stays) }
 
@@ -344,15 +355,15 @@ fn World.manage_meeting(edit self) {
 
   var model = copy @model
   (kind, is_allowed) = match choice {
-    0 | 1 => ("book", model.take_room(named))
+    0 | 1 => ("book", model.take_room(ModelHold { ..named, setup: setup else 0 }))
     // Whether a booking that has ended can be canceled is left open.
     2 if named.end > model.time => ("cancel", model.cancel(named) is not none)
     3 | 4 => ("uninvite", model.uninvite(named, guest))
-    5..=7 => ("rebook", model.rebook(named, to))
+    5..=7 => ("rebook", model.rebook(named, to, setup))
     else => ("invite", model.invite(named, guest))
   }
 
-  fields = @fields(kind, named)
+  fields = @fields(kind, named, setup)
     .put("guest", guest)
     .put("to_room", to.room)
     .put("to_start", @date_at(to.start))
@@ -360,13 +371,14 @@ fn World.manage_meeting(edit self) {
   @command(fields, "", is_allowed, model)
 }
 
-fn World.fields(self, kind: Str, hold: ModelHold) -> json.Writer {
-  json.object()
+fn World.fields(self, kind: Str, hold: ModelHold, setup: Int?) -> json.Writer {
+  fields = json.object()
     .put("type", kind)
     .put("stay", hold.stay)
     .put("room", hold.room)
     .put("start", @date_at(hold.start))
     .put("end", @date_at(hold.end))
+  if setup is some(seconds) { fields.put("setup", seconds) } else { fields }
 }
 
 // `model` is what the hotel becomes if the command is allowed.
