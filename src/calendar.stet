@@ -33,7 +33,7 @@ fn Term.overlaps(self, other: Term) -> Bool {
 pub type Setup = Int where 0 <= it <= 3600, "must be 0 to 3600 seconds"
 
 // Set-up time isn't booked time, so it may overlap other holds and their set-up time.
-pub data Hold { stay: StayId, term: Term, setup: Setup = 0 }
+pub data Hold { stay: StayId, term: Term, setup: Setup = 0 } where setup == 0 or term is :booking(_)
 
 pub fn Hold.is_setup_time(self, time: Moment) -> Bool {
   @term is :booking(period) and period.start - 1s * @setup <= time < period.start
@@ -93,6 +93,9 @@ pub spec fn Calendar.lets_set_up(self, hold: Hold, time: Moment) -> Bool {
 // Returns the booking whose host has the room to set up in.
 pub fn Calendar.setup_at(self, time: Moment) -> Hold? {
   claim every hold: Hold { (result == hold) == @lets_set_up(hold, time) }
+  claim result is not none
+    or @holds.any(hold => hold.term.covers(time))
+    or not @holds.any(hold => hold.is_setup_time(time))
 
   if @holds.any(hold => hold.term.covers(time)) { return none }
   waiting = @holds.filter_map(hold => {

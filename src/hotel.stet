@@ -150,8 +150,7 @@ pub fn Hotel.join(edit self, stay: StayId, room: RoomId, now: Moment) {
 
 pub fn Hotel.split(edit self, stay: StayId, room: RoomId) {
   @check_stay(stay)
-  was_held = @release(room, hold => hold.stay == stay and hold.term is :whole_stay)
-  if not was_held { fail Refusal.not_held }
+  if not @release(room, hold => hold == Hold { stay, term: :whole_stay }) { fail Refusal.not_held }
 }
 
 pub fn Hotel.book(
@@ -201,6 +200,12 @@ fn Hotel.pass_of(self, stay: StayId) -> Pass {
 spec fn Hotel.is_booked(self, slot: Slot) -> Bool {
   any hold: Hold {
     @has_hold(slot.room, hold) and hold.term == :booking(slot.period)
+  }
+}
+
+pub spec fn Hotel.has_booking(self, host: StayId, room: RoomId, period: Period) -> Bool {
+  any hold: Hold {
+    @has_hold(room, hold) and hold.stay == host and hold.term == :booking(period)
   }
 }
 
@@ -280,7 +285,7 @@ fn Hotel.open_booking(self, host: StayId, room: RoomId, start: Moment, now: Mome
     result.room == room
       and result.period.start == start
       and now < result.period.end
-      and @has_hold(room, Hold { stay: host, term: :booking(result.period) })
+      and @has_booking(host, room, result.period)
   }
 
   @check_stay(host)
@@ -292,7 +297,7 @@ fn Hotel.open_booking(self, host: StayId, room: RoomId, start: Moment, now: Mome
 // There's at most one, which may have ended.
 pub fn Hotel.bookings_at(self, host: StayId, room: RoomId, start: Moment) -> List<Slot> {
   claim every period: Period {
-    if period.start == start and @has_hold(room, Hold { stay: host, term: :booking(period) }) {
+    if period.start == start and @has_booking(host, room, period) {
       result.has(Slot { room, period })
     }
   }

@@ -17,8 +17,11 @@ spec fn concerns(command: Command, hotel: Hotel, me: Pass) -> Bool {
     :invite(it) | :uninvite(it) => it.guest == me.stay
     :cancel(OfBooking { stay, room, start }) | :rebook(Rebooking { stay, room, start, .. }) => stay
         == me.stay
-      or any period: Period {
-        period.start == start and hotel.is_invited(me, room, Hold { stay, term: :booking(period) })
+      or any hold: Hold {
+        hold.stay == stay
+          and hold.term is :booking(period)
+          and period.start == start
+          and hotel.is_invited(me, room, hold)
       }
     :checkout(it) => it.stay == me.stay
       or any room: RoomId, hold: Hold { hold.stay == it.stay and hotel.is_invited(me, room, hold) }
@@ -26,32 +29,116 @@ spec fn concerns(command: Command, hotel: Hotel, me: Pass) -> Bool {
   }
 }
 
+// One of my own bookings of the room has set-up time at that date.
+spec fn has_setup_time(hotel: Hotel, me: Pass, room: RoomId, date: Moment) -> Bool {
+  any hold: Hold {
+    hotel.has_hold(room, hold)
+      and hold.stay == me.stay
+      and hold.term is :booking(period)
+      and 0s < period.start - date <= 1s * hold.setup
+  }
+}
+
+// The command would make or remove a booking of the room for that period.
+spec fn books_or_frees(command: Command, hotel: Hotel, room: RoomId, period: Period) -> Bool {
+  match command {
+    :book(it) => (it.room, it.start, it.end) == (room, period.start, period.end)
+    :rebook(it) if (it.to_room, it.to_start, it.to_end) == (room, period.start, period.end) => true
+    :cancel(OfBooking { stay, room: named, start })
+      | :rebook(Rebooking { stay, room: named, start, .. }) =>
+        (named, start) == (room, period.start) and hotel.has_booking(stay, room, period)
+    :checkout(it) => hotel.has_booking(it.stay, room, period)
+    else => false
+  }
+}
+
+// The command is about a booking of the room that ends during my set-up time there.
+spec fn touches_my_setup(command: Command, hotel: Hotel, me: Pass, room: RoomId) -> Bool {
+  any mine: Hold, period: Period {
+    hotel.has_hold(room, mine)
+      and mine.stay == me.stay
+      and mine.gives_way_to(period)
+      and books_or_frees(command, hotel, room, period)
+  }
+}
+
+// A host who keeps their booking can lose its set-up time only to a booking that it gives way to.
+proof fn setup_is_lost_only_to_a_booking(
+  one: Hotel,
+  other: Hotel,
+  host: StayId,
+  room: RoomId,
+  date: Moment,
+) {
+  claim if one.lets_set_up(host, room, date) and not other.lets_set_up(host, room, date) {
+    any mine: Hold {
+      one.has_hold(room, mine)
+        and mine.stay == host
+        and mine.is_setup_time(date)
+        and (not other.has_hold(room, mine) or any earlier: Hold {
+          other.has_hold(room, earlier)
+            and not one.has_hold(room, earlier)
+            and earlier.term is :booking(period)
+            and date < period.end
+            and mine.gives_way_to(period)
+        })
+    }
+  }
+}
+
 // Nothing else that the desk does for a stay gives me a device or takes one from me, now or later.
+// Only my set-up time in a room can depend on another stay's booking of it.
 pub fn other_stays_change_nothing(
   edit hotel: Hotel,
   command: Command,
   new_key: KeyHash,
   now: Moment,
   me: Pass,
+  id: DeviceId,
+  date: Moment,
 ) -> ProofOnly<Bool> {
-  proved require hotel.has_no_stray_guests()
+  proved require hotel.has_no_stray_guests(), not concerns(command, hotel, me), now <= date
   claim if succeeds { result }
 
   before = copy hotel
   command.apply(edit hotel, new_key, now)
+  device = before.devices.get(id) else return proof_only(not may_hear(hotel, me, id, date))
+  proof setup_is_lost_only_to_a_booking(before, hotel, me.stay, device.room, date)
+  proof setup_is_lost_only_to_a_booking(hotel, before, me.stay, device.room, date)
+  prove every hold: Hold {
+    if hold.stay == me.stay and not hold.term.has_ended(now) {
+      hotel.has_hold(device.room, hold) == before.has_hold(device.room, hold)
+    }
+  }
+
+  prove every hold: Hold {
+    if hold.term is :booking(period)
+        and now < period.end
+        and hotel.has_hold(device.room, hold) != before.has_hold(device.room, hold) {
+      books_or_frees(command, before, device.room, period)
+    }
+  }
+
+  prove hotel.lets_set_up(me.stay, device.room, date)
+      == before.lets_set_up(me.stay, device.room, date)
+    or (has_setup_time(before, me, device.room, date)
+      and touches_my_setup(command, before, me, device.room))
   proof_only(
-    every id: DeviceId,
-    date: Moment {
-      concerns(command, before, me)
-        or date < now
-        or may_hear(hotel, me, id, date) == may_hear(before, me, id, date)
-    },
+    may_hear(hotel, me, id, date) == may_hear(before, me, id, date)
+      or (not device.is_public
+        and has_setup_time(before, me, device.room, date)
+        and touches_my_setup(command, before, me, device.room))
   )
 }
 
 // Whatever may change my list has my phones looked at.
 pub proof fn those_concerned_are_told(hotel: Hotel, command: Command, me: Pass) {
   require hotel.honors(me), concerns(command, hotel, me), command is not :install(_) | :remove(_)
+  claim command.subjects(hotel).has(:stay(me.stay))
+}
+
+pub proof fn those_setting_up_are_told(hotel: Hotel, command: Command, me: Pass, room: RoomId) {
+  require touches_my_setup(command, hotel, me, room)
   claim command.subjects(hotel).has(:stay(me.stay))
 }
 
@@ -73,7 +160,7 @@ spec fn has_meeting(hotel: Hotel, me: Pass, room: RoomId, date: Moment) -> Bool 
 }
 
 // Once I've left a room, I hear of its private devices only during a booking that's mine or that
-// I'm invited to.
+// I'm invited to, or my own set-up time.
 pub fn leaving_ends_access(
   edit hotel: Hotel,
   command: Command,
@@ -93,11 +180,14 @@ pub fn leaving_ends_access(
 
   command.apply(edit hotel, new_key, now)
   proof_only(
-    if has_left and may_hear_in(hotel, me, room, date) { has_meeting(hotel, me, room, date) }
+    if has_left and may_hear_in(hotel, me, room, date) {
+      has_meeting(hotel, me, room, date) or has_setup_time(hotel, me, room, date)
+    }
   )
 }
 
-// Once my booking is canceled, I don't hear of the room's private devices for any of its time.
+// Once my booking is canceled, I don't hear of the room's private devices for any of its time,
+// unless that's set-up time for another of mine.
 pub fn canceling_ends_access(
   edit hotel: Hotel,
   new_key: KeyHash,
@@ -112,9 +202,11 @@ pub fn canceling_ends_access(
   Command.cancel(OfBooking { stay: me.stay, room, start: period.start })
     .apply(edit hotel, new_key, now)
   proof_only(
-    if before.has_hold(room, Hold { stay: me.stay, term: :booking(period) }) {
+    if before.has_booking(me.stay, room, period) {
       every date: Moment {
-        if period.start <= date < period.end { not may_hear_in(hotel, me, room, date) }
+        if period.start <= date < period.end {
+          not may_hear_in(hotel, me, room, date) or has_setup_time(hotel, me, room, date)
+        }
       }
     }
   )
@@ -135,7 +227,7 @@ spec fn ends_meeting(command: Command, me: Pass, host: StayId, slot: Slot, date:
 }
 
 // Once my invitation has ended, or the meeting has gone elsewhere, I don't hear of the room's
-// private devices for the time that it had.
+// private devices for the time that it had, unless it has left the room free for my own set-up.
 pub fn ending_a_meeting_ends_access(
   edit hotel: Hotel,
   command: Command,
@@ -147,13 +239,16 @@ pub fn ending_a_meeting_ends_access(
   date: Moment,
 ) -> ProofOnly<Bool> {
   proved require hotel.has_no_stray_guests()
-  proved require hotel.has_hold(slot.room, Hold { stay: host, term: :booking(slot.period) })
+  proved require hotel.has_booking(host, slot.room, slot.period)
   proved require slot.period.start <= date < slot.period.end,
     ends_meeting(command, me, host, slot, date)
   claim if succeeds { result }
 
   command.apply(edit hotel, new_key, now)
-  proof_only(not may_hear_in(hotel, me, slot.room, date))
+  proof_only(
+    not may_hear_in(hotel, me, slot.room, date)
+      or (command is not :uninvite(_) and has_setup_time(hotel, me, slot.room, date))
+  )
 }
 
 // Nor does it come back. If I have no invitation, only an `invite` that names me gives me one.
@@ -172,6 +267,85 @@ pub fn only_inviting_invites(
   proof_only(
     (command is :invite(it) and it.guest == me.stay)
       or every room: RoomId, hold: Hold { not hotel.is_invited(me, room, hold) },
+  )
+}
+
+// Someone else's set-up time shows me nothing, even if I'm invited to their meeting.
+pub proof fn setup_is_for_the_host(
+  hotel: Hotel,
+  me: Pass,
+  room: RoomId,
+  booking: Hold,
+  date: Moment,
+) {
+  require hotel.has_hold(room, booking), booking.stay != me.stay, may_hear_in(hotel, me, room, date)
+  claim has_meeting(hotel, me, room, date) or has_setup_time(hotel, me, room, date)
+}
+
+// I have the room for all of my set-up time, except while another stay's earlier booking does.
+pub proof fn host_can_set_up(hotel: Hotel, me: Pass, id: DeviceId, room: RoomId, date: Moment) {
+  require hotel.honors(me),
+    hotel.devices.row(id)?.room == room,
+    has_setup_time(hotel, me, room, date)
+  claim may_hear(hotel, me, id, date) or any other: Hold {
+    hotel.has_hold(room, other)
+      and other.stay != me.stay
+      and other.term is :booking(period)
+      and period.start - 1s * other.setup <= date < period.end
+      and every mine: Hold {
+        if hotel.has_hold(room, mine) and mine.stay == me.stay and mine.is_setup_time(date) {
+          mine.gives_way_to(period)
+        }
+      }
+  }
+
+  if hotel.rooms.row(room) is some(calendar) {
+    if calendar.hold_at(date) is some(hold) {
+      prove hotel.has_hold(room, hold) and hold.term.covers(date)
+    } else {
+      prove calendar.setup_at(date) is some(first)
+        and calendar.lets_set_up(first, date)
+        and hotel.has_hold(room, first)
+    }
+  }
+}
+
+// Once my booking is canceled or moved, I hear nothing through the set-up time that it had. If I do
+// hear of the room then, it's through another booking, or the times that this one has been given.
+pub fn setup_goes_with_its_booking(
+  edit hotel: Hotel,
+  command: Command,
+  new_key: KeyHash,
+  now: Moment,
+  me: Pass,
+  room: RoomId,
+  booking: Hold,
+  date: Moment,
+) -> ProofOnly<Bool> {
+  proved require hotel.has_no_stray_guests(), hotel.has_hold(room, booking), booking.stay == me.stay
+  proved require booking.is_setup_time(date)
+  proved require booking.term is :booking(period) and match command {
+    :cancel(it) => (it.stay, it.room, it.start) == (me.stay, room, period.start)
+    :rebook(it) => (it.stay, it.room, it.start) == (me.stay, room, period.start)
+      and not (it.to_room == room
+        and it.to_start - 1s * (it.setup else booking.setup) <= date < it.to_end)
+    else => false
+  }
+
+  claim if succeeds { result }
+
+  before = copy hotel
+  command.apply(edit hotel, new_key, now)
+  proof_only(
+    not may_hear_in(hotel, me, room, date) or any other: Hold {
+      other != booking
+        and before.has_hold(room, other)
+        and if other.stay == me.stay {
+          other.term.covers(date) or other.is_setup_time(date)
+        } else {
+          other.term.covers(date) and before.is_invited(me, room, other)
+        }
+    }
   )
 }
 
