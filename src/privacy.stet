@@ -105,11 +105,6 @@ pub fn other_stays_change_nothing(
   device = before.devices.get(id) else return proof_only(not may_hear(hotel, me, id, date))
   proof setup_is_lost_only_to_a_booking(before, hotel, me.stay, device.room, date)
   proof setup_is_lost_only_to_a_booking(hotel, before, me.stay, device.room, date)
-  prove every hold: Hold {
-    if hold.stay == me.stay and not hold.term.has_ended(now) {
-      hotel.has_hold(device.room, hold) == before.has_hold(device.room, hold)
-    }
-  }
 
   prove every hold: Hold {
     if hold.term is :booking(period)
@@ -299,14 +294,11 @@ pub proof fn host_can_set_up(hotel: Hotel, me: Pass, id: DeviceId, room: RoomId,
       }
   }
 
-  if hotel.rooms.row(room) is some(calendar) {
-    if calendar.hold_at(date) is some(hold) {
-      prove hotel.has_hold(room, hold) and hold.term.covers(date)
-    } else {
-      prove calendar.setup_at(date) is some(first)
-        and calendar.lets_set_up(first, date)
-        and hotel.has_hold(room, first)
-    }
+  // If nobody has booked that time, then somebody is first in line to set up.
+  if hotel.rooms.row(room) is some(calendar) and calendar.hold_at(date) is none {
+    prove calendar.setup_at(date) is some(first)
+      and calendar.lets_set_up(first, date)
+      and hotel.has_hold(room, first)
   }
 }
 
