@@ -65,12 +65,14 @@ pub data Command {
   terminal: Text = "desk",
   guest: Text = "",
   to_room: Text = "",
+  // By default, a booking covers the present.
+  start: Moment = Moment.epoch(),
+  end: Moment = Moment.from_seconds(200_000_000_000),
+  setup: Int = 0,
 }
 
-// A booking always covers the present.
 pub fn Staff.try_command(edit self, command: Command) -> Reply {
   @number += 1
-  (start, end) = ("2000-01-01T00:00:00Z", "9000-01-01T00:00:00Z")
   request = json.object()
     .put("type", command.kind)
     .put("key", desk_key)
@@ -82,16 +84,21 @@ pub fn Staff.try_command(edit self, command: Command) -> Reply {
     .put("public", command.is_public)
     .put("guest", command.guest)
     .put("to_room", command.to_room)
-    .put("start", start)
-    .put("end", end)
-    .put("to_start", start)
-    .put("to_end", end)
+    .put("start", command.start)
+    .put("end", command.end)
+    .put("to_start", command.start)
+    .put("to_end", command.end)
+    .put("setup", command.setup)
   ask(@desk, request.finish())
 }
 
 // Returns the key that the command gave out, if any.
 pub fn Staff.command(edit self, kind: Str, id: Str, room: Str, is_public: Bool = false) -> Text {
   @try_command(Command { kind, id, room, is_public }).accepted().key
+}
+
+pub fn Staff.book(edit self, host: Str, room: Str, start: Moment, end: Moment, setup: Int) {
+  _ = @try_command(Command { kind: "book", id: host, room, start, end, setup }).accepted()
 }
 
 pub fn Staff.invite(edit self, host: Str, room: Str, guest: Str) {

@@ -1,5 +1,5 @@
-// Checks the built broker with a busy hotel, the largest stay and the largest meeting. ROOMS can
-// set the size of the hotel.
+// Checks the built broker with a busy hotel, the largest stay, the largest meeting and the fullest
+// calendars. ROOMS can set the size of the hotel.
 import json
 import ./client { Phone, Service, Staff }
 
@@ -109,6 +109,40 @@ fn check_largest_meeting(edit staff: Staff) {
   })
 }
 
+// Each of 255 hosts has a phone, and a booking of 32 rooms whose set-up time has begun. Then
+// another stay fills the calendars, with bookings that they all give way to.
+fn check_fullest_calendars(edit staff: Staff) {
+  cast: List<Service> = [Service { service: "cast", address: "10.0.0.5:8009", txt: [] }]
+  for hall in 0..32 {
+    staff.add_device("screen-{hall}", "hall-{hall}", false, "Screen", cast)
+  }
+
+  now = Clock.now()
+  hosts = List.filled_by(255, i => longest_id("host-", i))
+  keys = hosts.map(host => staff.command("visit", host, ""))
+  timed("8,160 bookings were made with set-up time", () => {
+    for at, host in hosts {
+      start = now + 50m + 1s * at
+      for hall in 0..32 {
+        staff.book(host, "hall-{hall}", start, start + 1s, setup: 3600)
+      }
+    }
+  })
+
+  var phones = keys.map(key => Phone(key, ["cast"]))
+  phones[0].follow_until(32)
+  _ = staff.command("visit", "early", "")
+  timed("the first host gave way in 32 rooms", () => {
+    for hall in 0..32 { staff.book("early", "hall-{hall}", now, now + 40m, setup: 0) }
+    phones[0].follow_until(0)
+  })
+
+  timed("two checkouts gave the rooms to the second", () => {
+    for stay in [hosts[0][..], "early"] { _ = staff.command("checkout", stay, "") }
+    phones[1].follow_until(32)
+  })
+}
+
 fn main() {
   rooms = Size.of((Env.get("ROOMS") else "500").to_int() else -1) else panic("ROOMS isn't a count")
   client.with_broker("data", [], staff => {
@@ -117,4 +151,5 @@ fn main() {
   })
 
   client.with_broker("meeting", [], staff => check_largest_meeting(edit staff))
+  client.with_broker("calendars", [], staff => check_fullest_calendars(edit staff))
 }
