@@ -53,6 +53,17 @@ One stay books the room and is the host. Everyone else keeps their own key and i
 
 Invitations end by themselves when the booking does. A visitor's stay lasts until its checkout, like any other.
 
+### Time to set up
+A booking's `setup` lets its host try the room's devices before any guest sees them. This puts Ann's meeting off for ten minutes, with 15 to set up, so she keeps the screen meanwhile:
+
+    later='"to_room":"oak","to_start":'$(at '10 minutes')',"to_end":'$(at '2 hours')
+    ask 3 '{"type":"rebook",'$desk',"number":11,'$meeting','$later',"setup":900}'
+
+- `setup` is a whole number of seconds from 0 to 3600. Anything else is `malformed`, even null. Without it, `book` gives none, and `rebook` keeps what the booking had, counted back from its new start.
+- The host sees the room's devices from that long before `start`, or at once if that time has come. Guests see them from `start`, and the end is the same for everyone.
+- Set-up time isn't booked time. Commands still name the booking by its `start`, and a valid `setup` never gets one refused. It goes with its booking.
+- **It gives way to an earlier booking of the room,** and to that booking's own set-up time, so that nobody sees or plays into another stay's meeting. If Bo has oak until 09:50, Ann's 15 minutes before 10:00 begin at 09:50. To be sure of the time, book it.
+
 ## The protocol
 Each datagram is one JSON object, whose `type` says what it is. A request may have 16 KB, and an update has at most 1,400 bytes. Ids have 1 to 40 of `a-z`, `0-9`, `-` and `_`. Service types have up to 63 of those and `.`. Times are RFC 3339.
 
@@ -69,10 +80,10 @@ While the store is full, an arrival can stay `unavailable`. So that it doesn't h
 | `visit` | `stay` | Starts a stay with no room, such as a day delegate's. The reply has its `key` |
 | `move` | `stay`, `room` | Gives the stay this room in place of its room or suite |
 | `join`, `split` | `stay`, `room` | Adds a free room to the stay's suite, or takes one out |
-| `book` | `stay`, `room`, `start`, `end` | Gives the stay a meeting room from `start` until just before `end` |
+| `book` | `stay`, `room`, `start`, `end`, `setup` (optional) | Gives the stay a meeting room from `start` until just before `end`, and `setup` seconds to set up before that |
 | `cancel` | `stay`, `room`, `start` | Drops that booking, even if it has begun |
 | `invite`, `uninvite` | `stay`, `room`, `start`, `guest` | Invites the stay `guest` to that booking, before it or during it, or takes that back |
-| `rebook` | `stay`, `room`, `start`, `to_room`, `to_start`, `to_end` | Changes that booking's room, times or both, and keeps its invitations. Later commands name it by its new room and start |
+| `rebook` | `stay`, `room`, `start`, `to_room`, `to_start`, `to_end`, `setup` (optional) | Changes any of that booking's room, times and set-up time, and keeps its invitations. Later commands name it by its new room and start |
 | `checkout` | `stay` | Ends the stay, its key, its bookings and its invitations |
 | `install` | `device`, `room`, `public` (false by default) | Puts a device in a room. The reply has the device's `key` |
 | `remove` | `device` | Takes a device away, and ends its key |
@@ -101,7 +112,7 @@ An entry that changes gets a goodbye, and is announced under a new tag.
 The proofs take the store's word for its rows, and the JSON library's for what a datagram says. Keys and tags are compared by hashes, which are taken not to collide, and a new key is taken to differ from all earlier ones.
 
 **What a phone is sent**
-- An update goes to the address that subscribed, while its session lasts. It announces only devices that are public, in a room that the stay has at that moment, or in one whose booking at that moment it's invited to, and none once the stay has ended.
+- An update goes to the address that subscribed, while its session lasts. It announces only devices that are public, in a room that the stay has or is setting up at that moment, or in one whose booking at that moment it's invited to, and none once the stay has ended.
 - Each entry has the service type, address and `txt` of its own device's offer, whose lifetime hasn't ended. Nothing checks that the address a device gives is really its own.
 - Each update is a step toward a list in which no two devices have the same name, and which leaves out no live service that the stay may see and the phone asked for.
 - An update announces nothing until it has a goodbye for every entry outside that list that the phone may have. An entry that was announced, or given in `known`, counts as one of those until its goodbye is acknowledged.
@@ -120,16 +131,22 @@ These hold of the update that's handed to the socket, and no other code sends on
 **Rooms**
 - No two stays have a room at the same moment. Two may hear about the same private device only during a booking of its room that each is the host of or invited to.
 - A command that succeeds gives and takes just the rooms, stays and devices that the table above says. It may also drop bookings that have ended.
-- After a move or a split, a stay may hear of the old room's private devices only during a booking that's its own or that it's invited to. After a cancellation, it may not for any of that booking's time.
-- A command about one stay doesn't change what another may hear, then or later, unless it invites or uninvites that stay, or is a `cancel`, `rebook` or `checkout` that affects a booking that it's invited to.
+- After a move or a split, a stay may hear of the old room's private devices only during its own set-up time, or a booking that's its own or that it's invited to. After a cancellation, it may not for any of that booking's time, unless that's set-up time for another of its bookings.
+- A command about one stay doesn't change what another may hear, then or later, unless it invites or uninvites that stay, or is a `cancel`, `rebook` or `checkout` that affects a booking that it's invited to. The one other exception is that stay's set-up time in a room, if the command makes or removes a booking there that ends during it.
 - If there's something to take, `split`, `cancel`, `uninvite`, `checkout` and `remove` aren't refused, though saving them can fail. They, `move` and `rebook` ask for the store's reserve.
 - No write leaves a room with a stay that has ended, so a new stay with an old id inherits no room.
 
 **Meetings**
 - Only `invite` makes an invitation, for the named guest's current key and the named host's booking. It lasts until `uninvite`, the guest's checkout or the booking's removal, and `rebook` takes it along.
 - No write leaves a guest list without its booking, so a new booking has no guests. A new stay with an old id has another key, so it has no invitations.
-- After `uninvite`, `cancel` or either one's checkout, the guest may not hear of the room's private devices for any of the booking's time. After `rebook`, nobody may for the time that it gave up. A later command can give the room again.
-- Every current stay whose rooms or invitations a command may change is among those that the command names for another look. That the desk then tells the other port is only tested.
+- After `uninvite`, `cancel` or either one's checkout, the guest may not hear of the room's private devices for any of the booking's time. After `rebook`, nobody may for the time that it gave up. A later command can give the room again, and so can a stay's own set-up time once the booking is out of its way.
+- Every current stay whose rooms, invitations or sight of a room during set-up time a command may change is among those that the command names for another look. That the desk then tells the other port is only tested.
+
+**Set-up time**
+- `book` and `rebook` leave a booking with the `setup` that they were given, or else with none and with what it had. No other command changes it.
+- A host may hear of the room's devices for all of their set-up time, except during another stay's earlier booking or its set-up time. No two stays share a room's private devices through set-up time.
+- Someone else's set-up time shows a stay nothing, even if it's invited to that meeting.
+- After `cancel` or `rebook`, the host may hear of the room's private devices during the old set-up time only through another booking, or the times that the `rebook` gave.
 
 No request can make the broker's own code index out of range or overflow, apart from counting to 2^63.
 
@@ -140,6 +157,8 @@ No request can make the broker's own code index out of range or overflow, apart 
 ## What's only tested
 - That phones do catch up, and get goodbyes when a lifetime or access ends. Several are run against a plain model of the hotel, with datagrams lost, repeated and reordered. That also tests that a phone never has an entry which the broker has forgotten.
 - That a meeting's guests are woken when it starts or ends and when its devices change, and that someone whose list doesn't change gets no update.
+- That a host is woken when set-up time begins, when it gives way to another booking or resumes, and when the room's devices change during it.
+- That a valid `setup` changes no command's answer, and that any other is `malformed`.
 - That a device which holds still reaches a slow phone while others keep changing.
 - That valid arrivals, visits, moves, joins, bookings, invitations, rebookings, installations, subscriptions and announcements are accepted, which reason a refusal gives, and that a refused command changes nothing.
 - That a booking gives access from its start until just before its end, and that a late announcement doesn't replace a newer one.
@@ -149,10 +168,10 @@ No request can make the broker's own code index out of range or overflow, apart 
 - That commands survive crashes and power failures, and take effect once.
 - What's refused when memory is low, and that the desk can still end access then. test/low_memory.stet fills the built program, with offers and with phones' lists. A full disk is only simulated, and then no command can be saved.
 
-test/run.stet runs the largest stay, a busy hotel and 32 meetings of 500 guests through the built program. With 10,000 rooms and as many phones, a public device's announcement reached them all in 0.3 seconds on one core.
+test/run.stet runs the largest stay, a busy hotel, 32 meetings of 500 guests and 32 full calendars with set-up time through the built program. With 10,000 rooms and as many phones, a public device's announcement reached them all in 0.3 seconds on one core.
 
 ## The code
-- **desk.stet** serves the desk's port. It runs **commands.stet** on **hotel.stet**, the saved records, which include each booking's guest list. **calendar.stet** says who has a room. It tells the other port's task through **notices.stet**.
+- **desk.stet** serves the desk's port. It runs **commands.stet** on **hotel.stet**, the saved records, which include each booking's guest list. **calendar.stet** says who has a room, or whose turn it is to set up there. The desk tells the other port's task through **notices.stet**.
 - **guests.stet** serves the other port, with **broker.stet**. That keeps announcements in **directory.stet**, and phones in **sessions.stet**.
 - **view.stet** works out what a phone should have, with **names.stet**, and **feed.stet** turns that into updates.
 - **privacy.stet** has only proofs, of the harms that must never happen.
