@@ -114,8 +114,8 @@ fn affected_by(hotel: Hotel, host: StayId, bookings: [Slot]) -> List<Subject> {
 
 spec fn Command.gives(self, before: Hotel, room: RoomId, hold: Hold) -> Bool {
   match self {
-    :arrive(it) | :move(it) | :join(it) => room == it.room
-      and hold == Hold { stay: it.stay, term: :whole_stay }
+    :arrive(it) | :move(it) | :join(it) =>
+      room == it.room and hold.stay == it.stay and hold.term is :whole_stay
     :book(it) => room == it.room
       and hold.stay == it.stay
       and hold.term is :booking(period)
