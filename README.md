@@ -109,18 +109,19 @@ Give every announcement a higher number, even a repeat. After `stale`, go on fro
 An entry that changes gets a goodbye, and is announced under a new tag.
 
 ## What's proved
-The proofs take the store's word for its rows, and the JSON library's for what a datagram says. Keys and tags are compared by hashes, which are taken not to collide, and a new key is taken to differ from all earlier ones.
+The proofs trust the store to return what was saved, and the JSON library to read a datagram correctly. Keys and tags are compared by hashes, which are taken not to collide, and a new key is taken to differ from all earlier ones.
 
 **What a phone is sent**
-- An update goes to the address that subscribed, while its session lasts. It announces only devices that are public, in a room that the stay has or is setting up at that moment, or in one whose booking at that moment it's invited to, and none once the stay has ended.
+- An update goes to the address that subscribed, while its session lasts.
+- It announces a private device only if, at that moment, the stay has its room, is setting up there, or is invited to the meeting in it. Once the stay has ended, it announces nothing.
 - Each entry has the service type, address and `txt` of its own device's offer, whose lifetime hasn't ended. Nothing checks that the address a device gives is really its own.
-- Each update is a step toward a list in which no two devices have the same name, and which leaves out no live service that the stay may see and the phone asked for.
-- An update announces nothing until it has a goodbye for every entry outside that list that the phone may have. An entry that was announced, or given in `known`, counts as one of those until its goodbye is acknowledged.
-- So if a phone has only such entries, with different names, an update never leaves it with an old room's device beside a new one, or with two devices of one name.
+- Each update is taken from the list that the phone should have. That list has every live service that the stay may see and the phone asked for, and no two of its devices have the same name.
+- Goodbyes come first. The broker remembers each entry that it announced or was given in `known`, until the phone acknowledges its goodbye. An update announces nothing unless it has a goodbye for every remembered entry that's no longer in the list.
+- So if a phone has only remembered entries, with different names, an update never leaves it with an old room's device beside a new one, or with two devices of one name.
 - What other rooms' private devices announce makes no difference to an update's contents, even if they belong to someone in the same meeting. This says nothing of timing, or of whether those devices are installed.
-- While memory is low, an update doesn't make a phone's list longer than it has been.
+- While memory is low, the broker remembers no more entries for a session than it has before. A move can count both rooms' entries, so the phone's own list may still get longer than it has been.
 
-These hold of the update that's handed to the socket, and no other code sends one. They stop at the records, the time and the state of memory that it was made from: that the loop passes the latest, and does get round to every phone, is only tested. Goodbyes go by tags, and it's only tested that an entry's tag changes when the entry does.
+These hold of every update that the broker sends, given the records, the time and the state of memory that it was made from. It's only tested that those are the latest, that every phone gets its turn, and that an entry's tag changes when the entry does. A phone that clears its list by itself isn't covered: the broker goes on taking it to have those entries until it subscribes again (see REVIEWS.md).
 
 **Keys and sessions**
 - Only an announcement with a device's key can set that device's offer, or make its lifetime longer. One that gets `ok` is recorded as it was given.
@@ -128,22 +129,25 @@ These hold of the update that's handed to the socket, and no other code sends on
 - Only a `renew` from that address extends it. Once the key has ended, a confirmed session is never extended, even if the stay's id is used again.
 - A command runs only if the request has the desk's key.
 
+The next three groups are about the desk's records, and what they allow: a stay "may hear" of a device if an update is allowed to announce it. It's only tested that the desk's reply matches what was saved, and that a phone's list then follows.
+
 **Rooms**
-- No two stays have a room at the same moment. Two may hear about the same private device only during a booking of its room that each is the host of or invited to.
+- No two stays have the same room at the same moment. Two may hear about the same private device only during a booking of its room that each is the host of or invited to.
 - A command that succeeds gives and takes just the rooms, stays and devices that the table above says. It may also drop bookings that have ended.
-- After a move or a split, a stay may hear of the old room's private devices only during its own set-up time, or a booking that's its own or that it's invited to. After a cancellation, it may not for any of that booking's time, unless that's set-up time for another of its bookings.
-- A command about one stay doesn't change what another may hear, then or later, unless it invites or uninvites that stay, or is a `cancel`, `rebook` or `checkout` that affects a booking that it's invited to. The one other exception is that stay's set-up time in a room, if the command makes or removes a booking there that ends during it.
-- If there's something to take, `split`, `cancel`, `uninvite`, `checkout` and `remove` aren't refused, though saving them can fail. They, `move` and `rebook` ask for the store's reserve.
+- After a move or a split, a stay may hear of the old room's private devices only during its own set-up time, or a booking that's its own or that it's invited to.
+- After a `cancel`, the host may not hear of the room's private devices for any of that booking's time, unless that's set-up time for another of its bookings.
+- A command about Ann's stay changes what Bo may hear, then or later, in only three cases. It invites or uninvites him. It's a `cancel`, `rebook` or `checkout` that affects a booking that he's invited to. Or it makes or removes a booking that ends during his set-up time in that room, and then only that time can change.
+- If there's something to take, `split`, `cancel`, `uninvite`, `checkout` and `remove` aren't refused, though saving them can fail. They, `move` and `rebook` may use the space that's kept back for when the store is full.
 - No write leaves a room with a stay that has ended, so a new stay with an old id inherits no room.
 
 **Meetings**
 - Only `invite` makes an invitation, for the named guest's current key and the named host's booking. It lasts until `uninvite`, the guest's checkout or the booking's removal, and `rebook` takes it along.
 - No write leaves a guest list without its booking, so a new booking has no guests. A new stay with an old id has another key, so it has no invitations.
 - After `uninvite`, `cancel` or either one's checkout, the guest may not hear of the room's private devices for any of the booking's time. After `rebook`, nobody may for the time that it gave up. A later command can give the room again, and so can a stay's own set-up time once the booking is out of its way.
-- Every current stay whose rooms, invitations or sight of a room during set-up time a command may change is among those that the command names for another look. That the desk then tells the other port is only tested.
+- A command picks out every current stay whose rooms, invitations or set-up time it may affect, so that their phones can be updated.
 
 **Set-up time**
-- `book` and `rebook` leave a booking with the `setup` that they were given, or else with none and with what it had. No other command changes it.
+- A booking gets the `setup` that `book` or `rebook` was given. Without one, `book` gives none, and `rebook` keeps what the booking had. No other command changes it.
 - A host may hear of the room's devices for all of their set-up time, except during another stay's earlier booking or its set-up time. No two stays share a room's private devices through set-up time.
 - Someone else's set-up time shows a stay nothing, even if it's invited to that meeting.
 - After `cancel` or `rebook`, the host may hear of the room's private devices during the old set-up time only through another booking, or the times that the `rebook` gave.
