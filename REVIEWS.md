@@ -34,3 +34,42 @@ All of it ran against the built program.
 - One host with 8,192 bookings that have set-up time and a guest, 4,608 entries and 256 phones. One phone's list took 3 s, another stay's goodbye 0.13 s, and the checkout 0.05 s. And 20,000 stays in turn, within 16 MB.
 
 I didn't try setting the date back, since that would change the machine's clock.
+
+## 2027-01-09, second review, at efe7671
+This looked where the first didn't, and found four more bugs. Each needs unusual conditions, and the last two are small. Nothing panicked. The code hasn't changed, so the first review's bugs are still open.
+
+### Bugs
+**3. Whoever gets a phone's address and port can follow its stay until the checkout, with no key.**
+- Input: Ann is in 101, and the lobby has a public speaker. Her phone subscribes, and then leaves without `unsubscribe`. After 20 s, a stranger listens at the address and port that it had. The speaker changes its `txt`, so an update goes there. The stranger takes the `session` from it, and sends `renew` every 15 s. At 155 s `tv-101` changes its `txt`, Ann subscribes from another port, and then she moves to 103.
+- Right answer: the stranger hears nothing once Ann's last 60 s have run out. SPEC.md says that a phone never hears about a private device outside its current stay, and this one has no stay.
+- What happened: the stranger was sent `tv-101` at 155 s, and then `tv-103` with its address, which also tells them her new room. It ended with her checkout.
+- The stranger needs the address and port, and one update within those 60 s, and then hears only of entries that change. They read nobody else's packets, so the encryption that NOTES.md asks for doesn't stop it. I used a second socket on loopback, and no real network.
+
+**4. While memory is low, a device that keeps changing can keep a guest's television off their list.**
+- Input: with `STET_MEMORY=16M`, Ann's phone lists 8 entries in room 100, and takes 0.3 s to acknowledge an update. In 101, `amp` has four services and changes their `txt` once a second, and `tv` has one and holds still. Each service has about 600 bytes of `txt`. Other rooms' devices, and then 800 arrivals, fill memory so that `subscribe` stays `unavailable`. Ann moves to 101.
+- Right answer: she lists `tv` within seconds. Rule 5 says that a list catches up even if other devices keep changing. The low-memory rule doesn't excuse it, since 5 entries are fewer than the 8 that she had.
+- What happened: `tv` wasn't in any of 298 updates over 90 s, when I stopped. It came within a second of `amp` holding still. With memory to spare, the same steps took 1.2 s.
+
+**5. In a very large hotel, a public device that no phone asked for makes a checkout's goodbyes 2 s late.**
+- Input: 10,000 rooms each have a television and a phone that has caught up. There are 63 public speakers. Each device has three services, which the phones asked for. A public printer, of a type that none asked for, changes its `txt`. A stay then checks out.
+- Right answer: a goodbye within about 200 ms. NOTES.md allows longer only "if hundreds of long lists are being sent", and here there's nothing to send.
+- What happened: the goodbye took 1.7 to 1.8 s in three tries, against 0.01 s when quiet. Each of the printer's announcements cost about 2 s of processor time, and it may make two a second. With 20 public devices and one service each, the goodbye took 0.3 s, and with 2,000 rooms and 20 public devices, 0.1 s.
+
+**6. For up to a minute after the date is set back, the desk can't uninvite a guest who sees the room.**
+- Input, on a simulated clock: Ann has oak from 10:00 to 11:00, and has invited Bo. Just after 11:00, the desk runs a `visit`. The date is then set back 55 s, and Bo lists `screen` again, as NOTES.md says he should. The desk sends `uninvite` for Bo, and a `rebook` to end at 12:00.
+- Right answer: `ok` to each, since the booking has reopened. README.md says that `uninvite` isn't refused if there's something to take.
+- What happened: both were `not_held`, and Bo kept `screen`. A `cancel` worked.
+
+### For the owner to decide
+I saw both of these on a simulated clock. README.md or NOTES.md names each gap.
+- **A clock that's wrongly ahead can erase bookings for good.** At 09:00 the date jumped a day ahead, Ann moved rooms, and the date was put right. Her 10:00 meeting and its invitation were gone, and nobody was told. With no command in between, they survived. README.md says only that a command "may also drop bookings that have ended".
+- **Setting the date back gives a meeting's screen to the meeting before.** Ten minutes into Cy's meeting, the date went back 20 minutes. Cy lost the screen, and the earlier host and her guest got it.
+
+### What I tried
+The date was set in tests that I didn't commit, which run the real `main`. The rest ran against the built program.
+- Six random runs of 200 s, with a quarter of the phones' datagrams lost and others repeated or up to 3 s late. They had moves, joins, splits, checkouts, changing devices with clashing names, and 64 `kill -9`s. In about 1,900 updates, no phone heard of another stay's device or had a name twice, and every list caught up.
+- A stranger flooding each port, with small datagrams and with 15 KB ones that are slow to parse. Goodbyes stayed within 200 ms, and the other port answered within 3 ms.
+- Datagrams from port 0 and from the broker's own ports, IPv6, a second broker on a port that's in use, and one port given for both.
+- 1,500 pairs of names that differ in case, Unicode form and invisible characters. All clashed but five, where changing the case had moved a Greek accent to another letter. A name with a left-to-right or right-to-left mark is `malformed`, which NOTES.md doesn't say.
+- Numbered names, which stayed the same through other rooms' commands and a restart.
+- Repeated, null and unknown fields, and a leap second. An unknown field is ignored, so a `book` with `set_up` for `setup` gets `ok`.
