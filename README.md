@@ -119,7 +119,7 @@ The proofs trust the store to return what was saved, and the JSON library to rea
 - Goodbyes come first. The broker remembers each entry that it announced or was given in `known`, until the phone acknowledges its goodbye. An update announces nothing unless it has a goodbye for every remembered entry that's no longer in the list.
 - So if a phone has only remembered entries, with different names, an update never leaves it with an old room's device beside a new one, or with two devices of one name.
 - What other rooms' private devices announce makes no difference to an update's contents, even if they belong to someone in the same meeting. This says nothing of timing, or of whether those devices are installed.
-- While memory is low, the broker remembers no more entries for a session than it has before. A move can count both rooms' entries, so the phone's own list may still get longer than it has been.
+- While memory is low, the broker remembers no more entries for a session than it has before. A move can count both rooms' entries, so after one the phone's own list can outgrow its longest.
 
 These hold of every update that the broker sends, given the records, the time and the state of memory that it was made from. It's only tested that those are the latest, that every phone gets its turn, and that an entry's tag changes when the entry does. A phone that clears its list by itself isn't covered: the broker goes on taking it to have those entries until it subscribes again (see REVIEWS.md).
 
@@ -137,7 +137,7 @@ The next three groups are about the desk's records, and what they allow: a stay 
 - After a move or a split, a stay may hear of the old room's private devices only during its own set-up time, or a booking that's its own or that it's invited to.
 - After a `cancel`, the host may not hear of the room's private devices for any of that booking's time, unless that's set-up time for another of its bookings.
 - A command about Ann's stay changes what Bo may hear, then or later, in only three cases. It invites or uninvites him. It's a `cancel`, `rebook` or `checkout` that affects a booking that he's invited to. Or it makes or removes a booking that ends during his set-up time in that room, and then only that time can change.
-- If there's something to take, `split`, `cancel`, `uninvite`, `checkout` and `remove` aren't refused, though saving them can fail. They, `move` and `rebook` may use the space that's kept back for when the store is full.
+- If there's something to take, `split`, `cancel`, `uninvite`, `checkout` and `remove` aren't refused, though saving them can fail. An invitation to a booking that has ended doesn't count, and for up to a minute after the date is set back, a command can find a reopened booking ended. These commands, `move` and `rebook` may use the space that's kept back for when the store is full.
 - No write leaves a room with a stay that has ended, so a new stay with an old id inherits no room.
 
 **Meetings**
@@ -172,7 +172,7 @@ No request can make the broker's own code index out of range or overflow, apart 
 - That commands survive crashes and power failures, and take effect once.
 - What's refused when memory is low, and that the desk can still end access then. test/low_memory.stet fills the built program, with offers and with phones' lists. A full disk is only simulated, and then no command can be saved.
 
-test/run.stet runs the largest stay, a busy hotel, 32 meetings of 500 guests and 32 full calendars with set-up time through the built program. With 10,000 rooms and as many phones, a public device's announcement reached them all in 0.3 seconds on one core.
+test/run.stet runs the largest stay, a busy hotel, 32 meetings of 500 guests and 32 full calendars with set-up time through the built program. With 10,000 rooms and as many phones, a public device's announcement reached them all in 0.3 seconds on one core. With that many phones and 64 public devices, a change by one of those can delay goodbyes by a second or two.
 
 ## The code
 - **desk.stet** serves the desk's port. It runs **commands.stet** on **hotel.stet**, the saved records, which include each booking's guest list. **calendar.stet** says who has a room, or whose turn it is to set up there. The desk tells the other port's task through **notices.stet**.
