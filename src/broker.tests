@@ -138,6 +138,7 @@ type Phone {
   session: Text? = none,
   update_number: Int = 0,
   list: List<Entry> = [],
+  wait: Int = 0,  // seconds until it next renews, or tries again to subscribe
 }
 
 fn about(kind: Str, session: Str, number: Int = 1) -> Text {
@@ -147,6 +148,7 @@ fn about(kind: Str, session: Str, number: Int = 1) -> Text {
 fn Phone.subscribe(edit self) -> Text {
   @session = none
   @request_number += 1
+  @wait = 3
   json.object()
     .put("type", "subscribe")
     .put("key", @key)
@@ -157,7 +159,15 @@ fn Phone.subscribe(edit self) -> Text {
 }
 
 fn Phone.keep_alive(edit self) -> Text {
-  if @session is some(session) { about("renew", session) } else { @subscribe() }
+  session = @session else return @subscribe()
+  @wait = 15
+  about("renew", session)
+}
+
+// Returns what the phone sends by itself when a second has passed.
+fn Phone.take_second(edit self) -> Text? {
+  @wait -= 1
+  if @wait <= 0 { @keep_alive() } else { none }
 }
 
 // Returns the phone's answer.
@@ -166,7 +176,7 @@ fn Phone.receive(edit self, reply: Reply) -> Text? {
     :subscribed(it) if it.number == @request_number and @session is none => {
       @session = it.session
       @update_number = 0
-      about("renew", it.session)
+      @keep_alive()
     }
     :update(update) if update.session == @session and update.number >= @update_number => {
       if update.number > @update_number { @apply(update) }
@@ -489,6 +499,169 @@ test "phones follow their stays as the model does, on a bad network" (seed: u32)
   }
 
   world.settle()
+}
+
+// ## Phones and devices that keep to README.md's times
+
+// A device with one service. Its key is its id.
+type Gadget { id: Text, address: Text, txt: Text = "on", number: Int = 0, lifetime: Int = 90 }
+
+fn Gadget.services(self) -> List<OfferedService> {
+  [OfferedService { service: "cast", address: @address, txt: [@txt] }]
+}
+
+type Scene { world: World, gadgets: Map<Text, Gadget> = Map() }
+
+// Ann is in 101, and Bo is in 102. Each stay's key is its name. Their phones, which are in that
+// order, have just renewed and caught up.
+fn Scene.new() -> Scene {
+  var scene = Scene { world: World { rng: random.new(0), start: Now.read(), phones: [] } }
+  for room in ["101", "102", "103"] { scene.install("tv-{room}", room) }
+  scene.install("screen", "oak")
+  for (stay, room) in [("ann", "101"), ("bo", "102")] {
+    scene.world.hotel.visit(stay, ids.hash_key(stay))
+    scene.world.model.keys[stay] = stay
+    scene.move(stay, room)
+    scene.add_phone(stay)
+  }
+
+  scene
+}
+
+// It's public if it's in the lobby.
+fn Scene.install(edit self, id: Str, room: Str) {
+  is_public = room == "lobby"
+  @world.hotel.install(id, Device { key: ids.hash_key(id), room, is_public })
+  @world.model.devices[id] = ModelDevice { key: id, room, is_public, name: id }
+  @gadgets[id] = Gadget { id, address: "10.0.1.{@gadgets.size + 1}:8009" }
+  @announce(id)
+}
+
+fn Scene.move(edit self, stay: Str, room: Str) {
+  @world.hotel.move(stay, room, @world.now().date)
+  _ = @world.model.drop_holds(it => it.stay == stay)
+  expect @world.model.take_room(ModelHold { stay, room })
+  @world.broker.notice(@world.hotel, :stay(stay), @world.now())
+}
+
+fn Scene.add_phone(edit self, key: Str) {
+  var phone = Phone { key }
+  @world.packets.push(:to_broker(@world.phones.size, phone.subscribe()))
+  @world.phones.push(phone)
+  _ = @world.exchange(_ => false)
+}
+
+// Sends the gadget's announcement as it stands, and returns the reply.
+fn World.hear(edit self, gadget: Gadget) -> Reply? {
+  request = announcement(gadget.id, gadget.number, gadget.id, gadget.lifetime, gadget.services())
+  reply = @ask(99, request)
+  if reply is some(:ok(_)) {
+    edit device = @model.devices[gadget.id]
+    device.services = gadget.services()
+    device.expires = @model.time + gadget.lifetime
+  }
+
+  reply
+}
+
+fn Scene.announce(edit self, id: Str) {
+  edit gadget = @gadgets[id]
+  gadget.number += 1
+  if @world.hear(gadget) is some(:refused(it)) and it.last is some(last) { gadget.number = last }
+}
+
+fn Scene.change(edit self, id: Str) {
+  @gadgets[id].txt += "!"
+  @announce(id)
+}
+
+// Delivers datagrams until there are no more, and returns those that were lost.
+fn World.exchange(edit self, is_lost: fn(Packet) -> Bool) -> List<Packet> {
+  var lost = List<Packet>()
+  loop {
+    @run_broker()
+    if @packets.is_empty() { return lost }
+    packet = @packets.remove(0)
+    if is_lost(packet) { lost.push(packet) } else { @deliver(packet) }
+  }
+}
+
+// Runs up to and including that second, and returns the datagrams that were lost.
+fn Scene.run_until(edit self, time: Int, is_lost: fn(Packet) -> Bool) -> List<Packet> {
+  var lost = @world.exchange(packet => is_lost(packet))
+  while @world.model.time < time {
+    @world.pass_time(1)
+    if @world.model.time % 30 == 0 {
+      for id in @gadgets.keys() { @announce(id) }
+    }
+
+    for at, edit phone in @world.phones {
+      if phone.take_second() is some(request) { @world.packets.push(:to_broker(at, request)) }
+    }
+
+    lost.append(@world.exchange(packet => is_lost(packet)))
+  }
+
+  lost
+}
+
+fn Scene.list(self, phone: Size) -> List<Text> {
+  @world.phones[phone].list.map(it => it.device).sorted()
+}
+
+fn Packet.is_for(self, phone: Size) -> Bool { self is :to_phone(to, _, _) and to == phone }
+fn Packet.is_from(self, phone: Size) -> Bool { self is :to_broker(from, _) and from == phone }
+fn Packet.is_update(self) -> Bool { self is :to_phone(_, :update(_), _) }
+
+// ## A stranger at the address that Ann's phone has left
+
+type Stranger { texts: Set<Text> = Set(), number: Int = 1 }
+
+// It keeps every text field, since it might do as a session or a key.
+fn Stranger.overhear(edit self, packet: Packet) {
+  :to_phone(0, reply, _) = packet else return
+  doc = json.parse(json.encode(reply))
+  @texts.extend(doc.root().entries().filter_map(it => doc.at(it.name).as_text()))
+  if reply is :update(update) { @number = update.number }
+}
+
+fn Stranger.requests(self, kinds: [Text]) -> List<Packet> {
+  var requests = List<Packet>()
+  for kind in kinds {
+    for session in @texts {
+      requests.push(:to_broker(0, about(kind, session, @number)))
+      for key in @texts {
+        fields = json.object().put("type", kind).put("session", session).put("number", @number)
+        requests.push(:to_broker(0, fields.put("key", key).put("services", ["cast"]).finish()))
+      }
+    }
+  }
+
+  requests
+}
+
+test "a stranger at a phone's old address gets no update 60 seconds after the phone last renewed" {
+  var scene = Scene.new(), stranger = Stranger {}
+  scene.install("speaker", "lobby")
+  scene.add_phone("ann")
+  kinds: List<Text> = each(["subscribe", "renew", "ack"], ["renew", "ack", "unsubscribe"])
+  for time in 1..=180 {
+    lost = scene.run_until(time, it => it.is_for(0) or it.is_from(0))
+    if time >= 60 { expect not lost.any(it => it.is_update()) }
+    if time < 20 { continue }
+
+    for packet in lost { stranger.overhear(packet) }
+    if time % 5 == 0 {
+      for request in stranger.requests(kinds) { scene.world.deliver(request) }
+    }
+
+    if time == 20 { scene.change("speaker") }
+    if time == 90 { scene.change("tv-101") }
+    if time == 95 { scene.move("ann", "103") }
+  }
+
+  expect stranger.texts.has("update")
+  expect scene.list(2) == ["speaker", "tv-103"]
 }
 
 // ## Limits and rare orders of events
