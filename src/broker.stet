@@ -6,7 +6,7 @@ import server/config
 import ./directory { Announcement, Directory, ServiceType }
 import ./feed { Feed, Update }
 import ./hotel { Device, Hotel }
-import ./ids { DeviceId }
+import ./ids { DeviceId, KeyHash }
 import ./notices { Subject }
 import ./sessions { Cause, Session, SessionId, Sessions }
 import ./view { Now, Tag }
@@ -15,13 +15,14 @@ import ./wire { Accepted, Changes, Number, OfSession, Reply, Subscribed }
 type Types = List<ServiceType> where 1 <= it.size <= 32, "must have 1 to 32 types"
 type Known = List<Tag> where it.size <= 512, "must have at most 512 tags"
 data Subscription { key: Text, number: Number, services: Types, known: Known = [] }
+data Renewal { session: SessionId, key: Text }
 data Acknowledgment { session: SessionId, number: Number }
 
 type Request =
   | announce(Announcement)
   | subscribe(Subscription)
   | ack(Acknowledgment)
-  | renew(OfSession)
+  | renew(Renewal)
   | unsubscribe(OfSession)
 
 Request is Json { tag = :member("type") }
@@ -69,6 +70,17 @@ pub fn Broker.respond(edit self, hotel: Hotel, datagram: wire.Datagram, now: Now
         and request.accounts_for(hotel, id, (old @sessions).by_id.get(id), session))
   }
 
+  // An address can pass to a stranger. So a session only gains time from a request that has its
+  // stay's key, of which the broker keeps just a hash, and it then has at most 60 seconds.
+  claim every id: SessionId {
+    if @sessions.by_id.get(id) is some(session)
+        and not ((old @sessions).by_id.get(id) is some(was) and session.has_lease_of(was)) {
+      json.decode<Request>(datagram.bytes) returns request
+        and request.has_key(session.pass.key)
+        and session.expires <= now.steady + 60s
+    }
+  }
+
   request = json.decode<Request>(datagram.bytes) catch problem {
     return explain(hotel, datagram.bytes, problem)
   }
@@ -77,7 +89,7 @@ pub fn Broker.respond(edit self, hotel: Hotel, datagram: wire.Datagram, now: Now
     :announce(announcement) => @announce(hotel, announcement, now)
     :subscribe(subscription) => @subscribe(hotel, datagram.sender, subscription, now)
     :ack(Acknowledgment { session, .. })
-        | :renew(OfSession { session })
+        | :renew(Renewal { session, .. })
         | :unsubscribe(OfSession { session })
       if not @sessions.is_open(session, datagram.sender, now.steady) =>
         :ended(OfSession { session })
@@ -92,7 +104,7 @@ pub fn Broker.respond(edit self, hotel: Hotel, datagram: wire.Datagram, now: Now
         @sessions.renew(it.session, now.steady)
       }
 
-      :renewed(it)
+      :renewed(OfSession { session: it.session })
     }
     :unsubscribe(it) => {
       @sessions.remove(it.session)
@@ -188,6 +200,11 @@ spec fn Subscription.opens(self, hotel: Hotel, session: Session) -> Bool {
     and session.view.types == @services
     and not session.is_confirmed
     and every tag in @known { session.feed.possible.has(tag) }
+}
+
+spec fn Request.has_key(self, hash: KeyHash) -> Bool {
+  self is :subscribe(Subscription { key, .. }) | :renew(Renewal { key, .. })
+    and ids.hash_key(key) == hash
 }
 
 // What a phone's request may do to one of its sessions, apart from ending it.

@@ -145,6 +145,10 @@ fn about(kind: Str, session: Str, number: Int = 1) -> Text {
   json.object().put("type", kind).put("session", session).put("number", number).finish()
 }
 
+fn renewal(session: Str, key: Str) -> Text {
+  json.object().put("type", "renew").put("session", session).put("key", key).finish()
+}
+
 fn Phone.subscribe(edit self) -> Text {
   @session = none
   @request_number += 1
@@ -161,7 +165,7 @@ fn Phone.subscribe(edit self) -> Text {
 fn Phone.keep_alive(edit self) -> Text {
   session = @session else return @subscribe()
   @wait = 15
-  about("renew", session)
+  renewal(session, @key)
 }
 
 // Returns what the phone sends by itself when a second has passed.
@@ -664,6 +668,45 @@ test "a stranger at a phone's old address gets no update 60 seconds after the ph
   expect scene.list(2) == ["speaker", "tv-103"]
 }
 
+type Trick = renew | ack | unsubscribe | make_news | wait(seconds: u8)
+
+// This stranger is a guest too, and gets late copies of the replies to the phone's subscriptions.
+test "nothing that's sent to a phone's address lets someone else keep its session going" (
+  had_confirmed: Bool,
+  tricks: List<Trick>,
+) {
+  var scene = Scene.new(), stranger = Stranger { texts: Set.of(["bo"]) }
+  edit world = scene.world
+  subscription = world.phones[0].subscribe()
+  for request in [subscription.replace("cast", "CAST"), subscription] {
+    reply = world.ask(0, request) else panic("a subscription gets a reply")
+    packet = Packet.to_phone(0, reply, Set())
+    stranger.overhear(packet)
+    if had_confirmed { world.deliver(packet) }
+  }
+
+  _ = world.exchange(it => it.is_update())
+
+  for trick in tricks.first_items(12) + [:wait(59), :renew, :wait(1), :make_news] {
+    var time = scene.world.model.time
+    match trick {
+      :renew => for it in stranger.requests(["renew"]) { scene.world.deliver(it) }
+      :ack => for it in stranger.requests(["ack"]) { scene.world.deliver(it) }
+      :unsubscribe => for it in stranger.requests(["unsubscribe"]) { scene.world.deliver(it) }
+      :make_news => scene.change("tv-101")
+      :wait(seconds) => time += seconds % 60
+    }
+
+    for packet in scene.run_until(time, it => it.is_for(0) or it.is_from(0)) {
+      stranger.overhear(packet)
+    }
+
+    if time >= 60 {
+      expect scene.world.broker.sessions.by_id.all((_, it) => it.pass.stay == "bo")
+    }
+  }
+}
+
 // ## Limits and rare orders of events
 
 // Ann and Bo are in rooms of their own, and each one's key is their name.
@@ -714,20 +757,20 @@ test "ending its sessions doesn't let a stay subscribe faster" {
 test "a phone can't keep its session after a checkout by ignoring its goodbyes" {
   var world = two_guests()
   :subscribed(it) = world.subscribe(0, "ann") else panic("Ann has a stay")
-  renewal = about("renew", it.session)
-  expect world.ask(0, renewal) is some(:renewed(_))
+  request = renewal(it.session, "ann")
+  expect world.ask(0, request) is some(:renewed(_))
   world.hotel.check_out("ann")
   world.pass_time(59)
-  expect world.ask(0, renewal) is some(:renewed(_))
+  expect world.ask(0, request) is some(:renewed(_))
   world.pass_time(1)
-  expect world.ask(0, renewal) is some(:ended(_))
+  expect world.ask(0, request) is some(:ended(_))
 }
 
 test "a checked-out phone's session runs out, even if the desk uses its stay's id again" {
   var world = two_guests()
   renewals = List.filled_by(2, phone => {
     :subscribed(it) = world.subscribe(Size(phone), "ann") else panic("Ann has a stay")
-    about("renew", it.session)
+    renewal(it.session, "ann")
   })
 
   expect world.ask(0, renewals[0]) is some(:renewed(_))
@@ -737,9 +780,9 @@ test "a checked-out phone's session runs out, even if the desk uses its stay's i
   // The second phone confirms only now, which gives it one lease too.
   expect world.ask(1, renewals[1]) is some(:renewed(_))
   world.pass_time(59)
-  for phone, renewal in renewals { expect world.ask(phone, renewal) is some(:renewed(_)) }
+  for phone, request in renewals { expect world.ask(phone, request) is some(:renewed(_)) }
   world.pass_time(1)
-  for phone, renewal in renewals { expect world.ask(phone, renewal) is some(:ended(_)) }
+  for phone, request in renewals { expect world.ask(phone, request) is some(:ended(_)) }
 }
 
 // Installs a television, whose key is "tv-" and its room.
@@ -768,7 +811,7 @@ test "a device's old room gets its goodbye, even if it announces from the next b
   world.install_tv("ann")
   expect world.announce_tv("ann") is :ok(_)
   :subscribed(it) = world.subscribe(0, "ann") else panic("Ann has a stay")
-  _ = world.ask(0, about("renew", it.session))
+  _ = world.ask(0, renewal(it.session, "ann"))
   some((_, :update(first))) =
     world.broker.work(world.hotel, world.now(), has_memory: true) else panic("there's a TV")
 
@@ -803,7 +846,7 @@ test "a new stay has its whole allowance, whatever the last one with its id did"
     if burst.pause { world.pass_time(5) }
     for phone in 0..burst.phones {
       :subscribed(it) = world.subscribe(phone, "ann") else break
-      if burst.then is :confirm { _ = world.ask(phone, about("renew", it.session)) }
+      if burst.then is :confirm { _ = world.ask(phone, renewal(it.session, "ann")) }
       if burst.then is :unsubscribe { _ = world.ask(phone, about("unsubscribe", it.session)) }
     }
   }
@@ -821,7 +864,7 @@ fn first_reply_knowing(known: List<Text>) -> Reply {
   reply = world.ask(0, request.put("services", ["cast"]).put("known", known).finish())
     else panic("a subscription gets a reply")
   :subscribed(it) = reply else return reply
-  _ = world.ask(0, about("renew", it.session))
+  _ = world.ask(0, renewal(it.session, "ann"))
   world.broker.work(world.hotel, world.now(), has_memory: true)?.1 else panic("it's owed goodbyes")
 }
 

@@ -242,7 +242,10 @@ fn about_session(kind: Str, session: Str) -> Text {
   json.object().put("type", kind).put("session", session).finish()
 }
 
-fn renew(phone: Str, session: Str) -> Text { outcome(send(phone, about_session("renew", session))) }
+fn renew(phone: Str, session: Str, key: Str) -> Text {
+  fields = json.object().put("type", "renew").put("session", session).put("key", key)
+  outcome(send(phone, fields.finish()))
+}
 
 // Returns a session that hasn't been confirmed.
 fn subscribe(phone: Str, key: Str) -> Text {
@@ -291,26 +294,27 @@ test "a session has to be confirmed within 10 seconds, and then renewed within a
     key = field(command(1, arrive_ann), "key")
     (slow, quick) = (subscribe("slow", key), subscribe("quick", key))
     wait(9s)
-    expect renew("quick", quick) == "renewed"
+    expect renew("quick", quick, key) == "renewed"
     wait(1s)
-    expect renew("slow", slow) == "ended"
+    expect renew("slow", slow, key) == "ended"
     wait(58s)
-    expect renew("quick", quick) == "renewed"
+    expect renew("quick", quick, key) == "renewed"
     wait(60s)
-    expect renew("quick", quick) == "ended"
+    expect renew("quick", quick, key) == "ended"
   })
 }
 
 test "only its own phone can renew or end a session" {
   with_broker(() => {
-    session = subscribe("phone", field(command(1, arrive_ann), "key"))
+    key = field(command(1, arrive_ann), "key")
+    session = subscribe("phone", key)
     udp_connect_to("stranger", guest_port)
-    expect renew("stranger", session) == "ended"
+    expect renew("stranger", session, key) == "ended"
     _ = send("stranger", about_session("unsubscribe", session))
-    expect renew("phone", session) == "renewed"
+    expect renew("phone", session, key) == "renewed"
 
     expect send("phone", about_session("unsubscribe", session)) == about_session("ended", session)
-    expect renew("phone", session) == "ended"
+    expect renew("phone", session, key) == "ended"
   })
 }
 
@@ -318,9 +322,9 @@ test "a session replaces the older ones at its address, once it's confirmed" {
   with_broker(() => {
     key = field(command(1, arrive_ann), "key")
     (first, second) = (subscribe("phone", key), subscribe("phone", key))
-    expect renew("phone", first) == "renewed"
-    expect renew("phone", second) == "renewed"
-    expect renew("phone", first) == "ended"
+    expect renew("phone", first, key) == "renewed"
+    expect renew("phone", second, key) == "renewed"
+    expect renew("phone", first, key) == "ended"
   })
 }
 
@@ -363,7 +367,7 @@ type Phone {
 
 fn Phone.new(name: Str, key: Str) -> Phone {
   session = subscribe(name, key)
-  expect renew(name, session) == "renewed"
+  expect renew(name, session, key) == "renewed"
   Phone { name, session }
 }
 
@@ -413,7 +417,7 @@ test "a phone hears of its own room's device, and nothing until it has confirmed
     _ = add_tv(3, "tv-102", "102")
     expect send("phone", "") == ""
 
-    expect renew("phone", session) == "renewed"
+    expect renew("phone", session, key) == "renewed"
     expect send("phone", "")
       == `{"type":"update","session":"`
         + session
@@ -645,12 +649,12 @@ test "after a restart, a phone lists what it knows and hears only what has chang
 
     power_loss()
     start([])
-    expect renew("phone", phone.session) == "ended"
+    expect renew("phone", phone.session, key) == "ended"
     expect outcome(send("tv", request(device_key, 2, announce_tv))) == "ok"
     known = json.encode(phone.list.keys() + ["some-other-tag-0"])
     phone.session =
       field(send("phone", request(key, 2, subscribe_cast + `,"known":` + known)), "session")
-    expect renew("phone", phone.session) == "renewed"
+    expect renew("phone", phone.session, key) == "renewed"
     expect phone.news() == ["-some-other-tag-0"]
   })
 }

@@ -93,8 +93,8 @@ fn Run.act(edit self, guest: Guest, action: Action, number: Int) {
     :subscribe =>
       @ask(guest, request("subscribe", guest.name, number).put("services", ["cast"]).finish())
     :renew | :ack => {
-      fields =
-        request(if action is :ack { "ack" } else { "renew" }, "", @update_numbers[Int(guest)])
+      kind = if action is :ack { "ack" } else { "renew" }
+      fields = request(kind, guest.name, @update_numbers[Int(guest)])
       @ask(guest, fields.put("session", @sessions[Int(guest)]).finish())
     }
     :garble => @ask(guest, request("subscribe", guest.name, number).finish())

@@ -91,7 +91,7 @@ fn Run.move(edit self, room: Str) {
 }
 
 fn Run.take_tick(edit self) {
-  if @ticks % 150 == 0 { expect @ask(request("renew", "", 1)) is some(:renewed(_)) }
+  if @ticks % 150 == 0 { expect @ask(request("renew", "ann", 1)) is some(:renewed(_)) }
   @ticks += 1
   for at, gadget in copy @gadgets {
     if gadget.habit is not :steady and @ticks % gadget.period == 0 { @announce(at) }

@@ -135,6 +135,7 @@ pub fn Staff.add_device(
 
 pub type Phone {
   socket: net.Socket,
+  key: Text,
   session: Text,
   renewed: MonotonicTime,
   pub readonly list: Map<Text, Entry>,
@@ -166,7 +167,7 @@ pub fn Phone.unconfirmed(key: Str, types: List<Text>, known: List<Text> = []) ->
   if reply.outcome() == "unavailable" { return none }
   session = reply.accepted().session
   list = Map.of(known, tag => (tag, Entry { tag, device: "unknown", name: tag }))
-  Phone { socket, session, renewed: MonotonicTime.distant_past(), list }
+  Phone { socket, key, session, renewed: MonotonicTime.distant_past(), list }
 }
 
 // Returns once the broker has confirmed the session.
@@ -178,7 +179,8 @@ pub fn Phone.confirm(edit self) {
 fn Phone.keep_alive(edit self) {
   if Clock.monotonic() - @renewed < 15s { return }
   @renewed = Clock.monotonic()
-  send(@socket, json.object().put("type", "renew").put("session", @session).finish())
+  renewal = json.object().put("type", "renew").put("session", @session).put("key", @key)
+  send(@socket, renewal.finish())
 }
 
 // With no losses, a repeat can only be of the latest update, and applying that again changes
