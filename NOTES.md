@@ -16,6 +16,7 @@ None.
 10. Once my invitation has ended, I hear nothing more through it, and nor does a new stay with my id.
 11. A meeting's set-up time shows its guests nothing before the meeting starts.
 12. Once my booking is canceled or moved, I hear nothing more through the set-up time that it had.
+13. Nothing that's sent to my phone's address lets someone else keep its session going.
 
 ## Other rules
 - The guest network has to be encrypted. Keys and announcements travel as plain text, so anyone who can read another guest's packets can use that guest's key.
@@ -48,7 +49,7 @@ None.
 - A datagram that's already on its way can't be recalled, so it may arrive after a move.
 - A session belongs to one address and port, where it replaces any older one. A phone whose address changes has to subscribe again.
 - After a restart, a phone gets goodbyes for the devices that haven't yet announced again. A device's first announcement then counts whatever its number, so a late copy of an old one can undo a goodbye.
-- A datagram gets no reply if it's too long, or has neither a `key` and a `number` in range, nor a well-formed request about a session.
+- A datagram gets no reply if it's too long, or has neither a `key` and a `number` in range, nor a well-formed request about a session. A `renew` without a `key` isn't one.
 - A stay may have 32 rooms. A room counts once while the stay has it, has booked it or is invited to it, so a `rebook` is `full` if it would take any guest over.
 - A stay may have 256 sessions. After a burst of 256, it may subscribe 10 times a second.
 - A room may have 16 devices and 256 bookings that haven't ended. A booking may have 500 guests. The hotel may have 64 public devices.

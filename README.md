@@ -20,7 +20,7 @@ This checks a guest in and shows them their television, from bash in another ter
     cast='[{"service":"_cast._tcp","address":"10.0.1.1:8009"}]'
     ask 4 '{"type":"announce","key":'$tv',"number":1,"name":"TV","lifetime":90,"services":'$cast'}'
     session=$(ask 5 '{"type":"subscribe","key":'$ann',"number":1,"services":["_cast._tcp"]}' | field session)
-    ask 5 '{"type":"renew","session":'$session'}'
+    ask 5 '{"type":"renew","key":'$ann',"session":'$session'}'
     hear 5  # The television is announced.
 
     ask 3 '{"type":"move",'$desk',"number":3,"stay":"ann","room":"102"}'
@@ -41,7 +41,7 @@ One stay books the room and is the host. Everyone else keeps their own key and i
 
     exec 6<>/dev/udp/127.0.0.1/7000
     session=$(ask 6 '{"type":"subscribe","key":'$day',"number":1,"services":["_cast._tcp"]}' | field session)
-    ask 6 '{"type":"renew","session":'$session'}'
+    ask 6 '{"type":"renew","key":'$day',"session":'$session'}'
     hear 6  # The delegate sees the screen, and nothing in Ann's own room.
 
     # The meeting runs late. Another to_room would move it, with all of its guests.
@@ -67,7 +67,7 @@ A booking's `setup` lets its host try the room's devices before any guest sees t
 ## The protocol
 Each datagram is one JSON object, whose `type` says what it is. A request may have 16 KB, and an update has at most 1,400 bytes. Ids have 1 to 40 of `a-z`, `0-9`, `-` and `_`. Service types have up to 63 of those and `.`. Times are RFC 3339.
 
-A request with a `key` also has a `number`, from 1 to 2^53 - 1, which its reply repeats. A refusal is `{"type":"refused","number":…,"reason":…}`, and src/wire.stet explains each reason. `stale` comes with the `last` number that was used, and `malformed` with a `detail`.
+Apart from `renew`, a request with a `key` also has a `number`, from 1 to 2^53 - 1, which its reply repeats. A refusal is `{"type":"refused","number":…,"reason":…}`, and src/wire.stet explains each reason. `stale` comes with the `last` number that was used, and `malformed` with a `detail`.
 
 ### The front desk
 A command has `key`, which is DESK_KEY, and a `number` that's higher than the last. If there are several terminals, each gives its id in `terminal`, and numbers its own commands. Send one at a time, and repeat it unchanged until the reply is anything but `unavailable`. A repeat gets the same reply, and an `ok` means that it's on disk.
@@ -102,11 +102,13 @@ Give every announcement a higher number, even a repeat. After `stale`, go on fro
 
 ### Phones
 1. Send `subscribe` with `key`, a new `number`, `services` (the types wanted) and `known` (the tags in the phone's list). From then on, ignore any earlier session. Take the `session` from the first `subscribed` reply with that number. After `bad_key`, clear the list. After silence, `full`, `too_fast` or `unavailable`, try again in a few seconds.
-2. Send `renew` with the `session` at once, and then every 15 seconds. The reply is `renewed`. A session ends if the first takes 10 seconds, or after 60 without another. After 60 seconds without a `renewed`, clear the list, even if refusals are arriving, since a phone with no session gets no goodbyes.
+2. Send `renew` with the `session` and the same `key` at once, and then every 15 seconds. The reply is `renewed`. A session ends if the first takes 10 seconds, or after 60 without another. After 60 seconds without a `renewed`, clear the list, even if refusals are arriving, since a phone with no session gets no goodbyes.
 3. An `update` has `session`, `number`, `goodbyes` and `announcements`. If its number is the session's highest yet, remove the tags in `goodbyes`, and then add the announcements that the list doesn't have. Each has `tag`, `device`, `name`, `service`, `address` and `txt`. Answer the update, and any repeat of it, with `ack`, which has its `session` and `number`.
 4. `ended` says that the `session` is over, as after a checkout or a restart, so subscribe again. `unsubscribe` ends a `session` early.
 
 An entry that changes gets a goodbye, and is announced under a new tag.
+
+**If a phone leaves without `unsubscribe`,** whoever gets its address and port can be sent its updates until 60 seconds after its last renewal. Nobody can tell the two apart before then. They can't make that longer, since a renewal needs the key, which is never sent to a phone. A `renew` with any other key gets `ended`, and changes nothing.
 
 ## What's proved
 The proofs trust the store to return what was saved, and the JSON library to read a datagram correctly. Keys and tags are compared by hashes, which are taken not to collide, and a new key is taken to differ from all earlier ones.
@@ -126,7 +128,7 @@ These hold of every update that the broker sends, given the records, the time an
 **Keys and sessions**
 - Only an announcement with a device's key can set that device's offer, or make its lifetime longer. One that gets `ok` is recorded as it was given.
 - A session belongs to the stay whose key the phone gave, and keeps that key, its address and its types.
-- Only a `renew` from that address extends it. Once the key has ended, a confirmed session is never extended, even if the stay's id is used again.
+- Only a `renew` from that address, with that key, confirms or extends it, and then for at most 60 seconds. Once the key has ended, a confirmed session is never extended, even if the stay's id is used again.
 - A command runs only if the request has the desk's key.
 
 The next three groups are about the desk's records, and what they allow: a stay "may hear" of a device if an update is allowed to announce it. It's only tested that the desk's reply matches what was saved, and that a phone's list then follows.
@@ -168,7 +170,7 @@ No request can make the broker's own code index out of range or overflow, apart 
 - That a booking gives access from its start until just before its end, and that a late announcement doesn't replace a newer one.
 - That an entry's name comes from its device's, which names count as the same, the quotas, and the size of an update.
 - That no reply to a guest's phone or devices depends on another stay's rooms, devices or phones. The same steps are run with that stay's and without them, both when the two share a meeting and when they don't. Low memory is left out, since everyone shares it.
-- That an unconfirmed session gets no updates, and how keys are made.
+- That an unconfirmed session gets no updates, that no reply to a phone gives away its key, and how keys are made.
 - That commands survive crashes and power failures, and take effect once.
 - What's refused when memory is low, and that the desk can still end access then. test/low_memory.stet fills the built program, with offers and with phones' lists. A full disk is only simulated, and then no command can be saved.
 

@@ -98,8 +98,13 @@ pub fn Broker.respond(edit self, hotel: Hotel, datagram: wire.Datagram, now: Now
       none
     }
     :renew(it) => {
-      // After a checkout, a session has only the rest of its lease for its goodbyes.
+      // Whoever has the phone's address next is sent the session's id, but never the key.
       session = @sessions.at(it.session)
+      if ids.hash_key(it.key) != session.pass.key {
+        return :ended(OfSession { session: it.session })
+      }
+
+      // After a checkout, a session has only the rest of its lease for its goodbyes.
       if hotel.honors(session.pass) or not session.is_confirmed {
         @sessions.renew(it.session, now.steady)
       }

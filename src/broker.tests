@@ -679,12 +679,11 @@ test "nothing that's sent to a phone's address lets someone else keep its sessio
   edit world = scene.world
   subscription = world.phones[0].subscribe()
   for request in [subscription.replace("cast", "CAST"), subscription] {
-    reply = world.ask(0, request) else panic("a subscription gets a reply")
-    packet = Packet.to_phone(0, reply, Set())
-    stranger.overhear(packet)
-    if had_confirmed { world.deliver(packet) }
+    world.deliver(:to_broker(0, request))
   }
 
+  for packet in world.packets { stranger.overhear(packet) }
+  if not had_confirmed { world.packets.clear() }
   _ = world.exchange(it => it.is_update())
 
   for trick in tricks.first_items(12) + [:wait(59), :renew, :wait(1), :make_news] {

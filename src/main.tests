@@ -311,6 +311,7 @@ test "only its own phone can renew or end a session" {
     udp_connect_to("stranger", guest_port)
     expect renew("stranger", session, key) == "ended"
     _ = send("stranger", about_session("unsubscribe", session))
+    expect renew("phone", session, session) == "ended"
     expect renew("phone", session, key) == "renewed"
 
     expect send("phone", about_session("unsubscribe", session)) == about_session("ended", session)
@@ -347,7 +348,8 @@ test "with a good key and number, a request is told of a mistake in any other fi
       for name in doc.root().entries().map(it => it.name) {
         for mistake in ["-1", "\{}", `["Not a name"]`] {
           spoiled = fields.replace("\"{name}\":", "\"{name}\":{mistake},\"unknown\":")
-          expect (name, outcome(send(client, request(key, 3, spoiled)))) == (name, "malformed")
+          reply = send(client, request(key, 3, spoiled))
+          expect (name, outcome(reply)) == (name, "malformed") and not reply.contains(key)
         }
       }
     }
