@@ -138,7 +138,8 @@ type Phone {
   session: Text? = none,
   update_number: Int = 0,
   list: List<Entry> = [],
-  wait: Int = 0,  // seconds until it next renews, or tries again to subscribe
+  wait: Int = 0,     // seconds until it next renews, or tries again to subscribe
+  silence: Int = 0,  // seconds since its last `renewed`, or since it cleared its list
 }
 
 fn about(kind: Str, session: Str, number: Int = 1) -> Text {
@@ -168,9 +169,16 @@ fn Phone.keep_alive(edit self) -> Text {
   renewal(session, @key)
 }
 
+fn Phone.clear(edit self) {
+  @list.clear()
+  @silence = 0
+}
+
 // Returns what the phone sends by itself when a second has passed.
 fn Phone.take_second(edit self) -> Text? {
   @wait -= 1
+  @silence += 1
+  if @silence >= 60 { @clear() }
   if @wait <= 0 { @keep_alive() } else { none }
 }
 
@@ -185,6 +193,10 @@ fn Phone.receive(edit self, reply: Reply) -> Text? {
     :update(update) if update.session == @session and update.number >= @update_number => {
       if update.number > @update_number { @apply(update) }
       about("ack", update.session, update.number)
+    }
+    :renewed(it) if it.session == @session => {
+      @silence = 0
+      none
     }
     :ended(it) if it.session == @session => @subscribe()
     :refused(it) if it.number == @request_number and it.reason is :bad_key and @session is none => {
@@ -704,6 +716,27 @@ test "nothing that's sent to a phone's address lets someone else keep its sessio
       expect scene.world.broker.sessions.by_id.all((_, it) => it.pass.stay == "bo")
     }
   }
+}
+
+// ## A phone that clears its list
+
+test "a phone that heard nothing for 70 seconds gets its list back, and nobody else gets an update" {
+  var scene = Scene.new()
+  var lost = scene.run_until(69, it => it.is_for(0) or (it.is_for(1) and it.is_update()))
+  expect scene.list(0).is_empty()
+  lost.append(scene.run_until(90, it => it.is_for(1) and it.is_update()))
+  expect scene.list(0) == ["tv-101"] and not lost.any(it => it.is_for(1))
+}
+
+test "a phone gets its list back if it clears it just after subscribing with what it knew" {
+  var scene = Scene.new()
+  _ = scene.run_until(59, it => it.is_for(0) or it.is_from(0))
+  scene.world.packets.push(:to_broker(0, scene.world.phones[0].subscribe()))
+  expect scene.world.exchange(it => it is :to_phone(0, :renewed(_), _)).size == 1
+  _ = scene.run_until(60, it => it.is_for(0))
+  expect scene.list(0).is_empty()
+  _ = scene.run_until(80, _ => false)
+  expect scene.list(0) == ["tv-101"]
 }
 
 // ## Limits and rare orders of events
