@@ -239,6 +239,7 @@ type World {
   packets: List<Packet> = [],
   key_of_session: Map<Text, (Text, List<Text>)> = Map(),  // and the types that it asked for
   count: Int = 0,
+  has_memory: Bool = true,
 }
 
 fn World.now(self) -> Now {
@@ -474,6 +475,7 @@ table Event    | weight: Int {
   delivery     | 20
   repeat       | 3
   loss         | 3
+  clearing     | 1
   work         | 10
   pause        | 2
   calm         | 2
@@ -492,6 +494,7 @@ fn World.take_step(edit self, event: Event) {
       @packets.push(:to_broker(phone, @phones[phone].subscribe()))
     }
     :renewal => @packets.push(:to_broker(phone, @phones[phone].keep_alive()))
+    :clearing => @phones[phone].clear()
     :delivery | :repeat | :loss => if not @packets.is_empty() {
       at = @rng.below(@packets.size)
       packet = if event is :repeat { copy @packets[at] } else { @packets.remove(at) }
@@ -595,7 +598,7 @@ fn Scene.change(edit self, id: Str) {
 fn World.exchange(edit self, is_lost: fn(Packet) -> Bool) -> List<Packet> {
   var lost = List<Packet>()
   loop {
-    @run_broker()
+    @run_broker(@has_memory)
     if @packets.is_empty() { return lost }
     packet = @packets.remove(0)
     if is_lost(packet) { lost.push(packet) } else { @deliver(packet) }
@@ -736,6 +739,52 @@ test "a phone gets its list back if it clears it just after subscribing with wha
   _ = scene.run_until(60, it => it.is_for(0))
   expect scene.list(0).is_empty()
   _ = scene.run_until(80, _ => false)
+  expect scene.list(0) == ["tv-101"]
+}
+
+type Loss = everything | replies | renewed | requests | half_of_replies
+type Outage { loss: Loss, seconds: u8, then_subscribes: Bool }
+
+fn Loss.takes(self, packet: Packet, edit rng: random.Rng) -> Bool {
+  match self {
+    :everything => packet.is_for(0) or packet.is_from(0)
+    :replies => packet.is_for(0)
+    :renewed => packet is :to_phone(0, :renewed(_), _)
+    :requests => packet.is_from(0)
+    :half_of_replies => packet.is_for(0) and rng.below(2) == 0
+  }
+}
+
+test "whatever was lost, a phone has its list 20 seconds after datagrams get through" (
+  outages: [Outage; 3],
+  seed: u32,
+) {
+  var scene = Scene.new(), rng = random.new(seed)
+  for outage in outages {
+    _ = scene.run_until(
+      scene.world.model.time + outage.seconds % 130,
+      it => outage.loss.takes(it, edit rng),
+    )
+
+    if outage.then_subscribes {
+      scene.world.packets.push(:to_broker(0, scene.world.phones[0].subscribe()))
+    }
+  }
+
+  back = scene.world.model.time
+  for time in back + 20..back + 80 {
+    _ = scene.run_until(time, _ => false)
+    expect scene.list(0) == ["tv-101"]
+  }
+}
+
+// Neither leaves room for a new session.
+test "a phone gets its list back even if memory is low, and its stay has all of its sessions" {
+  var scene = Scene.new()
+  for _ in 1..sessions.max_sessions_per_stay { scene.add_phone("ann") }
+  scene.world.has_memory = false
+  _ = scene.run_until(69, it => it.is_for(0))
+  _ = scene.run_until(90, _ => false)
   expect scene.list(0) == ["tv-101"]
 }
 
