@@ -17,6 +17,7 @@ None.
 11. A meeting's set-up time shows its guests nothing before the meeting starts.
 12. Once my booking is canceled or moved, I hear nothing more through the set-up time that it had.
 13. Nothing that's sent to my phone's address lets someone else keep its session going.
+14. My list catches up with my stay, even after my phone has cleared it.
 
 ## Other rules
 - The guest network has to be encrypted. Keys and announcements travel as plain text, so anyone who can read another guest's packets can use that guest's key.
@@ -47,6 +48,7 @@ None.
 - An unacknowledged update is repeated after 0.5 s, and then at doubling intervals of up to 8 s.
 - A goodbye is sent within about 200 ms of its cause, or later if hundreds of long lists are being sent. With 10,000 phones, a public device's change can delay it by a second or two, even if no phone asked for that device. While an update is unacknowledged, news from a device or the end of its lifetime waits for the acknowledgment or the next repeat. A change of access never waits for that.
 - A datagram that's already on its way can't be recalled, so it may arrive after a move.
+- A phone that has cleared its list gets it back through the session that it has, so that works while memory is low, or its stay has 256 sessions.
 - A session belongs to one address and port, where it replaces any older one. A phone whose address changes has to subscribe again.
 - After a restart, a phone gets goodbyes for the devices that haven't yet announced again. A device's first announcement then counts whatever its number, so a late copy of an old one can undo a goodbye.
 - A datagram gets no reply if it's too long, or has neither a `key` and a `number` in range, nor a well-formed request about a session. A `renew` without a `key` isn't one.

@@ -102,7 +102,7 @@ Give every announcement a higher number, even a repeat. After `stale`, go on fro
 
 ### Phones
 1. Send `subscribe` with `key`, a new `number`, `services` (the types wanted) and `known` (the tags in the phone's list). From then on, ignore any earlier session. Take the `session` from the first `subscribed` reply with that number. After `bad_key`, clear the list. After silence, `full`, `too_fast` or `unavailable`, try again in a few seconds.
-2. Send `renew` with the `session` and the same `key` at once, and then every 15 seconds. The reply is `renewed`. A session ends if the first takes 10 seconds, or after 60 without another. After 60 seconds without a `renewed`, clear the list, even if refusals are arriving, since a phone with no session gets no goodbyes.
+2. Send `renew` with the `session` and the same `key` at once, and then every 15 seconds. The reply is `renewed`. A session ends if the first takes 10 seconds, or after 60 without another. Each time that 60 seconds pass without a `renewed`, clear the list, even if refusals are arriving, since a phone with no session gets no goodbyes. Then renew at once, if there's a session. Give every `renew` the field `clears`, which is how many times the list has been cleared since that `subscribe` was sent (0 by default). When it rises, the broker announces the list again.
 3. An `update` has `session`, `number`, `goodbyes` and `announcements`. If its number is the session's highest yet, remove the tags in `goodbyes`, and then add the announcements that the list doesn't have. Each has `tag`, `device`, `name`, `service`, `address` and `txt`. Answer the update, and any repeat of it, with `ack`, which has its `session` and `number`.
 4. `ended` says that the `session` is over, as after a checkout or a restart, so subscribe again. `unsubscribe` ends a `session` early.
 
@@ -123,7 +123,7 @@ The proofs trust the store to return what was saved, and the JSON library to rea
 - What other rooms' private devices announce makes no difference to an update's contents, even if they belong to someone in the same meeting. This says nothing of timing, or of whether those devices are installed.
 - While memory is low, the broker remembers no more entries for a session than it has before. A move can count both rooms' entries, so after one the phone's own list can outgrow its longest.
 
-These hold of every update that the broker sends, given the records, the time and the state of memory that it was made from. It's only tested that those are the latest, that every phone gets its turn, and that an entry's tag changes when the entry does. A phone that clears its list by itself isn't covered: the broker goes on taking it to have those entries until it subscribes again (see REVIEWS.md).
+These hold of every update that the broker sends, given the records, the time and the state of memory that it was made from. It's only tested that those are the latest, that every phone gets its turn, and that an entry's tag changes when the entry does.
 
 **Keys and sessions**
 - Only an announcement with a device's key can set that device's offer, or make its lifetime longer. One that gets `ok` is recorded as it was given.
@@ -162,6 +162,7 @@ No request can make the broker's own code index out of range or overflow, apart 
 
 ## What's only tested
 - That phones do catch up, and get goodbyes when a lifetime or access ends. Several are run against a plain model of the hotel, with datagrams lost, repeated and reordered. That also tests that a phone never has an entry which the broker has forgotten.
+- That a phone which has cleared its list has it again within 20 seconds of datagrams getting through. A long list also needs a round trip for each update. If the session has ended meanwhile, the phone has to subscribe again, which it can't while memory is low.
 - That a meeting's guests are woken when it starts or ends and when its devices change, and that someone whose list doesn't change gets no update.
 - That a host is woken when set-up time begins, when it gives way to another booking or resumes, and when the room's devices change during it.
 - That a valid `setup` changes no command's answer, and that any other is `malformed`.

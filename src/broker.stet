@@ -15,7 +15,7 @@ import ./wire { Accepted, Changes, Number, OfSession, Reply, Subscribed }
 type Types = List<ServiceType> where 1 <= it.size <= 32, "must have 1 to 32 types"
 type Known = List<Tag> where it.size <= 512, "must have at most 512 tags"
 data Subscription { key: Text, number: Number, services: Types, known: Known = [] }
-data Renewal { session: SessionId, key: Text }
+data Renewal { session: SessionId, key: Text, clears: Size = 0 }
 data Acknowledgment { session: SessionId, number: Number }
 
 type Request =
@@ -109,6 +109,7 @@ pub fn Broker.respond(edit self, hotel: Hotel, datagram: wire.Datagram, now: Now
         @sessions.renew(it.session, now.steady)
       }
 
+      @sessions.note_clears(it.session, it.clears)
       :renewed(OfSession { session: it.session })
     }
     :unsubscribe(it) => {

@@ -138,6 +138,7 @@ type Phone {
   session: Text? = none,
   update_number: Int = 0,
   list: List<Entry> = [],
+  clears: Int = 0,
   wait: Int = 0,     // seconds until it next renews, or tries again to subscribe
   silence: Int = 0,  // seconds since its last `renewed`, or since it cleared its list
 }
@@ -146,13 +147,15 @@ fn about(kind: Str, session: Str, number: Int = 1) -> Text {
   json.object().put("type", kind).put("session", session).put("number", number).finish()
 }
 
-fn renewal(session: Str, key: Str) -> Text {
-  json.object().put("type", "renew").put("session", session).put("key", key).finish()
+fn renewal(session: Str, key: Str, clears: Int = 0) -> Text {
+  fields = json.object().put("type", "renew").put("session", session)
+  fields.put("key", key).put("clears", clears).finish()
 }
 
 fn Phone.subscribe(edit self) -> Text {
   @session = none
   @request_number += 1
+  @clears = 0
   @wait = 3
   json.object()
     .put("type", "subscribe")
@@ -166,12 +169,14 @@ fn Phone.subscribe(edit self) -> Text {
 fn Phone.keep_alive(edit self) -> Text {
   session = @session else return @subscribe()
   @wait = 15
-  renewal(session, @key)
+  renewal(session, @key, @clears)
 }
 
 fn Phone.clear(edit self) {
   @list.clear()
+  @clears += 1
   @silence = 0
+  if @session is not none { @wait = 0 }
 }
 
 // Returns what the phone sends by itself when a second has passed.
@@ -786,6 +791,17 @@ test "a phone gets its list back even if memory is low, and its stay has all of 
   _ = scene.run_until(69, it => it.is_for(0))
   _ = scene.run_until(90, _ => false)
   expect scene.list(0) == ["tv-101"]
+}
+
+test "a list is announced again once for each time that it's cleared" {
+  var scene = Scene.new()
+  session = scene.world.phones[0].session else panic("it has subscribed")
+  for (clears, is_announced) in [(0, false), (2, true), (2, false), (1, false), (3, true)] {
+    scene.world.deliver(:to_broker(0, renewal(session, "ann", clears)))
+    scene.world.run_broker()
+    expect scene.world.packets.any(it => it.is_update()) == is_announced
+    _ = scene.world.exchange(_ => false)
+  }
 }
 
 // ## Limits and rare orders of events

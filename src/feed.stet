@@ -15,10 +15,12 @@ const max_goodbyes = max_lists_size / goodbye_size
 // A phone applies the goodbyes, and then the announcements.
 pub data Update { number: Int, goodbyes: List<Tag>, announcements: List<Entry> }
 
+// A phone has no entry outside these tags, and has each that's `certain`.
+pub type Tags = Map<Tag, Certainty>
+pub type Certainty = certain | in_doubt
+
 pub type Feed {
-  // The phone has nothing outside `possible`, and all of it that isn't `in_doubt`.
-  pub readonly possible: Set<Tag>,
-  in_doubt: Set<Tag> = Set(),
+  pub readonly possible: Tags,
   pub readonly peak: Size,  // the most that `possible` has held, which it still has room for
   pub readonly last_number: Int = 0,
   pub readonly unacknowledged: Update? = none,
@@ -26,7 +28,7 @@ pub type Feed {
   claim @possible.size <= @peak
 
 pub fn Feed.new(known: [Tag]) -> Feed {
-  possible = Set.of(known)
+  possible = Map.of(known, tag => (tag, Certainty.certain))
   Feed { possible, peak: possible.size }
 }
 
@@ -34,12 +36,12 @@ spec fn is_wanted(tag: Tag, wanted: [Entry]) -> Bool {
   any entry in wanted { entry.tag == tag }
 }
 
-pub spec fn is_safe(update: Update, possible: Set<Tag>, wanted: [Entry]) -> Bool {
+pub spec fn is_safe(update: Update, possible: Tags, wanted: [Entry]) -> Bool {
   (every entry in update.announcements { wanted.has(entry) })
     and (every tag in update.goodbyes { not is_wanted(tag, wanted) })
     // Nothing is announced while the phone may have an unwanted entry that has no goodbye.
     and (update.announcements.is_empty()
-      or every tag in possible { is_wanted(tag, wanted) or update.goodbyes.has(tag) })
+      or every tag, _ in possible { is_wanted(tag, wanted) or update.goodbyes.has(tag) })
 }
 
 // The harm that it's there to prevent, on a phone whose `list` has no tag outside `possible`. It
@@ -47,7 +49,7 @@ pub spec fn is_safe(update: Update, possible: Set<Tag>, wanted: [Entry]) -> Bool
 pub proof fn phone_never_mixes_lists(
   list: [Entry],
   update: Update,
-  possible: Set<Tag>,
+  possible: Tags,
   wanted: [Entry],
 ) {
   require is_safe(update, possible, wanted), view.names_differ(list), view.names_differ(wanted)
@@ -61,6 +63,10 @@ pub proof fn phone_never_mixes_lists(
   spec applied = list.filter(entry => not update.goodbyes.has(entry.tag)) + update.announcements
   claim update.announcements.is_empty() or every entry in applied { wanted.has(entry) }
   claim view.names_differ(applied)
+}
+
+pub spec fn Feed.forgets_nothing(self, earlier: Feed) -> Bool {
+  every tag, _ in earlier.possible { @possible.has(tag) }
 }
 
 // This feed is `earlier` once it has sent the update, on the way to the wanted entries.
@@ -78,11 +84,11 @@ pub spec fn Feed.has_sent(self, update: Update, earlier: Feed, wanted: [Entry]) 
 // An update keeps its number when it's repeated, so that a slow acknowledgment still counts.
 // Unless the list `may_grow`, an entry is held back until there's room for it within the peak.
 pub fn Feed.next(edit self, wanted: [Entry], may_grow: Bool) -> Update? {
-  claim @possible.has_all(old @possible)
+  claim @forgets_nothing(old self)
   claim may_grow or @peak == old @peak
   claim match result {
     some(update) => @has_sent(update, old self, wanted)
-    none => every tag in old @possible { is_wanted(tag, wanted) }  // No goodbye is held back.
+    none => every tag, _ in old @possible { is_wanted(tag, wanted) }  // No goodbye is held back.
   }
 
   var update = @plan(wanted, room: if may_grow { wanted.size } else { @peak - @possible.size })
@@ -90,13 +96,12 @@ pub fn Feed.next(edit self, wanted: [Entry], may_grow: Bool) -> Update? {
 
   if update != @unacknowledged { @last_number += 1 }
   update.number = @last_number
-  for tag in update.goodbyes { @in_doubt.add(tag) }
+  for tag in update.goodbyes { @possible[tag] = :in_doubt }
   for done, entry in update.announcements {
     invariant @possible.size
       <= old @possible.size + count_new(update.announcements[..done], old @possible)
 
-    @possible.add(entry.tag)
-    @in_doubt.add(entry.tag)
+    @possible[entry.tag] = :in_doubt
   }
 
   @peak = max(@peak, @possible.size)
@@ -104,7 +109,7 @@ pub fn Feed.next(edit self, wanted: [Entry], may_grow: Bool) -> Update? {
   update
 }
 
-spec fn count_new(entries: [Entry], possible: Set<Tag>) -> Int {
+spec fn count_new(entries: [Entry], possible: Tags) -> Int {
   entries.count(entry => not possible.has(entry.tag))
 }
 
@@ -113,8 +118,9 @@ spec fn count_new(entries: [Entry], possible: Set<Tag>) -> Int {
 fn Feed.plan(self, wanted: [Entry], room: Size) -> Update {
   claim count_new(result.announcements, @possible) <= room
   claim is_safe(result, @possible, wanted), result.number == @last_number
+  claim every tag in result.goodbyes { @possible.has(tag) }
   claim if result.goodbyes.is_empty() {
-    every tag in @possible { is_wanted(tag, wanted) }
+    every tag, _ in @possible { is_wanted(tag, wanted) }
   }
 
   wanted_tags = Set.of(wanted.map(entry => entry.tag))
@@ -130,7 +136,7 @@ fn Feed.plan(self, wanted: [Entry], room: Size) -> Update {
     invariant count_new(announcements, @possible) == added and added <= room
 
     is_new = not @possible.has(entry.tag)
-    is_needed = if is_new { added < room } else { @in_doubt.has(entry.tag) }
+    is_needed = if is_new { added < room } else { @possible[entry.tag] is :in_doubt }
     if not is_needed { continue }
     size += json.encode(entry).size + 1
     if size > max_lists_size { break }
@@ -144,7 +150,7 @@ fn Feed.plan(self, wanted: [Entry], room: Size) -> Update {
 // An entry is forgotten only once the phone has acknowledged its goodbye, in the update with this
 // number.
 pub spec fn Feed.forgets_only_goodbyes(self, earlier: Feed, number: Int) -> Bool {
-  every tag in earlier.possible {
+  every tag, _ in earlier.possible {
     @possible.has(tag)
       or (number == earlier.last_number
         and earlier.unacknowledged is some(sent)
@@ -159,11 +165,21 @@ pub fn Feed.acknowledge(edit self, number: Int) -> Bool {
 
   if number != @last_number { return false }
   update = @unacknowledged.take() else return false
-  for tag in update.goodbyes {
-    @possible.swap_remove(tag)
-    @in_doubt.swap_remove(tag)
+  for tag in update.goodbyes { @possible.swap_remove(tag) }
+  for entry in update.announcements {
+    edit certainty = @possible.get(entry.tag) else panic("what's announced is remembered")
+    certainty = :certain
   }
 
-  for entry in update.announcements { @in_doubt.swap_remove(entry.tag) }
   true
+}
+
+// The phone has cleared its list. Its tags are kept, since an update may have reached it since
+// then, but the update on its way may have come before, so its acknowledgment no longer counts.
+// This has to work while memory is low, and takes none.
+pub fn Feed.doubt_all(edit self) {
+  claim @forgets_nothing(old self)
+
+  for _, edit certainty in @possible { certainty = :in_doubt }
+  @unacknowledged = none
 }

@@ -63,12 +63,20 @@ fn Phone.apply(edit self, update: Update) {
 }
 
 // Any of the latest four datagrams each way can arrive, in any order and any number of times.
-type Step = want(Choice) | resend | deliver(age: u8) | deliver_ack(age: u8) | exchange
+type Step =
+  | want(Choice)
+  | resend
+  | deliver(age: u8)
+  | deliver_ack(age: u8)
+  | clear
+  | renew
+  | exchange
 
 test "on any network, names stay unique and the phone catches up" (steps: List<Step>) {
   var feed = Feed([]), phone = Phone {}, wanted = List<Entry>()
   var updates = List<Update>(), acks = List<Int>()
-  for step in steps + List.filled(5, Step.exchange) {
+  var has_cleared = false  // and has yet to say so
+  for step in steps + [:renew] + List.filled(5, Step.exchange) {
     if step is :want(choice) { wanted = choice.entries() }
     match step {
       :want(_) | :resend | :exchange => if feed.next(wanted, may_grow: true) is some(update) {
@@ -86,10 +94,16 @@ test "on any network, names stay unique and the phone catches up" (steps: List<S
       :deliver_ack(age) => if acks.get(acks.size - 1 - age % 4) is some(number) {
         _ = feed.acknowledge(number)
       }
+      :clear => {
+        phone.list.clear()
+        has_cleared = true
+      }
+      :renew => if replace(edit has_cleared, false) { feed.doubt_all() }
     }
 
     tags = Set.of(phone.list.map(it => it.tag))
-    expect tags.has_all(feed.possible.difference(feed.in_doubt)) and feed.possible.has_all(tags)
+    expect tags.all(tag => feed.possible.has(tag))
+    expect has_cleared or feed.possible.all((tag, it) => it is :in_doubt or tags.has(tag))
   }
 
   expect feed.next(wanted, may_grow: true) is none

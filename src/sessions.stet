@@ -28,6 +28,7 @@ pub type Session {
   pub readonly is_confirmed: Bool = false,
   pub readonly expires: MonotonicTime,
   pub readonly feed: Feed,
+  clears: Size = 0,  // how many times the phone has said that it cleared its list
   is_due: Bool = false,
   resend_at: MonotonicTime = MonotonicTime.distant_future(),
   resend_delay: Duration = first_resend_delay,
@@ -57,13 +58,11 @@ pub spec fn Session.has_lease_of(self, earlier: Session) -> Bool {
 
 // It has the same phone, key and lease, and has forgotten nothing that the phone may have.
 pub spec fn Session.continues(self, earlier: Session) -> Bool {
-  @has_owner_of(earlier)
-    and @has_lease_of(earlier)
-    and @feed.possible.has_all(earlier.feed.possible)
+  @has_owner_of(earlier) and @has_lease_of(earlier) and @feed.forgets_nothing(earlier.feed)
 }
 
 pub spec fn Session.is_renewal_of(self, earlier: Session) -> Bool {
-  @has_owner_of(earlier) and @is_confirmed and @feed.possible.has_all(earlier.feed.possible)
+  @has_owner_of(earlier) and @is_confirmed and @feed.forgets_nothing(earlier.feed)
 }
 
 // This session is `earlier` once it has sent the update. The update is a safe step toward a list
@@ -200,6 +199,17 @@ pub fn Sessions.renew(edit self, id: SessionId, now: MonotonicTime) {
     @remove(older)
   }
 
+  @wake(id)
+}
+
+// Every renewal repeats the count, so one that's lost, repeated or late does no harm.
+pub fn Sessions.note_clears(edit self, id: SessionId, clears: Size) {
+  claim every any_id: SessionId { @has_nothing_new(old self, any_id) }
+
+  edit session = @at(id)
+  if clears <= session.clears { return }
+  session.clears = clears
+  session.feed.doubt_all()
   @wake(id)
 }
 
