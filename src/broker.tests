@@ -804,6 +804,53 @@ test "a list is announced again once for each time that it's cleared" {
   }
 }
 
+// ## Someone else with a television's key
+
+const highest_number = (1 << 53) - 1
+
+fn Scene.impersonate_tv(edit self, number: Int) {
+  _ = @world.hear(Gadget {
+    id: "tv-101",
+    address: "10.6.6.6:8009",
+    number,
+    lifetime: 4_294_967_295,
+  })
+}
+
+fn Scene.restart(edit self) {
+  @world.broker = Broker.new()
+  for _, edit device in @world.model.devices { device.expires = 0 }
+}
+
+fn Scene.addresses(self, phone: Size) -> List<Text> {
+  @world.phones[phone].list.map(it => "{it.address}")
+}
+
+// The television announces one address and then another, and a copy of the first is 5 seconds late.
+fn Scene.expect_late_copy_to_lose(edit self) {
+  @gadgets["tv-101"].address = "10.0.2.1:8009"
+  @announce("tv-101")
+  first = copy @gadgets["tv-101"]
+  @gadgets["tv-101"].address = "10.0.2.2:8009"
+  @announce("tv-101")
+  _ = @run_until(@world.model.time + 5, _ => false)
+  expect @world.hear(first) is some(:refused(it)) and it.reason is :stale
+  _ = @world.exchange(_ => false)
+  expect @addresses(0) == ["10.0.2.2:8009"]
+}
+
+test "a television has its offer back two minutes after someone announced with the highest numbers" {
+  var scene = Scene.new()
+  if each(false, true) { scene.restart() }
+  scene.impersonate_tv(each(highest_number, highest_number - 1))
+  for time in 120..=720 {
+    _ = scene.run_until(time, _ => false)
+    expect scene.addresses(0) == ["10.0.1.1:8009"]
+  }
+
+  scene.expect_late_copy_to_lose()
+}
+
 // ## Limits and rare orders of events
 
 // Ann and Bo are in rooms of their own, and each one's key is their name.
