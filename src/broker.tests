@@ -590,7 +590,7 @@ fn World.hear(edit self, gadget: Gadget) -> Reply? {
 
 fn Scene.announce(edit self, id: Str) {
   edit gadget = @gadgets[id]
-  gadget.number += 1
+  gadget.number = gadget.number % highest_number + 1
   if @world.hear(gadget) is some(:refused(it)) and it.last is some(last) { gadget.number = last }
 }
 
@@ -844,6 +844,32 @@ test "a television has its offer back two minutes after someone announced with t
   if each(false, true) { scene.restart() }
   scene.impersonate_tv(each(highest_number, highest_number - 1))
   for time in 120..=720 {
+    _ = scene.run_until(time, _ => false)
+    expect scene.addresses(0) == ["10.0.1.1:8009"]
+  }
+
+  scene.expect_late_copy_to_lose()
+}
+
+// Its number is near the lowest, the middle or the highest, or anywhere.
+type Forgery { near: u8, offset: i8, anywhere: Number?, after_restart: Bool, pause: u8 }
+
+fn Forgery.number(self) -> Int {
+  @anywhere else ((Int(@near % 2) << 52) + @offset % 8).floor_mod(highest_number) + 1
+}
+
+test "whatever numbers someone else announces with, a television has its offer back in two minutes" (
+  forgeries: [Forgery; 3],
+) {
+  var scene = Scene.new()
+  for forgery in forgeries {
+    _ = scene.run_until(scene.world.model.time + forgery.pause % 70, _ => false)
+    if forgery.after_restart { scene.restart() }
+    scene.impersonate_tv(forgery.number())
+  }
+
+  last = scene.world.model.time
+  for time in last + 120..last + 360 {
     _ = scene.run_until(time, _ => false)
     expect scene.addresses(0) == ["10.0.1.1:8009"]
   }

@@ -125,6 +125,44 @@ pub fn Directory.announce(
   if is_same { :unchanged } else { :changed }
 }
 
+// Whatever was announced before, a device that's told `stale` has a number to go on to: the next,
+// or 1 after the highest.
+pub fn device_is_never_shut_out(
+  edit directory: Directory,
+  id: DeviceId,
+  device: Device,
+  announcement: Announcement,
+  now: MonotonicTime,
+  later: MonotonicTime,
+) -> ProofOnly<Bool> {
+  claim result
+
+  :stale(last) = directory.announce(id, device, announcement, now) else return proof_only(true)
+  next = Announcement { ..announcement, number: Number.of(last + 1) else 1 }
+  outcome = directory.announce(id, device, next, later)
+  proof_only(outcome is not :stale(_))
+}
+
+// Once an announcement has counted, no copy of it does, nor of any that's fewer than 2^52 numbers
+// before it.
+pub fn late_copy_loses(
+  edit directory: Directory,
+  id: DeviceId,
+  device: Device,
+  newer: Announcement,
+  late: Announcement,
+  now: MonotonicTime,
+  later: MonotonicTime,
+) -> ProofOnly<Bool> {
+  proved require 0 <= newer.number - late.number < 1 << 52
+    or 0 <= newer.number + ((1 << 53) - 1) - late.number < 1 << 52
+  claim result
+
+  first = directory.announce(id, device, newer, now)
+  second = directory.announce(id, device, late, later)
+  proof_only(if first is :changed | :unchanged { second is :stale(_) })
+}
+
 // Returns whether the announcement would add a service to the device's offer, or text to a service.
 pub fn Directory.would_grow(self, id: DeviceId, announcement: Announcement) -> Bool {
   if announcement.is_goodbye() { return false }
