@@ -1,7 +1,7 @@
 # Notes
 
 ## Open questions
-None.
+- **Should a television get its offer back while memory is low?** Someone with its key can replace the offer with a smaller one, or a goodbye. The television's own then adds a service or text, which is `unavailable` until there's room, and that can take more than two minutes. It's taken that the rule for low memory stands, since it keeps room for the desk to end a guest's access.
 
 ## What must always hold
 1. My phone never hears about a private device outside my current stay, which includes my own bookings' set-up time, and the meetings that I'm invited to while they last.
@@ -18,6 +18,7 @@ None.
 12. Once my booking is canceled or moved, I hear nothing more through the set-up time that it had.
 13. Nothing that's sent to my phone's address lets someone else keep its session going.
 14. My list catches up with my stay, even after my phone has cleared it.
+15. No announcement, whatever its number, shuts my television out for good.
 
 ## Other rules
 - The guest network has to be encrypted. Keys and announcements travel as plain text, so anyone who can read another guest's packets can use that guest's key.
@@ -26,7 +27,7 @@ None.
 - A stay has one key, so the people in a suite have to trust each other. After a split, someone who leaves keeps the key until the checkout. A meeting's guests each use their own stay's key.
 - A move leaves the whole suite, and keeps any bookings and invitations.
 - A device is private unless the desk installed it as public, such as a lobby speaker. Every current stay sees a public one, and nobody else does.
-- A device is trusted to give its own address. Someone who copies the key out of their room's television can later point the next guest's phone at their own laptop.
+- A device is trusted to give its own address. Someone who copies the key out of their room's television can later point the next guest's phone at their own laptop, for up to a minute with each announcement.
 - A checkout needn't work on a full disk, since the desk is only told `ok` once a command is saved. Until there's room, the guest keeps their access.
 - A booking needn't stay ended if the date is set back. Its stay then sees the meeting room again, though the next meeting may be in it.
 - For up to a minute after the date is set back, commands can find a reopened booking ended, though phones see its room. `invite`, `uninvite` and `rebook` are then `not_held`, and its room can be given to someone else. `cancel` still works.

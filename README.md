@@ -98,7 +98,11 @@ In `invite`, `uninvite` and `rebook`, `stay` is the booking's host. After `malfo
 ### Devices
 `announce` has `key`, `number`, `name`, `lifetime` in seconds, and `services`. Each service has its type in `service`, an IP `address` with a port, and optionally `txt`, a list of strings. An announcement replaces the one before, and a lifetime of 0 is a goodbye.
 
-Give every announcement a higher number, even a repeat. After `stale`, go on from `last`. Announce three times in each lifetime, and at least every 30 seconds, since the broker forgets announcements when it restarts.
+Give every announcement the next number, even a repeat. If the latest gets `stale`, go on from `last`. Announce three times in each lifetime, and at least every 30 seconds, since the broker forgets announcements when it restarts.
+
+**A device's numbers go round, so 1 follows 2^53 - 1.** An announcement is `stale` unless its number is ahead of the last that counted, by fewer than 2^52. So whatever number someone else uses with a device's key, the device has its offer back by its second announcement, within a minute. There are two limits:
+- A late copy loses only while it's fewer than 2^52 numbers behind. If someone makes the numbers jump that far, it can count, and is put right in the same way.
+- While memory is low, an offer can't grow. A device whose offer was replaced by a smaller one, or by a goodbye, gets `unavailable` until there's room.
 
 ### Phones
 1. Send `subscribe` with `key`, a new `number`, `services` (the types wanted) and `known` (the tags in the phone's list). From then on, ignore any earlier session. Take the `session` from the first `subscribed` reply with that number. After `bad_key`, clear the list. After silence, `full`, `too_fast` or `unavailable`, try again in a few seconds.
@@ -127,6 +131,8 @@ These hold of every update that the broker sends, given the records, the time an
 
 **Keys and sessions**
 - Only an announcement with a device's key can set that device's offer, or make its lifetime longer. One that gets `ok` is recorded as it was given.
+- Whatever was announced before, a device that's told `stale` isn't told so again for the number after `last`, unless someone else announces in between.
+- Once an announcement has counted, the next is `stale` if it's a copy of that one, or fewer than 2^52 numbers behind it.
 - A session belongs to the stay whose key the phone gave, and keeps that key, its address and its types.
 - Only a `renew` from that address, with that key, confirms or extends it, and then for at most 60 seconds. Once the key has ended, a confirmed session is never extended, even if the stay's id is used again.
 - A command runs only if the request has the desk's key.
@@ -168,7 +174,7 @@ No request can make the broker's own code index out of range or overflow, apart 
 - That a valid `setup` changes no command's answer, and that any other is `malformed`.
 - That a device which holds still reaches a slow phone while others keep changing.
 - That valid arrivals, visits, moves, joins, bookings, invitations, rebookings, installations, subscriptions and announcements are accepted, which reason a refusal gives, and that a refused command changes nothing.
-- That a booking gives access from its start until just before its end, and that a late announcement doesn't replace a newer one.
+- That a booking gives access from its start until just before its end, and that a device has its offer back within two minutes of someone else's announcement.
 - That an entry's name comes from its device's, which names count as the same, the quotas, and the size of an update.
 - That no reply to a guest's phone or devices depends on another stay's rooms, devices or phones. The same steps are run with that stay's and without them, both when the two share a meeting and when they don't. Low memory is left out, since everyone shares it.
 - That an unconfirmed session gets no updates, that no reply to a phone gives away its key, and how keys are made.

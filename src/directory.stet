@@ -81,6 +81,12 @@ pub spec fn Directory.has_nothing_new(self, earlier: Directory, id: DeviceId) ->
   }
 }
 
+// A device's numbers go round, so that nobody can use them up. Of any two, the one that's ahead is
+// less than halfway round from the other.
+fn is_ahead(number: Number, last: Number) -> Bool {
+  0 < (number - last).floor_mod((1 << 53) - 1) < 1 << 52
+}
+
 pub type Outcome = changed | unchanged | stale(last: Number) | too_fast
 
 pub fn Directory.announce(
@@ -105,7 +111,9 @@ pub fn Directory.announce(
   }
 
   edit listing = @listings.get(id) else panic("the listing was just added")
-  if listing.last_number is some(last) and announcement.number <= last { return :stale(last) }
+  if listing.last_number is some(last) and not is_ahead(announcement.number, last) {
+    return :stale(last)
+  }
 
   // A goodbye is always welcome, and can't be repeated to any effect without a new offer.
   is_goodbye = announcement.is_goodbye()

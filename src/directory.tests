@@ -54,6 +54,23 @@ test "a late announcement doesn't undo a goodbye" {
   expect directory.shown(now) is none
 }
 
+test "a number counts if it's less than halfway round from the last, and 1 follows the highest" {
+  (highest, half) = ((1 << 53) - 1, 1 << 52)
+  (last, number, counts): (Number, Number, Bool) = each(
+    (1, Number(half), true),
+    (1, Number(half + 1), false),
+    (Number(half + 1), 1, true),
+    (Number(half), 1, false),
+    (Number(highest), 1, true),
+    (1, Number(highest), false),
+  )
+
+  var directory = Directory.new()
+  now = Clock.monotonic()
+  expect directory.say(last, "TV", 60, now) is :changed
+  expect directory.say(number, "TV", 60, now + 24h) == if counts { :changed } else { :stale(last) }
+}
+
 test "a device that announces too fast is refused, but can still say goodbye" {
   var directory = Directory.new()
   now = Clock.monotonic()

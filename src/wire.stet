@@ -14,7 +14,7 @@ pub type Number = Int where 1 <= it < 1 << 53
 pub type Refusal =
   | malformed    // A field is missing or out of range.
   | bad_key      // The key is wrong, or has ended.
-  | stale        // A different request with this number, or a higher one, came first.
+  | stale        // A different request with this number, or a later one, came first.
   | exists       // That id is in use, or that stay is already in the meeting.
   | no_stay      // There's no such stay.
   | no_device    // There's no such device.
