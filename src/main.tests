@@ -688,7 +688,14 @@ const meeting_devices: List<(Text, Text)> = [
 // `keys` has those of stays and of devices, and `number` is the desk's last.
 type Day { number: Int = 0, keys: Map<Text, Text> = Map(), phones: Map<Text, Phone> = Map() }
 
-fn date(time: Str) -> Text { "2027-03-01T{time}:00Z" }
+// A time such as +10:00 is on the next day.
+fn date(time: Str) -> Text {
+  if time.strip_prefix("+") is some(rest) {
+    "2027-03-02T{rest}:00Z"
+  } else {
+    "2027-03-01T{time}:00Z"
+  }
+}
 
 // Runs a command that's written as its type and then its fields' values, with times like 10:00.
 // A `setup` is written as JSON.
@@ -1118,6 +1125,50 @@ test "when terminals book a room at once with set-up time, only the earliest hos
 
     expect outcomes == ["ok", "ok"]
     expect day.list("bo") == bo_in_oak and day.list("cy") == ""
+  })
+}
+
+// ## A wrong date
+
+test "a meeting outlasts the commands that are run while the date is a day ahead" {
+  with_setup(0, day => {
+    expect day.run("checkout cy") == "ok"
+    move_clock(24h)
+    expect day.run("move ann 103") == "ok" and day.run("book bo oak +14:00 +15:00") == "ok"
+    day.restart()
+    for stay in ["ann", "bo"] { day.subscribe(stay) }
+    move_clock(-24h + 5m)
+
+    // Each step leads to 09:44, 09:45, 09:59, 10:00, 10:59 and 11:00.
+    for (step, ann, bo) in [
+      (39m, false, false),
+      (1m, true, false),
+      (14m, true, false),
+      (1m, true, true),
+      (59m, true, true),
+      (1m, false, false),
+    ] {
+      move_clock(step)
+      expect day.list("ann").contains("screen") == ann and day.list("bo").contains("screen") == bo
+    }
+  })
+}
+
+test "a meeting is gone for good if its room is given to someone while the date is ahead" {
+  with_setup(0, day => {
+    expect day.run("checkout cy") == "ok"
+    move_clock(24h)
+    expect day.run("uninvite ann oak 10:00 bo") == "not_held" and day.run("arrive cy oak") == "ok"
+    day.subscribe("cy")
+    expect day.news("cy") == ["+screen"]
+
+    // These lead to 09:05, 09:45, 10:00 and 10:30.
+    for step in [-24h + 5m, 40m, 15m, 30m] {
+      move_clock(step)
+      for stay in ["ann", "bo", "cy"] { expect day.news(stay).is_empty() }
+    }
+
+    expect day.run("cancel ann oak 10:00") == "not_held"
   })
 }
 
