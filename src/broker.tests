@@ -12,12 +12,13 @@ const service_sets: List<List<Text>> = [["cast"], ["audio"], ["cast", "audio"]]
 const setups: List<Int?> = [none, none, 0, 15, 40, 3600]
 
 // ## The model
-// Its times are in seconds from the start of the test.
+// Its times are in seconds from the start of the test. Holds go by `date`, which can be set, and
+// no run lasts long enough for a booking to be 48 hours old.
 
 data ModelHold {
   stay: Text,
   room: Text,
-  start: Int = 0,
+  start: Int = -never_ends,
   end: Int = never_ends,
   setup: Int = 0,
   guests: List<Text> = [],
@@ -38,19 +39,19 @@ const never_ends = 1 << 40
 
 type Model {
   time: Int = 0,
+  date: Int = 0,
   keys: Map<Text, Text> = Map(),  // by stay
   holds: List<ModelHold> = [],
   devices: Map<Text, ModelDevice> = Map(),
 }
 
 fn Model.take_room(edit self, hold: ModelHold) -> Bool {
-  is_taken = @holds.any(other => {
-    other.room == hold.room
-      and other.end > @time
-      and max(other.start, hold.start) < min(other.end, hold.end)
+  in_the_way = @holds.filter(other => {
+    other.room == hold.room and max(other.start, hold.start) < min(other.end, hold.end)
   })
 
-  if is_taken or not @keys.has(hold.stay) { return false }
+  if in_the_way.any(it => it.end > @date) or not @keys.has(hold.stay) { return false }
+  @holds.retain(it => not in_the_way.has(it))
   @holds.push(hold)
   true
 }
@@ -65,12 +66,15 @@ fn Model.drop_holds(edit self, matches: fn(ModelHold) -> Bool) -> Bool {
 fn Model.find_booking(self, named: ModelHold) -> Size? {
   @holds.find_where(it => {
     (it.stay, it.room, it.start) == (named.stay, named.room, named.start)
-      and @time < it.end < never_ends
+      and @date < it.end < never_ends
   })
 }
 
-fn Model.cancel(edit self, named: ModelHold) -> ModelHold? {
-  @holds.remove(try @find_booking(named))
+// Even a booking that has ended can be canceled.
+fn Model.cancel(edit self, named: ModelHold) -> Bool {
+  @drop_holds(it => {
+    (it.stay, it.room, it.start) == (named.stay, named.room, named.start) and it.end != never_ends
+  })
 }
 
 fn Model.invite(edit self, named: ModelHold, guest: Str) -> Bool {
@@ -87,16 +91,16 @@ fn Model.uninvite(edit self, named: ModelHold, guest: Str) -> Bool {
 }
 
 fn Model.rebook(edit self, named: ModelHold, to: ModelHold, setup: Int?) -> Bool {
-  booking = @cancel(named) else return false
+  booking = @holds.remove(@find_booking(named) else return false)
   moved = ModelHold { ..to, guests: booking.guests, setup: setup else booking.setup }
-  to.end > @time and @take_room(moved)
+  to.end > @date and @take_room(moved)
 }
 
 // A host sees the room from the set-up time on, except while an earlier booking's host does.
 fn Model.shows_host(self, hold: ModelHold) -> Bool {
-  hold.start - hold.setup <= @time < hold.end
+  hold.start - hold.setup <= @date < hold.end
     and not @holds.any(
-      it => it.room == hold.room and it.start < hold.start and it.start - it.setup <= @time < it.end
+      it => it.room == hold.room and it.start < hold.start and it.start - it.setup <= @date < it.end
     )
 }
 
@@ -108,7 +112,7 @@ fn Model.list_for(self, key: Str, types: [Text]) -> Set<(Text, Text)> {
       has_room = @holds.any(
         it => it.room == device.room
           and ((it.stay == stay and @shows_host(it))
-            or (it.guests.has(stay) and it.start <= @time < it.end))
+            or (it.guests.has(stay) and it.start <= @date < it.end))
       )
       if stay_key == key and (has_room or device.is_public) and @time < device.expires {
         for it in device.services {
@@ -248,7 +252,7 @@ type World {
 }
 
 fn World.now(self) -> Now {
-  Now { date: @date_at(@model.time), steady: @start.steady + 1s * @model.time }
+  Now { date: @date_at(@model.date), steady: @start.steady + 1s * @model.time }
 }
 
 fn World.date_at(self, time: Int) -> Moment { @start.date + 1s * time }
@@ -307,6 +311,7 @@ fn World.run_broker(edit self, has_memory: Bool = true) {
 
 fn World.pass_time(edit self, seconds: Int) {
   @model.time += seconds
+  @model.date += seconds
   @broker.sweep(@hotel, @now())
 }
 
@@ -332,7 +337,7 @@ fn World.settle(edit self) {
 
 fn World.use_desk(edit self) {
   (stay, device, choice) = (@pick(stays), @pick(devices), @rng.below(18))
-  (start, is_public, key) = (@model.time + @rng.below(4) * 20, @rng.below(4) == 0, "key-{@count}")
+  (start, is_public, key) = (@model.date + @rng.below(4) * 20, @rng.below(4) == 0, "key-{@count}")
   (end, setup) = (start + 30, @pick(setups))
 
   // Stays mostly book the one room, so that they often follow each other in it.
@@ -355,7 +360,7 @@ fn World.use_desk(edit self) {
     }
     8 => ("remove", model.devices.swap_remove(device) is not none)
     9..=12 => ("install", model.devices.put(device, ModelDevice { key, room, is_public }) is none)
-    13 => ("cancel", model.cancel(ModelHold { stay, room, start }) is not none)
+    13 => ("cancel", model.cancel(ModelHold { stay, room, start }))
     else => ("book", model.take_room(ModelHold { stay, room, start, end, setup: setup else 0 }))
   }
 
@@ -365,12 +370,12 @@ fn World.use_desk(edit self) {
 
 // Mostly, this names a booking that has been made.
 fn World.manage_meeting(edit self) {
-  bookings = @model.holds.filter(it => it.end != never_ends and it.end + 10 > @model.time)
+  bookings = @model.holds.filter(it => it.end != never_ends and it.end + 10 > @model.date)
   var named = ModelHold {
     stay: @pick(stays),
     room: "oak",
-    start: @model.time,
-    end: @model.time + 60,
+    start: @model.date,
+    end: @model.date + 60,
   }
 
   (guest, choice, setup) = (@pick(stays), @rng.below(13), @pick(setups))
@@ -388,8 +393,7 @@ fn World.manage_meeting(edit self) {
   var model = copy @model
   (kind, is_allowed) = match choice {
     0 | 1 => ("book", model.take_room(ModelHold { ..named, setup: setup else 0 }))
-    // Whether a booking that has ended can be canceled is left open.
-    2 if named.end > model.time => ("cancel", model.cancel(named) is not none)
+    2 => ("cancel", model.cancel(named))
     3 | 4 => ("uninvite", model.uninvite(named, guest))
     5..=7 => ("rebook", model.rebook(named, to, setup))
     else => ("invite", model.invite(named, guest))
@@ -483,6 +487,7 @@ table Event    | weight: Int {
   clearing     | 1
   work         | 10
   pause        | 2
+  new_date     | 1
   calm         | 2
 }
 
@@ -507,6 +512,10 @@ fn World.take_step(edit self, event: Event) {
     }
     :work => @run_broker(has_memory: @rng.below(4) != 0)
     :pause => @pass_time(@pick([1, 1, 10, 10, 70]))
+    :new_date => {
+      @model.date = @model.time + @pick([0, 0, 0, 60, 86_400])
+      @pass_time(0)
+    }
     :calm => @settle()
   }
 }

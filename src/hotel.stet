@@ -436,12 +436,24 @@ pub fn Hotel.audience(self, room: RoomId, time: Moment) -> List<StayId> {
   [hold.stay] + @guests_of(slot).map(guest => guest.stay)
 }
 
+// The date may be wrong, so a booking that has ended is only lost after 48 hours, or once someone
+// has its room for some of its time, or if the room is left with no place for it.
+spec fn Hotel.may_have_dropped(self, room: RoomId, hold: Hold, now: Moment) -> Bool {
+  hold.term is :booking(period)
+    and period.end <= now
+    and (period.end <= now - 48h
+      or (@rooms.row(room) is some(calendar)
+        and (calendar.holds.size == 256 or any other in calendar.holds {
+          if other.term is :booking(it) { max(it.start, period.start) < min(it.end, period.end) }
+        })))
+}
+
 // The hold is there just if it was before, except that one which has ended may have been dropped.
 pub spec fn Hotel.keeps(self, earlier: Hotel, room: RoomId, hold: Hold, now: Moment) -> Bool {
   if @has_hold(room, hold) {
     earlier.has_hold(room, hold)
   } else {
-    not earlier.has_hold(room, hold) or hold.term.has_ended(now)
+    not earlier.has_hold(room, hold) or @may_have_dropped(room, hold, now)
   }
 }
 

@@ -204,6 +204,33 @@ test "a rebooking isn't counted twice, for the room, the host or a guest" {
   expect hotel.rebooking("elm", 9, 10) == :full
 }
 
+// ## Bookings that have ended
+
+// Bo's commands and Ann's moves never need Ann's booking out of the way, nor do her other bookings.
+type Errand = move(is_host: Bool) | book(is_host: Bool, in_oak: Bool) | arrive
+
+test "until 48 hours after its end, a meeting outlasts whatever doesn't need its room" (
+  errands: List<(Errand, u8)>,
+) {
+  var hotel = sample_hotel()
+  hotel.book("ann", "oak", hours(9, 10), at(0), setup: 900)
+  hotel.invite("ann", "oak", at(9), "bo", at(0))
+  for i, (errand, hour) in errands.first_items(20) {
+    now = at(10 + 48) - 1ms - 1h * (hour % 58)
+    match errand {
+      :move(is_host) => hotel.move(if is_host { "ann" } else { "bo" }, "room-{i}", now)
+      :book(is_host, in_oak) => {
+        room: RoomId = if in_oak { "oak" } else { "elm" }
+        hotel.book(if is_host { "ann" } else { "bo" }, room, hours(60 + i, 61 + i), now)
+      }
+      :arrive => hotel.arrive("stay-{i}", ids.hash_key("stay-{i}"), "wing-{i}", now)
+    }
+
+    expect hotel.audience("oak", at(9) - 15m) == ["ann"]
+    expect hotel.audience("oak", at(9)) == ["ann", "bo"]
+  }
+}
+
 // ## Devices
 
 fn device(key: Str, room: RoomId, is_public: Bool = false) -> Device {
