@@ -30,8 +30,9 @@
 - A device is trusted to give its own address. Someone who copies the key out of their room's television can later point the next guest's phone at their own laptop, for up to a minute with each announcement.
 - A checkout needn't work on a full disk, since the desk is only told `ok` once a command is saved. Until there's room, the guest keeps their access.
 - A booking needn't stay ended if the date is set back. Its stay then sees the meeting room again, though the next meeting may be in it.
+- A booking that ended over 48 hours ago goes when its host next gets a room, or its room is next given out. Until then it can be canceled, and can reopen.
 - For up to a minute after the date is set back, commands can find a reopened booking ended, though phones see its room. `invite`, `uninvite` and `rebook` are then `not_held`, and its room can be given to someone else. `cancel` still works.
-- If the date is set back, an invitation follows its booking. So a booking that reopens has its guests again, even if that takes one past 32 rooms. An invitation that a command ended never comes back.
+- If the date is set back, an invitation follows its booking. So a booking that reopens has its guests again, even if that takes one of them or its host past 32 rooms. Such a stay gets `full` for a `move`, or any other room, that leaves it over. An invitation that a command ended never comes back.
 - The memory limit has to be large enough, since one stay may use up what all share. Each session counts for 12 KB, and for up to 350 bytes an entry until its phone catches up, so the largest stay can take 400 MB. Other guests then can't subscribe, though the desk still works.
 - An invitation gives only the sight of the room's devices, from the booking's start until just before its end. A stay may have several at once.
 - An invitation ends with `uninvite`, with the guest's checkout, or when its booking ends, is canceled or goes with the host's checkout. A new booking with the same room and start has no guests. A `rebook` keeps them.

@@ -64,6 +64,12 @@ A booking's `setup` lets its host try the room's devices before any guest sees t
 - Set-up time isn't booked time. Commands still name the booking by its `start`, and a valid `setup` never gets one refused. It goes with its booking.
 - **It gives way to an earlier booking of the room,** and to that booking's own set-up time, so that nobody sees or plays into another stay's meeting. If Bo has oak until 09:50, Ann's 15 minutes before 10:00 begin at 09:50. To be sure of the time, book it.
 
+### If the date is wrong
+Bookings follow the machine's date. So a booking is kept for **48 hours** after its end, with its guests and set-up time, and reopens if a date that was ahead is put right. While it has ended, it gives no access, keeps nobody out and counts toward no limit. It goes sooner only:
+- with `cancel`, or its host's checkout
+- when a command gives its room to someone for some of its time, as any arrival there does
+- when a new booking needs its place among the room's 256, in which case the one that ended first goes
+
 ## The protocol
 Each datagram is one JSON object, whose `type` says what it is. A request may have 16 KB, and an update has at most 1,400 bytes. Ids have 1 to 40 of `a-z`, `0-9`, `-` and `_`. Service types have up to 63 of those and `.`. Times are RFC 3339.
 
@@ -141,7 +147,7 @@ The next three groups are about the desk's records, and what they allow: a stay 
 
 **Rooms**
 - No two stays have the same room at the same moment. Two may hear about the same private device only during a booking of its room that each is the host of or invited to.
-- A command that succeeds gives and takes just the rooms, stays and devices that the table above says. It may also drop bookings that have ended.
+- A command that succeeds gives and takes just the rooms, stays and devices that the table above says. It may also drop a booking that has ended, but only if that was 48 hours ago, or the room is now someone's for some of its time, or is left with 256 others.
 - After a move or a split, a stay may hear of the old room's private devices only during its own set-up time, or a booking that's its own or that it's invited to.
 - After a `cancel`, the host may not hear of the room's private devices for any of that booking's time, unless that's set-up time for another of its bookings.
 - A command about Ann's stay changes what Bo may hear, then or later, in only three cases. It invites or uninvites him. It's a `cancel`, `rebook` or `checkout` that affects a booking that he's invited to. Or it makes or removes a booking that ends during his set-up time in that room, and then only that time can change.

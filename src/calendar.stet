@@ -29,6 +29,11 @@ fn Term.overlaps(self, other: Term) -> Bool {
   }
 }
 
+// A booking that has ended keeps nobody from having some of its time.
+pub fn Term.is_displaced_by(self, other: Term, now: Moment) -> Bool {
+  @has_ended(now) and @overlaps(other)
+}
+
 // How many seconds before its start a booking's host sees the room.
 pub type Setup = Int where 0 <= it <= 3600, "must be 0 to 3600 seconds"
 
@@ -109,6 +114,17 @@ pub fn Calendar.setup_at(self, time: Moment) -> Hold? {
   waiting.min_by(it => it.0)?.1
 }
 
+// Returns the booking that ended longest ago.
+pub fn Calendar.first_ended(self, now: Moment) -> Hold? {
+  claim if result is some(hold) { @holds.has(hold) and hold.term.has_ended(now) }
+
+  ended = @holds.filter_map(hold => {
+    if hold.term is :booking(period) and period.end <= now { (period.end, hold) } else { none }
+  })
+
+  ended.min_by(it => it.0)?.1
+}
+
 // Returns false if the room is taken for any of that time.
 pub fn Calendar.add(edit self, hold: Hold) -> Bool {
   claim result == not (old @holds).any(other => other.term.overlaps(hold.term))
@@ -126,6 +142,7 @@ pub fn Calendar.remove_where(edit self, matches: pure fn(Hold) -> Bool) -> Bool 
   }
 
   claim result == (old @holds).any(hold => matches(hold))
+  claim @holds.size == (old @holds).count(hold => not matches(hold))
 
   size_before = @holds.size
   @holds.retain(hold => not matches(hold))

@@ -1,7 +1,7 @@
 // What the front desk has published. This is all that the broker saves.
 import server/saved_state
 import server/store
-import ./calendar { Calendar, Hold, Period, Setup, Slot }
+import ./calendar { Calendar, Hold, Period, Setup, Slot, Term }
 import ./ids { DeviceId, Id, KeyHash, RoomId, StayId }
 import ./wire { Number, Refusal }
 
@@ -10,6 +10,9 @@ const max_bookings_per_room = 256
 const max_guests_per_booking = 500
 const max_devices_per_room = 16
 const max_public_devices = 64
+
+// A booking is kept for this long after its end, in case the date is wrong and is then put right.
+const grace = 48h
 
 pub data Stay { key: KeyHash }
 
@@ -472,15 +475,37 @@ fn Hotel.add_hold(edit self, room: RoomId, hold: Hold, now: Moment) {
 
   pass = @pass_of(hold.stay)
 
-  // A booking that has ended doesn't keep anyone out, or count toward a quota.
-  @release_everywhere(hold.stay, other => other.term.has_ended(now))
-  _ = @release(room, other => other.term.has_ended(now))
+  @release_everywhere(hold.stay, other => other.term.has_ended(now - grace))
+  @make_way(room, hold.term, now)
 
   var calendar = @rooms.get(room) else Calendar.new()
   if not calendar.add(hold) { fail Refusal.room_taken }
   if calendar.holds.size > max_bookings_per_room { fail Refusal.full }
   @rooms.put(room, calendar)
   @check_room_quota(pass, now)
+}
+
+// A booking that has ended doesn't keep anyone out, or count toward the room's quota.
+fn Hotel.make_way(edit self, room: RoomId, term: Term, now: Moment) {
+  claim @keeps_guests(old self)
+  claim every place: RoomId, hold: Hold {
+    if @has_hold(place, hold) {
+      (old self).has_hold(place, hold)
+    } else {
+      not (old self).has_hold(place, hold)
+        or hold.term.has_ended(now - grace)
+        or (place == room
+          and hold.term.has_ended(now)
+          and (hold.term.is_displaced_by(term, now) or @rooms.row(room)?.holds.size == 255))
+    }
+  }
+
+  _ = @release(room, it => it.term.has_ended(now - grace) or it.term.is_displaced_by(term, now))
+
+  calendar = @rooms.get(room) else return
+  oldest = calendar.first_ended(now) else return
+  others = calendar.holds.count(hold => hold != oldest)
+  if others == max_bookings_per_room - 1 { _ = @release(room, hold => hold == oldest) }
 }
 
 fn Hotel.check_room_quota(self, pass: Pass, now: Moment) {

@@ -231,6 +231,45 @@ test "until 48 hours after its end, a meeting outlasts whatever doesn't need its
   }
 }
 
+test "a booking that has ended goes with its guests when its time is given away, or after 48 hours" {
+  var hotel = sample_meeting()
+  hotel.book("ann", "oak", hours(10, 11), at(0))
+  hotel.book("bo", "oak", hours(10, 13), at(12))
+  expect hotel.bookings_of("ann") == [Slot { room: "oak", period: hours(9, 10) }]
+
+  match each("arrival", "host", "room") {
+    "arrival" => hotel.join("bo", "oak", at(13))
+    "host" => hotel.move("ann", "102", at(10 + 48))
+    else => hotel.book("bo", "oak", hours(90, 91), at(10 + 48))
+  }
+
+  expect hotel.bookings_of("ann").is_empty() and hotel.guest_lists.size() == 0
+}
+
+test "a full room gives up just the booking that ended first, and only for another booking" {
+  var hotel = sample_hotel()
+  slots = List.filled_by(256, i => Slot {
+    room: "oak",
+    period: Period { start: at(1) + 1m * i, end: at(1) + 1m * (i + 1) },
+  })
+
+  for slot in slots.reversed() { hotel.book("ann", "oak", slot.period, at(0)) }
+  hotel.invite("ann", "oak", at(1), "bo", at(0))
+  hotel.rebook("ann", "oak", slots[255].period.start, slots[255], at(2))
+  expect hotel.bookings_of("ann").size == 256
+
+  hotel.book("bo", "oak", hours(9, 10), at(2))
+  expect hotel.bookings_of("ann").sorted() == slots[1..] and hotel.guest_lists.size() == 0
+}
+
+test "bookings that reopen may take their host past 32 rooms" {
+  var hotel = sample_hotel()
+  for room in 1..32 { hotel.book("ann", "hall-{room}", hours(9, 10), at(0)) }
+  for room in 1..32 { hotel.join("ann", "suite-{room}", at(24)) }
+  pass = hotel.pass_of("ann")
+  expect [24, 9].map(hour => hotel.rooms_open_to(pass, at(hour)).size) == [32, 63]
+}
+
 // ## Devices
 
 fn device(key: Str, room: RoomId, is_public: Bool = false) -> Device {
