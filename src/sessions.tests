@@ -110,6 +110,8 @@ fn Run.take_tick(edit self) {
   }
 }
 
+fn Run.lists(self, device: Str) -> Bool { @list.any((_, entry) => entry.device == device) }
+
 // The phone has every service of the steady devices in these rooms, and nothing from other rooms.
 fn Run.has_caught_up(self, rooms: [Text]) -> Bool {
   for at, gadget in @gadgets {
@@ -182,4 +184,22 @@ test "while memory is low, a list can change but not grow, and it catches up aft
 
   run.has_memory = true
   expect run.catches_up(["103"], max_ticks: 90)
+}
+
+test "while memory is low, an amplifier that keeps changing doesn't keep a television off the list" {
+  old_room = Gadget { room: "101", habit: :steady, services: 8 }
+  amp = Gadget { room: "104", habit: :counts, period: 10, services: 4, padding: 600 }
+  var run =
+    Run([old_room, amp, Gadget { room: "104", habit: :steady, padding: 600 }], round_trip: 3)
+  expect run.catches_up(["101"], max_ticks: 10)
+  for _ in 0..10 { run.take_tick() }
+
+  run.has_memory = false
+  run.move("104")
+  for _ in 0..200 {
+    run.take_tick()
+    expect not run.lists("0") or not (run.lists("1") or run.lists("2"))
+  }
+
+  expect run.has_caught_up(["104"])
 }

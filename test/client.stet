@@ -184,13 +184,14 @@ fn Phone.keep_alive(edit self) {
 }
 
 // With no losses, a repeat can only be of the latest update, and applying that again changes
-// nothing.
-pub fn Phone.apply_next_update(edit self) {
+// nothing. The phone waits for `delay` before it answers.
+pub fn Phone.apply_next_update(edit self, delay: Duration = 0s) {
   update = receive(@socket).accepted()
   if update.type == "ended" { panic("the session ended") }
   if update.type != "update" { return }
   for tag in update.goodbyes { @list.swap_remove(tag) }
   for entry in update.announcements { @list[entry.tag] = entry }
+  if delay > 0s { _ = tasks.sleep(delay) }
   ack = json.object().put("type", "ack").put("session", @session).put("number", update.number)
   send(@socket, ack.finish())
   @keep_alive()

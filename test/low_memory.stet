@@ -11,6 +11,11 @@ fn bulky_services() -> List<Service> {
   List.filled_by(8, i => Service { ..cast[0], service: "s{i}", txt: List.filled(200, "a") })
 }
 
+// Each needs an update of its own.
+fn large_services(types: [Text], version: Int) -> List<Service> {
+  types.map(service => Service { ..cast[0], service, txt: [version.zero_pad(600)] })
+}
+
 fn expect_outcome(what: Str, reply: Reply, expected: Str) {
   if reply.outcome() != expected { panic("{what} got {reply.outcome()}, and not {expected}") }
 }
@@ -199,10 +204,49 @@ fn check_many_goodbyes(edit staff: Staff) {
   expect_arrival_beside(edit staff, phones)
 }
 
+// The phone moves to a room with fewer entries, where an amplifier changes faster than they can be
+// sent.
+fn check_changing_device(edit staff: Staff) {
+  types = List.filled_by(8, i => "s{i}")
+  staff.add_device("hub", "100", false, "Hub", types.map(service => Service { ..cast[0], service }))
+  staff.add_device("tv", "104", false, "TV", large_services(types[..1], 0))
+  amp = staff.command("install", "amp", "104")
+  expect_outcome("an offer", staff.try_announce(amp, "Amp", large_services(types[..4], 0)), "ok")
+
+  key = staff.command("arrive", "cy", "100")
+  _ = staff.command("arrive", "bo", "201")
+  var phone = Phone(key, types)
+  phone.follow_until(8)
+  _ = fill_memory(edit staff)
+  expect_outcome("a subscription", client.try_subscribe(key), "unavailable")
+
+  _ = staff.command("move", "cy", "104")
+  start = Clock.monotonic()
+  var changes = 0
+  while not phone.list.any((_, it) => it.device == "tv") {
+    seconds = (Clock.monotonic() - start).seconds()
+    if seconds >= 20 { panic("the television wasn't listed") }
+    if changes < seconds {
+      changes = seconds
+      expect_outcome(
+        "a change",
+        staff.try_announce(amp, "Amp", large_services(types[..4], changes)),
+        "ok",
+      )
+    }
+
+    phone.apply_next_update(delay: 300ms)
+  }
+
+  if phone.list.any((_, it) => it.device == "hub") { panic("both rooms are listed") }
+  expect_outcome("a subscription", client.try_subscribe(key), "unavailable")
+}
+
 fn main() {
   limit = exec.EnvVar { name: "STET_MEMORY", value: "16M" }
   client.with_broker("full", [limit], staff => check_low_memory(edit staff))
   client.with_broker("meeting", [limit], staff => check_meeting(edit staff))
   client.with_broker("lists", [limit], staff => check_long_lists(edit staff))
   client.with_broker("goodbyes", [limit], staff => check_many_goodbyes(edit staff))
+  client.with_broker("changing", [limit], staff => check_changing_device(edit staff))
 }
