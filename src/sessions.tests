@@ -11,11 +11,17 @@ const tick = 100ms
 const service_types: List<Text> = List.filled_by(8, i => "type-{i}")
 
 // At each announcement, a device may say something new, go back to what it said before, or come or
-// go.
-type Habit = steady | counts | alternates | blinks
+// go. Or it may say something new of each service but its last.
+type Habit = steady | counts | alternates | blinks | keeps_last
 
 // It's public if it's in the lobby. `period` is in ticks.
 data Gadget { room: Text, habit: Habit, period: Int = 5, services: Size = 1, padding: Size = 100 }
+
+fn Gadget.holds_still(self, service: Str) -> Bool {
+  @habit is :steady or (@habit is :keeps_last and service == service_types[@services - 1])
+}
+
+type Memory = spare | low | comes_and_goes
 
 data OfferedService is Json { service: Text, address: Text = "10.0.0.5:8009", txt: List<Text> }
 
@@ -25,7 +31,7 @@ type Run {
   round_trip: Int,  // in ticks
   start: Now,
   ticks: Int = 0,
-  has_memory: Bool = true,
+  memory: Memory = :spare,
   hotel: Hotel = Hotel.new(),
   broker: Broker = Broker.new(),
   session: Text = "",
@@ -33,7 +39,8 @@ type Run {
   acks: List<(Int, Int)> = [],  // when each arrives, and its number
 }
 
-fn Run.new(gadgets: [Gadget], round_trip: Int) -> Run {
+// The phone says that it knows `known` entries, which gives its list room for that many.
+fn Run.new(gadgets: [Gadget], round_trip: Int, known: Size = 0) -> Run {
   var run = Run { gadgets: copy gadgets, round_trip, start: Now.read() }
   run.hotel.arrive("ann", ids.hash_key("ann"), "101", run.start.date)
   for at, Gadget { room, .. } in gadgets {
@@ -46,8 +53,10 @@ fn Run.new(gadgets: [Gadget], round_trip: Int) -> Run {
     run.announce(at)
   }
 
-  some(:subscribed(it)) = run.ask(request("subscribe", "ann", 1).put("services", service_types))
-    else panic("Ann has a stay")
+  subscription = request("subscribe", "ann", 1)
+    .put("services", service_types)
+    .put("known", List.filled_by(known, i => i.zero_pad(16)))
+  some(:subscribed(it)) = run.ask(subscription) else panic("Ann has a stay")
   run.session = it.session
   run
 }
@@ -70,7 +79,7 @@ fn Run.announce(edit self, at: Int) {
   gadget = copy @gadgets[at]
   round = @ticks / gadget.period
   state = match gadget.habit {
-    :counts => round
+    :counts | :keeps_last => round
     :alternates => round % 2
     :steady | :blinks => 0
   }
@@ -78,7 +87,7 @@ fn Run.announce(edit self, at: Int) {
   lifetime = if gadget.habit is :blinks and round % 2 == 1 { 0 } else { 86_400 }
   services = service_types[..gadget.services].map(service => OfferedService {
     service,
-    txt: ["x".repeat(gadget.padding), "{state}"],
+    txt: ["x".repeat(gadget.padding), "{if gadget.holds_still(service) { 0 } else { state }}"],
   })
 
   fields = request("announce", "{at}", round + 1).put("name", "{at}").put("lifetime", lifetime)
@@ -102,8 +111,9 @@ fn Run.take_tick(edit self) {
   }
 
   @broker.sweep(@hotel, @now())
+  has_memory = @memory is :spare or (@memory is :comes_and_goes and @ticks % 20 < 7)
   while @broker.has_work() {
-    some((_, :update(update))) = @broker.work(@hotel, @now(), @has_memory) else continue
+    some((_, :update(update))) = @broker.work(@hotel, @now(), has_memory) else continue
     for tag in update.goodbyes { @list.swap_remove(tag) }
     for entry in update.announcements { @list[entry.tag] = entry }
     @acks.push((@ticks + @round_trip, update.number))
@@ -112,13 +122,18 @@ fn Run.take_tick(edit self) {
 
 fn Run.lists(self, device: Str) -> Bool { @list.any((_, entry) => entry.device == device) }
 
-// The phone has every service of the steady devices in these rooms, and nothing from other rooms.
+// The phone has every service that holds still in these rooms, and nothing from other rooms.
 fn Run.has_caught_up(self, rooms: [Text]) -> Bool {
   for at, gadget in @gadgets {
     listed = @list.count((_, entry) => entry.device == "{at}")
     if not rooms.has(gadget.room) and listed > 0 { return false }
     if rooms.has(gadget.room) and gadget.habit is :steady and listed != gadget.services {
       return false
+    }
+
+    if rooms.has(gadget.room) and gadget.habit is :keeps_last {
+      has_last = @list.any((_, it) => it.device == "{at}" and gadget.holds_still(it.service))
+      if not has_last { return false }
     }
   }
 
@@ -143,7 +158,10 @@ test "a device that changes faster than the phone can answer doesn't keep others
 
 // Each service may need an update of its own, and so may its goodbye. Twenty seconds is enough for
 // one, even when it's repeated before the phone can answer.
-test "whatever other devices do, those that hold still come and go with the stay" (seed: u32) {
+test "whatever other devices do, those that hold still come and go with the stay" (
+  seed: u32,
+  memory: Memory,
+) {
   var rng = random.new(seed)
   gadgets = List.filled_by(6, _ => Gadget {
     room: ["101", "102", "lobby"][rng.below(3)],
@@ -154,7 +172,18 @@ test "whatever other devices do, those that hold still come and go with the stay
   })
 
   max_ticks = 2 * 200 * gadgets.sum(it => it.services)
-  var run = Run(gadgets, round_trip: 1 + rng.below(30))
+
+  // While memory is low, the list has just the room that it needs.
+  needed = max(
+    gadgets.filter(it => it.room != "101").sum(it => it.services),
+    gadgets.filter(it => it.room != "102").sum(it => it.services),
+  )
+  var run = Run(
+    gadgets,
+    round_trip: 1 + rng.below(30),
+    known: if memory is :spare { 0 } else { Size(needed) },
+  )
+  run.memory = memory
   expect run.catches_up(["101", "lobby"], max_ticks)
 
   run.move("102")
@@ -174,7 +203,7 @@ test "while memory is low, a list can change but not grow, and it catches up aft
   var run = Run(gadgets + [Gadget { room: "103", habit: :steady, services: 8 }], round_trip: 1)
   expect run.catches_up(["101"], max_ticks: 10)
 
-  run.has_memory = false
+  run.memory = :low
   run.move("102")
   expect run.catches_up(["102"], max_ticks: 10)
 
@@ -182,7 +211,7 @@ test "while memory is low, a list can change but not grow, and it catches up aft
   expect not run.catches_up(["103"], max_ticks: 300)
   expect run.list.values().map(it => it.device) == ["2", "2", "2"]
 
-  run.has_memory = true
+  run.memory = :spare
   expect run.catches_up(["103"], max_ticks: 90)
 }
 
@@ -194,7 +223,7 @@ test "while memory is low, an amplifier that keeps changing doesn't keep a telev
   expect run.catches_up(["101"], max_ticks: 10)
   for _ in 0..10 { run.take_tick() }
 
-  run.has_memory = false
+  run.memory = :low
   run.move("104")
   for _ in 0..200 {
     run.take_tick()
