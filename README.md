@@ -178,7 +178,7 @@ No request can make the broker's own code index out of range or overflow, apart 
 - That a meeting's guests are woken when it starts or ends and when its devices change, and that someone whose list doesn't change gets no update.
 - That a host is woken when set-up time begins, when it gives way to another booking or resumes, and when the room's devices change during it.
 - That a valid `setup` changes no command's answer, and that any other is `malformed`.
-- That a device which holds still reaches a slow phone while others keep changing.
+- That a device which holds still reaches a slow phone while others keep changing, whether or not memory is low.
 - That valid arrivals, visits, moves, joins, bookings, invitations, rebookings, installations, subscriptions and announcements are accepted, which reason a refusal gives, and that a refused command changes nothing.
 - That a booking gives access from its start until just before its end, and that a device has its offer back within two minutes of someone else's announcement.
 - That an entry's name comes from its device's, which names count as the same, the quotas, and the size of an update.

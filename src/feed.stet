@@ -5,7 +5,7 @@
 // It makes up for any earlier ones that were lost, so the phone applies it if its number is the
 // highest yet.
 import json
-import ./view { Entry, Tag }
+import ./view { Entry, Place, Tag }
 
 // With the fields around them, an update's two lists fit in a datagram of 1,400 bytes.
 const max_lists_size = 1250
@@ -24,6 +24,7 @@ pub type Feed {
   pub readonly peak: Size,  // the most that `possible` has held, which it still has room for
   pub readonly last_number: Int = 0,
   pub readonly unacknowledged: Update? = none,
+  pub readonly reached: Place? = none,  // the last to be acknowledged, until the phone catches up
 }
   claim @possible.size <= @peak
 
@@ -92,7 +93,10 @@ pub fn Feed.next(edit self, wanted: [Entry], may_grow: Bool) -> Update? {
   }
 
   var update = @plan(wanted, room: if may_grow { wanted.size } else { @peak - @possible.size })
-  if update.goodbyes.is_empty() and update.announcements.is_empty() { return none }
+  if update.goodbyes.is_empty() and update.announcements.is_empty() {
+    if @possible.size == wanted.size { @reached = none }
+    return none
+  }
 
   if update != @unacknowledged { @last_number += 1 }
   update.number = @last_number
@@ -169,6 +173,10 @@ pub fn Feed.acknowledge(edit self, number: Int) -> Bool {
   for entry in update.announcements {
     edit certainty = @possible.get(entry.tag) else panic("what's announced is remembered")
     certainty = :certain
+  }
+
+  if update.announcements.last() is some(it) {
+    @reached = Place { device: it.device, service: it.service }
   }
 
   true

@@ -75,7 +75,7 @@ pub spec fn Session.has_sent(
   directory: Directory,
   now: Now,
 ) -> Bool {
-  goal = earlier.view.refreshed(hotel, directory, earlier.pass, now)
+  goal = earlier.view.refreshed(hotel, directory, earlier.pass, now, earlier.feed.reached)
   @feed.has_sent(update, earlier.feed, goal.entries)
     and goal.types == earlier.view.types
     and view.names_differ(goal.entries)
@@ -104,7 +104,7 @@ pub fn Session.next_update(
 
   @settled_from = now.date
   @settled_until = view.next_change(hotel, @pass, now.date)
-  @view.refresh(hotel, directory, @pass, now)
+  @view.refresh(hotel, directory, @pass, now, @feed.reached)
 
   is_overdue = @is_overdue(now.steady)
   next = @feed.next(@view.entries, may_grow: has_memory)

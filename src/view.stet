@@ -279,8 +279,11 @@ fn entries_for(sightings: [Sighting], types: [ServiceType]) -> List<Entry> {
   entries
 }
 
+// What stays the same when an entry is replaced.
+pub data Place { device: DeviceId, service: ServiceType }
+
 // One phone's list, with what it was made from. A long list takes many datagrams, and this saves
-// naming and hashing all of it for each, and keeps each entry's place in line.
+// naming and hashing all of it for each. It's only a cache, which is freed when memory is low.
 pub type View {
   pub readonly types: List<ServiceType>,
   sightings: List<Sighting> = [],
@@ -293,25 +296,47 @@ pub type View {
 pub fn View.new(types: [ServiceType]) -> View { View { types } }
 
 // What the stay may see is read again on every call, so nothing here can be out of date.
-pub fn View.refresh(edit self, hotel: Hotel, directory: Directory, pass: Pass, now: Now) {
+// `reached` is how far a phone that's still catching up has got.
+pub fn View.refresh(
+  edit self,
+  hotel: Hotel,
+  directory: Directory,
+  pass: Pass,
+  now: Now,
+  reached: Place?,
+) {
   claim every entry in @entries { may_list(hotel, directory, pass, entry, now) }
   claim is_complete(hotel, directory, pass, self, now)
 
   sightings = sightings_for(hotel, directory, pass, now)
   if sightings == @sightings { return }
 
-  // Entries are announced in this order. New ones go to the back, or a device that kept changing
-  // could fill every update.
-  places = Set.of(@entries.map(it => it.tag))
+  // Entries are announced in this order. It goes round from the place that was reached, with
+  // private devices before public ones, or a device that kept changing could fill every update.
   var entries = entries_for(sightings, @types)
-  entries.sort_by(it => places.position(it.tag) else places.size)
+  if reached is some(Place { device, service }) {
+    public = Set.of(hotel.devices.all_with_key(it => it.is_public, true).keys())
+    last = (public.has(device), device[..], service[..])
+    entries.sort_by(it => {
+      rank = (public.has(it.device), it.device[..], it.service[..])
+      (rank <= last, rank)
+    })
+  }
+
   self = View { types: @types, entries, sightings }
 }
 
 // What `refresh` would make of this view.
-pub spec fn View.refreshed(self, hotel: Hotel, directory: Directory, pass: Pass, now: Now) -> View {
+pub spec fn View.refreshed(
+  self,
+  hotel: Hotel,
+  directory: Directory,
+  pass: Pass,
+  now: Now,
+  reached: Place?,
+) -> View {
   var view = copy self
-  view.refresh(hotel, directory, pass, now)
+  view.refresh(hotel, directory, pass, now, reached)
   view
 }
 

@@ -21,9 +21,9 @@ fn World.add(edit self, id: DeviceId, room: RoomId, name: Name, kind: ServiceTyp
   expect @directory.announce(id, device, announcement, @start.steady) is :changed
 }
 
-fn World.list(self, stay: StayId, hour: Int = 0) -> List<Entry> {
+fn World.list(self, stay: StayId, hour: Int = 0, reached: Place? = none) -> List<Entry> {
   var view = View(["cast"])
-  view.refresh(@hotel, @directory, pass(stay), @at(hour))
+  view.refresh(@hotel, @directory, pass(stay), @at(hour), reached)
   view.entries
 }
 
@@ -46,6 +46,20 @@ test "a stay sees its own devices and the public ones, until their lifetimes end
   expect world.list("ann").map(entry => entry.device) == ["tv-101", "jukebox"]
   expect world.names_seen("ann", 23) == ["TV", "Jukebox"]
   expect world.names_seen("ann", 24).is_empty()
+}
+
+test "a list goes round from the place that was reached, even if its device has gone" {
+  var world = sample_world()
+  world.add("amp", "101", "Amp")
+  for (device, order) in [
+    ("amp", "tv-101 jukebox amp"),
+    ("gone", "tv-101 jukebox amp"),
+    ("tv-101", "jukebox amp tv-101"),
+    ("jukebox", "amp tv-101 jukebox"),
+  ] {
+    entries = world.list("ann", reached: Place { device, service: "cast" })
+    expect entries.map(it => it.device).join(" ") == order
+  }
 }
 
 test "a joined suite's televisions are told apart, and other stays aren't affected" {
