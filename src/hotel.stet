@@ -502,10 +502,16 @@ fn Hotel.make_way(edit self, room: RoomId, term: Term, now: Moment) {
 
   _ = @release(room, it => it.term.has_ended(now - grace) or it.term.is_displaced_by(term, now))
 
-  calendar = @rooms.get(room) else return
-  oldest = calendar.first_ended(now) else return
-  others = calendar.holds.count(hold => hold != oldest)
-  if others == max_bookings_per_room - 1 { _ = @release(room, hold => hold == oldest) }
+  if @crowded_out(room, now) is some(oldest) { _ = @release(room, hold => hold == oldest) }
+}
+
+// Returns the booking that ended first, if the room has no place for another beside it.
+fn Hotel.crowded_out(self, room: RoomId, now: Moment) -> Hold? {
+  try @rooms.read(room, calendar => {
+    oldest = try calendar.first_ended(now)
+    others = calendar.holds.count(hold => hold != oldest)
+    if others == max_bookings_per_room - 1 { some(oldest) } else { none }
+  })
 }
 
 fn Hotel.check_room_quota(self, pass: Pass, now: Moment) {
