@@ -102,6 +102,7 @@ pub fn Feed.next(edit self, wanted: [Entry], may_grow: Bool) -> Update? {
   update.number = @last_number
   for tag in update.goodbyes { @possible[tag] = :in_doubt }
   for done, entry in update.announcements {
+    invariant @forgets_nothing(old self)
     invariant @possible.size
       <= old @possible.size + count_new(update.announcements[..done], old @possible)
 
