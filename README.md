@@ -187,7 +187,7 @@ No request can make the broker's own code index out of range or overflow, apart 
 - That commands survive crashes and power failures, and take effect once.
 - What's refused when memory is low, and that the desk can still end access then. test/low_memory.stet fills the built program, with offers and with phones' lists. A full disk is only simulated, and then no command can be saved.
 
-test/run.stet runs the largest stay, a busy hotel, 32 meetings of 500 guests and 32 full calendars with set-up time through the built program. With 10,000 rooms and as many phones, a public device's announcement reached them all in 0.3 seconds on one core. With that many phones and 64 public devices, a change by one of those can delay goodbyes by a second or two.
+test/run.stet runs the largest stay, a busy hotel, 32 meetings of 500 guests, 32 full calendars with set-up time and a host with ended bookings of 1,000 rooms through the built program. With 10,000 rooms and as many phones, a public device's announcement reached them all in 0.3 seconds on one core. With that many phones and 64 public devices, a change by one of those can delay goodbyes by a second or two.
 
 ## The code
 - **desk.stet** serves the desk's port. It runs **commands.stet** on **hotel.stet**, the saved records, which include each booking's guest list. **calendar.stet** says who has a room, or whose turn it is to set up there. The desk tells the other port's task through **notices.stet**.

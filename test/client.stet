@@ -138,6 +138,7 @@ pub type Phone {
   key: Text,
   session: Text,
   renewed: MonotonicTime,
+  clears: Int = 0,
   pub readonly list: Map<Text, Entry>,
 }
 
@@ -180,7 +181,14 @@ fn Phone.keep_alive(edit self) {
   if Clock.monotonic() - @renewed < 15s { return }
   @renewed = Clock.monotonic()
   renewal = json.object().put("type", "renew").put("session", @session).put("key", @key)
-  send(@socket, renewal.finish())
+  send(@socket, renewal.put("clears", @clears).finish())
+}
+
+pub fn Phone.clear(edit self) {
+  @list.clear()
+  @clears += 1
+  @renewed = MonotonicTime.distant_past()
+  @keep_alive()
 }
 
 // With no losses, a repeat can only be of the latest update, and applying that again changes

@@ -1,7 +1,8 @@
-// Checks the built broker with a busy hotel, the largest stay, the largest meeting and the fullest
-// calendars. ROOMS can set the size of the hotel.
+// Checks the built broker with a busy hotel, the largest stay, the largest meeting, the fullest
+// calendars and many bookings that have ended. ROOMS can set the size of the hotel.
 import json
-import ./client { Phone, Service, Staff }
+import tasks
+import ./client { Command, Phone, Service, Staff }
 
 fn timed(what: Str, work: fn()) {
   start = Clock.monotonic()
@@ -73,6 +74,9 @@ fn check_largest_stay(edit staff: Staff) {
   timed("the largest list arrived", () => phone.follow_until(576 * 8))
   if Set.of(phone.list.values().map(it => it.name)).size != 576 { panic("names clash") }
 
+  phone.clear()
+  timed("it arrived again after it was cleared", () => phone.follow_until(576 * 8))
+
   _ = staff.command("checkout", "largest", "")
   timed("its goodbyes arrived", () => phone.follow_until(0))
 }
@@ -143,6 +147,46 @@ fn check_fullest_calendars(edit staff: Staff) {
   })
 }
 
+const brief = 50ms
+
+// This tries again if the booking is over before it's made, or 32 others have yet to end.
+fn book_briefly(edit staff: Staff, room: Str) {
+  for _ in 0..100 {
+    start = Clock.now()
+    reply = staff.try_command(Command { kind: "book", id: "host", room, start, end: start + brief })
+    if reply.outcome() == "ok" { return }
+    if reply.outcome() is not "past" | "full" { panic("a booking got {reply.outcome()}") }
+    _ = tasks.sleep(brief)
+  }
+
+  panic("{room} couldn't be booked")
+}
+
+// Bookings that have ended count toward no limit. One host has them in 1,000 rooms, and
+// they fill one of those.
+fn check_ended_bookings(edit staff: Staff) {
+  cast: List<Service> = [Service { service: "cast", address: "10.0.0.5:8009", txt: [] }]
+  staff.add_device("screen", "hall-0", false, "Screen", cast)
+  key = staff.command("visit", "host", "")
+  for hall in 0..1000 { book_briefly(edit staff, "hall-{hall}") }
+  _ = tasks.sleep(brief)
+
+  var phone = Phone(key, ["cast"])
+  timed("a host with 1,000 rooms' ended bookings booked one 256 times", () => {
+    start = Clock.now()
+    for i in 0..256 {
+      staff.book("host", "hall-0", start + 1h * i, start + 1h * (i + 1), setup: 0)
+    }
+
+    phone.follow_until(1)
+  })
+
+  timed("its checkout reached it", () => {
+    _ = staff.command("checkout", "host", "")
+    phone.follow_until(0)
+  })
+}
+
 fn main() {
   rooms = Size.of((Env.get("ROOMS") else "500").to_int() else -1) else panic("ROOMS isn't a count")
   client.with_broker("data", [], staff => {
@@ -152,4 +196,5 @@ fn main() {
 
   client.with_broker("meeting", [], staff => check_largest_meeting(edit staff))
   client.with_broker("calendars", [], staff => check_fullest_calendars(edit staff))
+  client.with_broker("ended", [], staff => check_ended_bookings(edit staff))
 }
