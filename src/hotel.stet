@@ -558,7 +558,6 @@ fn Hotel.release_everywhere(edit self, stay: StayId, matches: pure fn(Hold) -> B
 
   rooms = @rooms_of(stay)
   for done, room in rooms {
-    invariant @keeps_guests(old self)
     invariant every place: RoomId, hold: Hold {
       @has_hold(place, hold)
         == ((old self).has_hold(place, hold)

@@ -103,6 +103,8 @@ pub fn other_stays_change_nothing(
   before = copy hotel
   command.apply(edit hotel, new_key, now)
   device = before.devices.get(id) else return proof_only(not may_hear(hotel, me, id, date))
+
+  // Set-up time that's gained by the command is set-up time that's lost by undoing it.
   proof setup_is_lost_only_to_a_booking(before, hotel, me.stay, device.room, date)
   proof setup_is_lost_only_to_a_booking(hotel, before, me.stay, device.room, date)
 
