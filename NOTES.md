@@ -27,7 +27,7 @@
 - A stay has one key, so the people in a suite have to trust each other. After a split, someone who leaves keeps the key until the checkout. A meeting's guests each use their own stay's key.
 - A move leaves the whole suite, and keeps any bookings and invitations.
 - A device is private unless the desk installed it as public, such as a lobby speaker. Every current stay sees a public one, and nobody else does.
-- A device is trusted to give its own address. Someone who copies the key out of their room's television can later point the next guest's phone at their own laptop, for up to a minute with each announcement.
+- A device is trusted to give its own address. Someone who copies the key out of their room's television can later point the next guest's phone at their own laptop, until the television has its offer back.
 - A checkout needn't work on a full disk, since the desk is only told `ok` once a command is saved. Until there's room, the guest keeps their access.
 - A booking needn't stay ended if the date is set back. Its stay then sees the meeting room again, though the next meeting may be in it.
 - A booking that ended over 48 hours ago goes when its host next gets a room, or its room is next given out. Until then it can be canceled, and can reopen.

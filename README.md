@@ -106,7 +106,7 @@ In `invite`, `uninvite` and `rebook`, `stay` is the booking's host. After `malfo
 
 Give every announcement the next number, even a repeat. If the latest gets `stale`, go on from `last`. Announce three times in each lifetime, and at least every 30 seconds, since the broker forgets announcements when it restarts.
 
-**A device's numbers go round, so 1 follows 2^53 - 1.** An announcement is `stale` unless its number is ahead of the last that counted, by fewer than 2^52. So whatever number someone else uses with a device's key, the device has its offer back by its second announcement, within a minute. There are two limits:
+**A device's numbers go round, so 1 follows 2^53 - 1.** An announcement is `stale` unless its number is ahead of the last that counted, by fewer than 2^52. So whatever number someone else uses with a device's key, the device has its offer back by the second of its own announcements that arrives, which is within a minute if none is lost. There are two limits:
 - A late copy loses only while it's fewer than 2^52 numbers behind. If someone makes the numbers jump that far, it can count, and is put right in the same way.
 - While memory is low, an offer can't grow. A device whose offer was replaced by a smaller one, or by a goodbye, gets `unavailable` until there's room.
 
@@ -138,7 +138,7 @@ These hold of every update that the broker sends, given the records, the time an
 **Keys and sessions**
 - Only an announcement with a device's key can set that device's offer, or make its lifetime longer. One that gets `ok` is recorded as it was given.
 - Whatever was announced before, a device that's told `stale` isn't told so again for the number after `last`, unless someone else announces in between.
-- Once an announcement has counted, the next is `stale` if it's a copy of that one, or fewer than 2^52 numbers behind it.
+- Once an announcement has counted, the device's next is `stale` if it's a copy of that one, or fewer than 2^52 numbers behind it, unless the broker has restarted. For both of these, it's only tested that the reply says so, and gives the right `last`.
 - A session belongs to the stay whose key the phone gave, and keeps that key, its address and its types.
 - Only a `renew` from that address, with that key, confirms or extends it, and then for at most 60 seconds. Once the key has ended, a confirmed session is never extended, even if the stay's id is used again.
 - A command runs only if the request has the desk's key.
@@ -147,7 +147,7 @@ The next three groups are about the desk's records, and what they allow: a stay 
 
 **Rooms**
 - No two stays have the same room at the same moment. Two may hear about the same private device only during a booking of its room that each is the host of or invited to.
-- A command that succeeds gives and takes just the rooms, stays and devices that the table above says. It may also drop a booking that has ended, but only if that was 48 hours ago, or the room is now someone's for some of its time, or is left with 256 others.
+- A command that succeeds gives and takes just the rooms, stays and devices that the table above says. It may also drop a booking that has ended, but only if that was at least 48 hours ago, or the room is now someone's for some of its time, or is left with 256 others.
 - After a move or a split, a stay may hear of the old room's private devices only during its own set-up time, or a booking that's its own or that it's invited to.
 - After a `cancel`, the host may not hear of the room's private devices for any of that booking's time, unless that's set-up time for another of its bookings.
 - A command about Ann's stay changes what Bo may hear, then or later, in only three cases. It invites or uninvites him. It's a `cancel`, `rebook` or `checkout` that affects a booking that he's invited to. Or it makes or removes a booking that ends during his set-up time in that room, and then only that time can change.

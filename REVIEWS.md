@@ -1,4 +1,5 @@
 # Reviews
+Each review is of the commit that it names. Bugs 1, 3 and 4 have since been fixed, as have the television's lockout and the bookings that a wrong date erased. The owner has let bugs 2, 5 and 6 stay, and NOTES.md gives them as limits.
 
 ## 2027-01-09, at 1638a14
 There are two bugs: one in the phones' protocol, and one harmless. No phone heard of a device outside its stay, no command that got `ok` was lost in a crash, and nothing panicked.

@@ -15,7 +15,8 @@ const max_goodbyes = max_lists_size / goodbye_size
 // A phone applies the goodbyes, and then the announcements.
 pub data Update { number: Int, goodbyes: List<Tag>, announcements: List<Entry> }
 
-// A phone has no entry outside these tags, and has each that's `certain`.
+// A phone has no entry outside these tags. It has each that's `certain`, unless it has cleared its
+// list and has yet to say so.
 pub type Tags = Map<Tag, Certainty>
 pub type Certainty = certain | in_doubt
 
