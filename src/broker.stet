@@ -248,6 +248,7 @@ fn Broker.subscribe(
       @sessions.by_id.get(id) is some(session)
         and session.phone == phone
         and request.opens(hotel, session)
+        and session.expires <= now.steady + 60s
     } else {
       @sessions.has_nothing_new(old @sessions, id)
     }

@@ -185,6 +185,7 @@ pub spec fn Sessions.has_renewed(self, earlier: Sessions, id: SessionId) -> Bool
 // address never gets the updates of two stays, and a forged request can't end anyone's session.
 pub fn Sessions.renew(edit self, id: SessionId, now: MonotonicTime) {
   claim @has_renewed(old self, id)
+  claim if @by_id.get(id) is some(session) { session.expires == now + lease }
 
   edit session = @at(id)
   session.expires = now + lease
