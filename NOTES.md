@@ -1,24 +1,17 @@
 # Notes
 
-## Open questions
-- **Should a television get its offer back while memory is low?** Someone with its key can replace the offer with a smaller one, or a goodbye. The television's own then adds a service or text, which is `unavailable` until there's room, and that can take more than two minutes. It's taken that the rule for low memory stands, since it keeps room for the desk to end a guest's access.
-
 ## What must always hold
-1. My phone never hears about a private device outside my current stay, which includes my own bookings' set-up time, and the meetings that I'm invited to while they last.
-2. Nobody else has my room while I do, and a room that someone lives in is never shared.
+1. My phone never hears about a private device outside my current stay, which includes my own bookings' set-up time, and the meetings that I'm invited to while they last. So a meeting's set-up time shows its guests nothing.
+2. Nobody else has my room while I do, and a room that someone lives in is never shared. Two stays hear about the same private device only during a booking of its room that each is the host of or invited to.
 3. When I move, or my meeting does, my phone gets the old room's goodbyes before the new room's announcements.
 4. No two devices in my list have the same name.
-5. My list catches up with my stay, even if datagrams are lost, repeated or reordered, or other devices keep changing. A device leaves it when my access or its lifetime ends.
+5. My list catches up with my stay, even if datagrams are lost, repeated or reordered, other devices keep changing, or my phone has cleared it. A device leaves it when my access or its lifetime ends.
 6. An entry has its own device's address, so what I play goes to that device.
 7. Nothing that I'm sent tells me what's in another stay's rooms, apart from the room of a meeting that we share. Sharing one tells nobody anything about anyone's other rooms, even through a name.
 8. What the desk was told is done stays done, through a crash or a late copy of an older command.
-9. Two stays hear about the same private device only during a booking of its room that each is the host of or invited to.
-10. Once my invitation has ended, I hear nothing more through it, and nor does a new stay with my id.
-11. A meeting's set-up time shows its guests nothing before the meeting starts.
-12. Once my booking is canceled or moved, I hear nothing more through the set-up time that it had.
-13. Nothing that's sent to my phone's address lets someone else keep its session going.
-14. My list catches up with my stay, even after my phone has cleared it.
-15. No announcement, whatever its number, shuts my television out for good.
+9. Once my invitation has ended, I hear nothing more through it, and nor does a new stay with my id. Once my booking is canceled or moved, I hear nothing more through the set-up time that it had.
+10. Nothing that's sent to my phone's address lets someone else keep its session going.
+11. No announcement, whatever its number, shuts my television out for good.
 
 ## Other rules
 - The guest network has to be encrypted. Keys and announcements travel as plain text, so anyone who can read another guest's packets can use that guest's key.
