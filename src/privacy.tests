@@ -1,10 +1,8 @@
 // Runs the same steps twice, with Bo's and without them. Ann's phone and devices have to be sent
 // just the same, so no reply, refusal, name or count can tell her what's in his rooms.
 import json
-import net
-import ./broker { Broker }
-import ./hotel { Device }
-import ./ids
+import ./testing/requests { announcement, OfferedService, request, subscription }
+import ./testing/rig { Rig }
 import ./wire
 
 // Each guest has two rooms and two devices that are never the other's, and one address.
@@ -27,23 +25,21 @@ type Action =
 
 type Step = act(Guest, Action) | wait(seconds: u8)
 
-type Run {
-  now: Now,
-  hotel: Hotel = Hotel.new(),
-  broker: Broker = Broker.new(),
-  sessions: [Text; 2] = ["", ""],
-  update_numbers: [Int; 2] = [1, 1],
+// What a guest's phone has to remember. It keeps no list, since only what it's sent matters here.
+type Bookmark { session: Text = "", update_number: Int = 1 }
+
+type Recording {
+  rig: Rig,
+  bookmarks: [Bookmark; 2] = [Bookmark {}, Bookmark {}],
   heard_by_ann: List<Text> = [],
 }
-
-fn Guest.address(self) -> net.Peer { net.fake_sender([10, 0, 0, 1], u16(1000 + Int(self))) }
 
 // A room and the device that goes in it have the same id, which is also the device's key.
 fn Guest.id(self, which: Which) -> Text { "{@name}-{which.name}" }
 
-fn Run.hear(edit self, guest: Guest, reply: wire.Reply) {
-  if reply is :subscribed(it) { @sessions[Int(guest)] = it.session }
-  if reply is :update(it) { @update_numbers[Int(guest)] = it.number }
+fn Recording.hear(edit self, guest: Guest, reply: wire.Reply) {
+  if reply is :subscribed(it) { @bookmarks[Int(guest)].session = it.session }
+  if reply is :update(it) { @bookmarks[Int(guest)].update_number = it.number }
   if guest is :bo { return }
 
   // Sessions' ids are random.
@@ -52,91 +48,63 @@ fn Run.hear(edit self, guest: Guest, reply: wire.Reply) {
   @heard_by_ann.push(text.replace(session, "…"))
 }
 
-fn Run.command(edit self, kind: Str, guest: Guest, which: Which = :first) {
-  id = guest.id(which)
-  fields = json.object().put("type", kind).put("stay", guest.name).put("room", id).put("device", id)
-  command = json.decode<Command>(fields.finish())
-  var draft = copy @hotel
-  key = ids.hash_key(if kind == "install" { id[..] } else { guest.name })
-  command.apply(edit draft, key, @now.date) catch _ { return }
-  subjects = command.subjects(@hotel)
-  @hotel = draft
-  for subject in subjects { @broker.notice(@hotel, subject, @now) }
+// A command may be refused, which only the desk hears.
+fn Recording.command(edit self, line: Str) { _ = @rig.try_run(line) }
+
+fn Recording.ask(edit self, guest: Guest, datagram: Str) {
+  if @rig.ask(Size(Int(guest)), datagram) is some(reply) { @hear(guest, reply) }
 }
 
-fn Run.ask(edit self, guest: Guest, request: Str) {
-  datagram = wire.Datagram { sender: guest.address(), bytes: request.bytes }
-  if @broker.respond(@hotel, datagram, @now) is some(reply) { @hear(guest, reply) }
-}
-
-data OfferedService is json.Json { service: Text = "cast", address: Text }
-
-fn request(kind: Str, key: Str, number: Int) -> json.Writer {
-  json.object().put("type", kind).put("key", key).put("number", number)
-}
-
-fn Run.act(edit self, guest: Guest, action: Action, number: Int) {
+fn Recording.act(edit self, guest: Guest, action: Action, number: Int) {
   match action {
-    :arrive => @command("arrive", guest)
-    :move(room) => @command("move", guest, room)
-    :join(room) => @command("join", guest, room)
-    :checkout => @command("checkout", guest)
-    :install(device) => @command("install", guest, device)
-    :remove(device) => @command("remove", guest, device)
+    :arrive => @command("arrive {guest.name} {guest.id(:first)}")
+    :move(room) => @command("move {guest.name} {guest.id(room)}")
+    :join(room) => @command("join {guest.name} {guest.id(room)}")
+    :checkout => @command("checkout {guest.name}")
+    :install(device) => @command("install {guest.id(device)} {guest.id(device)}")
+    :remove(device) => @command("remove {guest.id(device)}")
     :announce(device, name, lifetime) => {
-      services = [OfferedService { address: "10.0.{Int(guest)}.{Int(device)}:8009" }]
-      fields = request("announce", guest.id(device), number)
-        .put("name", name.name)
-        .put("lifetime", lifetime)
-      @ask(guest, fields.put("services", services[..]).finish())
+      service = OfferedService { address: "10.0.{Int(guest)}.{Int(device)}:8009" }
+      @ask(guest, announcement(guest.id(device), number, name.name, lifetime, [service]))
     }
-    :subscribe =>
-      @ask(guest, request("subscribe", guest.name, number).put("services", ["cast"]).finish())
+    :subscribe => @ask(guest, subscription(guest.name, number))
     :renew | :ack => {
-      kind = if action is :ack { "ack" } else { "renew" }
-      fields = request(kind, guest.name, @update_numbers[Int(guest)])
-      @ask(guest, fields.put("session", @sessions[Int(guest)]).finish())
+      // With a key and a number, it gets a reply even if there's no session yet.
+      Bookmark { session, update_number } = copy @bookmarks[Int(guest)]
+      fields = request(if action is :ack { "ack" } else { "renew" }, guest.name, update_number)
+      @ask(guest, fields.put("session", session).finish())
     }
     :garble => @ask(guest, request("subscribe", guest.name, number).finish())
-    :guess_key =>
-      @ask(guest, request("subscribe", "guess", number).put("services", ["cast"]).finish())
+    :guess_key => @ask(guest, subscription("guess", number))
   }
 }
 
 // Both have stays with no rooms yet, and share oak, whose device has the same name as theirs.
-fn Run.start_meeting(edit self, host: Guest) {
-  for guest in Guest.all { @hotel.visit(guest.name, ids.hash_key(guest.name)) }
-  @hotel.book(host.name, "oak", Period { start: @now.date, end: @now.date + 5m }, @now.date)
-  @hotel.invite(host.name, "oak", @now.date, if host is :ann { "bo" } else { "ann" }, @now.date)
-  @hotel.install("screen", Device { key: ids.hash_key("screen"), room: "oak", is_public: false })
-  services = [OfferedService { address: "10.0.9.9:8009" }]
-  fields = request("announce", "screen", 1).put("name", "first").put("lifetime", 3600)
-  @ask(:bo, fields.put("services", services[..]).finish())
+fn Recording.start_meeting(edit self, host: Guest) {
+  for guest in Guest.all { @rig.run("visit {guest.name}") }
+  (start, invited) = (@rig.now.date, if host is :ann { "bo" } else { "ann" })
+  @rig.run("book {host.name} oak {start} {start + 5m}")
+  @rig.run("invite {host.name} oak {start} {invited}")
+  @rig.run("install screen oak")
+  @ask(:bo, announcement("screen", 1, "first", 3600, [OfferedService { address: "10.0.9.9:8009" }]))
 }
 
 // Bo's checkout is always run, since it ends any meeting that he hosts.
 fn heard_by_ann(steps: [Step], is_bo_there: Bool, host: Guest? = none) -> List<Text> {
-  var run = Run { now: Now.read() }
-  if host is some(guest) { run.start_meeting(guest) }
+  var recording = Recording { rig: Rig() }
+  if host is some(guest) { recording.start_meeting(guest) }
   for at, step in steps {
     match step {
       :act(guest, action) => if guest is :ann or is_bo_there or action is :checkout {
-        run.act(guest, action, at + 1)
+        recording.act(guest, action, at + 1)
       }
-      :wait(seconds) => {
-        pause = 1s * Int(seconds % 32)
-        run.now = Now { date: run.now.date + pause, steady: run.now.steady + pause }
-        run.broker.sweep(run.hotel, run.now)
-      }
+      :wait(seconds) => recording.rig.pass_time(1s * Int(seconds % 32))
     }
 
-    while run.broker.has_work() {
-      (phone, reply) = run.broker.work(run.hotel, run.now, has_memory: true) else continue
-      run.hear(if phone == Guest.ann.address() { :ann } else { :bo }, reply)
-    }
+    for (phone, reply) in recording.rig.work() { recording.hear(Guest.all[phone], reply) }
   }
 
-  run.heard_by_ann
+  recording.heard_by_ann
 }
 
 // Each guest's phone hears of one device, and then of a second. All four have the same name.
