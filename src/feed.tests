@@ -1,6 +1,7 @@
 import addr
 import ./directory { Service }
 import ./names
+import ./testing/phone { PhoneList }
 
 fn entry(device: Str, name: Str, padding: Size = 0) -> Entry {
   address = addr.Endpoint.read("10.0.0.5:8009") else panic("it's valid")
@@ -50,18 +51,6 @@ fn Choice.entries(self) -> List<Entry> {
   }
 }
 
-type Phone { list: List<Entry> = [], number: Int = 0 }
-
-fn Phone.apply(edit self, update: Update) {
-  if update.number <= @number { return }
-  @number = update.number
-  @list.retain(it => not update.goodbyes.has(it.tag))
-  for added in update.announcements {
-    @list.push_unique(added)
-    expect @list.count(it => it.name == added.name) == 1
-  }
-}
-
 // Any of the latest four datagrams each way can arrive, in any order and any number of times.
 type Step =
   | want(Choice)
@@ -73,7 +62,7 @@ type Step =
   | exchange
 
 test "on any network, names stay unique and the phone catches up" (steps: List<Step>) {
-  var feed = Feed([]), phone = Phone {}, wanted = List<Entry>()
+  var feed = Feed([]), list = PhoneList(), wanted = List<Entry>()
   var updates = List<Update>(), acks = List<Int>()
   var has_cleared = false  // and has yet to say so
   for step in steps + [:renew] + List.filled(5, Step.exchange) {
@@ -83,31 +72,31 @@ test "on any network, names stay unique and the phone catches up" (steps: List<S
         expect update.announcements.all(it => wanted.has(it))
         updates.push(update)
         if step is :exchange {
-          phone.apply(update)
-          expect feed.acknowledge(phone.number)
+          list.apply(update.number, update.goodbyes, update.announcements)
+          expect feed.acknowledge(list.last_number)
         }
       }
       :deliver(age) => if updates.get(updates.size - 1 - age % 4) is some(update) {
-        phone.apply(update)
-        acks.push(phone.number)
+        list.apply(update.number, update.goodbyes, update.announcements)
+        acks.push(list.last_number)
       }
       :deliver_ack(age) => if acks.get(acks.size - 1 - age % 4) is some(number) {
         _ = feed.acknowledge(number)
       }
       :clear => {
-        phone.list.clear()
+        list.clear()
         has_cleared = true
       }
       :renew => if replace(edit has_cleared, false) { feed.doubt_all() }
     }
 
-    tags = Set.of(phone.list.map(it => it.tag))
+    tags = Set.of(list.tags())
     expect tags.all(tag => feed.possible.has(tag))
     expect has_cleared or feed.possible.all((tag, it) => it is :in_doubt or tags.has(tag))
   }
 
   expect feed.next(wanted, may_grow: true) is none
-  expect phone.list.sorted_by(it => it.tag) == wanted.sorted_by(it => it.tag)
+  expect list.entries.sorted_by(it => it.tag) == wanted.sorted_by(it => it.tag)
 }
 
 // An entry that didn't fit would never be sent, and would hold up those after it.
