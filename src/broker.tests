@@ -3,6 +3,11 @@
 import random
 import ./commands { Command }
 import ./view { Entry }
+import ./testing/model { Model, ModelDevice, ModelHold, never_ends }
+import ./testing/phone { Phone }
+import ./testing/requests {
+  about, announcement, highest_number, OfferedService, renewal, unsubscription,
+}
 
 const stays: List<Text> = ["ann", "bo", "cy"]
 const rooms: List<Text> = ["101", "102", "103", "oak"]
@@ -10,222 +15,6 @@ const devices: List<Text> = ["a", "b", "c", "d", "e", "f"]
 const device_names: List<Text> = ["TV", "tv", "TV (101)", "Radio"]
 const service_sets: List<List<Text>> = [["cast"], ["audio"], ["cast", "audio"]]
 const setups: List<Int?> = [none, none, 0, 15, 40, 3600]
-
-// ## The model
-// Its times are in seconds from the start of the test. Holds go by `date`, which can be set, and
-// no run lasts long enough for a booking to be 48 hours old.
-
-data ModelHold {
-  stay: Text,
-  room: Text,
-  start: Int = -never_ends,
-  end: Int = never_ends,
-  setup: Int = 0,
-  guests: List<Text> = [],
-}
-
-data ModelDevice {
-  key: Text,
-  room: Text,
-  is_public: Bool,
-  services: List<OfferedService> = [],
-  name: Text = "",
-  expires: Int = 0,
-}
-
-data OfferedService is Json { service: Text, address: Text, txt: List<Text> }
-
-const never_ends = 1 << 40
-
-type Model {
-  time: Int = 0,
-  date: Int = 0,
-  keys: Map<Text, Text> = Map(),  // by stay
-  holds: List<ModelHold> = [],
-  devices: Map<Text, ModelDevice> = Map(),
-}
-
-fn Model.take_room(edit self, hold: ModelHold) -> Bool {
-  in_the_way = @holds.filter(other => {
-    other.room == hold.room and max(other.start, hold.start) < min(other.end, hold.end)
-  })
-
-  if in_the_way.any(it => it.end > @date) or not @keys.has(hold.stay) { return false }
-  @holds.retain(it => not in_the_way.has(it))
-  @holds.push(hold)
-  true
-}
-
-fn Model.drop_holds(edit self, matches: fn(ModelHold) -> Bool) -> Bool {
-  had_any = @holds.any(hold => matches(hold))
-  @holds.retain(hold => not matches(hold))
-  had_any
-}
-
-// Returns the host's booking with this room and start, unless it has ended.
-fn Model.find_booking(self, named: ModelHold) -> Size? {
-  @holds.find_where(it => {
-    (it.stay, it.room, it.start) == (named.stay, named.room, named.start)
-      and @date < it.end < never_ends
-  })
-}
-
-// Even a booking that has ended can be canceled.
-fn Model.cancel(edit self, named: ModelHold) -> Bool {
-  @drop_holds(it => {
-    (it.stay, it.room, it.start) == (named.stay, named.room, named.start) and it.end != never_ends
-  })
-}
-
-fn Model.invite(edit self, named: ModelHold, guest: Str) -> Bool {
-  at = @find_booking(named) else return false
-  if not @keys.has(guest) or guest == named.stay or @holds[at].guests.has(guest) { return false }
-  @holds[at].guests.push(guest)
-  true
-}
-
-fn Model.uninvite(edit self, named: ModelHold, guest: Str) -> Bool {
-  at = @find_booking(named) else return false
-  @holds[at].guests.remove(@holds[at].guests.find(guest) else return false)
-  true
-}
-
-fn Model.rebook(edit self, named: ModelHold, to: ModelHold, setup: Int?) -> Bool {
-  booking = @holds.remove(@find_booking(named) else return false)
-  moved = ModelHold { ..to, guests: booking.guests, setup: setup else booking.setup }
-  to.end > @date and @take_room(moved)
-}
-
-// A host sees the room from the set-up time on, except while an earlier booking's host does.
-fn Model.shows_host(self, hold: ModelHold) -> Bool {
-  hold.start - hold.setup <= @date < hold.end
-    and not @holds.any(
-      it => it.room == hold.room and it.start < hold.start and it.start - it.setup <= @date < it.end
-    )
-}
-
-// Returns each device and type that a phone with this key should have.
-fn Model.list_for(self, key: Str, types: [Text]) -> Set<(Text, Text)> {
-  var list = Set<(Text, Text)>()
-  for stay, stay_key in @keys {
-    for id, device in @devices {
-      has_room = @holds.any(
-        it => it.room == device.room
-          and ((it.stay == stay and @shows_host(it))
-            or (it.guests.has(stay) and it.start <= @date < it.end))
-      )
-      if stay_key == key and (has_room or device.is_public) and @time < device.expires {
-        for it in device.services {
-          if types.has(it.service) { list.add((id, it.service)) }
-        }
-      }
-    }
-  }
-
-  list
-}
-
-// Returns whether the entry says what its own device last announced.
-fn Model.is_current(self, entry: Entry) -> Bool {
-  device = @devices.get(entry.device) else return false
-  told = OfferedService { service: entry.service, address: "{entry.address}", txt: entry.txt.value }
-  device.services.has(told)
-    and (entry.name == device.name or entry.name.starts_with("{device.name} ({device.room})"))
-}
-
-// ## A phone, as README.md describes it
-
-type Phone {
-  key: Text = "",
-  types: List<Text> = ["cast"],
-  request_number: Int = 0,
-  session: Text? = none,
-  update_number: Int = 0,
-  list: List<Entry> = [],
-  clears: Int = 0,
-  wait: Int = 0,     // seconds until it next renews, or tries again to subscribe
-  silence: Int = 0,  // seconds since its last `renewed`, or since it cleared its list
-}
-
-fn about(kind: Str, session: Str, number: Int = 1) -> Text {
-  json.object().put("type", kind).put("session", session).put("number", number).finish()
-}
-
-fn renewal(session: Str, key: Str, clears: Int = 0) -> Text {
-  fields = json.object().put("type", "renew").put("session", session)
-  fields.put("key", key).put("clears", clears).finish()
-}
-
-fn Phone.subscribe(edit self) -> Text {
-  @session = none
-  @request_number += 1
-  @clears = 0
-  @wait = 3
-  json.object()
-    .put("type", "subscribe")
-    .put("key", @key)
-    .put("number", @request_number)
-    .put("services", @types)
-    .put("known", @list.map(it => it.tag))
-    .finish()
-}
-
-fn Phone.keep_alive(edit self) -> Text {
-  session = @session else return @subscribe()
-  @wait = 15
-  renewal(session, @key, @clears)
-}
-
-fn Phone.clear(edit self) {
-  @list.clear()
-  @clears += 1
-  @silence = 0
-  if @session is not none { @wait = 0 }
-}
-
-// Returns what the phone sends by itself when a second has passed.
-fn Phone.take_second(edit self) -> Text? {
-  @wait -= 1
-  @silence += 1
-  if @silence >= 60 { @clear() }
-  if @wait <= 0 { @keep_alive() } else { none }
-}
-
-// Returns the phone's answer.
-fn Phone.receive(edit self, reply: Reply) -> Text? {
-  match reply {
-    :subscribed(it) if it.number == @request_number and @session is none => {
-      @session = it.session
-      @update_number = 0
-      @keep_alive()
-    }
-    :update(update) if update.session == @session and update.number >= @update_number => {
-      if update.number > @update_number { @apply(update) }
-      about("ack", update.session, update.number)
-    }
-    :renewed(it) if it.session == @session => {
-      @silence = 0
-      none
-    }
-    :ended(it) if it.session == @session => @subscribe()
-    :refused(it) if it.number == @request_number and it.reason is :bad_key and @session is none => {
-      @list.clear()
-      none
-    }
-    else => none
-  }
-}
-
-fn Phone.apply(edit self, update: Changes) {
-  @update_number = update.number
-  @list.retain(it => not update.goodbyes.has(it.tag))
-  for added in update.announcements {
-    @list.push_unique(added)
-    expect @list.all(
-      it => it.device == added.device or not it.name.equals_no_case_ascii(added.name)
-    )
-  }
-}
 
 fn pairs(entries: [Entry]) -> Set<(Text, Text)> {
   Set.of(entries.map(it => (it.device, it.service)))
@@ -285,7 +74,7 @@ fn World.deliver(edit self, packet: Packet) {
 
       // By the time that anything is announced, all of the goodbyes have come.
       if reply is :update(update) and not update.announcements.is_empty() {
-        expect allowed.has_all(pairs(@phones[phone].list))
+        expect allowed.has_all(pairs(@phones[phone].list.entries))
       }
     }
   }
@@ -328,8 +117,8 @@ fn World.settle(edit self) {
 
   for phone in @phones {
     expected = @model.list_for(phone.key, phone.types)
-    expect pairs(phone.list) == expected and phone.list.size == expected.size
-    expect phone.list.all(entry => @model.is_current(entry))
+    expect pairs(phone.list.entries) == expected and phone.list.entries.size == expected.size
+    expect phone.list.entries.all(entry => @model.is_current(entry))
   }
 }
 
@@ -456,23 +245,6 @@ fn World.announce(edit self) {
   device.expires = @model.time + lifetime
   request = announcement(device.key, @count, device.name, lifetime, device.services)
   expect @ask(99, request) is some(:ok(_))
-}
-
-fn announcement(
-  key: Str,
-  number: Int,
-  name: Str,
-  lifetime: Int,
-  services: List<OfferedService>,
-) -> Text {
-  json.object()
-    .put("type", "announce")
-    .put("key", key)
-    .put("number", number)
-    .put("name", name)
-    .put("lifetime", lifetime)
-    .put("services", services)
-    .finish()
 }
 
 table Event    | weight: Int {
@@ -638,9 +410,7 @@ fn Scene.run_until(edit self, time: Int, is_lost: fn(Packet) -> Bool) -> List<Pa
   lost
 }
 
-fn Scene.list(self, phone: Size) -> List<Text> {
-  @world.phones[phone].list.map(it => it.device).sorted()
-}
+fn Scene.list(self, phone: Size) -> List<Text> { @world.phones[phone].list.devices() }
 
 fn Packet.is_for(self, phone: Size) -> Bool { self is :to_phone(to, _, _) and to == phone }
 fn Packet.is_from(self, phone: Size) -> Bool { self is :to_broker(from, _) and from == phone }
@@ -662,7 +432,7 @@ fn Stranger.requests(self, kinds: [Text]) -> List<Packet> {
   var requests = List<Packet>()
   for kind in kinds {
     for session in @texts {
-      requests.push(:to_broker(0, about(kind, session, @number)))
+      requests.push(:to_broker(0, about(kind, session).put("number", @number).finish()))
       for key in @texts {
         fields = json.object().put("type", kind).put("session", session).put("number", @number)
         requests.push(:to_broker(0, fields.put("key", key).put("services", ["cast"]).finish()))
@@ -815,8 +585,6 @@ test "a list is announced again once for each time that it's cleared" {
 
 // ## Someone else with a television's key
 
-const highest_number = (1 << 53) - 1
-
 fn Scene.impersonate_tv(edit self, number: Int) {
   _ = @world.hear(Gadget {
     id: "tv-101",
@@ -832,7 +600,7 @@ fn Scene.restart(edit self) {
 }
 
 fn Scene.addresses(self, phone: Size) -> List<Text> {
-  @world.phones[phone].list.map(it => "{it.address}")
+  @world.phones[phone].list.entries.map(it => "{it.address}")
 }
 
 // The television announces one address and then another, and a copy of the first is 5 seconds late.
@@ -924,7 +692,7 @@ test "ending its sessions doesn't let a stay subscribe faster" {
   var world = two_guests()
   for _ in 0..sessions.max_sessions_per_stay {
     :subscribed(it) = world.subscribe(0, "ann") else panic("it's within the allowance")
-    _ = world.ask(0, about("unsubscribe", it.session))
+    _ = world.ask(0, unsubscription(it.session))
     world.pass_time(0)
   }
 
@@ -1026,7 +794,7 @@ test "a new stay has its whole allowance, whatever the last one with its id did"
     for phone in 0..burst.phones {
       :subscribed(it) = world.subscribe(phone, "ann") else break
       if burst.then is :confirm { _ = world.ask(phone, renewal(it.session, "ann")) }
-      if burst.then is :unsubscribe { _ = world.ask(phone, about("unsubscribe", it.session)) }
+      if burst.then is :unsubscribe { _ = world.ask(phone, unsubscription(it.session)) }
     }
   }
 
