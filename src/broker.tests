@@ -6,8 +6,9 @@ import ./view { Entry }
 import ./testing/model { Model, ModelDevice, ModelHold, never_ends }
 import ./testing/phone { Phone }
 import ./testing/requests {
-  about, announcement, highest_number, OfferedService, renewal, unsubscription,
+  about, announcement, highest_number, OfferedService, renewal, subscription, unsubscription,
 }
+import ./testing/rig { devices_sender, Rig }
 
 const stays: List<Text> = ["ann", "bo", "cy"]
 const rooms: List<Text> = ["101", "102", "103", "oak"]
@@ -657,18 +658,21 @@ test "whatever numbers someone else announces with, a television has its offer b
 // ## Limits and rare orders of events
 
 // Ann and Bo are in rooms of their own, and each one's key is their name.
-fn two_guests() -> World {
-  var world = World { rng: random.new(0), start: Now.read() }
-  for stay in ["ann", "bo"] {
-    world.hotel.arrive(stay, ids.hash_key(stay), stay, world.start.date)
-  }
-
-  world
+fn two_guests() -> Rig {
+  var rig = Rig()
+  rig.run("arrive ann 101")
+  rig.run("arrive bo 102")
+  rig
 }
 
-fn World.subscribe(edit self, phone: Size, key: Str) -> Reply {
-  var subscriber = Phone { key }
-  @ask(phone, subscriber.subscribe()) else panic("a subscription gets a reply")
+fn Rig.subscribe(edit self, phone: Size, key: Str) -> Reply {
+  @ask(phone, subscription(key)) else panic("a subscription gets a reply")
+}
+
+// Ann checks out, and a new stay with her id gets "another key".
+fn Rig.use_anns_id_again(edit self) {
+  @run("checkout ann")
+  @run("arrive ann 101", new_key: "another key")
 }
 
 fn refusal(reply: Reply) -> wire.Refusal? {
@@ -676,110 +680,97 @@ fn refusal(reply: Reply) -> wire.Refusal? {
 }
 
 test "one stay can't use up another's sessions, and gets its own back when they run out" {
-  var world = two_guests()
+  var rig = two_guests()
   for phone in 0..sessions.max_sessions_per_stay {
-    expect refusal(world.subscribe(phone, "ann")) is none
+    expect refusal(rig.subscribe(phone, "ann")) is none
   }
 
-  expect refusal(world.subscribe(900, "ann")) == :full
-  expect refusal(world.subscribe(901, "bo")) is none
+  expect refusal(rig.subscribe(900, "ann")) == :full
+  expect refusal(rig.subscribe(901, "bo")) is none
 
-  world.pass_time(10)
-  expect refusal(world.subscribe(900, "ann")) is none
+  rig.pass_time(10s)
+  expect refusal(rig.subscribe(900, "ann")) is none
 }
 
 test "ending its sessions doesn't let a stay subscribe faster" {
-  var world = two_guests()
+  var rig = two_guests()
   for _ in 0..sessions.max_sessions_per_stay {
-    :subscribed(it) = world.subscribe(0, "ann") else panic("it's within the allowance")
-    _ = world.ask(0, unsubscription(it.session))
-    world.pass_time(0)
+    :subscribed(it) = rig.subscribe(0, "ann") else panic("it's within the allowance")
+    _ = rig.ask(0, unsubscription(it.session))
+    rig.pass_time(0s)
   }
 
-  expect refusal(world.subscribe(0, "ann")) == :too_fast
-  world.pass_time(1)
-  expect refusal(world.subscribe(0, "ann")) is none
+  expect refusal(rig.subscribe(0, "ann")) == :too_fast
+  rig.pass_time(1s)
+  expect refusal(rig.subscribe(0, "ann")) is none
 }
 
 test "a phone can't keep its session after a checkout by ignoring its goodbyes" {
-  var world = two_guests()
-  :subscribed(it) = world.subscribe(0, "ann") else panic("Ann has a stay")
+  var rig = two_guests()
+  :subscribed(it) = rig.subscribe(0, "ann") else panic("Ann has a stay")
   request = renewal(it.session, "ann")
-  expect world.ask(0, request) is some(:renewed(_))
-  world.hotel.check_out("ann")
-  world.pass_time(59)
-  expect world.ask(0, request) is some(:renewed(_))
-  world.pass_time(1)
-  expect world.ask(0, request) is some(:ended(_))
+  expect rig.ask(0, request) is some(:renewed(_))
+  rig.run("checkout ann")
+  rig.pass_time(59s)
+  expect rig.ask(0, request) is some(:renewed(_))
+  rig.pass_time(1s)
+  expect rig.ask(0, request) is some(:ended(_))
 }
 
 test "a checked-out phone's session runs out, even if the desk uses its stay's id again" {
-  var world = two_guests()
+  var rig = two_guests()
   renewals = List.filled_by(2, phone => {
-    :subscribed(it) = world.subscribe(Size(phone), "ann") else panic("Ann has a stay")
+    :subscribed(it) = rig.subscribe(Size(phone), "ann") else panic("Ann has a stay")
     renewal(it.session, "ann")
   })
 
-  expect world.ask(0, renewals[0]) is some(:renewed(_))
-  world.hotel.check_out("ann")
-  world.hotel.arrive("ann", ids.hash_key("another key"), "ann", world.start.date)
+  expect rig.ask(0, renewals[0]) is some(:renewed(_))
+  rig.use_anns_id_again()
 
   // The second phone confirms only now, which gives it one lease too.
-  expect world.ask(1, renewals[1]) is some(:renewed(_))
-  world.pass_time(59)
-  for phone, request in renewals { expect world.ask(phone, request) is some(:renewed(_)) }
-  world.pass_time(1)
-  for phone, request in renewals { expect world.ask(phone, request) is some(:ended(_)) }
-}
-
-// Installs a television, whose key is "tv-" and its room.
-fn World.install_tv(edit self, room: Str) {
-  @hotel.install("tv", Device { key: ids.hash_key("tv-{room}"), room, is_public: false })
-}
-
-fn World.announce_tv(edit self, room: Str) -> Reply {
-  @count += 1
-  services: List<OfferedService> = [
-    OfferedService { service: "cast", address: "10.0.0.5:8009", txt: [] },
-  ]
-  @ask(99, announcement("tv-{room}", @count, "TV", 60, services))
-    else panic("an announcement gets a reply")
+  expect rig.ask(1, renewals[1]) is some(:renewed(_))
+  rig.pass_time(59s)
+  for phone, request in renewals { expect rig.ask(phone, request) is some(:renewed(_)) }
+  rig.pass_time(1s)
+  for phone, request in renewals { expect rig.ask(phone, request) is some(:ended(_)) }
 }
 
 test "a device is told when it announces too fast" {
-  var world = two_guests()
-  world.install_tv("ann")
-  for _ in 0..20 { expect world.announce_tv("ann") is :ok(_) }
-  expect refusal(world.announce_tv("ann")) == :too_fast
+  var rig = two_guests()
+  rig.run("install tv 101")
+  for number in 1..=20 {
+    expect rig.ask(devices_sender, announcement("tv", number)) is some(:ok(_))
+  }
+
+  expect rig.ask(devices_sender, announcement("tv", 21)) == wire.refuse(21, :too_fast)
 }
 
 test "a device's old room gets its goodbye, even if it announces from the next before the notice" {
-  var world = two_guests()
-  world.install_tv("ann")
-  expect world.announce_tv("ann") is :ok(_)
-  :subscribed(it) = world.subscribe(0, "ann") else panic("Ann has a stay")
-  _ = world.ask(0, renewal(it.session, "ann"))
-  some((_, :update(first))) =
-    world.broker.work(world.hotel, world.now(), has_memory: true) else panic("there's a TV")
+  var rig = two_guests()
+  rig.run("install tv 101")
+  expect rig.ask(devices_sender, announcement("tv", 1)) is some(:ok(_))
+  :subscribed(it) = rig.subscribe(0, "ann") else panic("Ann has a stay")
+  _ = rig.ask(0, renewal(it.session, "ann"))
+  [(0, :update(first))] = rig.work() else panic("there's a TV")
 
-  world.hotel.remove("tv")
-  world.install_tv("bo")
-  expect world.announce_tv("bo") is :ok(_)
-  world.broker.notice(world.hotel, :device("tv"), world.now())
-  expect world.broker.work(world.hotel, world.now(), has_memory: true) is some((_, :update(second)))
+  // `Rig.run` would give the notice at once.
+  rig.hotel.remove("tv")
+  rig.hotel.install("tv", Device { key: ids.hash_key("next key"), room: "102", is_public: false })
+  expect rig.ask(devices_sender, announcement("next key", 2)) is some(:ok(_))
+  rig.broker.notice(rig.hotel, :device("tv"), rig.now)
+  expect rig.work() is [(0, :update(second))]
     and second.goodbyes == [first.announcements[0].tag]
     and second.announcements.is_empty()
 }
 
 test "a new stay can subscribe, however many phones the last one with its id left behind" {
-  var world = two_guests()
+  var rig = two_guests()
   for phone in 0..sessions.max_sessions_per_stay {
-    expect refusal(world.subscribe(phone, "ann")) is none
+    expect refusal(rig.subscribe(phone, "ann")) is none
   }
 
-  world.hotel.check_out("ann")
-  world.hotel.arrive("ann", ids.hash_key("another key"), "ann", world.start.date)
-  expect refusal(world.subscribe(900, "another key")) is none
+  rig.use_anns_id_again()
+  expect refusal(rig.subscribe(900, "another key")) is none
 }
 
 type Burst { phones: u8, then: Ending, pause: Bool }
@@ -788,31 +779,28 @@ type Ending = nothing_more | confirm | unsubscribe
 test "a new stay has its whole allowance, whatever the last one with its id did" (
   bursts: [Burst; 3],
 ) {
-  var world = two_guests()
+  var rig = two_guests()
   for burst in bursts {
-    if burst.pause { world.pass_time(5) }
+    if burst.pause { rig.pass_time(5s) }
     for phone in 0..burst.phones {
-      :subscribed(it) = world.subscribe(phone, "ann") else break
-      if burst.then is :confirm { _ = world.ask(phone, renewal(it.session, "ann")) }
-      if burst.then is :unsubscribe { _ = world.ask(phone, unsubscription(it.session)) }
+      :subscribed(it) = rig.subscribe(phone, "ann") else break
+      if burst.then is :confirm { _ = rig.ask(phone, renewal(it.session, "ann")) }
+      if burst.then is :unsubscribe { _ = rig.ask(phone, unsubscription(it.session)) }
     }
   }
 
-  world.hotel.check_out("ann")
-  world.hotel.arrive("ann", ids.hash_key("another key"), "ann", world.start.date)
-  refusals = List.filled_by(257, phone => refusal(world.subscribe(Size(phone), "another key")))
+  rig.use_anns_id_again()
+  refusals = List.filled_by(257, phone => refusal(rig.subscribe(Size(phone), "another key")))
   expect refusals[..256].all(it => it is none) and refusals[256] == :full
 }
 
 // Subscribes with these tags, and returns the first update, or the refusal.
 fn first_reply_knowing(known: List<Text>) -> Reply {
-  var world = two_guests()
-  request = json.object().put("type", "subscribe").put("key", "ann").put("number", 1)
-  reply = world.ask(0, request.put("services", ["cast"]).put("known", known).finish())
-    else panic("a subscription gets a reply")
+  var rig = two_guests()
+  reply = rig.ask(0, subscription("ann", known: known)) else panic("a subscription gets a reply")
   :subscribed(it) = reply else return reply
-  _ = world.ask(0, renewal(it.session, "ann"))
-  world.broker.work(world.hotel, world.now(), has_memory: true)?.1 else panic("it's owed goodbyes")
+  _ = rig.ask(0, renewal(it.session, "ann"))
+  rig.work().first()?.1 else panic("it's owed goodbyes")
 }
 
 test "tags that JSON has to escape don't make an update too long" {
