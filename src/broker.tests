@@ -1,14 +1,13 @@
 // Runs the desk's commands and the Broker against a plain model of the hotel, with several phones
 // on a network that loses, repeats and reorders datagrams. The model calls none of the real code.
 import random
-import ./commands { Command }
-import ./view { Entry }
 import ./testing/model { Model, ModelDevice, ModelHold, never_ends }
 import ./testing/phone { Phone }
 import ./testing/requests {
   about, announcement, highest_number, OfferedService, renewal, subscription, unsubscription,
 }
 import ./testing/rig { devices_sender, Rig }
+import ./testing/scene { ann_and_bo, Announcer, Packet, pairs, Scene }
 
 const stays: List<Text> = ["ann", "bo", "cy"]
 const rooms: List<Text> = ["101", "102", "103", "oak"]
@@ -17,159 +16,97 @@ const device_names: List<Text> = ["TV", "tv", "TV (101)", "Radio"]
 const service_sets: List<List<Text>> = [["cast"], ["audio"], ["cast", "audio"]]
 const setups: List<Int?> = [none, none, 0, 15, 40, 3600]
 
-fn pairs(entries: [Entry]) -> Set<(Text, Text)> {
-  Set.of(entries.map(it => (it.device, it.service)))
+// `count` is how many steps it has taken, which gives it new keys and numbers.
+type Walk { rng: random.Rng, scene: Scene, count: Int = 0 }
+
+fn Walk.pick<T: Copy + Owned>(edit self, choices: [T]) -> T { choices[@rng.below(choices.size)] }
+
+// Tries the command in both, and expects the hotel to allow it just if the model does.
+fn Scene.try_command(edit self, line: Str, new_key: Str? = none, in_model: fn(edit Model) -> Bool) {
+  var draft = copy @model
+  is_allowed = in_model(edit draft)
+  expect (@rig.try_run(line, new_key) is none) == is_allowed
+  if is_allowed { @model = draft }
 }
 
-// ## The network
-
-// `allowed` is what the phone could have when the datagram was sent.
-type Packet =
-  | to_broker(phone: Size, Text)
-  | to_phone(phone: Size, Reply, allowed: Set<(Text, Text)>)
-
-type World {
-  rng: random.Rng,
-  start: Now,
-  hotel: Hotel = Hotel.new(),
-  broker: Broker = Broker.new(),
-  model: Model = Model {},
-  phones: List<Phone> = List.filled(4, Phone {}),
-  packets: List<Packet> = [],
-  key_of_session: Map<Text, (Text, List<Text>)> = Map(),  // and the types that it asked for
-  count: Int = 0,
-  has_memory: Bool = true,
+// Returns the words that name the booking in a command.
+fn Scene.name_of(self, booking: ModelHold) -> Text {
+  "{booking.stay} {booking.room} {@date_at(booking.start)}"
 }
 
-fn World.now(self) -> Now {
-  Now { date: @date_at(@model.date), steady: @start.steady + 1s * @model.time }
+fn setup_word(setup: Int?) -> Text {
+  if setup is some(seconds) { "{seconds}" } else { "" }
 }
 
-fn World.date_at(self, time: Int) -> Moment { @start.date + 1s * time }
-
-fn World.pick<T: Copy + Owned>(edit self, choices: [T]) -> T { choices[@rng.below(choices.size)] }
-
-fn address_of(phone: Size) -> net.Peer { net.fake_sender([10, 0, 0, 1], u16(1000 + phone)) }
-
-fn World.ask(edit self, sender: Size, request: Str) -> Reply? {
-  @broker.respond(
-    @hotel,
-    wire.Datagram { sender: address_of(sender), bytes: request.bytes },
-    @now(),
-  )
+fn Scene.try_booking(edit self, booking: ModelHold, setup: Int?) {
+  line = "book {@name_of(booking)} {@date_at(booking.end)} {setup_word(setup)}"
+  @try_command(line, it => it.book(booking, setup))
 }
 
-fn World.deliver(edit self, packet: Packet) {
-  match packet {
-    :to_broker(phone, request) => {
-      reply = @ask(phone, request) else return
-      if reply is :subscribed(it) and json.decode<Request>(request) is :subscribe(asked) {
-        @key_of_session[it.session] = (asked.key, asked.services)
-      }
+fn Scene.try_canceling(edit self, booking: ModelHold) {
+  @try_command("cancel {@name_of(booking)}", it => it.cancel(booking))
+}
 
-      @packets.push(:to_phone(phone, reply, Set()))
+// Stays mostly book the one room, so that they often follow each other in it.
+table Errand          | weight: Size | prefers_oak: Bool {
+  visit               | 1            | false
+  arrive              | 2            | false
+  move                | 2            | false
+  join                | 1            | false
+  split               | 1            | false
+  checkout            | 1            | false
+  remove              | 1            | false
+  install             | 3            | false
+  install_for_meeting | 1            | true
+  cancel              | 1            | true
+  book                | 4            | true
+}
+
+const errands: List<Errand> = Errand.all.flat_map(it => List.filled(it.weight, it))
+
+fn Walk.use_desk(edit self) {
+  (stay, device, errand) = (@pick(stays), @pick(devices), @pick(errands))
+  start = @scene.model.date + @rng.below(4) * 20
+  (is_public, key, setup) = (@rng.below(4) == 0, "key-{@count}", @pick(setups))
+  room: Text = if errand.prefers_oak and @rng.below(4) != 0 { "oak" } else { @pick(rooms) }
+  booking = ModelHold { stay, room, start, end: start + 30 }
+
+  edit scene = @scene
+  match errand {
+    :visit => scene.try_command("visit {stay}", key, it => it.visit(stay, key))
+    :arrive => scene.try_command("arrive {stay} {room}", key, it => it.arrive(stay, room, key))
+    :move => scene.try_command("move {stay} {room}", it => it.move(stay, room))
+    :join => scene.try_command("join {stay} {room}", it => it.join(stay, room))
+    :split => scene.try_command("split {stay} {room}", it => it.split(stay, room))
+    :checkout => scene.try_command("checkout {stay}", it => it.check_out(stay))
+    :remove => scene.try_command("remove {device}", it => it.remove(device))
+    :install | :install_for_meeting => {
+      line = "install {device} {room} {is_public}"
+      scene.try_command(line, key, it => it.install(device, ModelDevice { key, room, is_public }))
     }
-    :to_phone(phone, reply, allowed) => {
-      answer = @phones[phone].receive(reply) else return
-      @packets.push(:to_broker(phone, answer))
-
-      // By the time that anything is announced, all of the goodbyes have come.
-      if reply is :update(update) and not update.announcements.is_empty() {
-        expect allowed.has_all(pairs(@phones[phone].list.entries))
-      }
-    }
+    :cancel => scene.try_canceling(booking)
+    :book => scene.try_booking(booking, setup)
   }
 }
 
-fn World.run_broker(edit self, has_memory: Bool = true) {
-  while @broker.has_work() {
-    (address, reply) = @broker.work(@hotel, @now(), has_memory) else continue
-    phone =
-      List.filled_by(@phones.size, i => address_of(i)).find(address) else panic("it's a phone's")
-    var allowed = Set<(Text, Text)>()
-    if reply is :update(update) {
-      (key, types) = @key_of_session.get(update.session) else panic("it was subscribed")
-      allowed = @model.list_for(key, types)
-      expect allowed.has_all(pairs(update.announcements))
-      expect update.announcements.all(entry => @model.is_current(entry))
-      expect json.encode(reply).size <= 1400
-    }
-
-    @packets.push(:to_phone(phone, reply, allowed))
-  }
+table MeetingErrand | weight: Size {
+  book              | 2
+  cancel            | 1
+  uninvite          | 2
+  rebook            | 3
+  invite            | 5
 }
 
-fn World.pass_time(edit self, seconds: Int) {
-  @model.time += seconds
-  @model.date += seconds
-  @broker.sweep(@hotel, @now())
-}
-
-// Given a working network, and time for a repeat, every phone has just what it should.
-fn World.settle(edit self) {
-  for seconds in [0, 8] {
-    @pass_time(seconds)
-    for i in 0..@phones.size { @packets.push(:to_broker(i, @phones[i].keep_alive())) }
-    while not @packets.is_empty() {
-      @deliver(@packets.remove(0))
-      @run_broker()
-    }
-  }
-
-  for phone in @phones {
-    expected = @model.list_for(phone.key, phone.types)
-    expect pairs(phone.list.entries) == expected and phone.list.entries.size == expected.size
-    expect phone.list.entries.all(entry => @model.is_current(entry))
-  }
-}
-
-// ## What happens
-
-fn World.use_desk(edit self) {
-  (stay, device, choice) = (@pick(stays), @pick(devices), @rng.below(18))
-  (start, is_public, key) = (@model.date + @rng.below(4) * 20, @rng.below(4) == 0, "key-{@count}")
-  (end, setup) = (start + 30, @pick(setups))
-
-  // Stays mostly book the one room, so that they often follow each other in it.
-  room: Text = if choice >= 12 and @rng.below(4) != 0 { "oak" } else { @pick(rooms) }
-  var model = copy @model
-  (kind, is_allowed) = match choice {
-    0 => ("visit", model.keys.put(stay, key) is none)
-    1 | 2 =>
-      ("arrive", model.keys.put(stay, key) is none and model.take_room(ModelHold { stay, room }))
-    3 | 4 => {
-      _ = model.drop_holds(it => it.stay == stay and it.end == never_ends)
-      ("move", model.take_room(ModelHold { stay, room }))
-    }
-    5 => ("join", model.take_room(ModelHold { stay, room }))
-    6 => ("split", model.drop_holds(it => it == ModelHold { stay, room }))
-    7 => {
-      _ = model.drop_holds(it => it.stay == stay)
-      for edit hold in model.holds { hold.guests.retain(guest => guest != stay) }
-      ("checkout", model.keys.swap_remove(stay) is not none)
-    }
-    8 => ("remove", model.devices.swap_remove(device) is not none)
-    9..=12 => ("install", model.devices.put(device, ModelDevice { key, room, is_public }) is none)
-    13 => ("cancel", model.cancel(ModelHold { stay, room, start }))
-    else => ("book", model.take_room(ModelHold { stay, room, start, end, setup: setup else 0 }))
-  }
-
-  fields = @fields(kind, ModelHold { stay, room, start, end }, setup)
-  @command(fields.put("device", device).put("public", is_public), key, is_allowed, model)
-}
+const meeting_errands: List<MeetingErrand> =
+  MeetingErrand.all.flat_map(it => List.filled(it.weight, it))
 
 // Mostly, this names a booking that has been made.
-fn World.manage_meeting(edit self) {
-  bookings = @model.holds.filter(it => it.end != never_ends and it.end + 10 > @model.date)
-  var named = ModelHold {
-    stay: @pick(stays),
-    room: "oak",
-    start: @model.date,
-    end: @model.date + 60,
-  }
-
-  (guest, choice, setup) = (@pick(stays), @rng.below(13), @pick(setups))
-  if choice > 1 and not bookings.is_empty() { named = @pick(bookings) }
+fn Walk.manage_meeting(edit self) {
+  date = @scene.model.date
+  bookings = @scene.model.holds.filter(it => it.end != never_ends and it.end + 10 > date)
+  var named = ModelHold { stay: @pick(stays), room: "oak", start: date, end: date + 60 }
+  (guest, errand, setup) = (@pick(stays), @pick(meeting_errands), @pick(setups))
+  if errand is not :book and not bookings.is_empty() { named = @pick(bookings) }
   if @rng.below(8) == 0 { named.stay = @pick(stays) }
 
   start = named.start + @pick([-20, 0, 0, 20])
@@ -180,72 +117,54 @@ fn World.manage_meeting(edit self) {
     end: start + @pick([20, 60, 90]),
   }
 
-  var model = copy @model
-  (kind, is_allowed) = match choice {
-    0 | 1 => ("book", model.take_room(ModelHold { ..named, setup: setup else 0 }))
-    2 => ("cancel", model.cancel(named))
-    3 | 4 => ("uninvite", model.uninvite(named, guest))
-    5..=7 => ("rebook", model.rebook(named, to, setup))
-    else => ("invite", model.invite(named, guest))
+  edit scene = @scene
+  name = scene.name_of(named)
+  match errand {
+    :book => scene.try_booking(named, setup)
+    :cancel => scene.try_canceling(named)
+    :uninvite => scene.try_command("uninvite {name} {guest}", it => it.uninvite(named, guest))
+    :rebook => {
+      times = "{scene.date_at(to.start)} {scene.date_at(to.end)} {setup_word(setup)}"
+      scene.try_command("rebook {name} {to.room} {times}", it => it.rebook(named, to, setup))
+    }
+    :invite => scene.try_command("invite {name} {guest}", it => it.invite(named, guest))
   }
-
-  fields = @fields(kind, named, setup)
-    .put("guest", guest)
-    .put("to_room", to.room)
-    .put("to_start", @date_at(to.start))
-    .put("to_end", @date_at(to.end))
-  @command(fields, "", is_allowed, model)
-}
-
-fn World.fields(self, kind: Str, hold: ModelHold, setup: Int?) -> json.Writer {
-  fields = json.object()
-    .put("type", kind)
-    .put("stay", hold.stay)
-    .put("room", hold.room)
-    .put("start", @date_at(hold.start))
-    .put("end", @date_at(hold.end))
-  if setup is some(seconds) { fields.put("setup", seconds) } else { fields }
-}
-
-// `model` is what the hotel becomes if the command is allowed.
-fn World.command(
-  edit self,
-  take fields: json.Writer,
-  key: Str,
-  is_allowed: Bool,
-  take model: Model,
-) {
-  command = json.decode<Command>(fields.finish())
-  subjects = command.subjects(@hotel)
-  var draft = copy @hotel
-  command.apply(edit draft, ids.hash_key(key), @now().date) catch _ {
-    expect not is_allowed
-    return
-  }
-
-  expect is_allowed
-  @hotel = draft
-  @model = model
-  for subject in subjects { @broker.notice(@hotel, subject, @now()) }
 }
 
 // No two devices or services have the same address or text. A device often changes nothing but its
 // address.
-fn World.announce(edit self) {
+fn Walk.announce(edit self) {
   (host, name, types) = (@rng.below(devices.size), @pick(device_names), @pick(service_sets))
   (lifetime, padding) = (@pick([0, 10, 100, 1000]), "x".repeat(@pick([0, 700])))
   (id, network, keeps_details) = (devices[host], @rng.below(3), @rng.below(3) == 0)
-  edit device = @model.devices.get(id) else return
+  edit device = @scene.model.devices.get(id) else return
   if device.services.is_empty() or not keeps_details {
     device.name = name
-    device.services =
-      types.map(service => OfferedService { service, address: "", txt: [id, service, padding] })
+    device.services = types.map(service => OfferedService { service, txt: [id, service, padding] })
   }
 
   for at, edit it in device.services { it.address = "10.0.{network}.{host}:{8000 + at}" }
-  device.expires = @model.time + lifetime
+  device.expires = @scene.model.time + lifetime
   request = announcement(device.key, @count, device.name, lifetime, device.services)
-  expect @ask(99, request) is some(:ok(_))
+  expect @scene.rig.ask(devices_sender, request) is some(:ok(_))
+}
+
+// Given a working network, and time for a repeat, every phone has just what it should.
+fn Scene.settle(edit self) {
+  for seconds in [0, 8] {
+    @pass_time(seconds)
+    for i in 0..@phones.size { @packets.push(:to_broker(i, @phones[i].keep_alive())) }
+    while not @packets.is_empty() {
+      @deliver(@packets.remove(0))
+      @run_broker()
+    }
+  }
+
+  for phone in @phones {
+    (listed, expected) = (phone.list.entries, @model.list_for(phone.key, phone.types))
+    expect pairs(listed) == expected and listed.size == expected.size
+    expect listed.all(entry => @model.is_current(entry))
+  }
 }
 
 table Event    | weight: Int {
@@ -264,158 +183,47 @@ table Event    | weight: Int {
   calm         | 2
 }
 
-fn World.take_step(edit self, event: Event) {
+fn Walk.take_step(edit self, event: Event) {
   @count += 1
-  phone = @rng.below(@phones.size)
+  phone = @rng.below(@scene.phones.size)
   match event {
     :desk => @use_desk()
     :meeting => @manage_meeting()
     :announcement => @announce()
     :subscription => {
-      @phones[phone].key = @model.keys.get(@pick(stays)) else return
-      @phones[phone].types = @pick(service_sets)
-      @packets.push(:to_broker(phone, @phones[phone].subscribe()))
+      @scene.phones[phone].key = @scene.model.keys.get(@pick(stays)) else return
+      @scene.phones[phone].types = @pick(service_sets)
+      @scene.send_subscription(phone)
     }
-    :renewal => @packets.push(:to_broker(phone, @phones[phone].keep_alive()))
-    :clearing => @phones[phone].clear()
-    :delivery | :repeat | :loss => if not @packets.is_empty() {
-      at = @rng.below(@packets.size)
-      packet = if event is :repeat { copy @packets[at] } else { @packets.remove(at) }
-      if event is not :loss { @deliver(packet) }
+    :renewal => @scene.packets.push(:to_broker(phone, @scene.phones[phone].keep_alive()))
+    :clearing => @scene.phones[phone].clear()
+    :delivery | :repeat | :loss => if not @scene.packets.is_empty() {
+      at = @rng.below(@scene.packets.size)
+      packet = if event is :repeat { copy @scene.packets[at] } else { @scene.packets.remove(at) }
+      if event is not :loss { @scene.deliver(packet) }
     }
-    :work => @run_broker(has_memory: @rng.below(4) != 0)
-    :pause => @pass_time(@pick([1, 1, 10, 10, 70]))
-    :new_date => {
-      @model.date = @model.time + @pick([0, 0, 0, 60, 86_400])
-      @pass_time(0)
+    :work => {
+      @scene.rig.has_memory = @rng.below(4) != 0
+      @scene.run_broker()
+      @scene.rig.has_memory = true
     }
-    :calm => @settle()
+    :pause => @scene.pass_time(@pick([1, 1, 10, 10, 70]))
+    :new_date => @scene.set_date(@scene.model.time + @pick([0, 0, 0, 60, 86_400]))
+    :calm => @scene.settle()
   }
 }
 
 test "phones follow their stays as the model does, on a bad network" (seed: u32) {
-  var world = World { rng: random.new(seed), start: Now.read() }
+  var walk = Walk { rng: random.new(seed), scene: Scene() }
+  walk.scene.phones = List.filled(4, Phone {})
   events = Event.all.flat_map(event => List.filled(event.weight, event))
   for step in 1..=660 {
-    world.take_step(world.pick(events))
-    if step == 440 {  // The broker restarts, and devices have yet to announce again.
-      world.broker = Broker.new()
-      for _, edit device in world.model.devices { device.expires = 0 }
-    }
+    walk.take_step(walk.pick(events))
+    if step == 440 { walk.scene.restart_broker() }
   }
 
-  world.settle()
+  walk.scene.settle()
 }
-
-// ## Phones and devices that keep to README.md's times
-
-// A device with one service. Its key is its id.
-type Gadget { id: Text, address: Text, txt: Text = "on", number: Int = 0, lifetime: Int = 90 }
-
-fn Gadget.services(self) -> List<OfferedService> {
-  [OfferedService { service: "cast", address: @address, txt: [@txt] }]
-}
-
-type Scene { world: World, gadgets: Map<Text, Gadget> = Map() }
-
-// Ann is in 101, and Bo is in 102. Each stay's key is its name. Their phones, which are in that
-// order, have just renewed and caught up.
-fn Scene.new() -> Scene {
-  var scene = Scene { world: World { rng: random.new(0), start: Now.read(), phones: [] } }
-  for room in ["101", "102", "103"] { scene.install("tv-{room}", room) }
-  scene.install("screen", "oak")
-  for (stay, room) in [("ann", "101"), ("bo", "102")] {
-    scene.world.hotel.visit(stay, ids.hash_key(stay))
-    scene.world.model.keys[stay] = stay
-    scene.move(stay, room)
-    scene.add_phone(stay)
-  }
-
-  scene
-}
-
-// It's public if it's in the lobby.
-fn Scene.install(edit self, id: Str, room: Str) {
-  is_public = room == "lobby"
-  @world.hotel.install(id, Device { key: ids.hash_key(id), room, is_public })
-  @world.model.devices[id] = ModelDevice { key: id, room, is_public, name: id }
-  @gadgets[id] = Gadget { id, address: "10.0.1.{@gadgets.size + 1}:8009" }
-  @announce(id)
-}
-
-fn Scene.move(edit self, stay: Str, room: Str) {
-  @world.hotel.move(stay, room, @world.now().date)
-  _ = @world.model.drop_holds(it => it.stay == stay)
-  expect @world.model.take_room(ModelHold { stay, room })
-  @world.broker.notice(@world.hotel, :stay(stay), @world.now())
-}
-
-fn Scene.add_phone(edit self, key: Str) {
-  var phone = Phone { key }
-  @world.packets.push(:to_broker(@world.phones.size, phone.subscribe()))
-  @world.phones.push(phone)
-  _ = @world.exchange(_ => false)
-}
-
-// Sends the gadget's announcement as it stands, and returns the reply.
-fn World.hear(edit self, gadget: Gadget) -> Reply? {
-  request = announcement(gadget.id, gadget.number, gadget.id, gadget.lifetime, gadget.services())
-  reply = @ask(99, request)
-  if reply is some(:ok(_)) {
-    edit device = @model.devices[gadget.id]
-    device.services = gadget.services()
-    device.expires = @model.time + gadget.lifetime
-  }
-
-  reply
-}
-
-fn Scene.announce(edit self, id: Str) {
-  edit gadget = @gadgets[id]
-  gadget.number = gadget.number % highest_number + 1
-  if @world.hear(gadget) is some(:refused(it)) and it.last is some(last) { gadget.number = last }
-}
-
-fn Scene.change(edit self, id: Str) {
-  @gadgets[id].txt += "!"
-  @announce(id)
-}
-
-// Delivers datagrams until there are no more, and returns those that were lost.
-fn World.exchange(edit self, is_lost: fn(Packet) -> Bool) -> List<Packet> {
-  var lost = List<Packet>()
-  loop {
-    @run_broker(@has_memory)
-    if @packets.is_empty() { return lost }
-    packet = @packets.remove(0)
-    if is_lost(packet) { lost.push(packet) } else { @deliver(packet) }
-  }
-}
-
-// Runs up to and including that second, and returns the datagrams that were lost.
-fn Scene.run_until(edit self, time: Int, is_lost: fn(Packet) -> Bool) -> List<Packet> {
-  var lost = @world.exchange(packet => is_lost(packet))
-  while @world.model.time < time {
-    @world.pass_time(1)
-    if @world.model.time % 30 == 0 {
-      for id in @gadgets.keys() { @announce(id) }
-    }
-
-    for at, edit phone in @world.phones {
-      if phone.take_second() is some(request) { @world.packets.push(:to_broker(at, request)) }
-    }
-
-    lost.append(@world.exchange(packet => is_lost(packet)))
-  }
-
-  lost
-}
-
-fn Scene.list(self, phone: Size) -> List<Text> { @world.phones[phone].list.devices() }
-
-fn Packet.is_for(self, phone: Size) -> Bool { self is :to_phone(to, _, _) and to == phone }
-fn Packet.is_from(self, phone: Size) -> Bool { self is :to_broker(from, _) and from == phone }
-fn Packet.is_update(self) -> Bool { self is :to_phone(_, :update(_), _) }
 
 // ## A stranger at the address that Ann's phone has left
 
@@ -445,7 +253,7 @@ fn Stranger.requests(self, kinds: [Text]) -> List<Packet> {
 }
 
 test "a stranger at a phone's old address gets no update 60 seconds after the phone last renewed" {
-  var scene = Scene.new(), stranger = Stranger {}
+  var scene = ann_and_bo(), stranger = Stranger {}
   scene.install("speaker", "lobby")
   scene.add_phone("ann")
   kinds: List<Text> = each(["subscribe", "renew", "ack"], ["renew", "ack", "unsubscribe"])
@@ -456,7 +264,7 @@ test "a stranger at a phone's old address gets no update 60 seconds after the ph
 
     for packet in lost { stranger.overhear(packet) }
     if time % 5 == 0 {
-      for request in stranger.requests(kinds) { scene.world.deliver(request) }
+      for request in stranger.requests(kinds) { scene.deliver(request) }
     }
 
     if time == 20 { scene.change("speaker") }
@@ -475,23 +283,21 @@ test "nothing that's sent to a phone's address lets someone else keep its sessio
   had_confirmed: Bool,
   tricks: List<Trick>,
 ) {
-  var scene = Scene.new(), stranger = Stranger { texts: Set.of(["bo"]) }
-  edit world = scene.world
-  subscription = world.phones[0].subscribe()
-  for request in [subscription.replace("cast", "CAST"), subscription] {
-    world.deliver(:to_broker(0, request))
+  var scene = ann_and_bo(), stranger = Stranger { texts: Set.of(["bo"]) }
+  for request in [subscription("ann", types: ["CAST"]), scene.phones[0].subscribe()] {
+    scene.deliver(:to_broker(0, request))
   }
 
-  for packet in world.packets { stranger.overhear(packet) }
-  if not had_confirmed { world.packets.clear() }
-  _ = world.exchange(it => it.is_update())
+  for packet in scene.packets { stranger.overhear(packet) }
+  if not had_confirmed { scene.packets.clear() }
+  _ = scene.exchange(it => it.is_update())
 
   for trick in tricks.first_items(12) + [:wait(59), :renew, :wait(1), :make_news] {
-    var time = scene.world.model.time
+    var time = scene.model.time
     match trick {
-      :renew => for it in stranger.requests(["renew"]) { scene.world.deliver(it) }
-      :ack => for it in stranger.requests(["ack"]) { scene.world.deliver(it) }
-      :unsubscribe => for it in stranger.requests(["unsubscribe"]) { scene.world.deliver(it) }
+      :renew => for it in stranger.requests(["renew"]) { scene.deliver(it) }
+      :ack => for it in stranger.requests(["ack"]) { scene.deliver(it) }
+      :unsubscribe => for it in stranger.requests(["unsubscribe"]) { scene.deliver(it) }
       :make_news => scene.change("tv-101")
       :wait(seconds) => time += seconds % 60
     }
@@ -501,7 +307,7 @@ test "nothing that's sent to a phone's address lets someone else keep its sessio
     }
 
     if time >= 60 {
-      expect scene.world.broker.sessions.by_id.all((_, it) => it.pass.stay == "bo")
+      expect scene.rig.broker.sessions.by_id.all((_, it) => it.pass.stay == "bo")
     }
   }
 }
@@ -509,7 +315,7 @@ test "nothing that's sent to a phone's address lets someone else keep its sessio
 // ## A phone that clears its list
 
 test "a phone that heard nothing for 70 seconds gets its list back, and nobody else gets an update" {
-  var scene = Scene.new()
+  var scene = ann_and_bo()
   var lost = scene.run_until(69, it => it.is_for(0) or (it.is_for(1) and it.is_update()))
   expect scene.list(0).is_empty()
   lost.append(scene.run_until(90, it => it.is_for(1) and it.is_update()))
@@ -517,10 +323,10 @@ test "a phone that heard nothing for 70 seconds gets its list back, and nobody e
 }
 
 test "a phone gets its list back if it clears it just after subscribing with what it knew" {
-  var scene = Scene.new()
+  var scene = ann_and_bo()
   _ = scene.run_until(59, it => it.is_for(0) or it.is_from(0))
-  scene.world.packets.push(:to_broker(0, scene.world.phones[0].subscribe()))
-  expect scene.world.exchange(it => it is :to_phone(0, :renewed(_), _)).size == 1
+  scene.send_subscription(0)
+  expect scene.exchange(it => it is :to_phone(0, :renewed(_), _)).size == 1
   _ = scene.run_until(60, it => it.is_for(0))
   expect scene.list(0).is_empty()
   _ = scene.run_until(80, _ => false)
@@ -544,19 +350,17 @@ test "whatever was lost, a phone has its list 20 seconds after datagrams get thr
   outages: [Outage; 3],
   seed: u32,
 ) {
-  var scene = Scene.new(), rng = random.new(seed)
+  var scene = ann_and_bo(), rng = random.new(seed)
   for outage in outages {
     _ = scene.run_until(
-      scene.world.model.time + outage.seconds % 130,
+      scene.model.time + outage.seconds % 130,
       it => outage.loss.takes(it, edit rng),
     )
 
-    if outage.then_subscribes {
-      scene.world.packets.push(:to_broker(0, scene.world.phones[0].subscribe()))
-    }
+    if outage.then_subscribes { scene.send_subscription(0) }
   }
 
-  back = scene.world.model.time
+  back = scene.model.time
   for time in back + 20..back + 80 {
     _ = scene.run_until(time, _ => false)
     expect scene.list(0) == ["tv-101"]
@@ -565,61 +369,51 @@ test "whatever was lost, a phone has its list 20 seconds after datagrams get thr
 
 // Neither leaves room for a new session.
 test "a phone gets its list back even if memory is low, and its stay has all of its sessions" {
-  var scene = Scene.new()
+  var scene = ann_and_bo()
   for _ in 1..sessions.max_sessions_per_stay { scene.add_phone("ann") }
-  scene.world.has_memory = false
+  scene.rig.has_memory = false
   _ = scene.run_until(69, it => it.is_for(0))
   _ = scene.run_until(90, _ => false)
   expect scene.list(0) == ["tv-101"]
 }
 
 test "a list is announced again once for each time that it's cleared" {
-  var scene = Scene.new()
-  session = scene.world.phones[0].session else panic("it has subscribed")
+  var scene = ann_and_bo()
+  session = scene.phones[0].session else panic("it has subscribed")
   for (clears, is_announced) in [(0, false), (2, true), (2, false), (1, false), (3, true)] {
-    scene.world.deliver(:to_broker(0, renewal(session, "ann", clears)))
-    scene.world.run_broker()
-    expect scene.world.packets.any(it => it.is_update()) == is_announced
-    _ = scene.world.exchange(_ => false)
+    scene.deliver(:to_broker(0, renewal(session, "ann", clears)))
+    scene.run_broker()
+    expect scene.packets.any(it => it.is_update()) == is_announced
+    _ = scene.exchange(_ => false)
   }
 }
 
 // ## Someone else with a television's key
 
 fn Scene.impersonate_tv(edit self, number: Int) {
-  _ = @world.hear(Gadget {
-    id: "tv-101",
-    address: "10.6.6.6:8009",
-    number,
-    lifetime: 4_294_967_295,
-  })
-}
-
-fn Scene.restart(edit self) {
-  @world.broker = Broker.new()
-  for _, edit device in @world.model.devices { device.expires = 0 }
+  _ = @hear(Announcer { id: "tv-101", address: "10.6.6.6:8009", number, lifetime: 4_294_967_295 })
 }
 
 fn Scene.addresses(self, phone: Size) -> List<Text> {
-  @world.phones[phone].list.entries.map(it => "{it.address}")
+  @phones[phone].list.entries.map(it => "{it.address}")
 }
 
 // The television announces one address and then another, and a copy of the first is 5 seconds late.
 fn Scene.expect_late_copy_to_lose(edit self) {
-  @gadgets["tv-101"].address = "10.0.2.1:8009"
+  @announcers["tv-101"].address = "10.0.2.1:8009"
   @announce("tv-101")
-  first = copy @gadgets["tv-101"]
-  @gadgets["tv-101"].address = "10.0.2.2:8009"
+  first = copy @announcers["tv-101"]
+  @announcers["tv-101"].address = "10.0.2.2:8009"
   @announce("tv-101")
-  _ = @run_until(@world.model.time + 5, _ => false)
-  expect @world.hear(first) is some(:refused(it)) and it.reason is :stale
-  _ = @world.exchange(_ => false)
+  _ = @run_until(@model.time + 5, _ => false)
+  expect @hear(first) is some(:refused(it)) and it.reason is :stale
+  _ = @exchange(_ => false)
   expect @addresses(0) == ["10.0.2.2:8009"]
 }
 
 test "a television has its offer back two minutes after someone announced with the highest numbers" {
-  var scene = Scene.new()
-  if each(false, true) { scene.restart() }
+  var scene = ann_and_bo()
+  if each(false, true) { scene.restart_broker() }
   scene.impersonate_tv(each(highest_number, highest_number - 1))
   for time in 120..=720 {
     _ = scene.run_until(time, _ => false)
@@ -639,14 +433,14 @@ fn Forgery.number(self) -> Int {
 test "whatever numbers someone else announces with, a television has its offer back in two minutes" (
   forgeries: [Forgery; 3],
 ) {
-  var scene = Scene.new()
+  var scene = ann_and_bo()
   for forgery in forgeries {
-    _ = scene.run_until(scene.world.model.time + forgery.pause % 70, _ => false)
-    if forgery.after_restart { scene.restart() }
+    _ = scene.run_until(scene.model.time + forgery.pause % 70, _ => false)
+    if forgery.after_restart { scene.restart_broker() }
     scene.impersonate_tv(forgery.number())
   }
 
-  last = scene.world.model.time
+  last = scene.model.time
   for time in last + 120..last + 360 {
     _ = scene.run_until(time, _ => false)
     expect scene.addresses(0) == ["10.0.1.1:8009"]

@@ -33,7 +33,43 @@ pub data Model {
   devices: Map<Text, ModelDevice> = Map(),
 }
 
-pub fn Model.take_room(edit self, hold: ModelHold) -> Bool {
+// ## Commands
+// Each returns whether it's allowed. If it isn't, it may have left the model half changed.
+
+pub fn Model.visit(edit self, stay: Str, key: Str) -> Bool { @keys.put(stay, key) is none }
+
+pub fn Model.arrive(edit self, stay: Str, room: Str, key: Str) -> Bool {
+  @visit(stay, key) and @join(stay, room)
+}
+
+pub fn Model.move(edit self, stay: Str, room: Str) -> Bool {
+  _ = @drop_holds(it => it.stay == stay and it.end == never_ends)
+  @join(stay, room)
+}
+
+pub fn Model.join(edit self, stay: Str, room: Str) -> Bool { @take_room(ModelHold { stay, room }) }
+
+pub fn Model.split(edit self, stay: Str, room: Str) -> Bool {
+  @drop_holds(it => it == ModelHold { stay, room })
+}
+
+pub fn Model.check_out(edit self, stay: Str) -> Bool {
+  _ = @drop_holds(it => it.stay == stay)
+  for edit hold in @holds { hold.guests.retain(guest => guest != stay) }
+  @keys.swap_remove(stay) is not none
+}
+
+pub fn Model.install(edit self, id: Str, device: ModelDevice) -> Bool {
+  @devices.put(id, device) is none
+}
+
+pub fn Model.remove(edit self, id: Str) -> Bool { @devices.swap_remove(id) is not none }
+
+pub fn Model.book(edit self, booking: ModelHold, setup: Int?) -> Bool {
+  @take_room(ModelHold { ..booking, setup: setup else 0 })
+}
+
+fn Model.take_room(edit self, hold: ModelHold) -> Bool {
   in_the_way = @holds.filter(other => {
     other.room == hold.room and max(other.start, hold.start) < min(other.end, hold.end)
   })
@@ -44,7 +80,7 @@ pub fn Model.take_room(edit self, hold: ModelHold) -> Bool {
   true
 }
 
-pub fn Model.drop_holds(edit self, matches: fn(ModelHold) -> Bool) -> Bool {
+fn Model.drop_holds(edit self, matches: fn(ModelHold) -> Bool) -> Bool {
   had_any = @holds.any(hold => matches(hold))
   @holds.retain(hold => not matches(hold))
   had_any
@@ -83,6 +119,8 @@ pub fn Model.rebook(edit self, named: ModelHold, to: ModelHold, setup: Int?) -> 
   moved = ModelHold { ..to, guests: booking.guests, setup: setup else booking.setup }
   to.end > @date and @take_room(moved)
 }
+
+// ## What a phone should have
 
 // A host sees the room from the set-up time on, except while an earlier booking's host does.
 fn Model.shows_host(self, hold: ModelHold) -> Bool {
