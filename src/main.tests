@@ -5,37 +5,23 @@ import server/scenarios {
   checkpoint, count_writes_containing, kill, move_clock, power_loss, run_command, send_sigterm,
   set_disk_fault, start, udp_connect_to, wait, write_bytes,
 }
+import ./testing/requests { desk_key }
+import ./testing/sockets { desk_port, field, guest_port, outcome, send }
 import ./view { Entry }
 import ./wire
 
 with scenarios
 
-const desk_key = "the-front-desk-key"
-const guest_port: net.Port = 8090
-const desk_port: net.Port = 8091
+pub fn while_running(scenario: fn()) {
+  addresses = ["--listen", "127.0.0.1:{guest_port}", "--desk", "127.0.0.1:{desk_port}"]
+  scenarios.run(main, settings: ["DESK_KEY={desk_key}"] + addresses, () => scenario())
+}
 
 fn with_broker(scenario: fn()) {
-  addresses = ["--listen", "127.0.0.1:8090", "--desk", "127.0.0.1:8091"]
-  scenarios.run(main, settings: ["DESK_KEY={desk_key}"] + addresses, () => {
+  while_running(() => {
     udp_connect_to("desk", desk_port)
     scenario()
   })
-}
-
-// Sends a datagram, unless it's empty, and returns the next one that arrives within the time limit.
-fn send(client: Str, datagram: Str, limit: Duration = 1s) -> Text {
-  write_bytes(client, datagram, limit).bytes().utf8_lossy()
-}
-
-// Returns a text field of a reply, or "" if there's no reply or no such field.
-fn field(reply: Str, name: Str) -> Text {
-  doc = json.parse(reply) catch _ { return "" }
-  doc.at(name).as_text() else ""
-}
-
-// Returns a refusal's reason, or any other reply's type.
-fn outcome(reply: Str) -> Text {
-  field(reply, if field(reply, "type") == "refused" { "reason" } else { "type" })
 }
 
 fn request(key: Str, number: Int, fields: Str) -> Text {
@@ -46,155 +32,6 @@ fn command(number: Int, fields: Str) -> Text { send("desk", request(desk_key, nu
 
 const arrive_ann = `"type":"arrive","stay":"ann","room":"101"`
 const check_out_ann = `"type":"checkout","stay":"ann"`
-
-// ## The front desk
-
-test "an arrival gets a key, and outlasts a power failure" {
-  with_broker(() => {
-    expect field(command(1, arrive_ann), "key").size == 32
-
-    power_loss()
-    start([])
-    expect command(2, arrive_ann) == `{"type":"refused","number":2,"reason":"exists"}`
-    expect command(3, check_out_ann) == `{"type":"ok","number":3}`
-    expect outcome(command(4, check_out_ann)) == "no_stay"
-  })
-}
-
-test "a command needs the desk's key" {
-  with_broker(() => {
-    for key in ["", "the-front-desk-kez"] {
-      expect outcome(send("desk", request(key, 1, arrive_ann))) == "bad_key"
-    }
-
-    expect outcome(command(1, check_out_ann)) == "no_stay"
-  })
-}
-
-test "a malformed command is told what's wrong, and other datagrams get no reply" {
-  with_broker(() => {
-    reply = command(1, `"type":"checkout","stay":"Ann"`)
-    expect outcome(reply) == "malformed" and field(reply, "detail").contains("stay")
-    expect send("desk", reply) == ""
-    expect send("desk", "hello") == ""
-  })
-}
-
-test "a terminal whose id has a capital is told so" {
-  with_broker(() => {
-    reply = command(1, `"terminal":"Front-1",` + check_out_ann)
-    expect outcome(reply) == "malformed" and field(reply, "detail").contains("terminal")
-  })
-}
-
-test "a copy of a command gets the same reply, even after a restart, and its key isn't on disk" {
-  with_broker(() => {
-    reply = command(1, arrive_ann)
-    expect command(1, arrive_ann) == reply
-
-    power_loss()
-    start([])
-    expect command(1, arrive_ann) == reply
-    expect count_writes_containing("ann") > 0
-    expect count_writes_containing(field(reply, "key")) == 0
-    expect count_writes_containing(desk_key) == 0
-  })
-}
-
-test "no two commands get the same key, even with the same number" {
-  with_broker(() => {
-    first = command(1, arrive_ann)
-    expect outcome(command(2, check_out_ann)) == "ok"
-    second = command(1, `"terminal":"back",` + arrive_ann)
-    expect outcome(second) == "ok" and field(second, "key") != field(first, "key")
-  })
-}
-
-test "once the desk's key has changed, a copy of a command gets no key" {
-  with_broker(() => {
-    expect outcome(command(1, arrive_ann)) == "ok"
-    send_sigterm()
-    start(["DESK_KEY=the-next-desk-key"])
-    expect outcome(command(1, arrive_ann)) == "bad_key"
-    expect outcome(send("desk", request("the-next-desk-key", 1, arrive_ann))) == "stale"
-  })
-}
-
-test "a late copy of an arrival doesn't undo the checkout" {
-  with_broker(() => {
-    expect outcome(command(1, arrive_ann)) == "ok"
-    expect outcome(command(5, check_out_ann)) == "ok"
-    expect command(1, arrive_ann) == `{"type":"refused","number":1,"reason":"stale","last":5}`
-    expect outcome(command(5, arrive_ann)) == "stale"
-    expect outcome(command(6, check_out_ann)) == "no_stay"
-  })
-}
-
-test "a late copy of a refused command is still refused" {
-  with_broker(() => {
-    expect outcome(command(1, check_out_ann)) == "no_stay"
-    expect outcome(command(1, `"terminal":"back",` + arrive_ann)) == "ok"
-    expect outcome(command(1, check_out_ann)) == "no_stay"
-    expect outcome(command(2, check_out_ann)) == "ok"
-  })
-}
-
-test "a command that can't be saved can be repeated" {
-  with_broker(() => {
-    set_disk_fault(:full)
-    expect outcome(command(1, arrive_ann)) == "unavailable"
-    set_disk_fault(:ok)
-    expect outcome(command(1, arrive_ann)) == "ok"
-  })
-}
-
-test "whatever fails, an arrival that's repeated happens once, with one key" {
-  with_broker(() => {
-    first = simulate(() => command(1, arrive_ann))
-    udp_connect_to("again", desk_port)
-    second = send("again", request(desk_key, 1, arrive_ann), 30s)
-    expect outcome(second) == "ok"
-    expect outcome(first) != "ok" or second == first
-  })
-}
-
-test "a move that's refused leaves the guest in the old room" {
-  with_broker(() => {
-    expect outcome(command(1, arrive_ann)) == "ok"
-    expect outcome(command(2, `"type":"arrive","stay":"bo","room":"102"`)) == "ok"
-    expect outcome(command(3, `"type":"move","stay":"ann","room":"102"`)) == "room_taken"
-    expect outcome(command(4, `"type":"arrive","stay":"cy","room":"101"`)) == "room_taken"
-    expect outcome(command(5, `"type":"arrive","stay":"cy","room":"103"`)) == "ok"
-  })
-}
-
-test "when terminals give out the same room at once, only one succeeds" {
-  with_broker(() => {
-    outcomes = simulate(only: [], () => tasks.map(["ann", "bo", "cy"], name => {
-      udp_connect_to(name, desk_port)
-      fields = `"type":"arrive","room":"101",` + "\"terminal\":\"{name}\",\"stay\":\"{name}\""
-      outcome(send(name, request(desk_key, 1, fields)))
-    }))
-
-    expect outcomes.sorted() == ["ok", "room_taken", "room_taken"]
-  })
-}
-
-test "a booking has to start before it ends" {
-  with_broker(() => {
-    booking = `"type":"book","stay":"ann","room":"oak","start":"2027-03-01T10:00:00Z",`
-    expect outcome(command(1, arrive_ann)) == "ok"
-    expect outcome(command(2, booking + `"end":"2027-03-01T10:00:00Z"`)) == "malformed"
-    expect outcome(command(3, booking + `"end":"2027-03-01T12:00:00+01:00"`)) == "ok"
-  })
-}
-
-test "an installed device gets a key" {
-  with_broker(() => {
-    expect field(command(1, `"type":"install","device":"tv","room":"101"`), "key").size == 32
-    expect command(2, `"type":"remove","device":"tv"`) == `{"type":"ok","number":2}`
-  })
-}
 
 // ## Devices
 
@@ -574,12 +411,6 @@ const uninvite_bo = invite_bo.replace("invite", "uninvite")
 const rebook_elm = `"type":"rebook","stay":"ann","room":"oak","start":"2027-03-01T09:00:00Z",`
   + `"to_room":"elm","to_start":"2027-03-01T09:00:00Z","to_end":"2027-03-01T11:00:00Z"`
 
-test "a rebooking has to start before it ends" {
-  with_broker(() => {
-    expect outcome(command(1, rebook_elm.replace("T11", "T09"))) == "malformed"
-  })
-}
-
 test "a guest gets goodbyes on losing a room, even if the command has to be repeated" {
   ending = each(uninvite_bo, rebook_elm, cancel_oak, check_out_ann)
   with_broker(() => {
@@ -596,35 +427,6 @@ test "a guest gets goodbyes on losing a room, even if the command has to be repe
     set_disk_fault(:ok)
     expect outcome(command(6, ending)) == "ok"
     expect bo.news() == ["-screen"]
-  })
-}
-
-test "whatever fails, access that the desk was told has ended doesn't come back" {
-  (ending, room) = each(
-    (`"type":"move","stay":"ann","room":"102"`, "101"),
-    (`"type":"split","stay":"ann","room":"101"`, "101"),
-    (cancel_oak, "oak"),
-    (rebook_elm, "oak"),
-    (check_out_ann, "101"),
-  )
-
-  with_broker(() => {
-    expect outcome(command(1, arrive_ann)) == "ok"
-    expect outcome(command(2, book_oak)) == "ok"
-    first = simulate(() => command(3, ending))
-    udp_connect_to("again", desk_port)
-    if outcome(first) != "ok" {
-      expect outcome(send("again", request(desk_key, 3, ending), 30s)) == "ok"
-    }
-
-    power_loss()
-    start([])
-    expect outcome(send("again", request(desk_key, 1, arrive_ann))) == "stale"
-    expect outcome(send("again", request(desk_key, 2, book_oak))) == "stale"
-
-    // The room is free for the next guest.
-    arrive_bo = `"type":"arrive","stay":"bo","room":` + json.encode(room)
-    expect outcome(send("again", request(desk_key, 4, arrive_bo))) == "ok"
   })
 }
 
