@@ -6,7 +6,7 @@ import server/scenarios {
   set_disk_fault, start, udp_connect_to, wait, write_bytes,
 }
 import ./testing/requests { desk_key }
-import ./testing/sockets { desk_port, field, guest_port, outcome, send }
+import ./testing/sockets { desk_port, field, guest_port, outcome, renew, send, subscribe }
 import ./view { Entry }
 import ./wire
 
@@ -35,163 +35,12 @@ const check_out_ann = `"type":"checkout","stay":"ann"`
 
 // ## Devices
 
-const install_tv = `"type":"install","device":"tv","room":"101"`
-
 const announce_tv = `"type":"announce","name":"TV","lifetime":60,`
   + `"services":[{"service":"cast","address":"10.0.0.5:8009"}]`
-
-test "only an installed device can announce, and only with a higher number" {
-  with_broker(() => {
-    stay_key = field(command(1, arrive_ann), "key")
-    key = field(command(2, install_tv), "key")
-    udp_connect_to("tv", guest_port)
-    for wrong in ["", stay_key, desk_key] {
-      expect outcome(send("tv", request(wrong, 1, announce_tv))) == "bad_key"
-    }
-
-    expect send("tv", request(key, 7, announce_tv)) == `{"type":"ok","number":7}`
-    expect send("tv", request(key, 1, announce_tv))
-      == `{"type":"refused","number":1,"reason":"stale","last":7}`
-
-    expect outcome(command(3, `"type":"remove","device":"tv"`)) == "ok"
-    expect outcome(send("tv", request(key, 8, announce_tv))) == "bad_key"
-  })
-}
-
-test "the guests' port takes no commands, and explains mistakes only to those with a key" {
-  with_broker(() => {
-    key = field(command(1, install_tv), "key")
-    udp_connect_to("tv", guest_port)
-    expect outcome(send("tv", request(desk_key, 2, arrive_ann))) == "bad_key"
-
-    reply = send("tv", request(key, 1, announce_tv.replace(":8009", "")))
-    expect outcome(reply) == "malformed" and field(reply, "detail").contains("address")
-    expect send("tv", reply) == ""
-    expect send("tv", "hello") == ""
-  })
-}
 
 // ## Sessions
 
 const subscribe_cast = `"type":"subscribe","services":["cast"]`
-
-fn about_session(kind: Str, session: Str) -> Text {
-  json.object().put("type", kind).put("session", session).finish()
-}
-
-fn renew(phone: Str, session: Str, key: Str) -> Text {
-  fields = json.object().put("type", "renew").put("session", session).put("key", key)
-  outcome(send(phone, fields.finish()))
-}
-
-// Returns a session that hasn't been confirmed.
-fn subscribe(phone: Str, key: Str) -> Text {
-  udp_connect_to(phone, guest_port)
-  reply = send(phone, request(key, 1, subscribe_cast))
-  expect outcome(reply) == "subscribed"
-  field(reply, "session")
-}
-
-test "only a current stay's key can subscribe" {
-  with_broker(() => {
-    key = field(command(1, arrive_ann), "key")
-    device_key = field(command(2, install_tv), "key")
-    _ = subscribe("phone", key)
-    expect outcome(command(3, check_out_ann)) == "ok"
-    for wrong in ["", key, device_key, desk_key] {
-      expect outcome(send("phone", request(wrong, 1, subscribe_cast))) == "bad_key"
-    }
-  })
-}
-
-test "every character of a key counts" {
-  with_broker(() => {
-    key = field(command(1, arrive_ann), "key")
-    _ = subscribe("phone", key)
-    guesses = List.filled_by(key.size, at => "{key[..at]}x{key[at + 1..]}")
-    for guess in guesses + [key.first_bytes(31), "{key}0"] {
-      expect outcome(send("phone", request(guess, 1, subscribe_cast))) == "bad_key"
-    }
-  })
-}
-
-test "a request may have 16 KB, and a guest is told what's wrong with one" {
-  with_broker(() => {
-    key = field(command(1, arrive_ann), "key")
-    udp_connect_to("phone", guest_port)
-    fields = request(key, 1, subscribe_cast)
-    expect outcome(send("phone", fields.pad_start(16_384))) == "subscribed"
-    expect send("phone", fields.pad_start(16_385)) == ""
-    expect outcome(send("phone", fields.replace("cast", "CAST"))) == "malformed"
-  })
-}
-
-test "a session has to be confirmed within 10 seconds, and then renewed within a minute" {
-  with_broker(() => {
-    key = field(command(1, arrive_ann), "key")
-    (slow, quick) = (subscribe("slow", key), subscribe("quick", key))
-    wait(9s)
-    expect renew("quick", quick, key) == "renewed"
-    wait(1s)
-    expect renew("slow", slow, key) == "ended"
-    wait(58s)
-    expect renew("quick", quick, key) == "renewed"
-    wait(60s)
-    expect renew("quick", quick, key) == "ended"
-  })
-}
-
-test "only its own phone can renew or end a session" {
-  with_broker(() => {
-    key = field(command(1, arrive_ann), "key")
-    session = subscribe("phone", key)
-    udp_connect_to("stranger", guest_port)
-    expect renew("stranger", session, key) == "ended"
-    _ = send("stranger", about_session("unsubscribe", session))
-    expect renew("phone", session, session) == "ended"
-    expect renew("phone", session, key) == "renewed"
-
-    expect send("phone", about_session("unsubscribe", session)) == about_session("ended", session)
-    expect renew("phone", session, key) == "ended"
-  })
-}
-
-test "a session replaces the older ones at its address, once it's confirmed" {
-  with_broker(() => {
-    key = field(command(1, arrive_ann), "key")
-    (first, second) = (subscribe("phone", key), subscribe("phone", key))
-    expect renew("phone", first, key) == "renewed"
-    expect renew("phone", second, key) == "renewed"
-    expect renew("phone", first, key) == "ended"
-  })
-}
-
-test "with a good key and number, a request is told of a mistake in any other field" {
-  with_broker(() => {
-    stay_key = field(command(1, arrive_ann), "key")
-    device_key = field(command(2, install_tv), "key")
-    udp_connect_to("guest", guest_port)
-    requests: List<(Text, Text, Text)> = [
-      ("desk", desk_key, `"terminal":"back",` + book_oak),
-      ("desk", desk_key, `"public":true,` + install_tv),
-      ("desk", desk_key, invite_bo),
-      ("desk", desk_key, rebook_elm),
-      ("guest", device_key, announce_tv),
-      ("guest", stay_key, `"known":[],` + subscribe_cast),
-    ]
-
-    for (client, key, fields) in requests {
-      doc = json.parse("\{{fields}}")
-      for name in doc.root().entries().map(it => it.name) {
-        for mistake in ["-1", "\{}", `["Not a name"]`] {
-          spoiled = fields.replace("\"{name}\":", "\"{name}\":{mistake},\"unknown\":")
-          reply = send(client, request(key, 3, spoiled))
-          expect (name, outcome(reply)) == (name, "malformed") and not reply.contains(key)
-        }
-      }
-    }
-  })
-}
 
 // ## Updates
 

@@ -103,3 +103,11 @@ pub fn request(kind: Str, key: Str, number: Int) -> json.Writer {
 pub fn about(kind: Str, session: Str) -> json.Writer {
   json.object().put("type", kind).put("session", session)
 }
+
+// Returns the request with this JSON as the field's value.
+pub fn with_field(datagram: Str, name: Str, value: Str) -> Text {
+  doc = json.parse(datagram)
+  var fields = json.object().raw(name, value)  // Of two values for a name, the first wins.
+  for it in doc.root().entries() { fields = fields.put(it.name, doc.at(it.name).raw()) }
+  fields.finish()
+}

@@ -2,7 +2,7 @@
 import json
 import net
 import server/scenarios { udp_connect_to, write_bytes }
-import ./requests { subscription }
+import ./requests
 
 pub const guest_port: net.Port = 8090
 pub const desk_port: net.Port = 8091
@@ -27,4 +27,16 @@ pub fn outcome(reply: Str) -> Text {
 pub fn run_at_new_terminal(terminal: Str, line: Str) -> Text {
   udp_connect_to(terminal, desk_port)
   outcome(send(terminal, requests.command(line, 1, terminal)))
+}
+
+// Opens a socket for the phone, and returns a session that hasn't been confirmed.
+pub fn subscribe(phone: Str, key: Str) -> Text {
+  udp_connect_to(phone, guest_port)
+  reply = send(phone, requests.subscription(key))
+  expect outcome(reply) == "subscribed"
+  field(reply, "session")
+}
+
+pub fn renew(phone: Str, session: Str, key: Str) -> Text {
+  outcome(send(phone, requests.renewal(session, key)))
 }
