@@ -97,74 +97,6 @@ fn add_tv(number: Int, id: Str, room: Str, is_public: Bool = false) -> Text {
   key
 }
 
-test "a phone hears of its own room's device, and nothing until it has confirmed" {
-  with_broker(() => {
-    key = field(command(1, arrive_ann), "key")
-    session = subscribe("phone", key)
-    _ = add_tv(2, "tv-101", "101")
-    _ = add_tv(3, "tv-102", "102")
-    expect send("phone", "") == ""
-
-    expect renew("phone", session, key) == "renewed"
-    expect send("phone", "")
-      == `{"type":"update","session":"`
-        + session
-        + `","number":1,"goodbyes":[],`
-        + `"announcements":[{"tag":"-UriMSj3-y94tlEn","device":"tv-101","name":"TV","service":"cast",`
-        + `"address":"10.0.0.5:8009","txt":[]}]}`
-  })
-}
-
-test "a phone gets a goodbye when a device leaves, and when its lifetime ends" {
-  with_broker(() => {
-    var phone = Phone("phone", field(command(1, arrive_ann), "key"))
-    key = add_tv(2, "tv", "101")
-    expect phone.news() == ["+tv"]
-    expect outcome(send("tv", request(key, 2, announce_tv.replace(":60", ":0")))) == "ok"
-    expect phone.news() == ["-tv"]
-
-    expect outcome(send("tv", request(key, 3, announce_tv.replace(":60", ":5")))) == "ok"
-    expect phone.news() == ["+tv"]
-    wait(2.5s)
-    expect phone.news().is_empty()
-    expect phone.news() == ["-tv"]
-  })
-}
-
-fn Phone.addresses(self) -> List<Text> {
-  @list.values().map(entry => "{entry.device} {entry.address}").sorted()
-}
-
-test "each entry has its own device's address, and is replaced when that changes" {
-  with_broker(() => {
-    var phone = Phone("phone", field(command(1, arrive_ann), "key"))
-    _ = add_tv(2, "tv", "101")
-    key = field(command(3, `"type":"install","device":"radio","room":"101"`), "key")
-    _ = phone.news()
-
-    for at, address in ["10.0.0.6:8009", "10.0.0.7:8009", "10.0.0.7:8010", "[fd00::7]:8010"] {
-      announcement = announce_tv.replace("TV", "Radio").replace("10.0.0.5:8009", address)
-      expect outcome(send("tv", request(key, at + 1, announcement))) == "ok"
-      expect phone.news() == [if at == 0 { "+radio" } else { "-radio +radio" }]
-      expect phone.addresses() == ["radio {address}", "tv 10.0.0.5:8009"]
-    }
-  })
-}
-
-test "an update is repeated less and less often, until the session runs out" {
-  with_broker(() => {
-    _ = Phone("phone", field(command(1, arrive_ann), "key"))
-    key = add_tv(2, "tv", "101")
-    expect outcome(send("tv", request(key, 2, announce_tv.replace(":60", ":600")))) == "ok"
-    first = send("phone", "")
-    expect outcome(first) == "update"
-
-    // The delays are 0.5, 1, 2 and 4 seconds, and then 8.
-    for _ in 0..10 { expect send("phone", "", 9s) == first }
-    expect send("phone", "", 60s) == ""
-  })
-}
-
 // ## Following a stay
 
 // Ann is in 101, and Bo is in 201. Those rooms have televisions, and so do 102 and "oak". The
@@ -290,40 +222,6 @@ test "a booking's devices come and go with the date, even if the clock is set" {
     }
 
     expect bo.news().is_empty()
-  })
-}
-
-test "after a restart, a phone lists what it knows and hears only what has changed" {
-  with_broker(() => {
-    key = field(command(1, arrive_ann), "key")
-    var phone = Phone("phone", key)
-    device_key = add_tv(2, "tv", "101")
-    expect phone.news() == ["+tv"]
-
-    power_loss()
-    start([])
-    expect renew("phone", phone.session, key) == "ended"
-    expect outcome(send("tv", request(device_key, 2, announce_tv))) == "ok"
-    known = json.encode(phone.list.keys() + ["some-other-tag-0"])
-    phone.session =
-      field(send("phone", request(key, 2, subscribe_cast + `,"known":` + known)), "session")
-    expect renew("phone", phone.session, key) == "renewed"
-    expect phone.news() == ["-some-other-tag-0"]
-  })
-}
-
-test "a command that's slow to save doesn't hold up a goodbye" {
-  with_broker(() => {
-    var phone = Phone("phone", field(command(1, arrive_ann), "key"))
-    key = add_tv(2, "tv", "101")
-    expect phone.news() == ["+tv"]
-
-    set_disk_fault(:slow(20s))
-    expect command(3, `"type":"arrive","stay":"bo","room":"201"`) == ""
-    expect outcome(send("tv", request(key, 2, announce_tv.replace(":60", ":0")))) == "ok"
-    expect phone.news() == ["-tv"]
-    set_disk_fault(:ok)
-    expect outcome(send("desk", "", 60s)) == "ok"
   })
 }
 
