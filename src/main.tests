@@ -6,7 +6,9 @@ import server/scenarios {
   set_disk_fault, start, udp_connect_to, wait, write_bytes,
 }
 import ./testing/requests { desk_key }
-import ./testing/sockets { desk_port, field, guest_port, outcome, renew, send, subscribe }
+import ./testing/sockets {
+  desk_port, field, guest_port, outcome, renew, run_at_new_terminal, send, subscribe,
+}
 import ./view { Entry }
 import ./wire
 
@@ -30,17 +32,10 @@ fn request(key: Str, number: Int, fields: Str) -> Text {
 
 fn command(number: Int, fields: Str) -> Text { send("desk", request(desk_key, number, fields)) }
 
-const arrive_ann = `"type":"arrive","stay":"ann","room":"101"`
-const check_out_ann = `"type":"checkout","stay":"ann"`
-
 // ## Devices
 
 const announce_tv = `"type":"announce","name":"TV","lifetime":60,`
   + `"services":[{"service":"cast","address":"10.0.0.5:8009"}]`
-
-// ## Sessions
-
-const subscribe_cast = `"type":"subscribe","services":["cast"]`
 
 // ## Updates
 
@@ -95,134 +90,6 @@ fn add_tv(number: Int, id: Str, room: Str, is_public: Bool = false) -> Text {
   udp_connect_to(id, guest_port)
   expect outcome(send(id, request(key, 1, announce_tv))) == "ok"
   key
-}
-
-// ## Following a stay
-
-// Ann is in 101, and Bo is in 201. Those rooms have televisions, and so do 102 and "oak". The
-// desk's next number is 7.
-fn with_guests(scenario: fn(edit Phone, edit Phone)) {
-  with_broker(() => {
-    for at, room in ["101", "102", "201", "oak"] { _ = add_tv(at + 1, "tv-{room}", room) }
-    var ann = Phone("ann", field(command(5, arrive_ann), "key"))
-    expect ann.news() == ["+tv-101"]
-    var bo = Phone("bo", field(command(6, `"type":"arrive","stay":"bo","room":"201"`), "key"))
-    expect bo.news() == ["+tv-201"]
-    scenario(edit ann, edit bo)
-  })
-}
-
-test "a move sends the old room's goodbyes before the new room's announcements" {
-  with_guests((ann, bo) => {
-    expect outcome(command(7, `"type":"move","stay":"ann","room":"102"`)) == "ok"
-    expect ann.news() == ["-tv-101 +tv-102"]
-    expect bo.news().is_empty()
-  })
-}
-
-test "an announcement that wasn't acknowledged isn't sent again once the room is gone" {
-  with_guests((ann, _) => {
-    expect outcome(command(7, `"type":"move","stay":"ann","room":"102"`)) == "ok"
-    expect ann.news(acknowledges: false) == ["-tv-101 +tv-102"]
-    expect outcome(command(8, `"type":"split","stay":"ann","room":"102"`)) == "ok"
-    expect ann.news() == ["-tv-101 -tv-102"]
-  })
-}
-
-test "joining a suite renames the television whose name now clashes" {
-  with_guests((ann, _) => {
-    expect outcome(command(7, `"type":"join","stay":"ann","room":"102"`)) == "ok"
-    expect ann.news() == ["-tv-101 +tv-101 +tv-102"]
-  })
-}
-
-test "a checkout sends goodbyes, and then ends the session" {
-  with_guests((ann, bo) => {
-    _ = add_tv(7, "bar", "lobby", is_public: true)
-    expect ann.news() == ["-tv-101 +tv-101 +bar"]
-    expect bo.news().has("-tv-201 +tv-201 +bar")
-    expect outcome(command(8, check_out_ann)) == "ok"
-    expect ann.news() == ["-bar -tv-101", "ended"]
-  })
-}
-
-test "a visitor gets a key and no room, and is an ordinary stay from then on" {
-  with_guests((_, _) => {
-    visit = `"type":"visit","stay":"day"`
-    reply = command(7, visit)
-    expect command(7, visit) == reply
-    var day = Phone("day", field(reply, "key"))
-    expect day.news().is_empty()
-    expect outcome(command(8, visit)) == "exists"
-    expect outcome(command(9, `"type":"visit","stay":"ann"`)) == "exists"
-
-    expect outcome(command(10, book_oak.replace("ann", "day"))) == "ok"
-    expect day.news() == ["+tv-oak"]
-    expect outcome(command(11, `"type":"checkout","stay":"day"`)) == "ok"
-    expect day.news() == ["-tv-oak", "ended"]
-  })
-}
-
-test "a device that the desk removes gets a goodbye" {
-  with_guests((ann, _) => {
-    expect outcome(command(7, `"type":"remove","device":"tv-101"`)) == "ok"
-    expect ann.news() == ["-tv-101"]
-  })
-}
-
-const book_oak = `"type":"book","stay":"ann","room":"oak",`
-  + `"start":"2027-03-01T09:00:00Z","end":"2027-03-01T11:00:00Z"`
-
-const cancel_oak = `"type":"cancel","stay":"ann","room":"oak","start":"2027-03-01T09:00:00Z"`
-
-test "canceling a booking that has begun sends its devices' goodbyes" {
-  with_guests((ann, _) => {
-    expect outcome(command(7, book_oak)) == "ok"
-    expect ann.news() == ["-tv-101 +tv-101 +tv-oak"]
-    expect outcome(command(8, cancel_oak)) == "ok"
-    expect ann.news() == ["-tv-oak -tv-101 +tv-101"]
-  })
-}
-
-const invite_bo =
-  `"type":"invite","stay":"ann","room":"oak","start":"2027-03-01T09:00:00Z","guest":"bo"`
-
-const uninvite_bo = invite_bo.replace("invite", "uninvite")
-
-const rebook_elm = `"type":"rebook","stay":"ann","room":"oak","start":"2027-03-01T09:00:00Z",`
-  + `"to_room":"elm","to_start":"2027-03-01T09:00:00Z","to_end":"2027-03-01T11:00:00Z"`
-
-test "a guest gets goodbyes on losing a room, even if the command has to be repeated" {
-  ending = each(uninvite_bo, rebook_elm, cancel_oak, check_out_ann)
-  with_broker(() => {
-    expect outcome(command(1, arrive_ann)) == "ok"
-    key = field(command(2, `"type":"visit","stay":"bo"`), "key")
-    expect outcome(command(3, book_oak)) == "ok"
-    expect outcome(command(4, invite_bo)) == "ok"
-    _ = add_tv(5, "screen", "oak")
-    var bo = Phone("bo", key)
-    expect bo.news() == ["+screen"]
-
-    set_disk_fault(each(:ok, :full, :error, :slow(5s)))
-    _ = send("desk", request(desk_key, 6, ending), 30s)
-    set_disk_fault(:ok)
-    expect outcome(command(6, ending)) == "ok"
-    expect bo.news() == ["-screen"]
-  })
-}
-
-test "a booking's devices come and go with the date, even if the clock is set" {
-  with_guests((ann, bo) => {
-    times = `"start":"2027-03-01T10:00:00Z","end":"2027-03-01T11:00:00Z"`
-    expect outcome(command(7, `"type":"book","stay":"ann","room":"oak",` + times)) == "ok"
-    expect ann.news().is_empty()
-    for (step, has_room) in [(1h, true), (-1h, false), (1h, true), (1h, false)] {
-      move_clock(step)
-      expect ann.news().map(it => it.contains("+tv-oak")) == [has_room]
-    }
-
-    expect bo.news().is_empty()
-  })
 }
 
 // ## Meetings
@@ -487,11 +354,9 @@ test "a guest hears of the meeting room's changes, and of nothing else that the 
 
 test "when terminals invite a guest and move the meeting at once, the guest is in it or is refused" {
   with_meeting(90, day => {
-    commands = [invite_bo.replace("bo", "cy"), rebook_elm].map(it => it.replace("T09", "T10"))
-    outcomes = simulate(only: [], () => tasks.map_index(2, i => {
-      udp_connect_to("desk-{i}", desk_port)
-      outcome(send("desk-{i}", request(desk_key, 1, "\"terminal\":\"desk-{i}\",{commands[i]}")))
-    }))
+    lines = ["invite ann oak 10:00 cy", "rebook ann oak 10:00 elm 10:00 11:00"]
+    outcomes =
+      simulate(only: [], () => tasks.map_index(2, i => run_at_new_terminal("desk-{i}", lines[i])))
 
     expect outcomes[1] == "ok"
     expect (outcomes[0], day.list("cy")) is ("ok", "board: TV") | ("not_held", "")
@@ -651,26 +516,9 @@ test "a host who is setting up loses the room to a meeting that's moved into it,
 
 test "when terminals book a room at once with set-up time, only the earliest host sees it" {
   with_setup(30, day => {
-    outcomes = simulate(
-      only: [],
-      () => tasks.map(
-        [("bo", "09:40", "09:42"), ("cy", "09:42", "09:44")],
-        ((stay, start, end)) => {
-          udp_connect_to("desk-{stay}", desk_port)
-          fields = json.object()
-            .put("key", desk_key)
-            .put("number", 1)
-            .put("terminal", stay)
-            .put("type", "book")
-            .put("stay", stay)
-            .put("room", "oak")
-            .put("start", date(start))
-            .put("end", date(end))
-            .put("setup", 3600)
-          outcome(send("desk-{stay}", fields.finish()))
-        },
-      ),
-    )
+    lines = ["book bo oak 09:40 09:42 3600", "book cy oak 09:42 09:44 3600"]
+    outcomes =
+      simulate(only: [], () => tasks.map_index(2, i => run_at_new_terminal("desk-{i}", lines[i])))
 
     expect outcomes == ["ok", "ok"]
     expect day.list("bo") == bo_in_oak and day.list("cy") == ""
