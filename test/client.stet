@@ -8,7 +8,17 @@ import tasks
 const desk_key = "the-front-desk-key"
 const max_update_size = 1400
 
-pub data Service is Json { service: Text, address: Text, txt: List<Text> }
+pub data Service is Json {
+  service: Text = "cast",
+  address: Text = "10.0.0.5:8009",
+  txt: List<Text> = ["on"],
+}
+
+// What a device offers, where that doesn't matter.
+pub const cast: List<Service> = [Service {}]
+
+pub fn longest_id(prefix: Str, number: Int) -> Text { "{prefix}{number}".pad_end(40, '_') }
+
 pub data Entry { tag: Text, device: Text, name: Text, address: Text = "" }
 
 pub data Reply is Json {
@@ -133,12 +143,15 @@ pub fn Staff.add_device(
   _ = @try_announce(key, name, services).accepted()
 }
 
+// A script can't import the tests' PhoneList, so this one has a list of its own. It applies updates
+// by the same rule, but leaves names to be checked afterward, since its lists are long and timed.
 pub type Phone {
   socket: net.Socket,
   key: Text,
   session: Text,
   renewed: MonotonicTime,
   clears: Int = 0,
+  last_update: Int = 0,
   pub readonly list: Map<Text, Entry>,
 }
 
@@ -191,14 +204,17 @@ pub fn Phone.clear(edit self) {
   @keep_alive()
 }
 
-// With no losses, a repeat can only be of the latest update, and applying that again changes
-// nothing. The phone waits for `delay` before it answers.
+// The phone waits for `delay` before it answers.
 pub fn Phone.apply_next_update(edit self, delay: Duration = 0s) {
   update = receive(@socket).accepted()
   if update.type == "ended" { panic("the session ended") }
   if update.type != "update" { return }
-  for tag in update.goodbyes { @list.swap_remove(tag) }
-  for entry in update.announcements { @list[entry.tag] = entry }
+  if update.number > @last_update {
+    @last_update = update.number
+    for tag in update.goodbyes { @list.swap_remove(tag) }
+    for entry in update.announcements { @list[entry.tag] = entry }
+  }
+
   if delay > 0s { _ = tasks.sleep(delay) }
   ack = json.object().put("type", "ack").put("session", @session).put("number", update.number)
   send(@socket, ack.finish())

@@ -2,18 +2,16 @@
 // broker has no memory limit, so only a script can show this.
 import exec
 import tasks
-import ./client { Command, Phone, Reply, Service, Staff }
-
-const cast: List<Service> = [Service { service: "cast", address: "10.0.0.5:8009", txt: ["on"] }]
+import ./client { cast, Command, longest_id, Phone, Reply, Service, Staff }
 
 // Short strings take the most memory for their size.
 fn bulky_services() -> List<Service> {
-  List.filled_by(8, i => Service { ..cast[0], service: "s{i}", txt: List.filled(200, "a") })
+  List.filled_by(8, i => Service { service: "s{i}", txt: List.filled(200, "a") })
 }
 
 // Each needs an update of its own.
 fn large_services(types: [Text], version: Int) -> List<Service> {
-  types.map(service => Service { ..cast[0], service, txt: [version.zero_pad(600)] })
+  types.map(service => Service { service, txt: [version.zero_pad(600)] })
 }
 
 fn expect_outcome(what: Str, reply: Reply, expected: Str) {
@@ -24,8 +22,6 @@ fn expect_outcome(what: Str, reply: Reply, expected: Str) {
 fn expect_list(edit phone: Phone, devices: List<Text>) {
   while phone.list.values().map(it => it.device).sorted() != devices { phone.apply_next_update() }
 }
-
-fn long_id(prefix: Str, number: Int) -> Text { "{prefix}{number}".pad_end(40, '_') }
 
 fn repeat_until_unavailable(what: Str, request: fn(Int) -> Reply) {
   for i in 0..20_000 {
@@ -52,11 +48,11 @@ fn fill_memory(edit staff: Staff) -> List<Text> {
   })
 
   repeat_until_unavailable("an arrival", i => {
-    staff.try_command(Command { kind: "arrive", id: long_id("s", i), room: long_id("r", i) })
+    staff.try_command(Command { kind: "arrive", id: longest_id("s", i), room: longest_id("r", i) })
   })
 
   for i in 0..600 {
-    move = Command { kind: "move", id: "bo", room: "201", terminal: long_id("t", i) }
+    move = Command { kind: "move", id: "bo", room: "201", terminal: longest_id("t", i) }
     expect_outcome("a move", staff.try_command(move), "ok")
   }
 
@@ -67,7 +63,7 @@ fn fill_memory(edit staff: Staff) -> List<Text> {
 fn expect_when_full(edit staff: Staff, kind: Str, id: Str, room: Str, expected: Str) {
   // The commands before it may have freed enough for another arrival.
   repeat_until_unavailable("an arrival", i => {
-    filler = long_id("{kind}-{expected}-", i)
+    filler = longest_id("{kind}-{expected}-", i)
     staff.try_command(Command { kind: "arrive", id: filler, room: filler })
   })
 
@@ -88,7 +84,7 @@ fn check_refusals(edit staff: Staff, edit phone: Phone, stay_key: Str, radio: St
   )
   expect_outcome("a repeat", staff.try_announce(radio, "Radio", cast), "ok")
 
-  moved: List<Service> = [Service { ..cast[0], address: "10.0.0.66:8009" }]
+  moved: List<Service> = [Service { address: "10.0.0.66:8009" }]
   expect_outcome("a new address", staff.try_announce(radio, "Radio", moved), "ok")
   while not phone.list.values().any(it => it.address == "10.0.0.66:8009") {
     phone.apply_next_update()
@@ -152,14 +148,14 @@ fn check_meeting(edit staff: Staff) {
   for room in ["oak", "elm"] { staff.add_device(room, room, false, "TV", cast) }
   _ = staff.command("arrive", "bo", "201")
   for room in ["oak", "ash"] { _ = staff.command("book", "bo", room) }
-  guests = List.filled_by(500, i => long_id("g", i))
+  guests = List.filled_by(500, i => longest_id("g", i))
   keys = guests.map(guest => staff.command("visit", guest, ""))
   for guest in guests { staff.invite("bo", "oak", guest) }
   var phone = Phone(keys[0], ["cast"])
   expect_list(edit phone, ["oak"])
 
   _ = fill_memory(edit staff)
-  expect_when_full(edit staff, "visit", long_id("v", 0), "", "unavailable")
+  expect_when_full(edit staff, "visit", longest_id("v", 0), "", "unavailable")
   invitation = Command { kind: "invite", id: "bo", room: "ash", guest: guests[0] }
   expect_outcome("an invitation", staff.try_command(invitation), "unavailable")
 
@@ -182,7 +178,7 @@ fn expect_arrival_beside(edit staff: Staff, take phones: List<Phone>) {
 // limit.
 fn check_long_lists(edit staff: Staff) {
   types = List.filled_by(8, i => "s{i}")
-  services = types.map(service => Service { ..cast[0], service })
+  services = types.map(service => Service { service })
   for i in 0..64 {
     staff.add_device("bar-{i}", "bar-{i}", true, "Bar {i}", services)
   }
@@ -208,7 +204,7 @@ fn check_many_goodbyes(edit staff: Staff) {
 // sent.
 fn check_changing_device(edit staff: Staff) {
   types = List.filled_by(8, i => "s{i}")
-  staff.add_device("hub", "100", false, "Hub", types.map(service => Service { ..cast[0], service }))
+  staff.add_device("hub", "100", false, "Hub", types.map(service => Service { service }))
   staff.add_device("tv", "104", false, "TV", large_services(types[..1], 0))
   amp = staff.command("install", "amp", "104")
   expect_outcome("an offer", staff.try_announce(amp, "Amp", large_services(types[..4], 0)), "ok")

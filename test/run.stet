@@ -2,7 +2,7 @@
 // calendars and many bookings that have ended. ROOMS can set the size of the hotel.
 import json
 import tasks
-import ./client { Command, Phone, Service, Staff }
+import ./client { cast, Command, longest_id, Phone, Service, Staff }
 
 fn timed(what: Str, work: fn()) {
   start = Clock.monotonic()
@@ -10,22 +10,18 @@ fn timed(what: Str, work: fn()) {
   Console.print("{what}: {(Clock.monotonic() - start).ms()} ms")
 }
 
-fn longest_id(prefix: Str, number: Int) -> Text { "{prefix}{number}".pad_end(40, '_') }
-
 // Each room has two devices and a phone, and there are 20 public devices.
 fn check_busy_hotel(edit staff: Staff, rooms: Size) {
-  cast: List<Service> = [
-    Service { service: "cast", address: "10.0.0.5:8009", txt: ["x".repeat(100)] },
-  ]
+  services: List<Service> = [Service { txt: ["x".repeat(100)] }]
   var keys = List<Text>(), phones = List<Phone>()
   timed("{rooms} rooms filled", () => {
     for i in 0..20 {
-      staff.add_device("bar-{i}", "bar-{i}", true, "Bar {i}", cast)
+      staff.add_device("bar-{i}", "bar-{i}", true, "Bar {i}", services)
     }
 
     for room in 0..=rooms {
       for name in ["tv", "speaker"] {
-        staff.add_device("{name}-{room}", "{room}", false, name, cast)
+        staff.add_device("{name}-{room}", "{room}", false, name, services)
       }
 
       if room > 0 { keys.push(staff.command("arrive", "stay-{room}", "{room}")) }
@@ -38,7 +34,7 @@ fn check_busy_hotel(edit staff: Staff, rooms: Size) {
   })
 
   timed("a public device reached them all", () => {
-    staff.add_device("bar-20", "bar-20", true, "Bar 20", cast)
+    staff.add_device("bar-20", "bar-20", true, "Bar 20", services)
     for edit phone in phones { phone.follow_until(23) }
   })
 
@@ -56,7 +52,7 @@ fn check_busy_hotel(edit staff: Staff, rooms: Size) {
 fn check_largest_stay(edit staff: Staff) {
   types = List.filled_by(32, i => "type-{i}".pad_end(63, '_'))
   services = types[..8].map(service => {
-    bare = Service { service, address: "10.0.0.5:8009", txt: [""] }
+    bare = Service { service, txt: [""] }
     Service { ..bare, txt: ["x".repeat(900 - json.encode(bare).size)] }
   })
 
@@ -83,7 +79,6 @@ fn check_largest_stay(edit staff: Staff) {
 
 // Each of the 500 guests has a phone, and is invited to 32 rooms.
 fn check_largest_meeting(edit staff: Staff) {
-  cast: List<Service> = [Service { service: "cast", address: "10.0.0.5:8009", txt: [] }]
   for i in 0..16 {
     staff.add_device("screen-{i}", "hall-0", false, "Screen", cast)
   }
@@ -116,7 +111,6 @@ fn check_largest_meeting(edit staff: Staff) {
 // Each of 255 hosts has a phone, and a booking of 32 rooms whose set-up time has begun. Then
 // another stay fills the calendars, with bookings that they all give way to.
 fn check_fullest_calendars(edit staff: Staff) {
-  cast: List<Service> = [Service { service: "cast", address: "10.0.0.5:8009", txt: [] }]
   for hall in 0..32 {
     staff.add_device("screen-{hall}", "hall-{hall}", false, "Screen", cast)
   }
@@ -165,7 +159,6 @@ fn book_briefly(edit staff: Staff, room: Str) {
 // Bookings that have ended count toward no limit. One host has them in 1,000 rooms, and
 // they fill one of those.
 fn check_ended_bookings(edit staff: Staff) {
-  cast: List<Service> = [Service { service: "cast", address: "10.0.0.5:8009", txt: [] }]
   staff.add_device("screen", "hall-0", false, "Screen", cast)
   key = staff.command("visit", "host", "")
   for hall in 0..1000 { book_briefly(edit staff, "hall-{hall}") }
