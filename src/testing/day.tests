@@ -63,14 +63,14 @@ pub fn Day.add_tv(edit self, id: Str, room: Str, is_public: Bool = false) {
 // ## Phones
 
 // Gives the stay a new phone.
-pub fn Day.subscribe(edit self, stay: Str) {
-  @phones[stay] = Handset("{stay}-{@number}", @key(stay))
+pub fn Day.subscribe(edit self, stay: Str, types: List<Text> = ["cast"]) {
+  @phones[stay] = Handset("{stay}-{@number}", @key(stay), types)
 }
 
 // The stay arrives with a phone.
-pub fn Day.check_in(edit self, stay: Str, room: Str) {
+pub fn Day.check_in(edit self, stay: Str, room: Str, types: List<Text> = ["cast"]) {
   expect @run("arrive {stay} {room}") == "ok"
-  @subscribe(stay)
+  @subscribe(stay, types)
 }
 
 pub fn Day.phone(self, stay: Str) -> edit Handset {

@@ -15,8 +15,8 @@ pub data Handset {
 }
 
 // Subscribes, and confirms the session.
-pub fn Handset.new(socket: Str, key: Str) -> Handset {
-  session = subscribe(socket, key)
+pub fn Handset.new(socket: Str, key: Str, types: List<Text>) -> Handset {
+  session = subscribe(socket, key, types)
   expect renew(socket, session, key) == "renewed"
   Handset { socket, session }
 }

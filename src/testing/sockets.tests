@@ -30,9 +30,9 @@ pub fn run_at_new_terminal(terminal: Str, line: Str) -> Text {
 }
 
 // Opens a socket for the phone, and returns a session that hasn't been confirmed.
-pub fn subscribe(phone: Str, key: Str) -> Text {
+pub fn subscribe(phone: Str, key: Str, types: List<Text> = ["cast"]) -> Text {
   udp_connect_to(phone, guest_port)
-  reply = send(phone, requests.subscription(key))
+  reply = send(phone, requests.subscription(key, 1, types))
   expect outcome(reply) == "subscribed"
   field(reply, "session")
 }
