@@ -22,16 +22,11 @@ pub fn Term.covers(self, time: Moment) -> Bool {
 pub fn Term.has_ended(self, now: Moment) -> Bool { self is :booking(period) and period.end <= now }
 
 // Nobody knows when a stay will end, so it overlaps everything.
-fn Term.overlaps(self, other: Term) -> Bool {
+pub fn Term.overlaps(self, other: Term) -> Bool {
   match (self, other) {
     (:booking(a), :booking(b)) => a.start < b.end and b.start < a.end
     else => true
   }
-}
-
-// A booking that has ended keeps nobody from having some of its time.
-pub fn Term.is_displaced_by(self, other: Term, now: Moment) -> Bool {
-  @has_ended(now) and @overlaps(other)
 }
 
 // How many seconds before its start a booking's host sees the room.
@@ -112,17 +107,6 @@ pub fn Calendar.setup_at(self, time: Moment) -> Hold? {
   })
 
   waiting.min_by(it => it.0)?.1
-}
-
-// Returns the booking that ended longest ago.
-pub fn Calendar.first_ended(self, now: Moment) -> Hold? {
-  claim if result is some(hold) { @holds.has(hold) and hold.term.has_ended(now) }
-
-  ended = @holds.filter_map(hold => {
-    if hold.term is :booking(period) and period.end <= now { (period.end, hold) } else { none }
-  })
-
-  ended.min_by(it => it.0)?.1
 }
 
 // Returns false if the room is taken for any of that time.

@@ -1,6 +1,6 @@
 // What the front desk has published. This is all that the broker saves. Here are the saved types,
 // and the rules for every write.
-part hotel/lookups, hotel/access, hotel/changes
+part hotel/lookups, hotel/access, hotel/changes, hotel/ended_bookings
 
 import server/saved_state
 import server/store

@@ -8,9 +8,6 @@ const max_guests_per_booking = 500
 const max_devices_per_room = 16
 const max_public_devices = 64
 
-// A booking is kept for this long after its end, in case the date is wrong and is then put right.
-const grace = 48h
-
 // ## Stays
 
 pub fn Hotel.visit(edit self, stay: StayId, key: KeyHash) {
@@ -173,27 +170,6 @@ fn Hotel.set_guests(edit self, slot: Slot, take passes: List<Pass>) {
 
 // ## Rooms
 
-// The date may be wrong, so a booking that has ended is only lost after 48 hours, or once someone
-// has its room for some of its time, or if the room is left with no place for it.
-spec fn Hotel.may_have_dropped(self, room: RoomId, hold: Hold, now: Moment) -> Bool {
-  hold.term is :booking(period)
-    and period.end <= now
-    and (period.end <= now - 48h
-      or (@rooms.row(room) is some(calendar)
-        and (calendar.holds.size == 256 or any other in calendar.holds {
-          if other.term is :booking(it) { max(it.start, period.start) < min(it.end, period.end) }
-        })))
-}
-
-// The hold is there just if it was before, except that one which has ended may have been dropped.
-pub spec fn Hotel.keeps(self, earlier: Hotel, room: RoomId, hold: Hold, now: Moment) -> Bool {
-  if @has_hold(room, hold) {
-    earlier.has_hold(room, hold)
-  } else {
-    not earlier.has_hold(room, hold) or @may_have_dropped(room, hold, now)
-  }
-}
-
 fn Hotel.add_hold(edit self, room: RoomId, hold: Hold, now: Moment) {
   claim if succeeds {
     @has_hold(room, hold)
@@ -208,44 +184,13 @@ fn Hotel.add_hold(edit self, room: RoomId, hold: Hold, now: Moment) {
   }
 
   pass = @pass_of(hold.stay)
-
-  @release_everywhere(hold.stay, other => other.term.has_ended(now - grace))
-  @make_way(room, hold.term, now)
+  @make_way(room, hold, now)
 
   var calendar = @rooms.get(room) else Calendar.new()
   if not calendar.add(hold) { fail Refusal.room_taken }
   if calendar.holds.size > max_bookings_per_room { fail Refusal.full }
   @rooms.put(room, calendar)
   @check_room_quota(pass, now)
-}
-
-// A booking that has ended doesn't keep anyone out, or count toward the room's quota.
-fn Hotel.make_way(edit self, room: RoomId, term: Term, now: Moment) {
-  claim @keeps_guests(old self)
-  claim every place: RoomId, hold: Hold {
-    if @has_hold(place, hold) {
-      (old self).has_hold(place, hold)
-    } else {
-      not (old self).has_hold(place, hold)
-        or hold.term.has_ended(now - grace)
-        or (place == room
-          and hold.term.has_ended(now)
-          and (hold.term.is_displaced_by(term, now) or @rooms.row(room)?.holds.size == 255))
-    }
-  }
-
-  _ = @release(room, it => it.term.has_ended(now - grace) or it.term.is_displaced_by(term, now))
-
-  if @crowded_out(room, now) is some(oldest) { _ = @release(room, hold => hold == oldest) }
-}
-
-// Returns the booking that ended first, if the room has no place for another beside it.
-fn Hotel.crowded_out(self, room: RoomId, now: Moment) -> Hold? {
-  try @rooms.read(room, calendar => {
-    oldest = try calendar.first_ended(now)
-    others = calendar.holds.count(hold => hold != oldest)
-    if others == max_bookings_per_room - 1 { some(oldest) } else { none }
-  })
 }
 
 fn Hotel.check_room_quota(self, pass: Pass, now: Moment) {
