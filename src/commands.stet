@@ -75,9 +75,9 @@ pub fn Command.subjects(self, hotel: Hotel) -> List<Subject> {
     :arrive(it) | :move(it) | :join(it) | :split(it) => [:stay(it.stay)]
     :visit(it) => [:stay(it.stay)]
     :book(it) => [Subject.stay(it.stay)] + later_hosts(hotel, it.slot())
-    :cancel(it) => affected_by(hotel, it.stay, hotel.bookings_at(it.stay, it.room, it.start))
-    :rebook(it) => affected_by(hotel, it.stay, hotel.bookings_at(it.stay, it.room, it.start))
-      + later_hosts(hotel, it.to())
+    :cancel(it) => affected_by_booking(hotel, it.stay, it.room, it.start)
+    :rebook(it) =>
+      affected_by_booking(hotel, it.stay, it.room, it.start) + later_hosts(hotel, it.to())
     :invite(it) | :uninvite(it) => [:stay(it.guest)]
     :checkout(it) => affected_by(hotel, it.stay, hotel.bookings_of(it.stay))
     :install(it) => [:device(it.device)]
@@ -87,6 +87,11 @@ pub fn Command.subjects(self, hotel: Hotel) -> List<Subject> {
 
 fn later_hosts(hotel: Hotel, booking: Slot) -> List<Subject> {
   hotel.hosts_giving_way_to(booking).map(host => Subject.stay(host))
+}
+
+fn affected_by_booking(hotel: Hotel, host: StayId, room: RoomId, start: Moment) -> List<Subject> {
+  booking = hotel.booking_at(host, room, start) else return [:stay(host)]
+  affected_by(hotel, host, [booking])
 }
 
 // Returns the host, the bookings' guests, and the hosts whose set-up time gives way to them.

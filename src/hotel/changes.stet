@@ -144,7 +144,7 @@ fn Hotel.open_booking(self, host: StayId, room: RoomId, start: Moment, now: Mome
   }
 
   @check_stay(host)
-  slot = @bookings_at(host, room, start).first() else fail Refusal.not_held
+  slot = @booking_at(host, room, start) else fail Refusal.not_held
   if slot.period.end <= now { fail Refusal.not_held }
   slot
 }

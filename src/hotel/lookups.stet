@@ -32,15 +32,17 @@ pub spec fn Hotel.has_booking(self, host: StayId, room: RoomId, period: Period) 
   }
 }
 
-// There's at most one, which may have ended.
-pub fn Hotel.bookings_at(self, host: StayId, room: RoomId, start: Moment) -> List<Slot> {
+// Returns the host's booking that a command names by its room and start. It may have ended.
+pub fn Hotel.booking_at(self, host: StayId, room: RoomId, start: Moment) -> Slot? {
   claim every period: Period {
     if period.start == start and @has_booking(host, room, period) {
-      result.has(Slot { room, period })
+      result == Slot { room, period }
     }
   }
 
-  @bookings_in(host, room).filter(slot => slot.period.start == start)
+  hold = try @hold_at(room, start)
+  slot = try hold.slot(room)
+  if hold.stay == host and slot.period.start == start { slot } else { none }
 }
 
 // This may include bookings that have ended.
