@@ -22,7 +22,7 @@ pub fn Term.covers(self, time: Moment) -> Bool {
 pub fn Term.has_ended(self, now: Moment) -> Bool { self is :booking(period) and period.end <= now }
 
 // Nobody knows when a stay will end, so it overlaps everything.
-pub fn Term.overlaps(self, other: Term) -> Bool {
+fn Term.overlaps(self, other: Term) -> Bool {
   match (self, other) {
     (:booking(a), :booking(b)) => a.start < b.end and b.start < a.end
     else => true
@@ -132,3 +132,5 @@ pub fn Calendar.remove_where(edit self, matches: pure fn(Hold) -> Bool) -> Bool 
   @holds.retain(hold => not matches(hold))
   @holds.size < size_before
 }
+
+pub fn Hold.overlaps(self, other: Hold) -> Bool { @term.overlaps(other.term) }

@@ -10,7 +10,7 @@ fn is_past_grace(booking: Hold, now: Moment) -> Bool { booking.term.has_ended(no
 
 // A booking that has ended keeps nobody from having some of its time.
 fn is_displaced(booking: Hold, newcomer: Hold, now: Moment) -> Bool {
-  booking.term.has_ended(now) and booking.term.overlaps(newcomer.term)
+  booking.term.has_ended(now) and booking.overlaps(newcomer)
 }
 
 // Before `newcomer` is added to the room, this drops:
