@@ -5,7 +5,7 @@
 // It makes up for any earlier ones that were lost, so the phone applies it if its number is the
 // highest yet.
 import json
-import ./view { Entry, Place, Tag }
+import ./view { Entry, Tag }
 
 // With the fields around them, an update's two lists fit in a datagram of 1,400 bytes.
 const max_lists_size = 1250
@@ -25,7 +25,6 @@ pub type Feed {
   pub readonly peak: Size,  // the most that `possible` has held, which it still has room for
   pub readonly last_number: Int = 0,
   pub readonly unacknowledged: Update? = none,
-  pub readonly reached: Place? = none,  // the last to be acknowledged, until the phone catches up
 }
   claim @possible.size <= @peak
 
@@ -94,10 +93,7 @@ pub fn Feed.next(edit self, wanted: [Entry], may_grow: Bool) -> Update? {
   }
 
   var update = @plan(wanted, room: if may_grow { wanted.size } else { @peak - @possible.size })
-  if update.goodbyes.is_empty() and update.announcements.is_empty() {
-    if @possible.size == wanted.size { @reached = none }
-    return none
-  }
+  if update.goodbyes.is_empty() and update.announcements.is_empty() { return none }
 
   if update != @unacknowledged { @last_number += 1 }
   update.number = @last_number
@@ -119,8 +115,9 @@ spec fn count_new(entries: [Entry], possible: Tags) -> Int {
   entries.count(entry => not possible.has(entry.tag))
 }
 
-// Goodbyes go first, and there are no announcements until the last of them fits. `room` is how many
-// tags it may add to `possible`.
+// Goodbyes go first, and there are no announcements until the last of them fits. Those are taken
+// from the front of `wanted`, so it's only the order from turns.stet that gives each entry its
+// turn. `room` is how many tags it may add to `possible`.
 fn Feed.plan(self, wanted: [Entry], room: Size) -> Update {
   claim count_new(result.announcements, @possible) <= room
   claim is_safe(result, @possible, wanted), result.number == @last_number
@@ -164,24 +161,20 @@ pub spec fn Feed.forgets_only_goodbyes(self, earlier: Feed, number: Int) -> Bool
   }
 }
 
-// Returns false unless this is the first acknowledgment of the latest update. An earlier update's
+// Returns the update, if this is the first acknowledgment of the latest one. An earlier update's
 // says nothing about the phone's list, which a later one may have changed.
-pub fn Feed.acknowledge(edit self, number: Int) -> Bool {
+pub fn Feed.acknowledge(edit self, number: Int) -> Update? {
   claim @forgets_only_goodbyes(old self, number)
 
-  if number != @last_number { return false }
-  update = @unacknowledged.take() else return false
+  if number != @last_number { return none }
+  update = try @unacknowledged.take()
   for tag in update.goodbyes { @possible.swap_remove(tag) }
   for entry in update.announcements {
     edit certainty = @possible.get(entry.tag) else panic("what's announced is remembered")
     certainty = :certain
   }
 
-  if update.announcements.last() is some(it) {
-    @reached = Place { device: it.device, service: it.service }
-  }
-
-  true
+  update
 }
 
 // The phone has cleared its list. Its tags are kept, since an update may have reached it since

@@ -13,7 +13,7 @@ test "what a phone knows isn't announced, and what it shouldn't know gets a good
   var feed = Feed([kept.tag, gone.tag])
   expect feed.next([kept, added], may_grow: true)
     == Update { number: 1, goodbyes: [gone.tag], announcements: [added] }
-  expect feed.acknowledge(1) and not feed.acknowledge(1)
+  expect feed.acknowledge(1) is not none and feed.acknowledge(1) is none
   expect feed.next([kept, added], may_grow: true) is none
 }
 
@@ -24,7 +24,7 @@ test "an announcement is repeated only while it's wanted, and then gets a goodby
   expect feed.next([before], may_grow: true) == first
   expect feed.next([after], may_grow: true)
     == Update { number: 2, goodbyes: [before.tag], announcements: [after] }
-  expect not feed.acknowledge(1)
+  expect feed.acknowledge(1) is none
 }
 
 test "announcements wait for goodbyes that take several datagrams" {
@@ -32,7 +32,7 @@ test "announcements wait for goodbyes that take several datagrams" {
   var feed = Feed(known), sizes = List<(Int, Int)>()
   while feed.next([entry("new", "TV")], may_grow: true) is some(update) {
     sizes.push((update.goodbyes.size, update.announcements.size))
-    expect feed.acknowledge(update.number)
+    expect feed.acknowledge(update.number) == update
   }
 
   expect sizes == [(max_goodbyes, 0), (max_goodbyes, 0), (1, 1)]
@@ -73,7 +73,7 @@ test "on any network, names stay unique and the phone catches up" (steps: List<S
         updates.push(update)
         if step is :exchange {
           list.apply(update.number, update.goodbyes, update.announcements)
-          expect feed.acknowledge(list.last_number)
+          expect feed.acknowledge(list.last_number) == update
         }
       }
       :deliver(age) => if updates.get(updates.size - 1 - age % 4) is some(update) {

@@ -5,6 +5,7 @@ import ./directory { Directory, ServiceType }
 import ./feed { Feed, Update }
 import ./hotel { Hotel, Pass }
 import ./ids { KeyHash, StayId }
+import ./turns { Turns }
 import ./view { Now, View }
 import ./wire { Refusal }
 
@@ -28,6 +29,7 @@ pub type Session {
   pub readonly is_confirmed: Bool = false,
   pub readonly expires: MonotonicTime,
   pub readonly feed: Feed,
+  turns: Turns = Turns.new(),
   clears: Size = 0,  // how many times the phone has said that it cleared its list
   is_due: Bool = false,
   resend_at: MonotonicTime = MonotonicTime.distant_future(),
@@ -75,7 +77,7 @@ pub spec fn Session.has_sent(
   directory: Directory,
   now: Now,
 ) -> Bool {
-  goal = earlier.view.refreshed(hotel, directory, earlier.pass, now, earlier.feed.reached)
+  goal = earlier.view.refreshed(hotel, directory, earlier.pass, now, earlier.turns)
   @feed.has_sent(update, earlier.feed, goal.entries)
     and goal.types == earlier.view.types
     and view.names_differ(goal.entries)
@@ -104,10 +106,11 @@ pub fn Session.next_update(
 
   @settled_from = now.date
   @settled_until = view.next_change(hotel, @pass, now.date)
-  @view.refresh(hotel, directory, @pass, now, @feed.reached)
+  @view.refresh(hotel, directory, @pass, now, @turns)
 
   is_overdue = @is_overdue(now.steady)
   next = @feed.next(@view.entries, may_grow: has_memory)
+  if next is none and @feed.possible.size == @view.entries.size { @turns.start_over() }
   is_held_back = next is none and @feed.possible.size < @view.entries.size
   @retry_at = if is_held_back { now.steady + memory_retry_delay } else { none }
   if next is none or not has_memory { @view.free_memory() }
@@ -215,7 +218,10 @@ pub fn Sessions.note_clears(edit self, id: SessionId, clears: Size) {
 }
 
 pub fn Sessions.acknowledge(edit self, id: SessionId, number: Int) {
-  if @at(id).feed.acknowledge(number) { @wake(id) }
+  edit session = @at(id)
+  update = session.feed.acknowledge(number) else return
+  if update.announcements.last() is some(it) { session.turns.go_past(it.device, it.service) }
+  @wake(id)
 }
 
 pub fn Sessions.remove(edit self, id: SessionId) {

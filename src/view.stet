@@ -8,6 +8,7 @@ import ./directory { Directory, Offer, Service, ServiceType, Txt }
 import ./hotel { Device, Hotel, Pass }
 import ./ids { DeviceId, RoomId }
 import ./names { Candidate }
+import ./turns { Turns }
 
 // Bookings go by the date, and lifetimes by a clock that can't be set.
 pub data Now { date: Moment, steady: MonotonicTime }
@@ -95,7 +96,7 @@ pub spec fn may_list(
     and entry.is_from(offer)
 }
 
-// Returns the stay's private devices, and then the public ones.
+// If devices in one room have the same name, the order here decides which gets which number.
 fn devices_for(hotel: Hotel, pass: Pass, date: Moment) -> List<(DeviceId, Device)> {
   claim every it in result {
     may_hear(hotel, pass, it.0, date) and hotel.devices.row(it.0) == it.1
@@ -136,7 +137,9 @@ fn devices_for(hotel: Hotel, pass: Pass, date: Moment) -> List<(DeviceId, Device
     found.append(private)
   }
 
-  found + hotel.devices.all_with_key(it => it.is_public, true).to_list()
+  found.append(hotel.devices.all_with_key(it => it.is_public, true).to_list())
+  turns.line_up(edit found)
+  found
 }
 
 // A device that the stay may see, and that has something to offer.
@@ -279,9 +282,6 @@ fn entries_for(sightings: [Sighting], types: [ServiceType]) -> List<Entry> {
   entries
 }
 
-// What stays the same when an entry is replaced.
-pub data Place { device: DeviceId, service: ServiceType }
-
 // One phone's list, with what it was made from. A long list takes many datagrams, and this saves
 // naming and hashing all of it for each. It's only a cache, which is freed when memory is low.
 pub type View {
@@ -296,14 +296,14 @@ pub type View {
 pub fn View.new(types: [ServiceType]) -> View { View { types } }
 
 // What the stay may see is read again on every call, so nothing here can be out of date.
-// `reached` is how far a phone that's still catching up has got.
+// A list is put in order when it's made, and keeps that order until it's made again.
 pub fn View.refresh(
   edit self,
   hotel: Hotel,
   directory: Directory,
   pass: Pass,
   now: Now,
-  reached: Place?,
+  turns: Turns,
 ) {
   claim every entry in @entries { may_list(hotel, directory, pass, entry, now) }
   claim is_complete(hotel, directory, pass, self, now)
@@ -311,18 +311,8 @@ pub fn View.refresh(
   sightings = sightings_for(hotel, directory, pass, now)
   if sightings == @sightings { return }
 
-  // Entries are announced in this order. It goes round from the place that was reached, with
-  // private devices before public ones, or a device that kept changing could fill every update.
   var entries = entries_for(sightings, @types)
-  if reached is some(Place { device, service }) {
-    public = Set.of(hotel.devices.all_with_key(it => it.is_public, true).keys())
-    last = (public.has(device), device[..], service[..])
-    entries.sort_by(it => {
-      rank = (public.has(it.device), it.device[..], it.service[..])
-      (rank <= last, rank)
-    })
-  }
-
+  turns.go_round(edit entries, hotel)
   self = View { types: @types, entries, sightings }
 }
 
@@ -333,10 +323,10 @@ pub spec fn View.refreshed(
   directory: Directory,
   pass: Pass,
   now: Now,
-  reached: Place?,
+  turns: Turns,
 ) -> View {
   var view = copy self
-  view.refresh(hotel, directory, pass, now, reached)
+  view.refresh(hotel, directory, pass, now, turns)
   view
 }
 

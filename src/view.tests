@@ -21,9 +21,9 @@ fn World.add(edit self, id: DeviceId, room: RoomId, name: Name, kind: ServiceTyp
   expect @directory.announce(id, device, announcement, @start.steady) is :changed
 }
 
-fn World.list(self, stay: StayId, hour: Int = 0, reached: Place? = none) -> List<Entry> {
+fn World.list(self, stay: StayId, hour: Int = 0, turns: Turns = Turns()) -> List<Entry> {
   var view = View(["cast"])
-  view.refresh(@hotel, @directory, pass(stay), @at(hour), reached)
+  view.refresh(@hotel, @directory, pass(stay), @at(hour), turns)
   view.entries
 }
 
@@ -51,13 +51,17 @@ test "a stay sees its own devices and the public ones, until their lifetimes end
 test "a list goes round from the place that was reached, even if its device has gone" {
   var world = sample_world()
   world.add("amp", "101", "Amp")
-  for (device, order) in [
+  cases: List<(DeviceId, Text)> = [
     ("amp", "tv-101 jukebox amp"),
     ("gone", "tv-101 jukebox amp"),
     ("tv-101", "jukebox amp tv-101"),
     ("jukebox", "amp tv-101 jukebox"),
-  ] {
-    entries = world.list("ann", reached: Place { device, service: "cast" })
+  ]
+
+  for (device, order) in cases {
+    var turns = Turns()
+    turns.go_past(device, "cast")
+    entries = world.list("ann", turns: turns)
     expect entries.map(it => it.device).join(" ") == order
   }
 }
