@@ -36,7 +36,7 @@ pub type Broker { directory: Directory = Directory.new(), sessions: Sessions = S
     every id: DeviceId { @directory.has_nothing_new(old @directory, id) }
   }
   // So does a session, a longer lease, or word that a phone has dropped an entry.
-  claim every method except [respond, subscribe] {
+  claim every method except [respond, subscribe, renew] {
     every id: SessionId { @sessions.has_nothing_new(old @sessions, id) }
   }
 
@@ -91,30 +91,15 @@ pub fn Broker.respond(edit self, hotel: Hotel, datagram: wire.Datagram, now: Now
     :ack(Acknowledgment { session, .. })
         | :renew(Renewal { session, .. })
         | :unsubscribe(OfSession { session })
-      if not @sessions.is_open(session, datagram.sender, now.steady) =>
-        :ended(OfSession { session })
+      if not @sessions.is_open(session, datagram.sender, now.steady) => wire.ended(session)
     :ack(it) => {
       @sessions.acknowledge(it.session, it.number)
       none
     }
-    :renew(it) => {
-      // Whoever has the phone's address next is sent the session's id, but never the key.
-      session = @sessions.at(it.session)
-      if ids.hash_key(it.key) != session.pass.key {
-        return :ended(OfSession { session: it.session })
-      }
-
-      // After a checkout, a session has only the rest of its lease for its goodbyes.
-      if hotel.honors(session.pass) or not session.is_confirmed {
-        @sessions.renew(it.session, now.steady)
-      }
-
-      @sessions.note_clears(it.session, it.clears)
-      :renewed(OfSession { session: it.session })
-    }
+    :renew(renewal) => @renew(hotel, renewal, now)
     :unsubscribe(it) => {
       @sessions.remove(it.session)
-      :ended(it)
+      wire.ended(it.session)
     }
   }
 }
@@ -264,6 +249,25 @@ fn Broker.subscribe(
   :subscribed(Subscribed { number, session: id })
 }
 
+// The session has to be open.
+fn Broker.renew(edit self, hotel: Hotel, request: Renewal, now: Now) -> Reply {
+  claim every id: SessionId {
+    @sessions.has_nothing_new(old @sessions, id)
+      or (@sessions.by_id.get(id) is some(session)
+        and Request.renew(request).accounts_for(hotel, id, (old @sessions).by_id.get(id), session)
+        and ids.hash_key(request.key) == session.pass.key
+        and session.expires <= now.steady + 60s)
+  }
+
+  // Whoever has the phone's address next is sent the session's id, but never the key.
+  id = request.session
+  pass = @sessions.at(id).pass
+  if ids.hash_key(request.key) != pass.key { return wire.ended(id) }
+
+  @sessions.renew(id, request.clears, now.steady, is_staying: hotel.honors(pass))
+  :renewed(OfSession { session: id })
+}
+
 pub fn Broker.has_work(self) -> Bool { @sessions.has_due() }
 
 // Looks at one phone that may have news, and returns what to send it. Send that before the desk's
@@ -318,5 +322,5 @@ pub fn Broker.work(edit self, hotel: Hotel, now: Now, has_memory: Bool) -> (net.
 
   // The stay is over, and the phone has acknowledged all of its goodbyes.
   @sessions.remove(id)
-  (phone, :ended(OfSession { session: id }))
+  (phone, wire.ended(id))
 }

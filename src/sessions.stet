@@ -177,16 +177,28 @@ pub fn Sessions.at(self, id: SessionId) -> edit Session {
 }
 
 // That session is confirmed and may have another lease. Nothing else is new.
-pub spec fn Sessions.has_renewed(self, earlier: Sessions, id: SessionId) -> Bool {
+spec fn Sessions.has_renewed(self, earlier: Sessions, id: SessionId) -> Bool {
   (every other: SessionId { other == id or @has_nothing_new(earlier, other) })
     and if @by_id.get(id) is some(session) {
       earlier.by_id.get(id) is some(was) and session.is_renewal_of(was)
     }
 }
 
+// After a checkout, a confirmed session has only the rest of its lease for its goodbyes.
+pub fn Sessions.renew(
+  edit self,
+  id: SessionId,
+  clears: Size,
+  now: MonotonicTime,
+  is_staying: Bool,
+) {
+  if is_staying or not @at(id).is_confirmed { @extend_lease(id, now) }
+  @note_clears(id, clears)
+}
+
 // The first renewal confirms a session, which then replaces any older ones at its address. So an
 // address never gets the updates of two stays, and a forged request can't end anyone's session.
-pub fn Sessions.renew(edit self, id: SessionId, now: MonotonicTime) {
+fn Sessions.extend_lease(edit self, id: SessionId, now: MonotonicTime) {
   claim @has_renewed(old self, id)
   claim if @by_id.get(id) is some(session) { session.expires == now + lease }
 
@@ -207,7 +219,7 @@ pub fn Sessions.renew(edit self, id: SessionId, now: MonotonicTime) {
 }
 
 // Every renewal repeats the count, so one that's lost, repeated or late does no harm.
-pub fn Sessions.note_clears(edit self, id: SessionId, clears: Size) {
+fn Sessions.note_clears(edit self, id: SessionId, clears: Size) {
   claim every any_id: SessionId { @has_nothing_new(old self, any_id) }
 
   edit session = @at(id)

@@ -49,6 +49,8 @@ pub Reply is Json { tag = :member("type") }
 
 pub fn refuse(number: Number, reason: Refusal) -> Reply { :refused(Refused { number, reason }) }
 
+pub fn ended(session: SessionId) -> Reply { :ended(OfSession { session }) }
+
 // `last` tells a sender that has lost count where to go on from.
 pub fn stale(number: Number, last: Number) -> Reply {
   :refused(Refused { number, reason: :stale, last })
