@@ -10,7 +10,7 @@ import ./ids { DeviceId, KeyHash }
 import ./notices { Subject }
 import ./sessions { Cause, Session, SessionId, Sessions }
 import ./view { Now, Tag }
-import ./wire { Accepted, Changes, Number, OfSession, Reply, Subscribed }
+import ./wire { Accepted, Changes, Envelope, Number, OfSession, Reply, Subscribed }
 
 type Types = List<ServiceType> where 1 <= it.size <= 32, "must have 1 to 32 types"
 type Known = List<Tag> where it.size <= 512, "must have at most 512 tags"
@@ -26,9 +26,6 @@ type Request =
   | unsubscribe(OfSession)
 
 Request is Json { tag = :member("type") }
-
-// What has to be readable in a malformed request for it to get a reply.
-data Envelope is Json { key: Text, number: Number }
 
 pub type Broker { directory: Directory = Directory.new(), sessions: Sessions = Sessions.new() }
   // An offer only ever comes from a request.

@@ -11,10 +11,7 @@ import ./commands { Command }
 import ./hotel { database, Receipt }
 import ./ids { Id }
 import ./notices { Notices }
-import ./wire { Accepted, Number, Refusal, Reply }
-
-// What has to be readable in a command for it to get a reply.
-data Envelope is Json { key: Text, number: Number }
+import ./wire { Accepted, Envelope, Refusal, Reply }
 
 // Each terminal numbers its own commands.
 data Sender is Json { terminal: Id = "desk" }

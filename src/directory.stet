@@ -5,7 +5,7 @@ import rate_limit { Bucket, BucketLimit }
 import ./hotel { Device }
 import ./ids { DeviceId }
 import ./names { Name }
-import ./wire { Number }
+import ./wire { max_number, Number }
 
 const max_services = 8
 
@@ -84,7 +84,8 @@ pub spec fn Directory.has_nothing_new(self, earlier: Directory, id: DeviceId) ->
 // A device's numbers go round, so that nobody can use them up. Of any two, the one that's ahead is
 // less than halfway round from the other.
 fn is_ahead(number: Number, last: Number) -> Bool {
-  0 < (number - last).floor_mod((1 << 53) - 1) < 1 << 52
+  steps = (number - last).floor_mod(max_number)
+  0 < steps <= max_number / 2
 }
 
 pub type Outcome = changed | unchanged | stale(last: Number) | too_fast

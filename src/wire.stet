@@ -7,9 +7,13 @@ import ./view { Entry, Tag }
 
 pub const max_request_size = 16 << 10
 
-// A sender numbers its requests, and the reply repeats the number. JavaScript can hold any of
-// these.
-pub type Number = Int where 1 <= it < 1 << 53
+pub const max_number = (1 << 53) - 1  // JavaScript can hold any number up to this.
+
+// A sender numbers its requests, and the reply repeats the number.
+pub type Number = Int where 1 <= it <= max_number
+
+// What has to be readable in a command, or in a malformed request, for it to get a reply.
+pub data Envelope is Json { key: Text, number: Number }
 
 pub type Refusal =
   | malformed    // A field is missing or out of range.
