@@ -153,14 +153,9 @@ spec fn Command.takes(self, room: RoomId, hold: Hold) -> Bool {
   match self {
     :move(it) => room != it.room and hold.stay == it.stay and hold.term is :whole_stay
     :split(it) => room == it.room and hold.stay == it.stay and hold.term is :whole_stay
-    :cancel(it) => room == it.room
-      and hold.stay == it.stay
-      and hold.term is :booking(period)
-      and period.start == it.start
-    :rebook(it) => room == it.room
-      and hold.stay == it.stay
-      and hold.term is :booking(period)
-      and period.start == it.start
+    :cancel(OfBooking { stay, room: named, start })
+      | :rebook(Rebooking { stay, room: named, start, .. }) =>
+        room == named and is_booking(hold, stay, start)
     :checkout(it) => hold.stay == it.stay
     :arrive(_)
       | :visit(_)
@@ -173,7 +168,8 @@ spec fn Command.takes(self, room: RoomId, hold: Hold) -> Bool {
   }
 }
 
-spec fn is_booking(hold: Hold, host: StayId, start: Moment) -> Bool {
+// A command names a booking of a room by its host and its start.
+pub spec fn is_booking(hold: Hold, host: StayId, start: Moment) -> Bool {
   hold.stay == host and hold.term is :booking(period) and period.start == start
 }
 

@@ -1,7 +1,7 @@
 // Proves that the harms which guests care about never happen. Each is put in terms of what a phone
 // may hear, and not of how the commands work. Nothing calls this code.
 import ./calendar { Hold, Period, Slot }
-import ./commands { Command, OfBooking, Rebooking }
+import ./commands { Command, is_booking, OfBooking, Rebooking }
 import ./directory { Directory }
 import ./hotel { Hotel, Pass }
 import ./ids { DeviceId, KeyHash, RoomId, StayId }
@@ -18,10 +18,7 @@ spec fn concerns(command: Command, hotel: Hotel, me: Pass) -> Bool {
     :cancel(OfBooking { stay, room, start }) | :rebook(Rebooking { stay, room, start, .. }) => stay
         == me.stay
       or any hold: Hold {
-        hold.stay == stay
-          and hold.term is :booking(period)
-          and period.start == start
-          and hotel.is_invited(me, room, hold)
+        is_booking(hold, stay, start) and hotel.is_invited(me, room, hold)
       }
     :checkout(it) => it.stay == me.stay
       or any room: RoomId, hold: Hold { hold.stay == it.stay and hotel.is_invited(me, room, hold) }
@@ -183,32 +180,6 @@ pub fn leaving_ends_access(
   )
 }
 
-// Once my booking is canceled, I don't hear of the room's private devices for any of its time,
-// unless that's set-up time for another of mine.
-pub fn canceling_ends_access(
-  edit hotel: Hotel,
-  new_key: KeyHash,
-  now: Moment,
-  me: Pass,
-  room: RoomId,
-  period: Period,
-) -> ProofOnly<Bool> {
-  claim if succeeds { result }
-
-  before = copy hotel
-  Command.cancel(OfBooking { stay: me.stay, room, start: period.start })
-    .apply(edit hotel, new_key, now)
-  proof_only(
-    if before.has_booking(me.stay, room, period) {
-      every date: Moment {
-        if period.start <= date < period.end {
-          not may_hear_in(hotel, me, room, date) or has_setup_time(hotel, me, room, date)
-        }
-      }
-    }
-  )
-}
-
 // The command ends the host's booking for me, at this date.
 spec fn ends_meeting(command: Command, me: Pass, host: StayId, slot: Slot, date: Moment) -> Bool {
   booking = (host, slot.room, slot.period.start)
@@ -223,8 +194,9 @@ spec fn ends_meeting(command: Command, me: Pass, host: StayId, slot: Slot, date:
   }
 }
 
-// Once my invitation has ended, or the meeting has gone elsewhere, I don't hear of the room's
-// private devices for the time that it had, unless it has left the room free for my own set-up.
+// Once my invitation has ended, or the meeting has been canceled or gone elsewhere, I don't hear of
+// the room's private devices for the time that it had, unless it has left the room free for my own
+// set-up. I may be its host.
 pub fn ending_a_meeting_ends_access(
   edit hotel: Hotel,
   command: Command,
@@ -235,7 +207,6 @@ pub fn ending_a_meeting_ends_access(
   slot: Slot,
   date: Moment,
 ) -> ProofOnly<Bool> {
-  proved require hotel.has_no_stray_guests()
   proved require hotel.has_booking(host, slot.room, slot.period)
   proved require slot.period.start <= date < slot.period.end,
     ends_meeting(command, me, host, slot, date)
@@ -267,16 +238,20 @@ pub fn only_inviting_invites(
   )
 }
 
-// Someone else's set-up time shows me nothing, even if I'm invited to their meeting.
+// Someone else's set-up time shows me nothing, even if I'm invited to their meeting. At other
+// times, a room that they hold is open to me only for a meeting or set-up time of my own.
 pub proof fn setup_is_for_the_host(
   hotel: Hotel,
   me: Pass,
+  host: StayId,
   room: RoomId,
-  booking: Hold,
   date: Moment,
 ) {
-  require hotel.has_hold(room, booking), booking.stay != me.stay, may_hear_in(hotel, me, room, date)
-  claim has_meeting(hotel, me, room, date) or has_setup_time(hotel, me, room, date)
+  require host != me.stay, may_hear_in(hotel, me, room, date)
+  claim not hotel.lets_set_up(host, room, date)
+  claim if any hold: Hold { hotel.has_hold(room, hold) and hold.stay == host } {
+    has_meeting(hotel, me, room, date) or has_setup_time(hotel, me, room, date)
+  }
 }
 
 // I have the room for all of my set-up time, except while another stay's earlier booking does.
