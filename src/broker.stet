@@ -52,7 +52,8 @@ pub fn Broker.has_memory(self) -> Bool {
 pub fn Broker.respond(edit self, hotel: Hotel, datagram: wire.Datagram, now: Now) -> Reply? {
   claim result is not some(:update(_))  // Only `work` speaks of devices.
 
-  // Nobody can set a device's address, or make its lifetime longer, without its key.
+  // Rule 6 in NOTES.md: nobody can set a device's address, or make its lifetime longer, without its
+  // key.
   claim every id: DeviceId {
     @directory.has_nothing_new(old @directory, id)
       or (json.decode<Request>(datagram.bytes) returns :announce(it)
@@ -67,8 +68,8 @@ pub fn Broker.respond(edit self, hotel: Hotel, datagram: wire.Datagram, now: Now
         and request.accounts_for(hotel, id, (old @sessions).by_id.get(id), session))
   }
 
-  // An address can pass to a stranger. So a session only gains time from a request that has its
-  // stay's key, of which the broker keeps just a hash, and it then has at most 60 seconds.
+  // Rule 10: an address can pass to a stranger. So a session only gains time from a request that
+  // has its stay's key, of which the broker keeps just a hash, and it then has at most 60 seconds.
   claim every id: SessionId {
     if @sessions.by_id.get(id) is some(session)
         and not ((old @sessions).by_id.get(id) is some(was) and session.has_lease_of(was)) {
@@ -270,8 +271,8 @@ pub fn Broker.has_work(self) -> Bool { @sessions.has_due() }
 // Looks at one phone that may have news, and returns what to send it. Send that before the desk's
 // task next runs, since a command could take the room away.
 pub fn Broker.work(edit self, hotel: Hotel, now: Now, has_memory: Bool) -> (net.Peer, Reply)? {
-  // A phone never hears about a private device outside its current stay, and what it does hear is
-  // that device's own address.
+  // Rules 1 and 6: a phone never hears about a private device outside its current stay, and what it
+  // does hear is that device's own address.
   claim if result is some((phone, :update(update))) {
     (old @sessions).by_id.get(update.session) is some(session)
       and session.phone == phone
@@ -281,7 +282,7 @@ pub fn Broker.work(edit self, hotel: Hotel, now: Now, has_memory: Bool) -> (net.
       }
   }
 
-  // Goodbyes come first, and names are unique, in the update that's returned.
+  // Rules 3 and 4: goodbyes come first, and names are unique, in the update that's returned.
   claim if result is some((_, :update(changes))) {
     (old @sessions).by_id.get(changes.session) is some(earlier)
       and @sessions.by_id.get(changes.session) is some(session)

@@ -63,7 +63,7 @@ pub spec fn Calendar.is_held_by(self, stay: StayId, time: Moment) -> Bool {
   any hold in @holds { hold.stay == stay and hold.term.covers(time) }
 }
 
-// Nobody else has my room while I do.
+// Rule 2 in NOTES.md: nobody else has my room while I do.
 pub proof fn room_is_never_shared(calendar: Calendar, me: StayId, other: StayId, time: Moment) {
   require calendar.is_held_by(me, time), calendar.is_held_by(other, time)
   claim me == other

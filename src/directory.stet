@@ -134,8 +134,8 @@ pub fn Directory.announce(
   if is_same { :unchanged } else { :changed }
 }
 
-// Whatever was announced before, a device that's told `stale` has a number to go on to: the next,
-// or 1 after the highest.
+// Rule 11 in NOTES.md: whatever was announced before, a device that's told `stale` has a number to
+// go on to: the next, or 1 after the highest.
 pub fn device_is_never_shut_out(
   edit directory: Directory,
   id: DeviceId,

@@ -40,7 +40,7 @@ pub data Candidate { name: Str, room: Str }
 pub fn resolve(devices: [Candidate]) -> List<Text> {
   claim result.size == devices.size
 
-  // No two devices in my list have the same name.
+  // Rule 4 in NOTES.md: no two devices in my list have the same name.
   claim every i in 0..result.size {
     every j in 0..i { likeness(result[i]) != likeness(result[j]) }
   }

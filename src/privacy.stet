@@ -1,5 +1,6 @@
-// Proves that the harms which guests care about never happen. Each is put in terms of what a phone
-// may hear, and not of how the commands work. Nothing calls this code.
+// Proofs that span several modules, under the rule in NOTES.md that each is for. Most say what a
+// phone may hear after a command. The others say whose phones are looked at, and what an update
+// depends on. Nothing calls this code. README.md lists each rule's other claims, and its tests.
 import ./calendar { Hold, Period, Slot }
 import ./commands { Command, is_booking, OfBooking, Rebooking }
 import ./directory { Directory }
@@ -7,6 +8,80 @@ import ./hotel { Hotel, Pass }
 import ./ids { DeviceId, KeyHash, RoomId, StayId }
 import ./sessions { Session }
 import ./view { may_hear, Now }
+
+spec fn may_hear_in(hotel: Hotel, me: Pass, room: RoomId, date: Moment) -> Bool {
+  any id: DeviceId {
+    hotel.devices.row(id) is some(device)
+      and device.room == room
+      and not device.is_public
+      and may_hear(hotel, me, id, date)
+  }
+}
+
+spec fn has_meeting(hotel: Hotel, me: Pass, room: RoomId, date: Moment) -> Bool {
+  hotel.rooms.row(room) is some(calendar) and any hold in calendar.holds {
+    (hold.stay == me.stay or hotel.is_invited(me, room, hold))
+      and hold.term is :booking(period)
+      and period.start <= date < period.end
+  }
+}
+
+// One of my own bookings of the room has set-up time at that date.
+spec fn has_setup_time(hotel: Hotel, me: Pass, room: RoomId, date: Moment) -> Bool {
+  any hold: Hold {
+    hotel.has_hold(room, hold)
+      and hold.stay == me.stay
+      and hold.term is :booking(period)
+      and 0s < period.start - date <= 1s * hold.setup
+  }
+}
+
+// ## Rule 1: nothing from outside my stay
+
+// Once I've left a room, I hear of its private devices only during a booking that's mine or that
+// I'm invited to, or my own set-up time.
+pub fn leaving_ends_access(
+  edit hotel: Hotel,
+  command: Command,
+  new_key: KeyHash,
+  now: Moment,
+  me: Pass,
+  room: RoomId,
+  date: Moment,
+) -> ProofOnly<Bool> {
+  claim if succeeds { result }
+
+  has_left = match command {
+    :move(it) => it.stay == me.stay and it.room != room
+    :split(it) => it.stay == me.stay and it.room == room
+    else => false
+  }
+
+  command.apply(edit hotel, new_key, now)
+  proof_only(
+    if has_left and may_hear_in(hotel, me, room, date) {
+      has_meeting(hotel, me, room, date) or has_setup_time(hotel, me, room, date)
+    }
+  )
+}
+
+// Someone else's set-up time shows me nothing, even if I'm invited to their meeting. At other
+// times, a room that they hold is open to me only for a meeting or set-up time of my own.
+pub proof fn setup_is_for_the_host(
+  hotel: Hotel,
+  me: Pass,
+  host: StayId,
+  room: RoomId,
+  date: Moment,
+) {
+  require host != me.stay, may_hear_in(hotel, me, room, date)
+  claim not hotel.lets_set_up(host, room, date)
+  claim if any hold: Hold { hotel.has_hold(room, hold) and hold.stay == host } {
+    has_meeting(hotel, me, room, date) or has_setup_time(hotel, me, room, date)
+  }
+}
+
+// ## Rule 2: my rooms are mine, whatever the desk does for others
 
 // The command is about my stay, my invitation, or a booking that I'm invited to.
 spec fn concerns(command: Command, hotel: Hotel, me: Pass) -> Bool {
@@ -23,16 +98,6 @@ spec fn concerns(command: Command, hotel: Hotel, me: Pass) -> Bool {
     :checkout(it) => it.stay == me.stay
       or any room: RoomId, hold: Hold { hold.stay == it.stay and hotel.is_invited(me, room, hold) }
     :install(_) | :remove(_) => true
-  }
-}
-
-// One of my own bookings of the room has set-up time at that date.
-spec fn has_setup_time(hotel: Hotel, me: Pass, room: RoomId, date: Moment) -> Bool {
-  any hold: Hold {
-    hotel.has_hold(room, hold)
-      and hold.stay == me.stay
-      and hold.term is :booking(period)
-      and 0s < period.start - date <= 1s * hold.setup
   }
 }
 
@@ -125,6 +190,33 @@ pub fn other_stays_change_nothing(
   )
 }
 
+// I have the room for all of my set-up time, except while another stay's earlier booking does.
+pub proof fn host_can_set_up(hotel: Hotel, me: Pass, id: DeviceId, room: RoomId, date: Moment) {
+  require hotel.honors(me),
+    hotel.devices.row(id)?.room == room,
+    has_setup_time(hotel, me, room, date)
+  claim may_hear(hotel, me, id, date) or any other: Hold {
+    hotel.has_hold(room, other)
+      and other.stay != me.stay
+      and other.term is :booking(period)
+      and period.start - 1s * other.setup <= date < period.end
+      and every mine: Hold {
+        if hotel.has_hold(room, mine) and mine.stay == me.stay and mine.is_setup_time(date) {
+          mine.gives_way_to(period)
+        }
+      }
+  }
+
+  // If nobody has booked that time, then somebody is first in line to set up.
+  if hotel.rooms.row(room) is some(calendar) and calendar.hold_at(date) is none {
+    prove calendar.setup_at(date) is some(first)
+      and calendar.lets_set_up(first, date)
+      and hotel.has_hold(room, first)
+  }
+}
+
+// ## Rule 5: my list catches up
+
 // Whatever may change my list has my phones looked at.
 pub proof fn those_concerned_are_told(hotel: Hotel, command: Command, me: Pass) {
   require hotel.honors(me), concerns(command, hotel, me), command is not :install(_) | :remove(_)
@@ -136,49 +228,32 @@ pub proof fn those_setting_up_are_told(hotel: Hotel, command: Command, me: Pass,
   claim command.subjects(hotel).has(:stay(me.stay))
 }
 
-spec fn may_hear_in(hotel: Hotel, me: Pass, room: RoomId, date: Moment) -> Bool {
-  any id: DeviceId {
-    hotel.devices.row(id) is some(device)
-      and device.room == room
-      and not device.is_public
-      and may_hear(hotel, me, id, date)
-  }
-}
+// ## Rule 7: nothing about other stays' rooms
 
-spec fn has_meeting(hotel: Hotel, me: Pass, room: RoomId, date: Moment) -> Bool {
-  hotel.rooms.row(room) is some(calendar) and any hold in calendar.holds {
-    (hold.stay == me.stay or hotel.is_invited(me, room, hold))
-      and hold.term is :booking(period)
-      and period.start <= date < period.end
-  }
-}
+// What other rooms' devices announce makes no difference to my update, or to what my session keeps
+// for later ones. So not even a name's suffix, an order or a number gives them away.
+pub fn hidden_offers_change_no_update(
+  session: Session,
+  hotel: Hotel,
+  one: Directory,
+  other: Directory,
+  now: Now,
+  has_memory: Bool,
+) -> ProofOnly<Bool> fails nothing {
+  claim result
 
-// Once I've left a room, I hear of its private devices only during a booking that's mine or that
-// I'm invited to, or my own set-up time.
-pub fn leaving_ends_access(
-  edit hotel: Hotel,
-  command: Command,
-  new_key: KeyHash,
-  now: Moment,
-  me: Pass,
-  room: RoomId,
-  date: Moment,
-) -> ProofOnly<Bool> {
-  claim if succeeds { result }
-
-  has_left = match command {
-    :move(it) => it.stay == me.stay and it.room != room
-    :split(it) => it.stay == me.stay and it.room == room
-    else => false
-  }
-
-  command.apply(edit hotel, new_key, now)
+  proof view.hidden_offers_are_not_seen(hotel, one, other, session.pass, now)
+  var first = copy session, second = copy session
+  first_update = first.next_update(hotel, one, now, has_memory)
+  second_update = second.next_update(hotel, other, now, has_memory)
   proof_only(
-    if has_left and may_hear_in(hotel, me, room, date) {
-      has_meeting(hotel, me, room, date) or has_setup_time(hotel, me, room, date)
+    if view.look_alike(hotel, session.pass, one, other, now.date) {
+      identical(first_update, second_update) and identical(first, second)
     }
   )
 }
+
+// ## Rule 9: access that has ended stays ended
 
 // The command ends the host's booking for me, at this date.
 spec fn ends_meeting(command: Command, me: Pass, host: StayId, slot: Slot, date: Moment) -> Bool {
@@ -238,47 +313,6 @@ pub fn only_inviting_invites(
   )
 }
 
-// Someone else's set-up time shows me nothing, even if I'm invited to their meeting. At other
-// times, a room that they hold is open to me only for a meeting or set-up time of my own.
-pub proof fn setup_is_for_the_host(
-  hotel: Hotel,
-  me: Pass,
-  host: StayId,
-  room: RoomId,
-  date: Moment,
-) {
-  require host != me.stay, may_hear_in(hotel, me, room, date)
-  claim not hotel.lets_set_up(host, room, date)
-  claim if any hold: Hold { hotel.has_hold(room, hold) and hold.stay == host } {
-    has_meeting(hotel, me, room, date) or has_setup_time(hotel, me, room, date)
-  }
-}
-
-// I have the room for all of my set-up time, except while another stay's earlier booking does.
-pub proof fn host_can_set_up(hotel: Hotel, me: Pass, id: DeviceId, room: RoomId, date: Moment) {
-  require hotel.honors(me),
-    hotel.devices.row(id)?.room == room,
-    has_setup_time(hotel, me, room, date)
-  claim may_hear(hotel, me, id, date) or any other: Hold {
-    hotel.has_hold(room, other)
-      and other.stay != me.stay
-      and other.term is :booking(period)
-      and period.start - 1s * other.setup <= date < period.end
-      and every mine: Hold {
-        if hotel.has_hold(room, mine) and mine.stay == me.stay and mine.is_setup_time(date) {
-          mine.gives_way_to(period)
-        }
-      }
-  }
-
-  // If nobody has booked that time, then somebody is first in line to set up.
-  if hotel.rooms.row(room) is some(calendar) and calendar.hold_at(date) is none {
-    prove calendar.setup_at(date) is some(first)
-      and calendar.lets_set_up(first, date)
-      and hotel.has_hold(room, first)
-  }
-}
-
 // Once my booking is canceled or moved, I hear nothing through the set-up time that it had. If I do
 // hear of the room then, it's through another booking, or the times that this one has been given.
 pub fn setup_goes_with_its_booking(
@@ -314,29 +348,6 @@ pub fn setup_goes_with_its_booking(
         } else {
           other.term.covers(date) and before.is_invited(me, room, other)
         }
-    }
-  )
-}
-
-// What other rooms' devices announce makes no difference to my update, or to what my session keeps
-// for later ones. So not even a name's suffix, an order or a number gives them away.
-pub fn hidden_offers_change_no_update(
-  session: Session,
-  hotel: Hotel,
-  one: Directory,
-  other: Directory,
-  now: Now,
-  has_memory: Bool,
-) -> ProofOnly<Bool> fails nothing {
-  claim result
-
-  proof view.hidden_offers_are_not_seen(hotel, one, other, session.pass, now)
-  var first = copy session, second = copy session
-  first_update = first.next_update(hotel, one, now, has_memory)
-  second_update = second.next_update(hotel, other, now, has_memory)
-  proof_only(
-    if view.look_alike(hotel, session.pass, one, other, now.date) {
-      identical(first_update, second_update) and identical(first, second)
     }
   )
 }

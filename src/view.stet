@@ -40,7 +40,7 @@ pub fn Entry.new(device: DeviceId, name: Str, offered: Service) -> Entry {
   Entry { tag, device, name, service: offered.service, address: offered.address, txt: offered.txt }
 }
 
-// The rule of privacy: the stay is current, and the device is public or in a room that the stay
+// Rule 1 in NOTES.md: the stay is current, and the device is public or in a room that the stay
 // has or is setting up, or where it's a guest at a meeting.
 pub spec fn may_hear(hotel: Hotel, pass: Pass, id: DeviceId, date: Moment) -> Bool {
   hotel.stays.row(pass.stay) is some(stay)
@@ -49,7 +49,7 @@ pub spec fn may_hear(hotel: Hotel, pass: Pass, id: DeviceId, date: Moment) -> Bo
     and (device.is_public or hotel.admits(pass, device.room, date))
 }
 
-// The harm that it's there to prevent: two stays hear about the same private device only during a
+// Rule 2: two stays hear about the same private device only during a
 // booking of its room that each is the host of or invited to.
 pub proof fn private_device_has_one_audience(
   hotel: Hotel,
