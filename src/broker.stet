@@ -262,7 +262,8 @@ fn Broker.renew(edit self, hotel: Hotel, request: Renewal, now: Now) -> Reply {
   pass = @sessions.at(id).pass
   if ids.hash_key(request.key) != pass.key { return wire.ended(id) }
 
-  @sessions.renew(id, request.clears, now.steady, is_staying: hotel.honors(pass))
+  is_staying = hotel.honors(pass)
+  @sessions.renew(id, request.clears, now.steady, is_staying)
   :renewed(OfSession { session: id })
 }
 

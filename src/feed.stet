@@ -45,8 +45,8 @@ pub spec fn is_safe(update: Update, possible: Tags, wanted: [Entry]) -> Bool {
       or every tag, _ in possible { is_wanted(tag, wanted) or update.goodbyes.has(tag) })
 }
 
-// Rules 3 and 4 in NOTES.md, on a phone whose `list` has no tag outside `possible`. It
-// never shows an unwanted entry beside a new one, nor two devices with the same name.
+// Rules 3 and 4 in NOTES.md, on a phone whose `list` has no tag outside `possible`. It never shows
+// an unwanted entry beside a new one, nor two devices with the same name.
 pub proof fn phone_never_mixes_lists(
   list: [Entry],
   update: Update,

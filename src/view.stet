@@ -49,8 +49,8 @@ pub spec fn may_hear(hotel: Hotel, pass: Pass, id: DeviceId, date: Moment) -> Bo
     and (device.is_public or hotel.admits(pass, device.room, date))
 }
 
-// Rule 2: two stays hear about the same private device only during a
-// booking of its room that each is the host of or invited to.
+// Rule 2: two stays hear about the same private device only during a booking of its room that each
+// is the host of or invited to.
 pub proof fn private_device_has_one_audience(
   hotel: Hotel,
   mine: Pass,
