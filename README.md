@@ -1,11 +1,15 @@
 # Room device announcements
-A UDP broker that shows hotel guests only the televisions and speakers that belong to their stay. The front desk publishes arrivals, moves, joined suites, bookings, invitations and checkouts. Devices announce their services, and phones subscribe by service type. The broker passes each announcement to the right phones, settles clashing names, and sends goodbyes when access or a lifetime ends.
+Hotel guests want their phones to find the television in their own room, and nobody else's. This program is a UDP broker that shows each guest only the televisions and speakers that belong to their stay.
+
+The front desk tells the broker who has which room, and where each device is. Devices announce their services, and phones subscribe to the types of service that they want. The broker passes each announcement to the right phones, settles clashing names, and sends a goodbye when a guest's access or a device's lifetime ends. It follows room moves, joined suites, meetings and checkouts. Phones use the hotel's app and not mDNS, since multicast reaches everyone and carries no proof of a stay.
 
 ## Running it
+Build the broker and start it. It prints `ready` once it's listening, and SIGTERM stops it.
+
     stet build
     DESK_KEY=try-this-desk-key tmp/main --listen 127.0.0.1:7000 --desk 127.0.0.1:7001 --data data
 
-Phones and devices use `--listen`. Keep `--desk` on the staff's network, and make DESK_KEY a random secret of at least 16 bytes. Nothing is encrypted, so the networks have to be. SIGTERM stops the broker.
+Phones and devices use `--listen`. Keep `--desk` on the staff's network, and make DESK_KEY a random secret of at least 16 bytes. The desk's records are saved in the folder that `--data` names, which is `data` by default. Keys and announcements travel as plain text, so both networks have to be encrypted. Anyone who can read another guest's packets can use that guest's key.
 
 This checks a guest in and shows them their television, from bash in another terminal:
 
@@ -51,7 +55,7 @@ One stay books the room and is the host. Everyone else keeps their own key and i
     hear 6  # The screen gets a goodbye, after any repeats of its announcement.
     ask 3 '{"type":"checkout",'$desk',"number":10,"stay":"day"}'
 
-Invitations end by themselves when the booking does. A visitor's stay lasts until its checkout, like any other.
+An invitation ends with its booking, with `uninvite`, or when the guest or the host checks out. A new booking with the same room and start has no guests. A visitor's stay lasts until its checkout, like any other.
 
 ### Time to set up
 A booking's `setup` lets its host try the room's devices before any guest sees them. This puts Ann's meeting off for ten minutes, with 15 to set up, so she keeps the screen meanwhile:
@@ -65,15 +69,42 @@ A booking's `setup` lets its host try the room's devices before any guest sees t
 - **It gives way to an earlier booking of the room,** and to that booking's own set-up time, so that nobody sees or plays into another stay's meeting. If Bo has oak until 09:50, Ann's 15 minutes before 10:00 begin at 09:50. To be sure of the time, book it.
 
 ### If the date is wrong
-Bookings follow the machine's date. So a booking is kept for **48 hours** after its end, with its guests and set-up time, and reopens if a date that was ahead is put right. While it has ended, it gives no access, keeps nobody out and counts toward no limit. It goes sooner only:
-- with `cancel`, or its host's checkout
-- when a command gives its room to someone for some of its time, as any arrival there does
-- when a new booking needs its place among the room's 256, in which case the one that ended first goes
+Bookings follow the machine's date, though lifetimes and sessions don't. So a booking is kept for **48 hours** after its end, with its guests and set-up time, and reopens if a date that was ahead is put right. While it has ended, it gives no access, keeps nobody out and counts toward no limit. It goes sooner in only three cases:
+- It's canceled, or its host checks out.
+- A command gives its room to someone for some of its time, as any arrival there does.
+- A new booking needs its place among the room's 256, in which case the one that ended first goes.
+
+### Exit codes
+| Code | Why the broker exited |
+|-|-|
+| 0 | It was told to stop. |
+| 1 | Something else failed, as when a port is in use. |
+| 2 | A flag or DESK_KEY is missing or wrong. |
+| 3 | Another broker is using the data folder. |
+| 4 | The data is damaged. |
 
 ## The protocol
-Each datagram is one JSON object, whose `type` says what it is. A request may have 16 KB, and an update has at most 1,400 bytes. Ids have 1 to 40 of `a-z`, `0-9`, `-` and `_`. Service types have up to 63 of those and `.`. Times are RFC 3339.
+Each datagram is one JSON object, whose `type` says what it is. A request may have 16 KB, and an update has at most 1,400 bytes. Ids have 1 to 40 of `a-z`, `0-9`, `-` and `_`. Service types have up to 63 of those and `.`. Times are RFC 3339. A field that a request doesn't need is ignored.
 
-Apart from `renew`, a request with a `key` also has a `number`, from 1 to 2^53 - 1, which its reply repeats. A refusal is `{"type":"refused","number":…,"reason":…}`, and src/wire.stet explains each reason. `stale` comes with the `last` number that was used, and `malformed` with a `detail`.
+Apart from `renew`, a request with a `key` also has a `number`, from 1 to 2^53 - 1, which its reply repeats. A datagram gets no reply if it's too long, or if it has neither a `key` and a `number` in range, nor a well-formed request about a session. A `renew` without a `key` isn't well formed.
+
+### Refusals
+A refusal is `{"type":"refused","number":…,"reason":…}`.
+
+| reason | What it means |
+|-|-|
+| `malformed` | A field is missing or out of range. The reply's `detail` says which. |
+| `bad_key` | The key is wrong, or has ended. |
+| `stale` | A different request with this number, or a later one, came first. The reply has the `last` number that was used. |
+| `exists` | That id is in use, or that stay is already in the meeting. |
+| `no_stay` | There's no such stay. |
+| `no_device` | There's no such device. |
+| `room_taken` | Someone has the room for some of that time. |
+| `not_held` | The stay doesn't have that room or booking, or that guest isn't invited. |
+| `past` | The booking would be over already. |
+| `full` | The request would go over a quota. |
+| `too_fast` | The sender has used up its allowance for now. |
+| `unavailable` | Memory is low, or the disk failed. A command may still have been saved, so repeat it. |
 
 ### The front desk
 A command has `key`, which is DESK_KEY, and a `number` that's higher than the last. If there are several terminals, each gives its id in `terminal`, and numbers its own commands. Send one at a time, and repeat it unchanged until the reply is anything but `unavailable`. A repeat gets the same reply, and an `ok` means that it's on disk.
@@ -84,7 +115,7 @@ While the store is full, an arrival can stay `unavailable`. So that it doesn't h
 |-|-|-|
 | `arrive` | `stay`, `room` | Starts a stay. The reply has the `key` for the guests' phones |
 | `visit` | `stay` | Starts a stay with no room, such as a day delegate's. The reply has its `key` |
-| `move` | `stay`, `room` | Gives the stay this room in place of its room or suite |
+| `move` | `stay`, `room` | Gives the stay this room in place of its room or suite. It keeps its bookings and invitations |
 | `join`, `split` | `stay`, `room` | Adds a free room to the stay's suite, or takes one out |
 | `book` | `stay`, `room`, `start`, `end`, `setup` (optional) | Gives the stay a meeting room from `start` until just before `end`, and `setup` seconds to set up before that |
 | `cancel` | `stay`, `room`, `start` | Drops that booking, even if it has begun |
@@ -94,6 +125,10 @@ While the store is full, an arrival can stay `unavailable`. So that it doesn't h
 | `install` | `device`, `room`, `public` (false by default) | Puts a device in a room. The reply has the device's `key` |
 | `remove` | `device` | Takes a device away, and ends its key |
 
+A room needn't be declared. It can't be booked while a stay lives in it, nor lived in while it has a booking that hasn't ended. To swap two stays' rooms, split one from its room first. To move a device, remove it and install it again, which gives it a new key.
+
+A device is private unless it's installed as public, as a lobby speaker might be. Every current stay sees the public devices, even if it has no room, and nobody else does.
+
 In `invite`, `uninvite` and `rebook`, `stay` is the booking's host. After `malformed`, they give the first of these that applies:
 1. `no_stay`: the host or the guest isn't a current stay.
 2. `not_held`: the host has no such booking, or it has ended, or `uninvite` names someone who isn't invited.
@@ -102,13 +137,13 @@ In `invite`, `uninvite` and `rebook`, `stay` is the booking's host. After `malfo
 5. `full`: the booking, the room, the host or any guest would go over a limit.
 
 ### Devices
-`announce` has `key`, `number`, `name`, `lifetime` in seconds, and `services`. Each service has its type in `service`, an IP `address` with a port, and optionally `txt`, a list of strings. An announcement replaces the one before, and a lifetime of 0 is a goodbye.
+`announce` has `key`, `number`, `name`, `lifetime` in seconds, and `services`. Each service has its type in `service`, an IP `address` with a port, and optionally `txt`, a list of strings. An announcement replaces the one before. One with no services is a goodbye, and so is one with a lifetime of 0.
 
 Give every announcement the next number, even a repeat. If the latest gets `stale`, go on from `last`. Announce three times in each lifetime, and at least every 30 seconds, since the broker forgets announcements when it restarts.
 
 **A device's numbers go round, so 1 follows 2^53 - 1.** An announcement is `stale` unless its number is ahead of the last that counted, by fewer than 2^52. So whatever number someone else uses with a device's key, the device has its offer back by the second of its own announcements that arrives, which is within a minute if none is lost. There are two limits:
 - A late copy loses only while it's fewer than 2^52 numbers behind. If someone makes the numbers jump that far, it can count, and is put right in the same way.
-- While memory is low, an offer can't grow. A device whose offer was replaced by a smaller one, or by a goodbye, gets `unavailable` until there's room.
+- While memory is low, an offer can't grow. A device whose offer was replaced by a smaller one, or by a goodbye, gets `unavailable` until there's room, however long that takes.
 
 ### Phones
 1. Send `subscribe` with `key`, a new `number`, `services` (the types wanted) and `known` (the tags in the phone's list). From then on, ignore any earlier session. Take the `session` from the first `subscribed` reply with that number. After `bad_key`, clear the list. After silence, `full`, `too_fast` or `unavailable`, try again in a few seconds.
@@ -119,6 +154,19 @@ Give every announcement the next number, even a repeat. If the latest gets `stal
 An entry that changes gets a goodbye, and is announced under a new tag.
 
 **If a phone leaves without `unsubscribe`,** whoever gets its address and port can be sent its updates until 60 seconds after its last renewal. Nobody can tell the two apart before then. They can't make that longer, since a renewal needs the key, which is never sent to a phone. A `renew` with any other key gets `ended`, and changes nothing.
+
+## Limits
+### Quotas
+- **A stay** may have 32 rooms. A room counts once while the stay has it, has booked it or is invited to it, so a `rebook` is `full` if it would take any guest over. A stay may also have 256 sessions. After a burst of 256, it may subscribe 10 times a second.
+- **A room** may have 16 devices, and 256 bookings that haven't ended. A booking may have 500 guests. The hotel may have 64 public devices.
+- **A device** has a name of up to 63 bytes of visible text. It may have 8 services, of different types and up to 900 bytes of JSON each. After a burst of 20, it may announce twice a second, and it can always say goodbye.
+- **A phone** asks for 1 to 32 types, and may list 512 known tags. It has to drop any entries that it doesn't list. A tag has 16 characters of base64url, and any other is `malformed`.
+
+### Memory
+STET_MEMORY sets the broker's memory limit, as in `STET_MEMORY=2G`. Make it large enough, since one stay may use up what all share. Each session counts for 12 KB, and for up to 350 bytes an entry until its phone catches up, so the largest stay can take 400 MB. Other guests then can't subscribe, though the desk still works.
+- Memory is low from 70% of the limit, counting those 12 KB. A subscription is then `unavailable`, and so is an announcement that adds a service or text. A device can still repeat its offer, change its name or address, and say goodbye.
+- While memory is low, a phone's list can change, but gets no longer than it has been, and the rest is tried again every 8 seconds. A move can count both rooms' entries toward that, so after one the list can outgrow its longest.
+- From 75%, a command that adds data is `unavailable`, as `visit` and `invite` are. `move`, `split`, `cancel`, `uninvite`, `rebook`, `checkout`, `remove` and refusals can use a reserve of another 2%.
 
 ## What's proved
 The proofs trust the store to return what was saved, and the JSON library to read a datagram correctly. Keys and tags are compared by hashes, which are taken not to collide, and a new key is taken to differ from all earlier ones.
