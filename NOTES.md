@@ -1,6 +1,8 @@
 # Notes
 
 ## What must always hold
+README.md's "Rule by rule" names each one's claims and tests, under the same number.
+
 1. My phone never hears about a private device outside my current stay, which includes my own bookings' set-up time, and the meetings that I'm invited to while they last. So a meeting's set-up time shows its guests nothing.
 2. Nobody else has my room while I do, and a room that someone lives in is never shared. Two stays hear about the same private device only during a booking of its room that each is the host of or invited to.
 3. When I move, or my meeting does, my phone gets the old room's goodbyes before the new room's announcements.

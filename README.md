@@ -168,77 +168,51 @@ STET_MEMORY sets the broker's memory limit, as in `STET_MEMORY=2G`. Make it larg
 - While memory is low, a phone's list can change, but gets no longer than it has been, and the rest is tried again every 8 seconds. A move can count both rooms' entries toward that, so after one the list can outgrow its longest.
 - From 75%, a command that adds data is `unavailable`, as `visit` and `invite` are. `move`, `split`, `cancel`, `uninvite`, `rebook`, `checkout`, `remove` and refusals can use a reserve of another 2%.
 
-## What's proved
-The proofs trust the store to return what was saved, and the JSON library to read a datagram correctly. Keys and tags are compared by hashes, which are taken not to collide, and a new key is taken to differ from all earlier ones.
+## What's proved, and what's only tested
+As a guest, you can count on these, which are proved of every update that the broker sends:
+- No private device outside your stay and its meetings is announced to your phone.
+- When you move, the old room's devices leave your list before the new room's appear.
+- No two devices in your list have the same name.
+- Each entry has the address that its own device announced.
 
-**What a phone is sent**
-- An update goes to the address that subscribed, while its session lasts.
-- It announces a private device only if, at that moment, the stay has its room, is setting up there, or is invited to the meeting in it. Once the stay has ended, it announces nothing.
-- Each entry has the service type, address and `txt` of its own device's offer, whose lifetime hasn't ended. Nothing checks that the address a device gives is really its own.
-- Each update is taken from the list that the phone should have. That list has every live service that the stay may see and the phone asked for, and no two of its devices have the same name.
-- Goodbyes come first. The broker remembers each entry that it announced or was given in `known`, until the phone acknowledges its goodbye. An update announces nothing unless it has a goodbye for every remembered entry that's no longer in the list.
-- So if a phone has only remembered entries, with different names, an update never leaves it with an old room's device beside a new one, or with two devices of one name.
-- What other rooms' private devices announce makes no difference to an update's contents, even if they belong to someone in the same meeting. This says nothing of timing, or of whether those devices are installed.
-- While memory is low, the broker remembers no more entries for a session than it has before. A move can count both rooms' entries, so after one the phone's own list can outgrow its longest.
+The second and third rely on the broker remembering all that your phone lists, which is only tested. It's also only tested that your list does catch up, and that what the desk has done survives a crash.
 
-These hold of every update that the broker sends, given the records, the time and the state of memory that it was made from. It's only tested that those are the latest, that every phone gets its turn, and that an entry's tag changes when the entry does.
+The proofs trust the store to return what was saved, and the JSON library to read a datagram correctly. Keys and tags are compared by hashes, which are taken not to collide, and a new key is taken to differ from all earlier ones. An update is proved right for the records, the time and the state of memory that it was made from, and it's only tested that those are the latest.
 
-**Keys and sessions**
-- Only an announcement with a device's key can set that device's offer, or make its lifetime longer. One that gets `ok` is recorded as it was given.
-- Whatever was announced before, a device that's told `stale` isn't told so again for the number after `last`, unless someone else announces in between.
-- Once an announcement has counted, the device's next is `stale` if it's a copy of that one, or fewer than 2^52 numbers behind it, unless the broker has restarted. For both of these, it's only tested that the reply says so, and gives the right `last`.
-- A session belongs to the stay whose key the phone gave, and keeps that key, its address and its types.
-- Only a `renew` from that address, with that key, confirms or extends it, and then for at most 60 seconds. Once the key has ended, a confirmed session is never extended, even if the stay's id is used again.
-- A command runs only if the request has the desk's key.
+### Rule by rule
+The numbers are those of the rules in NOTES.md. Each rule ends with the names of its claims and tests in src/.
 
-The next three groups are about the desk's records, and what they allow: a stay "may hear" of a device if an update is allowed to announce it. It's only tested that the desk's reply matches what was saved, and that a phone's list then follows.
+1. **You hear of nothing outside your stay.** It's proved that an update goes to the address that subscribed, while its session lasts. It announces a private device only if, at that moment, your stay has its room, is setting up there, or is invited to the meeting in it. So someone else's set-up time shows you nothing, and a stay that has ended is told of no device. See `Broker.work`, `may_hear`, `leaving_ends_access` and `setup_is_for_the_host`.
+2. **Your room is yours alone.** It's proved that no two stays have a room at the same moment, and that two share a private device only during a booking that each is the host of or invited to. A command about another stay changes what you may hear only if it invites or uninvites you, ends or changes a booking that you're invited to, or makes or removes one that ends during your set-up time. You have the room for all of that time, except during another stay's earlier booking or its set-up time. See `room_is_never_shared`, `private_device_has_one_audience`, `other_stays_change_nothing` and `host_can_set_up`.
+3. **Goodbyes come first.** The broker remembers each entry that it announced or was given in `known`, until the phone acknowledges its goodbye. It's proved that an update announces nothing unless it has a goodbye for every remembered entry that you should no longer have. It's only tested that a phone never has an entry which the broker has forgotten. See `Broker.work`, `phone_never_mixes_lists` and feed.tests.
+4. **Names differ.** It's proved that no update gives a phone two devices of one name, if it had only remembered entries with different names. Which names count as the same, and that an entry's name comes from its device's, are only tested. See `resolve`, `phone_never_mixes_lists` and names.tests.
+5. **Your list catches up.** This is only tested, against a plain model of the hotel, with datagrams lost, repeated and reordered, and beside devices that keep changing. A phone that has cleared its list is tested to have it again within 20 seconds of datagrams getting through, plus a round trip for each update. If its session has ended meanwhile, it has to subscribe again, which it can't while memory is low. What's proved is that each update is taken from a list with every live service that you may see and asked for, and that a command picks out every current stay whose rooms, invitations or set-up time it may affect. See `View.refresh`, `those_concerned_are_told`, `those_setting_up_are_told`, random_walk.tests, cleared_list.tests and sessions.tests.
+6. **An entry has its own device's address.** It's proved that an entry has the type, address and `txt` of its device's offer, whose lifetime hasn't ended, and that only the device's key can set that offer or make it last longer. Nothing checks that the address a device gives is really its own, and it's only tested that a tag changes when its entry does. See `Broker.work`, `Broker.respond` and updates.tests.
+7. **You learn nothing of other stays' rooms.** It's proved that what their private devices announce makes no difference to the contents of your updates, even if you share a meeting. That says nothing of timing, or of whether those devices are installed. It's only tested that no other reply depends on another stay's rooms, devices or phones, and that test leaves out low memory, which everyone shares. See `hidden_offers_change_no_update` and privacy.tests.
+8. **What the desk has done stays done.** It's only tested that commands survive crashes and power failures, take effect once, and get a reply that matches what was saved. Every write is also checked as it's made, and is refused unless a terminal's numbers rise and a checkout frees all of its rooms. See `Hotel.rules` and main_tests/desk.tests.
+9. **Access that has ended stays ended.** It's proved that after `uninvite`, `cancel`, a checkout or a `rebook`, whoever lost the meeting may not hear of the room's private devices for the time that was lost. The same goes for a canceled or moved booking's set-up time. Only a later command, or another booking or its set-up time, gives the room again. A new stay with an old id inherits no room or invitation, and a new booking inherits no guests. See `ending_a_meeting_ends_access`, `setup_goes_with_its_booking`, `only_inviting_invites` and `Hotel.rules`.
+10. **Nobody else can keep your session going.** It's proved that a session belongs to the stay whose key the phone gave. Only a `renew` from its address, with that key, confirms or extends it, and then for at most 60 seconds. Once the key has ended, a confirmed session is never extended. It's only tested that no reply to a phone gives away its key, and that an unconfirmed session gets no updates. See `Broker.respond` and stranger.tests.
+11. **Your television can't be shut out.** It's proved that a device that's told `stale` isn't told so again for the number after `last`, unless someone else announces in between. Until the broker restarts, a late copy loses if it's fewer than 2^52 numbers behind. It's only tested that the reply gives the right `last`, and that the television has its offer back within two minutes, unless memory is low. See `device_is_never_shut_out`, `late_copy_loses` and copied_key.tests.
 
-**Rooms**
-- No two stays have the same room at the same moment. Two may hear about the same private device only during a booking of its room that each is the host of or invited to.
-- A command that succeeds gives and takes just the rooms, stays and devices that the table above says. It may also drop a booking that has ended, but only if that was at least 48 hours ago, or the room is now someone's for some of its time, or is left with 256 others.
-- After a move or a split, a stay may hear of the old room's private devices only during its own set-up time, or a booking that's its own or that it's invited to.
-- After a `cancel`, the host may not hear of the room's private devices for any of that booking's time, unless that's set-up time for another of its bookings.
-- A command about Ann's stay changes what Bo may hear, then or later, in only three cases. It invites or uninvites him. It's a `cancel`, `rebook` or `checkout` that affects a booking that he's invited to. Or it makes or removes a booking that ends during his set-up time in that room, and then only that time can change.
+### Also proved
+- A command runs only if the request has the desk's key. One that succeeds gives and takes just the rooms, set-up time, invitations, stays and devices that the table of commands says. It may also drop a booking that has ended, but only if that was at least 48 hours ago, or the room is now someone's for some of its time, or is left with 256 others. See `Command.apply`.
 - If there's something to take, `split`, `cancel`, `uninvite`, `checkout` and `remove` aren't refused, though saving them can fail. An invitation to a booking that has ended doesn't count, and for up to a minute after the date is set back, a command can find a reopened booking ended. These commands, `move` and `rebook` may use the space that's kept back for when the store is full.
-- No write leaves a room with a stay that has ended, so a new stay with an old id inherits no room.
+- An announcement that gets `ok` is recorded as it was given.
+- While memory is low, the broker remembers no more entries for a session than it has before.
+- No request can make the broker's own code index out of range or overflow, apart from counting to 2^63. The broker does check its tables of sessions as it runs, and stops if they disagree.
 
-**Meetings**
-- Only `invite` makes an invitation, for the named guest's current key and the named host's booking. It lasts until `uninvite`, the guest's checkout or the booking's removal, and `rebook` takes it along.
-- No write leaves a guest list without its booking, so a new booking has no guests. A new stay with an old id has another key, so it has no invitations.
-- After `uninvite`, `cancel` or either one's checkout, the guest may not hear of the room's private devices for any of the booking's time. After `rebook`, nobody may for the time that it gave up. A later command can give the room again, and so can a stay's own set-up time once the booking is out of its way.
-- A command picks out every current stay whose rooms, invitations or set-up time it may affect, so that their phones can be updated.
-
-**Set-up time**
-- A booking gets the `setup` that `book` or `rebook` was given. Without one, `book` gives none, and `rebook` keeps what the booking had. No other command changes it.
-- A host may hear of the room's devices for all of their set-up time, except during another stay's earlier booking or its set-up time. No two stays share a room's private devices through set-up time.
-- Someone else's set-up time shows a stay nothing, even if it's invited to that meeting.
-- After `cancel` or `rebook`, the host may hear of the room's private devices during the old set-up time only through another booking, or the times that the `rebook` gave.
-
-No request can make the broker's own code index out of range or overflow, apart from counting to 2^63.
-
-## What's checked at run time
-- Every write is refused unless a terminal's numbers rise, and a checkout frees all of its rooms.
-- The broker stops if its tables of sessions disagree.
-
-## What's only tested
-- That phones do catch up, and get goodbyes when a lifetime or access ends. Several are run against a plain model of the hotel, with datagrams lost, repeated and reordered. That also tests that a phone never has an entry which the broker has forgotten.
-- That a phone which has cleared its list has it again within 20 seconds of datagrams getting through. A long list also needs a round trip for each update. If the session has ended meanwhile, the phone has to subscribe again, which it can't while memory is low.
-- That a meeting's guests are woken when it starts or ends and when its devices change, and that someone whose list doesn't change gets no update.
-- That a host is woken when set-up time begins, when it gives way to another booking or resumes, and when the room's devices change during it.
-- That a valid `setup` changes no command's answer, and that any other is `malformed`.
-- That a device which holds still reaches a slow phone while others keep changing, whether or not memory is low.
-- That valid arrivals, visits, moves, joins, bookings, invitations, rebookings, installations, subscriptions and announcements are accepted, which reason a refusal gives, and that a refused command changes nothing.
-- That a booking gives access from its start until just before its end, and that a device has its offer back within two minutes of someone else's announcement.
-- That an entry's name comes from its device's, which names count as the same, the quotas, and the size of an update.
-- That no reply to a guest's phone or devices depends on another stay's rooms, devices or phones. The same steps are run with that stay's and without them, both when the two share a meeting and when they don't. Low memory is left out, since everyone shares it.
-- That an unconfirmed session gets no updates, that no reply to a phone gives away its key, and how keys are made.
-- That commands survive crashes and power failures, and take effect once.
-- What's refused when memory is low, and that the desk can still end access then. test/low_memory.stet fills the built program, with offers and with phones' lists. A full disk is only simulated, and then no command can be saved.
+### Also only tested
+- Valid requests are accepted, a refusal gives the right reason, and a refused command changes nothing. The quotas, the size of an update, the range of `setup` and how keys are made are tested too.
+- A booking gives access from its start until just before its end. Phones are updated when a meeting or its set-up time starts, ends or gives way, and when its devices change. Someone whose list doesn't change gets no update.
+- The desk can still end access when memory is low. test/low_memory.stet fills the built program, and checks what it refuses. A full disk is only simulated, and then no command can be saved.
 
 test/run.stet runs the largest stay, a busy hotel, 32 meetings of 500 guests, 32 full calendars with set-up time and a host with ended bookings of 1,000 rooms through the built program. With 10,000 rooms and as many phones, a public device's announcement reached them all in 0.3 seconds on one core. With that many phones and 64 public devices, a change by one of those can delay goodbyes by a second or two.
 
 ## The code
-- **desk.stet** serves the desk's port. It runs **commands.stet** on **hotel.stet**, the saved records, which include each booking's guest list. **calendar.stet** says who has a room, or whose turn it is to set up there. The desk tells the other port's task through **notices.stet**.
+- **desk.stet** serves the desk's port. It runs **commands.stet** on the saved records, and tells the other port's task through **notices.stet**.
+- **hotel.stet** has those records' types. Its parts in **hotel/** have the lookups, who may see what, every change, and when an ended booking goes. **calendar.stet** says who has one room, or whose turn it is to set up there.
 - **guests.stet** serves the other port, with **broker.stet**. That keeps announcements in **directory.stet**, and phones in **sessions.stet**.
-- **view.stet** works out what a phone should have, with **names.stet**, and **feed.stet** turns that into updates.
-- **privacy.stet** has only proofs, of the harms that must never happen.
+- **view.stet** works out what a phone should have, with **names.stet**. **turns.stet** puts that in order, and **feed.stet** makes updates of it.
+- **privacy.stet** has only proofs, arranged by rule.
+
+A module's own tests are beside it. Those in **broker_tests/** run a Broker against the model, and those in **main_tests/** run the whole program on a simulated network, disk and clock. The helpers that they share are in **testing/**. To check a change, run `stet prove` and `stet test --scripts`.
