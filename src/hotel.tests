@@ -109,6 +109,12 @@ test "an invitation needs two current stays, then the host's open booking, and t
   }
 }
 
+test "a booking is named by its start, and not by any other time in it" {
+  hotel = sample_meeting()
+  expect hotel.booking_at("ann", "oak", at(9)) == Slot { room: "oak", period: hours(9, 10) }
+  expect hotel.booking_at("ann", "oak", at(9) + 1ms) is none
+}
+
 test "a guest list goes with its booking, and a new booking in its place has no guests" {
   var hotel = sample_meeting()
   match each("cancel", "checkout", "end") {

@@ -53,12 +53,10 @@ pub fn Hotel.bookings_of(self, host: StayId) -> List<Slot> {
     }
   }
 
-  @rooms_of(host).flat_map(room => @bookings_in(host, room))
-}
-
-fn Hotel.bookings_in(self, host: StayId, room: RoomId) -> List<Slot> {
-  calendar = @rooms.get(room) else return []
-  calendar.holds.filter_map(hold => if hold.stay == host { hold.slot(room) } else { none })
+  @rooms_of(host).flat_map(room => {
+    calendar = @rooms.get(room) else panic("the index only has rooms that exist")
+    calendar.holds.filter_map(hold => if hold.stay == host { hold.slot(room) } else { none })
+  })
 }
 
 // ## Invitations
